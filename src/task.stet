@@ -1,0 +1,121 @@
+// One task: where it is, how old it is, and how it has spent its time.
+
+// What a team lead maps each column to.
+pub type Stage = waiting | active | done
+
+// A task as it was at `as_of`. Only `advance` moves that on, and other changes happen at that time.
+//
+// Its age runs from when it first enters an active column, and stands still only while it's done.
+// Its time is working while it's in an active column and isn't blocked, and otherwise waiting,
+// until it's done. `blocked_time` is a part of `waiting_time`.
+pub type Task {
+  pub readonly column: Text,
+  pub readonly stage: Stage,
+  pub readonly appeared_at: Moment,
+  pub readonly as_of: Moment,
+  pub readonly is_started: Bool,
+  pub readonly finished_at: Moment?,
+  pub readonly blocked_by: Text? = none,
+  pub readonly reopenings: Int = 0,
+  pub readonly age: Duration = 0s,
+  pub readonly working_time: Duration = 0s,
+  pub readonly waiting_time: Duration = 0s,
+  pub readonly blocked_time: Duration = 0s,
+  pub readonly done_time: Duration = 0s,
+}
+  // None of its time is lost or counted twice.
+  claim @working_time.micros() + @waiting_time.micros() + @done_time.micros()
+    == (@as_of - @appeared_at).micros()
+  claim @working_time >= 0s and @done_time >= 0s and 0s <= @blocked_time <= @waiting_time
+
+  // It has one finish while it's done, and none otherwise.
+  claim (@finished_at is not none) == (@stage is :done)
+  claim if @stage is :done { @blocked_by is none }
+  claim if @stage is :active { @is_started }
+
+  // It never gets younger.
+  claim @age >= @working_time
+  claim every method { @age >= old @age and (@is_started or not old @is_started) }
+
+pub fn Task.new(column: Str, stage: Stage, at: Moment) -> Task {
+  Task {
+    column,
+    stage,
+    appeared_at: at,
+    as_of: at,
+    is_started: stage is :active,
+    finished_at: if stage is :done { at } else { none },
+  }
+}
+
+// A task that has moved back to a waiting column is still work in progress.
+pub fn Task.is_in_progress(self) -> Bool { @is_started and @stage is not :done }
+
+// Lets the time up to `now` pass.
+pub fn Task.advance(edit self, now: Moment) {
+  require now >= @as_of
+
+  spec passed = now - (old @as_of)
+  claim @as_of == now
+  claim @age == if @is_started and @stage is not :done { old @age + passed } else { old @age }
+  claim @working_time
+    == if @stage is :active and @blocked_by is none {
+      old @working_time + passed
+    } else {
+      old @working_time
+    }
+
+  claim @done_time == if @stage is :done { old @done_time + passed } else { old @done_time }
+
+  elapsed = now - @as_of
+  match (@stage, @blocked_by) {
+    (:done, _) => @done_time += elapsed
+    (:active, none) => @working_time += elapsed
+    (:waiting, none) => @waiting_time += elapsed
+    (_, some(_)) => {
+      @waiting_time += elapsed
+      @blocked_time += elapsed
+    }
+  }
+
+  if @stage is not :done and @is_started { @age += elapsed }
+  @as_of = now
+}
+
+// Any move out of done is a reopening, whatever the board calls it.
+pub fn Task.move_to(edit self, column: Str, stage: Stage) {
+  claim @column == column and @stage == stage and @age == old @age
+
+  // Going from one done column to another, as when it's archived, doesn't finish it again.
+  claim if stage is :done { @finished_at == some((old @finished_at) else @as_of) }
+
+  was_done = @stage is :done
+  if stage is :done {
+    if not was_done { @finished_at = @as_of }
+    @blocked_by = none
+  } else if was_done {
+    @finished_at = none
+    @reopenings += 1
+  }
+
+  if stage is :active { @is_started = true }
+  @column = column
+  @stage = stage
+}
+
+// A block follows the task from column to column, and ends when it's unblocked or done.
+pub fn Task.block(edit self, reason: Str) {
+  if @stage is not :done { @blocked_by = some(copy reason) }
+}
+
+pub fn Task.unblock(edit self) { @blocked_by = none }
+
+// Takes on the age of the task that this one was split from, so that a split can't hide old work.
+// The time that was already spent stays with the parent.
+pub fn Task.inherit_age(edit self, parent: Task) {
+  claim @age == max(old @age, parent.age)
+  claim @is_started == (old @is_started or parent.is_started)
+
+  @age = max(@age, parent.age)
+  if parent.is_started { @is_started = true }
+}
