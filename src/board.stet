@@ -1,0 +1,135 @@
+// A team's board, rebuilt by replaying its events in time order. No figure is stored, so a late
+// event or a new mapping of the columns corrects all of them, including the past.
+import ./event { Event }
+import ./task { Stage, Task }
+
+// The lead's mapping of columns to stages.
+pub type Stages = Map<Text, Stage>
+
+// A column that the lead hasn't mapped counts as waiting.
+pub fn stage_of(stages: Stages, column: Str) -> Stage { stages.get(column) else :waiting }
+
+// How many tasks there are of each kind. `in_progress` and `blocked` overlap the three stages.
+pub data Counts {
+  columns: Map<Text, Int> = Map(),
+  waiting: Int = 0,
+  active: Int = 0,
+  done: Int = 0,
+  in_progress: Int = 0,
+  blocked: Int = 0,
+}
+
+fn Counts.add(edit self, task: Task, amount: Int) {
+  @columns[task.column] = (@columns.get(task.column) else 0) + amount
+  match task.stage {
+    :waiting => @waiting += amount
+    :active => @active += amount
+    :done => @done += amount
+  }
+
+  if task.is_in_progress() { @in_progress += amount }
+  if task.blocked_by is not none { @blocked += amount }
+}
+
+// The counts are kept as events are applied, so that a day's figures don't take a pass over every
+// task. Each task is only brought up to date by its own events, and by `advance`.
+pub type Board {
+  stages: Stages,
+  pub readonly tasks: Map<Text, Task> = Map(),
+  pub readonly titles: Map<Text, Text> = Map(),
+  pub readonly counts: Counts = Counts {},
+}
+  // Every task is counted in exactly one column and one stage, which are those that it's in.
+  claim every column: Text {
+    (@counts.columns.get(column) else 0) == @tasks.values().count(task => task.column == column)
+  }
+  claim @counts.columns.values().sum() == @tasks.size
+  claim @counts.waiting == @tasks.values().count(task => task.stage is :waiting)
+  claim @counts.active == @tasks.values().count(task => task.stage is :active)
+  claim @counts.done == @tasks.values().count(task => task.stage is :done)
+  claim @counts.waiting + @counts.active + @counts.done == @tasks.size
+  claim @counts.in_progress == @tasks.values().count(task => task.is_in_progress())
+  claim @counts.blocked == @tasks.values().count(task => task.blocked_by is not none)
+  claim every _, task in @tasks { task.stage == stage_of(@stages, task.column) }
+
+  // No event removes a task or makes it younger.
+  claim every method {
+    every id: Text {
+      if (old @tasks).get(id) is some(was) { @tasks.get(id) is some(task) and task.age >= was.age }
+    }
+  }
+
+pub fn Board.new(stages: Stages) -> Board { Board { stages } }
+
+// Returns the board at `now`. The events have to be in time order, and later ones are left out.
+pub fn rebuild(stages: Stages, events: [Event], now: Moment) -> Board {
+  var board = Board(stages)
+  for event in events {
+    if event.at > now { break }
+    board.apply(event)
+  }
+
+  board.advance(now)
+  board
+}
+
+pub fn Board.apply(edit self, event: Event) {
+  match event.change {
+    :move(to) | :reopen(to) => @store(event.task, @moved(event.task, to.column, event.at))
+    :block(block) => {
+      var task = @task_at(event.task, event.at)
+      task.block(block.reason)
+      @store(event.task, task)
+    }
+    :unblock => {
+      var task = @task_at(event.task, event.at)
+      task.unblock()
+      @store(event.task, task)
+    }
+    :split(split) => {
+      var child = @moved(split.new_task, split.column, event.at)
+      child.inherit_age(@task_at(event.task, event.at))
+      @store(split.new_task, child)
+    }
+  }
+
+  if event.title is some(title) and event.placement() is some(placed) {
+    @titles[placed.task] = title
+  }
+}
+
+// Returns a copy of a task, brought up to `at`.
+fn Board.task_at(self, id: Str, at: Moment) -> Task {
+  var task = @tasks.get(id) else panic("an event is only saved once its task is on the board")
+  task.advance(at)
+  task
+}
+
+// Returns a task as it is after a move to `column`, which may be its first.
+fn Board.moved(self, id: Str, column: Str, at: Moment) -> Task {
+  stage = stage_of(@stages, column)
+  if not @tasks.has(id) { return Task(column, stage, at) }
+  var task = @task_at(id, at)
+  task.move_to(column, stage)
+  task
+}
+
+fn Board.store(edit self, id: Str, take task: Task) {
+  proved require task.stage == stage_of(@stages, task.column)
+  proved require if @tasks.get(id) is some(was) { task.age >= was.age }
+
+  if @tasks.get(id) is some(was) { @counts.add(was, -1) }
+  @counts.add(task, 1)
+  @tasks[id] = task
+}
+
+fn Board.advance(edit self, now: Moment) {
+  for _, edit task in @tasks { task.advance(now) }
+}
+
+// The unmapped columns that have tasks in them.
+pub fn Board.unmapped_columns(self) -> List<Text> {
+  @counts.columns.filter_map((column, count) => {
+    if count > 0 and not @stages.has(column) { some(copy column) } else { none }
+  })
+}

@@ -1,0 +1,44 @@
+import ./sample { blocked, day, moved, reopened, split, stages, unblocked }
+
+test "a board counts each task in the column that it's in" {
+  events = [
+    moved(day(0), "a", "Doing"),
+    moved(day(0), "b", "Backlog"),
+    moved(day(1), "a", "Review"),
+    blocked(day(1), "b"),
+    moved(day(2), "a", "Done"),
+    unblocked(day(3), "b"),
+    reopened(day(3), "a", "Doing"),
+  ]
+
+  expect rebuild(stages, events, day(1)).counts == Counts {
+    columns: Map.of_pairs([("Doing", 0), ("Backlog", 1), ("Review", 1)]),
+    waiting: 2,
+    in_progress: 1,
+    blocked: 1,
+  }
+
+  expect rebuild(stages, events, day(2)).counts is Counts { done: 1, in_progress: 0, .. }
+  expect rebuild(stages, events, day(3)).counts is Counts { done: 0, active: 1, blocked: 0, .. }
+}
+
+test "age is passed down a chain of splits, even to a task that the board had already posted" {
+  events = [
+    moved(day(0), "a", "Doing"),
+    split(day(2), "a", "b", "Backlog"),
+    moved(day(3), "c", "Doing"),
+    Event { ..split(day(4), "b", "c", "Doing"), title: "The rest" },
+  ]
+
+  board = rebuild(stages, events, day(5))
+  expect board.tasks.values().map(task => task.age) == [120h, 120h, 120h]
+  expect board.tasks["a"].column == "Doing" and board.tasks["c"].working_time == 48h
+  expect board.titles == Map.of_pairs([("c", "The rest")])
+}
+
+test "an unmapped column counts as waiting, and is reported while it has tasks" {
+  events = [moved(day(0), "a", "QA"), moved(day(2), "a", "Done")]
+  early = rebuild(stages, events, day(1))
+  expect early.counts.waiting == 1 and early.unmapped_columns() == ["QA"]
+  expect rebuild(stages, events, day(2)).unmapped_columns().is_empty()
+}
