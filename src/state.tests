@@ -1,12 +1,15 @@
-// These tests break each rule in `State.rules` on purpose. The routes never do, so nothing else
-// would notice if a rule were weakened or removed.
+// These tests break each rule in `State.rules` on purpose. The routes never break most of them, so
+// nothing else would notice if one were weakened or removed.
 
 const red_team = Team { name: "Red", time_zone: "UTC" }
 
-// Returns whether the rules let `user_id` make this edit, starting from a State with team "red".
+// Returns whether the rules let `user_id` make this edit, starting from a State in which Ann leads
+// the team "red" and Bo is a member of it.
 fn is_allowed(user_id: Str, make_edit: fn(edit State)) -> Bool {
   var before = State {}
   before.teams.insert("red", Private("red", red_team))
+  before.seats.insert(("red", "ann"), :lead)
+  before.seats.insert(("red", "bo"), :member)
   var after = copy before, tx = saved_state.fake_tx(user_id, Moment.epoch())
   make_edit(edit after)
   saved_state.run_rules(before, after, edit tx)
@@ -17,4 +20,41 @@ test "a team's row stays its own" {
   expect is_allowed("ann", state => state.teams.put("red", Private("red", red_team)))
   expect not is_allowed("ann", state => state.teams.put("red", Private("blue", red_team)))
   expect not is_allowed("ann", state => state.teams.remove("red"))
+}
+
+test "only a lead changes a team" {
+  renamed = Private("red", Team { ..red_team, name: "Crimson" })
+  expect is_allowed("ann", state => state.teams.put("red", renamed))
+  expect not is_allowed(each("bo", "cy", ""), state => state.teams.put("red", renamed))
+}
+
+test "only a lead changes who's in a team, though anyone may leave" {
+  expect is_allowed("ann", state => state.seats.put(("red", "cy"), :member))
+  expect is_allowed("bo", state => state.seats.remove(("red", "bo")))
+  expect not is_allowed("bo", state => state.seats.put(("red", "bo"), :lead))
+  expect not is_allowed("cy", state => state.seats.put(("red", "cy"), :member))
+  expect not is_allowed("cy", state => state.seats.remove(("red", "bo")))
+}
+
+test "a team has a lead" {
+  expect not is_allowed("ann", state => state.seats.remove(("red", "ann")))
+  expect not is_allowed("ann", state => state.seats.put(("red", "ann"), :member))
+}
+
+fn add_members(edit state: State, count: Int) {
+  for i in 0..count { state.seats.insert(("red", "{i}"), :member) }
+}
+
+test "a team has at most 500 members" {
+  expect is_allowed("ann", state => add_members(edit state, 498))
+  expect not is_allowed("ann", state => add_members(edit state, 499))
+}
+
+fn found_teams(edit state: State, count: Int) {
+  for i in 0..count { state.founders.insert(("ann", "{i}"), Moment.epoch()) }
+}
+
+test "a member creates at most 20 teams" {
+  expect is_allowed("ann", state => found_teams(edit state, 20))
+  expect not is_allowed("ann", state => found_teams(edit state, 21))
 }

@@ -1,0 +1,43 @@
+// Who may do what. Handlers look inside rows only through these functions, and don't test the
+// caller themselves.
+import error
+import server/http { SignedIn }
+import server/private_rows { Reader }
+import ./state { Role, State, Team }
+
+pub type Action = see_figures | manage_team
+
+table may(role: Role, action: Action) -> Bool {
+  :lead   | _            => true
+  :member | :see_figures => true
+  _       | _            => false
+}
+
+// Someone who is in a team. The reader is private, so that handlers can't read a row themselves.
+pub check Viewer { reader: Reader, pub readonly role: Role }
+
+// Someone else's team gets 404, as if it didn't exist.
+pub fn admit(state: State, caller: SignedIn<Text>, team: Str, action: Action) -> Viewer {
+  claim if succeeds { result.reader.owner == team }
+  claim if succeeds { state.seats.row((team, caller.id)) == some(result.role) }
+  claim if succeeds and action is :manage_team { result.role is :lead }
+
+  role = error.found(state.seats.get((team, caller.id)))
+  if not may(role, action) {
+    fail error.forbidden("only a lead may do that", code: "lead_only")
+  }
+
+  Viewer { reader: private_rows.read_as(team), role }
+}
+
+// A lead may remove anyone, and anyone may leave.
+pub fn admit_to_remove(state: State, caller: SignedIn<Text>, team: Str, member: Str) -> Viewer {
+  admit(state, caller, team, if member == caller.id { :see_figures } else { :manage_team })
+}
+
+pub fn Viewer.team_id(self) -> Str { @reader.owner }
+
+pub fn Viewer.team(self, state: State) -> Team {
+  stored = state.teams.get(@team_id()) else panic("a seat's team exists")
+  stored.read(@reader) else panic("a team owns its row")
+}
