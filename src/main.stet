@@ -12,6 +12,7 @@ import server/private_rows
 import server/saved_state
 import ./access
 import ./accounts
+import ./columns
 import ./state { database }
 import ./teams
 
@@ -21,6 +22,7 @@ claim never uses private_rows.read_as except [access.admit]
 fn add_routes(edit router: http.Router<Text>) {
   accounts.add_routes(edit router)
   teams.add_routes(edit router)
+  columns.add_routes(edit router)
   router.health("/healthz", () => true)
 }
 

@@ -14,10 +14,15 @@ fn sign_up(name: Str) -> TestClient {
 // A team, as its lead sees it.
 data TestTeam { lead: TestClient, path: Text }
 
+const usual_columns =
+  `{"columns":{"Backlog":"waiting","Doing":"active","Review":"waiting","Done":"done"}}`
+
 fn new_team(lead_name: Str, time_zone: Str = "UTC") -> TestTeam {
   lead = sign_up(lead_name)
   body = json.object().put("name", "{lead_name}'s team").put("time_zone", time_zone).finish()
-  TestTeam { lead, path: "/teams/{lead.post("/teams", body).text_at("id")}" }
+  path = "/teams/{lead.post("/teams", body).text_at("id")}"
+  expect lead.put("{path}/columns", usual_columns).status() == 200
+  TestTeam { lead, path }
 }
 
 // Returns the member's path.
@@ -62,6 +67,21 @@ test "when two leads leave at once, one has to stay" with scenarios {
     })
 
     expect statuses.has(204) and statuses.has(409)
+  })
+}
+
+test "a lead replaces the mapping of columns, and a member reads it" with scenarios {
+  with_server(() => {
+    (team, bo) = (new_team("ann"), sign_up("bo"))
+    _ = team.seat("bo", "member")
+    (path, mapping) = ("{team.path}/columns", `{"columns":{"QA":"active"}}`)
+    expect bo.put(path, mapping).status() == 403
+    expect team.lead.put(path, `{"columns":{"QA":"testing"}}`).status() == 400
+    expect team.lead.put(path, `{"columns":{"":"active"}}`).status() == 400
+    expect bo.get(path).text_at("columns.Doing") == "active"
+
+    expect team.lead.put(path, mapping).status() == 200
+    expect bo.get(path).json_at("columns") == `{"QA":"active"}`
   })
 }
 

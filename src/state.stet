@@ -2,11 +2,14 @@
 import server/private_rows { Private }
 import server/saved_state { Tx }
 import server/store
+import ./board { Stages }
+
+pub const max_columns = 200
 
 pub type TeamName = Text where 1 <= it.char_count() <= 100
 
 // `time_zone` is an IANA name. It decides where the team's days and weeks begin.
-pub data Team { name: TeamName, time_zone: Text }
+pub data Team { name: TeamName, time_zone: Text, stages: Stages = Map() }
 
 pub type Role = lead | member
 
