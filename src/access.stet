@@ -3,9 +3,10 @@
 import error
 import server/http { SignedIn }
 import server/private_rows { Reader }
+import ./event { Event }
 import ./state { Role, State, Team }
 
-pub type Action = see_figures | manage_team
+pub type Action = see_figures | post_events | manage_team
 
 table may(role: Role, action: Action) -> Bool {
   :lead   | _            => true
@@ -20,7 +21,7 @@ pub check Viewer { reader: Reader, pub readonly role: Role }
 pub fn admit(state: State, caller: SignedIn<Text>, team: Str, action: Action) -> Viewer {
   claim if succeeds { result.reader.owner == team }
   claim if succeeds { state.seats.row((team, caller.id)) == some(result.role) }
-  claim if succeeds and action is :manage_team { result.role is :lead }
+  claim if succeeds and action is not :see_figures { result.role is :lead }
 
   role = error.found(state.seats.get((team, caller.id)))
   if not may(role, action) {
@@ -40,4 +41,11 @@ pub fn Viewer.team_id(self) -> Str { @reader.owner }
 pub fn Viewer.team(self, state: State) -> Team {
   stored = state.teams.get(@team_id()) else panic("a seat's team exists")
   stored.read(@reader) else panic("a team owns its row")
+}
+
+// Returns the team's event that has this id.
+pub fn Viewer.event(self, state: State, id: Str) -> Event? {
+  (_, stored) = try state.events.find(it => it.id, (@team_id(), id))
+  saved = stored.read(@reader) else panic("a team owns its events")
+  saved.event
 }

@@ -16,10 +16,13 @@ pub fn add_routes(edit router: http.Router<Text>) {
   })
 }
 
-data ColumnsResponse is Json { columns: Stages }
+// `unmapped` has the columns that the board has used, and that aren't in `columns`.
+data ColumnsResponse is Json { columns: Stages, unmapped: List<Text> }
 
 fn describe(state: State, viewer: Viewer) -> ColumnsResponse {
-  ColumnsResponse { columns: viewer.team(state).stages }
+  stages = viewer.team(state).stages
+  used = state.columns.all().under(viewer.team_id()).keys().map(((_, column)) => copy column)
+  ColumnsResponse { columns: stages, unmapped: used.filter(column => not stages.has(column)) }
 }
 
 fn show(caller: SignedIn<Text>, team: Str) -> ColumnsResponse {

@@ -1,4 +1,5 @@
 // What a board tells us.
+import json { Json }
 
 pub type TaskId = Text where 1 <= it.char_count() <= 100
 pub type Column = Text where 1 <= it.char_count() <= 100
@@ -12,6 +13,7 @@ pub data Split { new_task: TaskId, column: Column }
 // A task's first move puts it on the board. A split leaves its task where it is, and puts
 // `new_task` in `column`.
 pub type Change = move(Move) | block(Block) | unblock | split(Split) | reopen(Move)
+pub Change is Json { tag = :member("type") }
 
 // A title is for the task that the event puts in a column.
 pub data Event { at: Moment, task: TaskId, change: Change, title: Title? = none }

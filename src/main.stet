@@ -13,6 +13,7 @@ import server/saved_state
 import ./access
 import ./accounts
 import ./columns
+import ./events
 import ./state { database }
 import ./teams
 
@@ -23,6 +24,7 @@ fn add_routes(edit router: http.Router<Text>) {
   accounts.add_routes(edit router)
   teams.add_routes(edit router)
   columns.add_routes(edit router)
+  events.add_routes(edit router)
   router.health("/healthz", () => true)
 }
 

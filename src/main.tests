@@ -3,7 +3,7 @@ import json
 import tasks
 import server/access_test { Customer }
 import server/request_search
-import server/scenarios { TestClient, anonymous, as_user }
+import server/scenarios { Reply, TestClient, anonymous, as_user }
 
 fn with_server(scenario: fn()) { scenarios.run(main, scenario) }
 
@@ -30,6 +30,19 @@ fn TestTeam.seat(self, name: Str, role: Str) -> Text {
   body = json.object().put("name", name).put("role", role).finish()
   "{@path}/members/{@lead.post("{@path}/members", body).text_at("id")}"
 }
+
+// Writes an event, whose id is made from its other fields. The server starts on 2027-03-01.
+fn event(at: Str, kind: Str, task: Str, fields: [(Str, Str)] = []) -> Text {
+  var object = json.object().put("id", "{at} {kind} {task}").put("at", "{at}:00:00Z")
+  for (name, value) in fields { object = object.put(name, value) }
+  object.put("type", kind).put("task", task).finish()
+}
+
+fn move(at: Str, task: Str, column: Str) -> Text { event(at, "move", task, [("column", column)]) }
+
+fn batch(list: [Text]) -> Text { "\{\"events\":[{list.join(",")}]}" }
+
+fn TestTeam.post(self, list: [Text]) -> Reply { @lead.post("{@path}/events", batch(list)) }
 
 test "a team needs a signed-in creator, a name and a real time zone" with scenarios {
   with_server(() => {
@@ -85,6 +98,72 @@ test "a lead replaces the mapping of columns, and a member reads it" with scenar
   })
 }
 
+test "an event that's sent again is saved once, and its id can't be reused" with scenarios {
+  with_server(() => {
+    team = new_team("ann")
+    first = move("2027-02-01T09", "a", "Doing")
+    expect team.post([first, first]).body == `{"saved":1,"repeated":1}`
+    expect team.post([first, move("2027-02-02T09", "a", "QA")]).body == `{"saved":1,"repeated":1}`
+    expect team.post([move("2027-02-01T09", "a", "Done")]).text_at("error") == "id_reused"
+    expect team.lead.get("{team.path}/columns").json_at("unmapped") == `["QA"]`
+  })
+}
+
+test "a bad event is named, and nothing in its batch is saved" with scenarios {
+  with_server(() => {
+    team = new_team("ann")
+    (at, good) = ("2027-02-02T09", move("2027-02-01T09", "a", "Doing"))
+    for (bad, code, field) in [
+      (move("1970-01-01T00", "a", "Done"), "too_early", "at"),
+      (move("2027-03-01T10", "a", "Done"), "in_the_future", "at"),
+      (event(at, "block", "b"), "unknown_task", "task"),
+      (event("2027-02-01T08", "unblock", "a"), "unknown_task", "task"),
+      (event(at, "reopen", "b", [("column", "Doing")]), "unknown_task", "task"),
+      (event(at, "split", "b", [("new_task", "c"), ("column", "Doing")]), "unknown_task", "task"),
+      (event(at, "reopen", "a", [("column", "Done")]), "reopened_into_done", "column"),
+      (
+        event(at, "split", "a", [("new_task", "a"), ("column", "Doing")]),
+        "split_into_itself",
+        "new_task",
+      ),
+    ] {
+      reply = team.post([good, bad])
+      expect reply.text_at("error") == code and reply.text_at("field") == "events[1].{field}"
+    }
+
+    expect team.post([good, event(at, "move", "a")]).status() == 400
+    expect team.post([good, event(at, "rename", "a")]).status() == 400
+    expect team.post([event(at, "block", "a"), good]).int_at("saved") == 2
+  })
+}
+
+// This runs many times, with a crash, a power loss, a full disk or a failed sync at each write.
+test "whatever fails, an acknowledged event is kept, and no retry saves one twice" with scenarios {
+  with_server(() => {
+    team = new_team("ann")
+    batches = List.filled_by(3, i => [
+      move("2027-02-01T09", "{i}", "Doing"),
+      move("2027-02-02T09", "{i}", "Done"),
+    ])
+    replies = simulate(() => tasks.map_index(3, i => team.post(batches[i])))
+    for i, reply in replies {
+      saved = team.post(batches[i]).int_at("saved")
+      expect saved == 0 or (saved == 2 and reply.end is not :status(200))
+    }
+  })
+}
+
+test "when the same event is sent twice at once, it's saved once" with scenarios {
+  with_server(() => {
+    team = new_team("ann")
+    counts = simulate(only: [], () => {
+      tasks.map_index(2, _ => team.post([move("2027-02-01T09", "a", "Doing")]).int_at("saved"))
+    })
+
+    expect counts.sum() == 1
+  })
+}
+
 // Creates one team, with someone in each role. The tests below find each route by themselves. If
 // one of them can't make a request work, send that route one here.
 fn set_up_customer(name: Str) -> Customer {
@@ -92,6 +171,18 @@ fn set_up_customer(name: Str) -> Customer {
   (member, spare) = (sign_up("{name}-member"), sign_up("{name}-spare"))
   _ = team.seat("{name}-member", "member")
   spare_seat = team.seat("{name}-spare", "lead")
+  task = "{name}-task"
+  doing = ("column", "Doing")
+  history = team.post([
+    event("2027-01-04T09", "move", task, [doing, ("title", "{name}'s title")]),
+    event("2027-01-05T09", "block", task, [("reason", "{name}'s reason")]),
+    event("2027-01-06T09", "unblock", task),
+    event("2027-01-07T09", "split", task, [doing, ("new_task", "{name}-part")]),
+    move("2027-01-08T09", task, "Done"),
+    event("2027-01-09T09", "reopen", task, [doing]),
+  ])
+
+  expect history.status() == 200
   Customer {
     people: [team.lead, member],
     refused: [(member, "POST PUT /teams/:team/*")],

@@ -3,8 +3,10 @@ import server/private_rows { Private }
 import server/saved_state { Tx }
 import server/store
 import ./board { Stages }
+import ./event { Event }
 
 pub const max_columns = 200
+const max_events = 250_000
 
 pub type TeamName = Text where 1 <= it.char_count() <= 100
 
@@ -22,10 +24,35 @@ pub SeatIndexes is store.Indexes<(Text, Text), Role> {
   }
 }
 
+// The board chooses an event's id, so that it can safely send the event again.
+pub type EventId = Text where 1 <= it.char_count() <= 100
+pub data SavedEvent { id: EventId, event: Event }
+
+// The team, the event's time, and how many events the team had before it, which breaks ties. So a
+// team's rows are in the order that they're replayed in.
+pub type EventKey = (Text, Moment, Int)
+
+// Each is by team too. `placed` has the events that put a task in a column.
+pub data EventIndexes { id: store.Index<(Text, Text)>, placed: store.Index<(Text, Text)> }
+
+pub EventIndexes is store.Indexes<EventKey, Private<SavedEvent>> {
+  fn add_keys(edit self, key: EventKey, stored: Private<SavedEvent>) {
+    @id.add_unique((key.0, stored.read_for_index(@id).id))
+    if stored.read_for_index(@placed).event.placement() is some(placed) {
+      @placed.add((key.0, placed.task))
+    }
+  }
+}
+
 // Each key begins with the team's id, and each `Private` row is owned by that team.
 pub type State {
   pub teams: store.Table<Text, Private<Team>> = store.Table(),
   pub seats: store.Table<(Text, Text), Role, store.InMemory, SeatIndexes> = store.Table(),
+  pub events: store.Table<EventKey, Private<SavedEvent>, store.InMemory, EventIndexes> =
+    store.Table(),
+
+  // Each column that the team's events name, with the time of the first such event to arrive.
+  pub columns: store.Table<(Text, Text), Moment> = store.Table(),
 
   // Who created each team, by member and team. A quota on seats would let others use it up.
   pub founders: store.Table<(Text, Text), Moment> = store.Table(),
@@ -39,11 +66,27 @@ fn State.is_lead(self, team: Str, user_id: Str) -> Bool {
   @seats.get((team, user_id)) is some(:lead)
 }
 
+pub fn State.is_on_board(self, team: Str, task: Str, at: Moment) -> Bool {
+  first = @events.all_with_key(it => it.placed, (team, task)).limit(1).keys()
+  first is [(_, placed_at, _)] and placed_at <= at
+}
+
 pub State is saved_state.Stored {
   keeps_members = true
 
   fn rules(before: State, after: State, edit tx: Tx) {
-    State { teams, seats, founders } = after  // A new table won't compile until it's listed here.
+    // A new table won't compile until it's listed here.
+    State { teams, seats, events, columns, founders } = after
+
+    history_is_fixed = events.all_old_rows(before.events, _ => false)
+    kept_history = tx.keeps_rule("a saved event is never changed or removed", history_is_fixed)
+    proved require kept_history
+
+    own_events = events.all_changes(before.events, ((team, _, _), _, row) => {
+      row?.owner == some(team) and before.is_lead(team, tx.user_id)
+    })
+
+    tx.guard_rule("only a team's lead adds to its events", own_events)
 
     owns_itself = teams.all_changes(before.teams, (id, _, row) => row?.owner == some(id))
     tx.guard_rule("a team's row stays its own", owns_itself)
@@ -70,6 +113,18 @@ pub State is saved_state.Stored {
 
     has_room = seats.all_changes(before.seats, ((team, _), _, _) => seats.count_under(team) <= 500)
     tx.guard_rule("a team's size", has_room, message: "A team can have at most 500 members.")
+
+    few_events = events.all_changes(before.events, ((team, _, _), _, _) => {
+      events.count_under(team) <= max_events
+    })
+
+    tx.guard_rule("a team's events", few_events, message: "A team can have at most 250,000 events.")
+
+    few_columns = columns.all_changes(before.columns, ((team, _), _, _) => {
+      columns.count_under(team) <= max_columns
+    })
+
+    tx.guard_rule("a team's columns", few_columns, message: "A board can use at most 200 columns.")
 
     few_teams = founders.count_under(tx.user_id) <= 20
     tx.guard_rule("a member's teams", few_teams, message: "You can create at most 20 teams.")

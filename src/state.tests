@@ -1,19 +1,46 @@
 // These tests break each rule in `State.rules` on purpose. The routes never break most of them, so
 // nothing else would notice if one were weakened or removed.
+import ./sample { day, moved }
 
 const red_team = Team { name: "Red", time_zone: "UTC" }
 
 // Returns whether the rules let `user_id` make this edit, starting from a State in which Ann leads
-// the team "red" and Bo is a member of it.
+// the team "red" and Bo is a member of it. It has one event.
 fn is_allowed(user_id: Str, make_edit: fn(edit State)) -> Bool {
   var before = State {}
   before.teams.insert("red", Private("red", red_team))
   before.seats.insert(("red", "ann"), :lead)
   before.seats.insert(("red", "bo"), :member)
+  add_event(edit before, 0)
   var after = copy before, tx = saved_state.fake_tx(user_id, Moment.epoch())
   make_edit(edit after)
   saved_state.run_rules(before, after, edit tx)
   tx.broken_rule is none
+}
+
+fn add_event(edit state: State, number: Int, column: Str = "Doing", owner: Str = "red") {
+  saved = SavedEvent { id: "{number}", event: moved(day(0), "a", column) }
+  state.events.put(("red", day(0), number), Private(owner, saved))
+}
+
+test "a saved event is never changed or removed" {
+  expect not is_allowed("ann", state => add_event(edit state, 0, "Done"))
+  expect not is_allowed("ann", state => state.events.remove(("red", day(0), 0)))
+}
+
+test "only a team's lead adds to its events" {
+  expect is_allowed("ann", state => add_event(edit state, 1))
+  expect not is_allowed("ann", state => add_event(edit state, 1, owner: "blue"))
+  expect not is_allowed(each("bo", "cy", ""), state => add_event(edit state, 1))
+}
+
+fn use_columns(edit state: State, count: Int) {
+  for i in 0..count { state.columns.insert(("red", "{i}"), day(0)) }
+}
+
+test "a board uses at most 200 columns" {
+  expect is_allowed("ann", state => use_columns(edit state, 200))
+  expect not is_allowed("ann", state => use_columns(edit state, 201))
 }
 
 test "a team's row stays its own" {

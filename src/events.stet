@@ -1,0 +1,92 @@
+// The route that takes a board's events.
+import error
+import format { Flat }
+import json { Json }
+import server/http { Request, Response, SignedIn }
+import server/private_rows { Private }
+import server/verbs { Verbs }
+import ./access { Viewer }
+import ./board
+import ./event { Change, Event, TaskId, Title }
+import ./state { database, EventId, SavedEvent, State }
+
+// An earlier time is most likely a board's placeholder, and would make a task decades old.
+const earliest_time = Moment.from_seconds(946_684_800)  // 2000-01-01
+
+// How far a board's clock may be ahead of ours.
+const max_clock_skew = 5m
+
+pub fn add_routes(edit router: http.Router<Text>) {
+  router.with(http.Options { max_body: 4 << 20, cpu: 2s }, group => {
+    group.write("POST /teams/:team/events", post)
+  })
+}
+
+data Posted is Json { id: EventId, at: Moment, task: TaskId, title: Title?, change: Flat<Change> }
+type PostedList = List<Posted> where it.size <= 1000, "can have at most 1,000 events"
+data Batch is Json { events: PostedList }
+data Receipt is Json { saved: Int = 0, repeated: Int = 0 }
+
+// Saves all of a batch, or none of it.
+fn post(caller: SignedIn<Text>, request: Request, team: Str, batch: Batch) -> Response {
+  // A task has to be on the board before it can be blocked, so take them in time order.
+  order = List.filled_by(batch.events.size, i => i).sorted_by(i => batch.events[i].at)
+  database.write(request, caller, (state, tx) => {
+    viewer = access.admit(state, caller, team, :post_events)
+    stages = viewer.team(state).stages
+    var receipt = Receipt {}
+    for index in order {
+      Posted { id, at, task, title, change } = batch.events[index]
+      event = Event { at, task, change: change.value, title }
+      if viewer.event(state, id) is some(earlier) {
+        if earlier != event { fail refusal_error(:id_reused, index) }
+        receipt.repeated += 1
+        continue
+      }
+
+      if refusal(state, team, stages, event, tx.now) is some(why) { fail refusal_error(why, index) }
+      save(edit state, team, SavedEvent { id, event })
+      receipt.saved += 1
+    }
+
+    http.json_of(200, receipt)
+  })
+}
+
+table Refusal        | status: u16 | field: Str | message: Literal {
+  id_reused          | 409         | "id"       | "is already the id of a different event"
+  too_early          | 400         | "at"       | "is before the year 2000"
+  in_the_future      | 400         | "at"       | "is in the future"
+  split_into_itself  | 400         | "new_task" | "is the task that's being split"
+  unknown_task       | 409         | "task"     | "hadn't been moved to any column by then"
+  reopened_into_done | 409         | "column"   | "is a done column"
+}
+
+fn refusal_error(why: Refusal, index: Int) -> error.Error {
+  failure = error.new(why.status, "{why.message}", code: "{why}")
+  error.with_field(failure, "events[{index}].{why.field}")
+}
+
+// Events may come late and in any order, so this asks nothing about where a task is. It only has to
+// be on the board, which no later event can undo.
+fn refusal(state: State, team: Str, stages: board.Stages, event: Event, now: Moment) -> Refusal? {
+  if event.at < earliest_time { return :too_early }
+  if event.at > now + max_clock_skew { return :in_the_future }
+  match event.change {
+    :move(_) => return none
+    :split(split) => if split.new_task == event.task { return :split_into_itself }
+    :reopen(to) => if board.stage_of(stages, to.column) is :done { return :reopened_into_done }
+    :block(_) | :unblock => {}
+  }
+
+  if state.is_on_board(team, event.task, event.at) { none } else { :unknown_task }
+}
+
+fn save(edit state: State, team: Str, take saved: SavedEvent) {
+  if saved.event.placement() is some(placed) and not state.columns.has((team, placed.column)) {
+    state.columns.insert((team, placed.column), saved.event.at)
+  }
+
+  key = (copy team, saved.event.at, state.events.count_under(team))
+  state.events.insert(key, Private(team, saved))
+}
