@@ -1,8 +1,11 @@
 // Who may do what. Handlers look inside rows only through these functions, and don't test the
 // caller themselves.
 import error
+import server/api_keys
 import server/http { SignedIn }
 import server/private_rows { Reader }
+import server/saved_state { Tx }
+import ./board { Stages }
 import ./event { Event }
 import ./state { Role, State, Team }
 
@@ -38,14 +41,32 @@ pub fn admit_to_remove(state: State, caller: SignedIn<Text>, team: Str, member: 
 
 pub fn Viewer.team_id(self) -> Str { @reader.owner }
 
-pub fn Viewer.team(self, state: State) -> Team {
-  stored = state.teams.get(@team_id()) else panic("a seat's team exists")
-  stored.read(@reader) else panic("a team owns its row")
+pub fn Viewer.team(self, state: State) -> Team { read_team(state, @reader) }
+
+fn read_team(state: State, reader: Reader) -> Team {
+  stored = state.teams.get(reader.owner) else panic("a seat's or a key's team exists")
+  stored.read(reader) else panic("a team owns its row")
 }
 
+// A team's board or one of its leads. It can see only what it takes to check an event.
+pub check Poster { reader: Reader }
+
+pub fn admit_poster(state: State, tx: Tx, caller: SignedIn<Text>, team: Str) -> Poster {
+  claim if succeeds {
+    result.reader.owner == team
+      and (api_keys.team_of(tx.members, caller) == team
+        or state.seats.row((team, caller.id)) is some(:lead))
+  }
+
+  if api_keys.team_of(tx.members, caller) != team { _ = admit(state, caller, team, :post_events) }
+  Poster { reader: private_rows.read_as(team) }
+}
+
+pub fn Poster.stages(self, state: State) -> Stages { read_team(state, @reader).stages }
+
 // Returns the team's event that has this id.
-pub fn Viewer.event(self, state: State, id: Str) -> Event? {
-  (_, stored) = try state.events.find(it => it.id, (@team_id(), id))
+pub fn Poster.event(self, state: State, id: Str) -> Event? {
+  (_, stored) = try state.events.find(it => it.id, (@reader.owner, id))
   saved = stored.read(@reader) else panic("a team owns its events")
   saved.event
 }

@@ -5,7 +5,7 @@ import json { Json }
 import server/http { Request, Response, SignedIn }
 import server/private_rows { Private }
 import server/verbs { Verbs }
-import ./access { Viewer }
+import ./access
 import ./board
 import ./event { Change, Event, TaskId, Title }
 import ./state { database, EventId, SavedEvent, State }
@@ -17,9 +17,8 @@ const earliest_time = Moment.from_seconds(946_684_800)  // 2000-01-01
 const max_clock_skew = 5m
 
 pub fn add_routes(edit router: http.Router<Text>) {
-  router.with(http.Options { max_body: 4 << 20, cpu: 2s }, group => {
-    group.write("POST /teams/:team/events", post)
-  })
+  options = http.Options { max_body: 4 << 20, cpu: 2s, caller_kinds: ["_", "team_key"] }
+  router.with(options, group => group.write("POST /teams/:team/events", post))
 }
 
 data Posted is Json { id: EventId, at: Moment, task: TaskId, title: Title?, change: Flat<Change> }
@@ -32,13 +31,13 @@ fn post(caller: SignedIn<Text>, request: Request, team: Str, batch: Batch) -> Re
   // A task has to be on the board before it can be blocked, so take them in time order.
   order = List.filled_by(batch.events.size, i => i).sorted_by(i => batch.events[i].at)
   database.write(request, caller, (state, tx) => {
-    viewer = access.admit(state, caller, team, :post_events)
-    stages = viewer.team(state).stages
+    poster = access.admit_poster(state, tx, caller, team)
+    stages = poster.stages(state)
     var receipt = Receipt {}
     for index in order {
       Posted { id, at, task, title, change } = batch.events[index]
       event = Event { at, task, change: change.value, title }
-      if viewer.event(state, id) is some(earlier) {
+      if poster.event(state, id) is some(earlier) {
         if earlier != event { fail refusal_error(:id_reused, index) }
         receipt.repeated += 1
         continue

@@ -12,18 +12,20 @@ import server/private_rows
 import server/saved_state
 import ./access
 import ./accounts
+import ./board_keys
 import ./columns
 import ./events
 import ./state { database }
 import ./teams
 
-// A team's rows can only be read for someone whom `access.admit` has found in that team.
-claim never uses private_rows.read_as except [access.admit]
+// A team's rows can only be read for someone who is in that team, or has its board's key.
+claim never uses private_rows.read_as except [access.admit, access.admit_poster]
 
 fn add_routes(edit router: http.Router<Text>) {
   accounts.add_routes(edit router)
   teams.add_routes(edit router)
   columns.add_routes(edit router)
+  board_keys.add_routes(edit router)
   events.add_routes(edit router)
   router.health("/healthz", () => true)
 }

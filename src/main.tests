@@ -3,7 +3,7 @@ import json
 import tasks
 import server/access_test { Customer }
 import server/request_search
-import server/scenarios { Reply, TestClient, anonymous, as_user }
+import server/scenarios { Reply, TestClient, anonymous, as_user, wait }
 
 fn with_server(scenario: fn()) { scenarios.run(main, scenario) }
 
@@ -43,6 +43,12 @@ fn move(at: Str, task: Str, column: Str) -> Text { event(at, "move", task, [("co
 fn batch(list: [Text]) -> Text { "\{\"events\":[{list.join(",")}]}" }
 
 fn TestTeam.post(self, list: [Text]) -> Reply { @lead.post("{@path}/events", batch(list)) }
+
+// Returns a client that has a new key, which `lead` made.
+fn TestTeam.board(self, lead: TestClient) -> TestClient {
+  key = lead.post("{@path}/keys", `{"label":"board"}`).text_at("key")
+  as_user("{lead.name}-board").with_header("authorization", "Bearer {key}")
+}
 
 test "a team needs a signed-in creator, a name and a real time zone" with scenarios {
   with_server(() => {
@@ -164,6 +170,42 @@ test "when the same event is sent twice at once, it's saved once" with scenarios
   })
 }
 
+test "a board's key posts its own team's events, and does nothing else" with scenarios {
+  with_server(() => {
+    (team, other) = (new_team("ann"), new_team("cy"))
+    (board, body) = (team.board(team.lead), batch([move("2027-02-01T09", "a", "Doing")]))
+    expect board.post("{team.path}/events", body).int_at("saved") == 1
+    expect board.post("{other.path}/events", body).status() == 404
+    expect board.get("{team.path}/columns").status() == 401
+    expect board.post("/teams", `{"name":"Red"}`).status() == 401
+
+    id = team.lead.get("{team.path}/keys").text_at("keys.0.id")
+    expect team.lead.delete("{team.path}/keys/{id}").status() == 204
+    expect board.post("{team.path}/events", body).status() == 401
+  })
+}
+
+test "a key ends when the lead who made it is demoted or removed" with scenarios {
+  with_server(() => {
+    (team, bo) = (new_team("ann"), sign_up("bo"))
+    seat = team.seat("bo", "lead")
+    (kept, ended) = (team.board(team.lead), team.board(bo))
+    if each(true, false) { _ = team.lead.delete(seat) } else { _ = team.seat("bo", "member") }
+    expect ended.post("{team.path}/events", batch([])).status() == 401
+    expect kept.post("{team.path}/events", batch([])).status() == 200
+  })
+}
+
+test "an old session needs the password to make a key" with scenarios {
+  with_server(() => {
+    team = new_team("ann")
+    wait(1h)
+    expect team.lead.post("{team.path}/keys", `{"label":"a"}`).status() == 403
+    with_password = `{"label":"a","password":"ann password"}`
+    expect team.lead.post("{team.path}/keys", with_password).status() == 201
+  })
+}
+
 // Creates one team, with someone in each role. The tests below find each route by themselves. If
 // one of them can't make a request work, send that route one here.
 fn set_up_customer(name: Str) -> Customer {
@@ -184,8 +226,8 @@ fn set_up_customer(name: Str) -> Customer {
 
   expect history.status() == 200
   Customer {
-    people: [team.lead, member],
-    refused: [(member, "POST PUT /teams/:team/*")],
+    people: [team.lead, member, team.board(team.lead)],
+    refused: [(member, "POST PUT /teams/:team/*"), (member, "/teams/:team/keys/*")],
     leavers: [(spare, team.lead.new_request("DELETE", spare_seat, ""))],
   }
 }

@@ -1,4 +1,5 @@
 // The stored data, and the rules that every change to it has to pass.
+import server/api_keys
 import server/private_rows { Private }
 import server/saved_state { Tx }
 import server/store
@@ -66,6 +67,12 @@ fn State.is_lead(self, team: Str, user_id: Str) -> Bool {
   @seats.get((team, user_id)) is some(:lead)
 }
 
+// Whether the change is made with one of the team's keys.
+fn is_board(tx: Tx, team: Str) -> Bool {
+  id = tx.user_id.strip_prefix("key:") else return false
+  api_keys.list(tx.members, :team(team)).any(key => key.id == id)
+}
+
 pub fn State.is_on_board(self, team: Str, task: Str, at: Moment) -> Bool {
   first = @events.all_with_key(it => it.placed, (team, task)).limit(1).keys()
   first is [(_, placed_at, _)] and placed_at <= at
@@ -83,10 +90,10 @@ pub State is saved_state.Stored {
     proved require kept_history
 
     own_events = events.all_changes(before.events, ((team, _, _), _, row) => {
-      row?.owner == some(team) and before.is_lead(team, tx.user_id)
+      row?.owner == some(team) and (before.is_lead(team, tx.user_id) or is_board(tx, team))
     })
 
-    tx.guard_rule("only a team's lead adds to its events", own_events)
+    tx.guard_rule("only a team's board or lead adds to its events", own_events)
 
     owns_itself = teams.all_changes(before.teams, (id, _, row) => row?.owner == some(id))
     tx.guard_rule("a team's row stays its own", owns_itself)

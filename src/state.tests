@@ -28,10 +28,10 @@ test "a saved event is never changed or removed" {
   expect not is_allowed("ann", state => state.events.remove(("red", day(0), 0)))
 }
 
-test "only a team's lead adds to its events" {
+test "only a team's board or lead adds to its events" {
   expect is_allowed("ann", state => add_event(edit state, 1))
   expect not is_allowed("ann", state => add_event(edit state, 1, owner: "blue"))
-  expect not is_allowed(each("bo", "cy", ""), state => add_event(edit state, 1))
+  expect not is_allowed(each("bo", "cy", "key:1", ""), state => add_event(edit state, 1))
 }
 
 fn use_columns(edit state: State, count: Int) {

@@ -7,6 +7,7 @@ import server/private_rows { Private }
 import server/saved_state { Tx }
 import server/verbs { Verbs }
 import ./access { Viewer }
+import ./board_keys
 import ./state { database, Role, State, Team, TeamName }
 
 pub fn add_routes(edit router: http.Router<Text>) {
@@ -78,7 +79,7 @@ fn set_member(caller: SignedIn<Text>, request: Request, team: Str, new: NewMembe
     _ = access.admit(state, caller, team, :manage_team)
     account = error.check_field("name", tx.members.by_name(new.name), "hasn't signed up")
     is_demoted = state.seats.get((team, account.id)) is some(:lead) and new.role is :member
-    if is_demoted { end_rights(edit tx, account.id) }
+    if is_demoted { end_rights(edit tx, team, account.id) }
     state.seats.put((team, account.id), new.role)
     http.json_of(200, MemberResponse { id: account.id, name: account.name, role: new.role })
   })
@@ -88,11 +89,14 @@ fn remove_member(caller: SignedIn<Text>, request: Request, team: Str, member: St
   database.write(request, caller, (state, tx) => {
     _ = access.admit_to_remove(state, caller, team, member)
     _ = error.found(state.seats.get((team, member)))
-    end_rights(edit tx, member)
+    end_rights(edit tx, team, member)
     state.seats.remove((team, member))
     http.empty(204)
   })
 }
 
 // Ends what would otherwise outlast someone's role.
-fn end_rights(edit tx: Tx, member: Str) { tx.withhold_stored_responses(member) }
+fn end_rights(edit tx: Tx, team: Str, member: Str) {
+  board_keys.revoke_those_made_by(edit tx, team, member)
+  tx.withhold_stored_responses(member)
+}
