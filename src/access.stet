@@ -3,11 +3,11 @@
 import error
 import server/api_keys
 import server/http { SignedIn }
-import server/private_rows { Reader }
+import server/private_rows { Private, Reader }
 import server/saved_state { Tx }
-import ./board { Stages }
+import ./board { Board, Stages }
 import ./event { Event }
-import ./state { Role, State, Team }
+import ./state { Role, SavedEvent, State, Team }
 
 pub type Action = see_figures | post_events | manage_team
 
@@ -43,6 +43,22 @@ pub fn Viewer.team_id(self) -> Str { @reader.owner }
 
 pub fn Viewer.team(self, state: State) -> Team { read_team(state, @reader) }
 
+// Returns all of the team's events, in time order.
+pub fn Viewer.events(self, state: State) -> List<Event> {
+  var events = List<Event>()
+  for row in state.events.all().under(@team_id()) { events.push(read_event(row.value(), @reader)) }
+  events
+}
+
+pub fn Viewer.board(self, state: State, now: Moment) -> Board {
+  board.rebuild(@team(state).stages, @events(state), now)
+}
+
+fn read_event(stored: Private<SavedEvent>, reader: Reader) -> Event {
+  saved = stored.read(reader) else panic("a team owns its events")
+  saved.event
+}
+
 fn read_team(state: State, reader: Reader) -> Team {
   stored = state.teams.get(reader.owner) else panic("a seat's or a key's team exists")
   stored.read(reader) else panic("a team owns its row")
@@ -67,6 +83,5 @@ pub fn Poster.stages(self, state: State) -> Stages { read_team(state, @reader).s
 // Returns the team's event that has this id.
 pub fn Poster.event(self, state: State, id: Str) -> Event? {
   (_, stored) = try state.events.find(it => it.id, (@reader.owner, id))
-  saved = stored.read(@reader) else panic("a team owns its events")
-  saved.event
+  read_event(stored, @reader)
 }

@@ -16,6 +16,7 @@ import ./board_keys
 import ./columns
 import ./events
 import ./state { database }
+import ./task_list
 import ./teams
 
 // A team's rows can only be read for someone who is in that team, or has its board's key.
@@ -27,6 +28,10 @@ fn add_routes(edit router: http.Router<Text>) {
   columns.add_routes(edit router)
   board_keys.add_routes(edit router)
   events.add_routes(edit router)
+
+  // These replay a team's whole history, so they go on behind other work if that takes a while.
+  router.with(http.Options { slow: :cut }, group => { task_list.add_routes(edit group) })
+
   router.health("/healthz", () => true)
 }
 

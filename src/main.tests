@@ -3,7 +3,7 @@ import json
 import tasks
 import server/access_test { Customer }
 import server/request_search
-import server/scenarios { Reply, TestClient, anonymous, as_user, wait }
+import server/scenarios { Reply, TestClient, anonymous, as_user, kill, start, wait }
 
 fn with_server(scenario: fn()) { scenarios.run(main, scenario) }
 
@@ -203,6 +203,60 @@ test "an old session needs the password to make a key" with scenarios {
     expect team.lead.post("{team.path}/keys", `{"label":"a"}`).status() == 403
     with_password = `{"label":"a","password":"ann password"}`
     expect team.lead.post("{team.path}/keys", with_password).status() == 201
+  })
+}
+
+test "late events and a new mapping correct a task's figures, which outlast a crash"
+    with scenarios {
+  with_server(() => {
+    team = new_team("ann")
+    path = "{team.path}/tasks/web%2F12"
+    _ = team.post([
+      move("2027-02-01T09", "web/12", "Doing"),
+      move("2027-02-01T19", "web/12", "Done"),
+    ])
+    expect team.lead.get(path).int_at("working_seconds") == 10 * 3600
+
+    _ = team.post([move("2027-02-01T12", "web/12", "Review")])
+    kill()
+    start([])
+    task = team.lead.get(path)
+    expect task.text_at("column") == "Done" and task.int_at("age_seconds") == 10 * 3600
+    expect task.int_at("working_seconds") == 3 * 3600 and task.int_at("waiting_seconds") == 7 * 3600
+
+    _ = team.lead.put(
+      "{team.path}/columns",
+      usual_columns.replace(`"Review":"waiting"`, `"Review":"active"`),
+    )
+    expect team.lead.get(path).int_at("working_seconds") == 10 * 3600
+    expect team.lead.get("{team.path}/tasks/other").status() == 404
+  })
+}
+
+test "of two moves at the same moment, the one that arrived last wins" with scenarios {
+  with_server(() => {
+    team = new_team("ann")
+    at = "2027-02-01T09"
+    _ = team.post([move(at, "a", "Review"), move(at, "a", "Doing").replace(" move ", " again ")])
+    expect team.lead.get("{team.path}/tasks/a").text_at("column") == "Doing"
+    _ = team.post([move(at, "a", "Backlog").replace(" move ", " 3 ")])
+    expect team.lead.get("{team.path}/tasks/a").text_at("column") == "Backlog"
+  })
+}
+
+test "tasks are listed in pages, and by stage" with scenarios {
+  with_server(() => {
+    team = new_team("ann")
+    at = "2027-02-01T09"
+    _ = team.post([move(at, "c", "Doing"), move(at, "a", "Doing"), move(at, "b", "Done")])
+    first = team.lead.get("{team.path}/tasks?limit=2")
+    expect first.int_at("tasks.size") == 2 and first.text_at("tasks.0.id") == "a"
+
+    second = team.lead.get("{team.path}/tasks?limit=2&from={first.text_at("next")}")
+    expect second.text_at("tasks.0.id") == "c" and not second.contains("next")
+
+    done = team.lead.get("{team.path}/tasks?stage=done")
+    expect done.int_at("tasks.size") == 1 and done.text_at("tasks.0.id") == "b"
   })
 }
 

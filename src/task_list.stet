@@ -1,0 +1,81 @@
+// The routes that show each task's age, and its working and waiting time.
+import error
+import json { Json }
+import server/http { Request, SignedIn }
+import server/verbs { Verbs }
+import ./access
+import ./board { Board }
+import ./state { database }
+import ./task { Stage, Task }
+
+pub fn add_routes(edit router: http.Router<Text>) {
+  router.read("GET /teams/:team/tasks", list)
+  router.read("GET /teams/:team/tasks/:id*", show)
+}
+
+pub data TaskResponse {
+  id: Text,
+  title: Text?,
+  column: Text,
+  stage: Stage,
+  in_progress: Bool,
+  blocked: Bool,
+  blocked_reason: Text?,
+  appeared_at: Moment,
+  finished_at: Moment?,
+  reopenings: Int,
+  age_seconds: Int,
+  working_seconds: Int,
+  waiting_seconds: Int,
+  blocked_seconds: Int,
+}
+
+pub TaskResponse is Json { writes_null = true }
+
+pub fn describe(board: Board, id: Str, task: Task) -> TaskResponse {
+  TaskResponse {
+    id,
+    title: board.titles.get(id),
+    column: task.column,
+    stage: task.stage,
+    in_progress: task.is_in_progress(),
+    blocked: task.blocked_by is not none,
+    blocked_reason: task.blocked_by,
+    appeared_at: task.appeared_at,
+    finished_at: task.finished_at,
+    reopenings: task.reopenings,
+    age_seconds: task.age.seconds(),
+    working_seconds: task.working_time.seconds(),
+    waiting_seconds: task.waiting_time.seconds(),
+    blocked_seconds: task.blocked_time.seconds(),
+  }
+}
+
+fn show(caller: SignedIn<Text>, request: Request, team: Str, id: http.WithSlashes) -> TaskResponse {
+  now = Clock.now()
+  database.read(request, state => {
+    board = access.admit(state, caller, team, :see_figures).board(state, now)
+    describe(board, id.text, error.found(board.tasks.get(id.text)))
+  })
+}
+
+type PageSize = Int where 1 <= it <= 1000
+data Wanted is http.Query { stage: Stage?, from: Text = "", limit: PageSize = 100 }
+
+// Tasks are in the order of their ids, and `next` is the id that the next page is `from`.
+data TasksResponse is Json { tasks: List<TaskResponse>, next: Text? }
+
+fn list(caller: SignedIn<Text>, request: Request, team: Str, wanted: Wanted) -> TasksResponse {
+  now = Clock.now()
+  database.read(request, state => {
+    board = access.admit(state, caller, team, :see_figures).board(state, now)
+    var ids = List<Text>()
+    for id, task in board.tasks {
+      if id >= wanted.from and (wanted.stage is none or wanted.stage == task.stage) { ids.push(id) }
+    }
+
+    ids.sort()
+    tasks = ids.first_items(wanted.limit).map(id => describe(board, id, board.tasks[id]))
+    TasksResponse { tasks, next: ids.get(wanted.limit) }
+  })
+}
