@@ -15,6 +15,7 @@ import ./accounts
 import ./board_keys
 import ./columns
 import ./events
+import ./history
 import ./state { database }
 import ./task_list
 import ./teams
@@ -30,7 +31,12 @@ fn add_routes(edit router: http.Router<Text>) {
   events.add_routes(edit router)
 
   // These replay a team's whole history, so they go on behind other work if that takes a while.
-  router.with(http.Options { slow: :cut }, group => { task_list.add_routes(edit group) })
+  router.with(http.Options { slow: :cut }, group => {
+    {
+      task_list.add_routes(edit group)
+      history.add_routes(edit group)
+    }
+  })
 
   router.health("/healthz", () => true)
 }

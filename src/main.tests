@@ -260,6 +260,27 @@ test "tasks are listed in pages, and by stage" with scenarios {
   })
 }
 
+test "history is by the team's own days, and covers up to a year that has passed" with scenarios {
+  with_server(() => {
+    team = new_team("ann", "Asia/Tokyo")
+    _ = team.post([move("2027-02-01T14", "a", "Doing"), move("2027-02-01T15", "a", "Done")])
+    path = "{team.path}/history"
+    days = team.lead.get("{path}?from=2027-02-01&to=2027-02-02")
+    expect days.int_at("days.0.in_progress") == 1
+    expect days.json_at("days.1")
+      == `{"date":"2027-02-02","waiting":0,"active":0,"done":1,"in_progress":0,"blocked":0,`
+        + `"finished":1,"columns":{"Done":1}}`
+
+    usual = team.lead.get(path)
+    expect usual.int_at("days.size") == 30 and usual.text_at("days.29.date") == "2027-03-01"
+    expect team.lead.get("{path}?from=2026-03-01").int_at("days.size") == 366
+    expect team.lead.get("{path}?from=0000-01-01&to=0000-01-02").int_at("days.size") == 2
+    for query in ["from=2026-02-28", "to=2027-03-02", "from=2027-03-02", "to=0000-01-01", "to=x"] {
+      expect team.lead.get("{path}?{query}").status() == 400
+    }
+  })
+}
+
 // Creates one team, with someone in each role. The tests below find each route by themselves. If
 // one of them can't make a request work, send that route one here.
 fn set_up_customer(name: Str) -> Customer {
@@ -276,6 +297,7 @@ fn set_up_customer(name: Str) -> Customer {
     event("2027-01-07T09", "split", task, [doing, ("new_task", "{name}-part")]),
     move("2027-01-08T09", task, "Done"),
     event("2027-01-09T09", "reopen", task, [doing]),
+    move("2027-02-20T09", task, "{name}'s column"),
   ])
 
   expect history.status() == 200

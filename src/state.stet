@@ -1,4 +1,6 @@
 // The stored data, and the rules that every change to it has to pass.
+import tzdata
+import zone { Zone }
 import server/api_keys
 import server/private_rows { Private }
 import server/saved_state { Tx }
@@ -13,6 +15,10 @@ pub type TeamName = Text where 1 <= it.char_count() <= 100
 
 // `time_zone` is an IANA name. It decides where the team's days and weeks begin.
 pub data Team { name: TeamName, time_zone: Text, stages: Stages = Map() }
+
+pub fn Team.zone(self) -> Zone {
+  tzdata.load(@time_zone) else panic("a team's zone was checked when it was created")
+}
 
 pub type Role = lead | member
 

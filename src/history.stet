@@ -1,0 +1,67 @@
+// The route for a team's work-in-progress history.
+import error
+import json { Json }
+import time { Date }
+import server/http { Request, SignedIn }
+import server/verbs { Verbs }
+import ./access
+import ./board { Counts }
+import ./daily { Day }
+import ./state { database }
+
+const usual_days = 30
+const max_days = 366
+
+pub fn add_routes(edit router: http.Router<Text>) { router.read("GET /teams/:team/history", show) }
+
+data Wanted is http.Query { from: Date?, to: Date? }
+
+data DayResponse is Json {
+  date: Date,
+  waiting: Int,
+  active: Int,
+  done: Int,
+  in_progress: Int,
+  blocked: Int,
+  finished: Int,
+  columns: Map<Text, Int>,
+}
+
+data HistoryResponse is Json { days: List<DayResponse> }
+
+fn show(caller: SignedIn<Text>, request: Request, team: Str, wanted: Wanted) -> HistoryResponse {
+  now = Clock.now()
+  database.read(request, state => {
+    viewer = access.admit(state, caller, team, :see_figures)
+    settings = viewer.team(state)
+    team_zone = settings.zone()
+    (first, last) = wanted.range(team_zone.to_local(now).date)
+    days = daily.days(settings.stages, viewer.events(state), team_zone, first, last, now)
+    HistoryResponse { days: days.map(describe) }
+  })
+}
+
+fn Wanted.range(self, today: Date) -> (Date, Date) {
+  last = @to else today
+  error.check(last <= today, "`to` is in the future")
+  first = error.check_field("to", @from else last.plus_days(1 - usual_days), "is too early")
+  error.check(first <= last, "`from` is after the last day")
+  error.check(time.days_between(first, last) < max_days, "ask for at most {max_days} days at once")
+  (first, last)
+}
+
+fn describe(day: Day) -> DayResponse {
+  Counts { waiting, active, done, in_progress, blocked, .. } = day.counts
+  var columns = copy day.counts.columns
+  columns.retain((_, count) => count > 0)
+  DayResponse {
+    date: day.date,
+    waiting,
+    active,
+    done,
+    in_progress,
+    blocked,
+    finished: day.finished,
+    columns,
+  }
+}

@@ -1,0 +1,49 @@
+// How many tasks a team finishes in each day or week.
+import time { Date }
+import zone { Zone }
+import ./board { Board }
+
+// Returns when each of `count` periods of `days` days begins in the zone, and when the last ends.
+pub fn period_edges(team_zone: Zone, first: Date, count: Size, days: Size) -> List<Moment> {
+  List.filled_by(count + 1, i => {
+    team_zone.start_of_day(first.plus_days(i * days) else panic("no period is after this year"))
+  })
+}
+
+// Returns how many tasks were finished from each edge up to the next. A task that was reopened
+// counts at its latest finish, and not at all while it's open.
+pub fn finished_between(board: Board, edges: [Moment]) -> List<Int> {
+  require edges.size > 0 and edges.is_sorted()
+
+  claim result.size == edges.size - 1
+  claim every i, count in result {
+    count == board.tasks.values().count(task => {
+      task.finished_at is some(at) and edges[i] <= at < edges[i + 1]
+    })
+  }
+
+  // No task counts twice, and none counts unless it's done.
+  claim result.sum() <= board.counts.done
+
+  finishes = board.tasks.values().map(task => task.finished_at)
+  var counts = List<Int>()
+  for i in 0..edges.size - 1 {
+    invariant counts.sum() == count_between(finishes, edges[0], edges[i])
+
+    proof periods_add_up(finishes, edges[0], edges[i], edges[i + 1])
+    counts.push(count_between(finishes, edges[i], edges[i + 1]))
+  }
+
+  counts
+}
+
+fn count_between(finishes: [Moment?], start: Moment, end: Moment) -> Int {
+  finishes.count(finish => finish is some(at) and start <= at < end)
+}
+
+proof fn periods_add_up(finishes: [Moment?], start: Moment, middle: Moment, end: Moment) {
+  require start <= middle <= end
+
+  claim count_between(finishes, start, middle) + count_between(finishes, middle, end)
+    == count_between(finishes, start, end)
+}
