@@ -16,6 +16,7 @@ import ./board_keys
 import ./columns
 import ./events
 import ./history
+import ./outlook
 import ./state { database }
 import ./task_list
 import ./teams
@@ -35,6 +36,7 @@ fn add_routes(edit router: http.Router<Text>) {
     {
       task_list.add_routes(edit group)
       history.add_routes(edit group)
+      outlook.add_routes(edit group)
     }
   })
 

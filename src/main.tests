@@ -281,6 +281,70 @@ test "history is by the team's own days, and covers up to a year that has passed
   })
 }
 
+// Finishes three tasks in each week of February, each of which takes two days.
+fn TestTeam.work_through_february(self) {
+  var list = [move("2027-01-29T09", "someday", "Backlog")] + List<Text>()
+  for week in 0..4 {
+    for i in 0..3 {
+      list.push(move("2027-02-{(1 + 7 * week).zero_pad(2)}T09", "{week}-{i}", "Doing"))
+      list.push(move("2027-02-{(3 + 7 * week).zero_pad(2)}T09", "{week}-{i}", "Done"))
+    }
+  }
+
+  expect @post(list).status() == 200
+}
+
+test "a forecast has dates for the tasks left, or for any number of them" with scenarios {
+  with_server(() => {
+    team = new_team("ann")
+    team.work_through_february()
+    path = "{team.path}/forecast"
+    outlook = team.lead.get(path)
+    expect outlook.int_at("remaining") == 1 and outlook.text_at("finish_by.p95") == "2027-03-08"
+    expect outlook.json_at("past_weeks.0") == `{"monday":"2027-02-01","finished":3}`
+    expect team.lead.get("{path}?tasks=7").text_at("finish_by.p50") == "2027-03-22"
+    expect team.lead.get("{path}?tasks=0").status() == 400
+
+    _ = team.post([event("2027-03-01T08", "reopen", "0-0", [("column", "Doing")])])
+    uneven = team.lead.get("{path}?tasks=33")
+    expect uneven.json_at("finish_by")
+      == `{"p50":"2027-05-24","p85":"2027-05-31","p95":"2027-05-31"}`
+    kill()
+    start([])
+    expect team.lead.get("{path}?tasks=33").body == uneven.body
+  })
+}
+
+fn TestTeam.why_declined(self, query: Str = "") -> (Text, Text) {
+  outlook = @lead.get("{@path}/forecast{query}")
+  expect not outlook.contains("finish_by")
+  (outlook.text_at("declined.reason"), outlook.text_at("declined.message"))
+}
+
+test "a forecast that's declined says why" with scenarios {
+  with_server(() => {
+    team = new_team("ann")
+    _ = team.post([move("2027-02-10T09", "a", "Done")])
+    expect team.why_declined()
+      == ("too_few_weeks", "A forecast needs 4 whole weeks of history, and the team has 2.")
+
+    _ = team.post([move("2027-01-20T09", "a", "Doing")])
+    expect team.why_declined()
+      == (
+        "too_few_finished",
+        "A forecast needs 10 finished tasks, and the last 5 whole weeks have 1.",
+      )
+
+    team.work_through_february()
+    expect team.why_declined("?tasks=1000000").0 == "too_far_off"
+    _ = team.post([move("2027-02-26T09", "someday", "Shipped")])
+    expect team.why_declined()
+      == ("unmapped_columns", "A lead has to map these columns first: Shipped.")
+    _ = team.post([move("2027-02-27T09", "someday", "Done")])
+    expect team.why_declined() == ("nothing_left", "Every task is done.")
+  })
+}
+
 // Creates one team, with someone in each role. The tests below find each route by themselves. If
 // one of them can't make a request work, send that route one here.
 fn set_up_customer(name: Str) -> Customer {

@@ -3,6 +3,26 @@ import time { Date }
 import zone { Zone }
 import ./board { Board }
 
+const max_past_weeks = 12
+
+pub data Week { monday: Date, finished: Size }
+
+// Returns the latest whole weeks, oldest first. This week and the one that the board's history
+// began in are only partly known, so they would misstate the pace.
+pub fn past_weeks(board: Board, team_zone: Zone, today: Date) -> List<Week> {
+  began = board.tasks.values().map(task => task.appeared_at).min() else return []
+  first = today.monday().plus_days(-7 * max_past_weeks) else panic("today is after the year 0")
+  edges = period_edges(team_zone, first, max_past_weeks, 7)
+  var weeks = List<Week>()
+  for i, finished in finished_between(board, edges) {
+    if edges[i] >= began {
+      weeks.push(Week { monday: team_zone.to_local(edges[i]).date, finished })
+    }
+  }
+
+  weeks
+}
+
 // Returns when each of `count` periods of `days` days begins in the zone, and when the last ends.
 pub fn period_edges(team_zone: Zone, first: Date, count: Size, days: Size) -> List<Moment> {
   List.filled_by(count + 1, i => {

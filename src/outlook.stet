@@ -1,0 +1,88 @@
+// Turns a board into finish dates, and has the route that shows them.
+import json { Json }
+import time { Date }
+import zone { Zone }
+import server/http { Request, SignedIn }
+import server/verbs { Verbs }
+import ./access
+import ./board { Board }
+import ./forecast { Obstacle, max_weeks_ahead, min_finished, min_weeks }
+import ./pace { Week }
+import ./state { database }
+
+pub fn add_routes(edit router: http.Router<Text>) { router.read("GET /teams/:team/forecast", show) }
+
+// The dates by which 50%, 85% and 95% of the trials finished.
+data Dates { p50: Date, p85: Date, p95: Date }
+data Declined { reason: Obstacle, message: Text }
+
+// It has either `finish_by` or `declined`.
+pub data Outlook is Json {
+  remaining: Int,
+  finish_by: Dates? = none,
+  declined: Declined? = none,
+  past_weeks: List<Week>,
+}
+
+// Forecasts `tasks` more tasks, or else all of those on the board that aren't done.
+pub fn of_board(board: Board, team_zone: Zone, today: Date, tasks: Size? = none) -> Outlook {
+  claim (result.finish_by is none) == (result.declined is not none)
+  claim if result.finish_by is not none {
+    result.past_weeks.size >= 4 and result.past_weeks.map(week => week.finished).sum() >= 10
+  }
+
+  past_weeks = pace.past_weeks(board, team_zone, today)
+  weekly = past_weeks.map(week => week.finished)
+  remaining = tasks else (board.counts.waiting + board.counts.active)
+
+  // An unmapped column may be a done one, and then both the pace and the work left would be wrong.
+  outcome = if board.unmapped_columns().is_empty() {
+    forecast.predict(weekly, remaining)
+  } else {
+    :declined(:unmapped_columns)
+  }
+
+  match outcome {
+    :range(range) => {
+      dates = Dates {
+        p50: weeks_after(today, range.p50),
+        p85: weeks_after(today, range.p85),
+        p95: weeks_after(today, range.p95),
+      }
+
+      Outlook { remaining, finish_by: dates, past_weeks }
+    }
+    :declined(reason) => {
+      declined = Declined { reason, message: explain(reason, board, weekly) }
+      Outlook { remaining, declined, past_weeks }
+    }
+  }
+}
+
+fn weeks_after(today: Date, weeks: Int) -> Date {
+  today.plus_days(7 * weeks) else panic("ten years from today is a date")
+}
+
+fn explain(reason: Obstacle, board: Board, weekly: [Size]) -> Text {
+  match reason {
+    :unmapped_columns =>
+      "A lead has to map these columns first: {board.unmapped_columns().join(", ")}."
+    :too_few_weeks =>
+      "A forecast needs {min_weeks} whole weeks of history, and the team has {weekly.size}."
+    :too_few_finished => "A forecast needs {min_finished} finished tasks, and the last {weekly.size} whole weeks have {weekly.sum()}."
+    :nothing_left => "Every task is done."
+    :too_far_off => "At the team's recent pace, this could take over {max_weeks_ahead} weeks."
+  }
+}
+
+type TaskCount = Size where it >= 1
+data Wanted is http.Query { tasks: TaskCount? }
+
+fn show(caller: SignedIn<Text>, request: Request, team: Str, wanted: Wanted) -> Outlook {
+  now = Clock.now()
+  database.read(request, state => {
+    viewer = access.admit(state, caller, team, :see_figures)
+    team_zone = viewer.team(state).zone()
+    of_board(viewer.board(state, now), team_zone, team_zone.to_local(now).date, wanted.tasks)
+  })
+}
