@@ -14,6 +14,7 @@ import ./access
 import ./accounts
 import ./board_keys
 import ./columns
+import ./digest
 import ./events
 import ./history
 import ./outlook
@@ -30,17 +31,16 @@ fn add_routes(edit router: http.Router<Text>) {
   columns.add_routes(edit router)
   board_keys.add_routes(edit router)
   events.add_routes(edit router)
-
-  // These replay a team's whole history, so they go on behind other work if that takes a while.
-  router.with(http.Options { slow: :cut }, group => {
-    {
-      task_list.add_routes(edit group)
-      history.add_routes(edit group)
-      outlook.add_routes(edit group)
-    }
-  })
-
+  router.with(http.Options { slow: :cut }, group => add_figure_routes(edit group))
   router.health("/healthz", () => true)
+}
+
+// These replay a team's whole history, so they go on behind other work if that takes a while.
+fn add_figure_routes(edit router: http.Router<Text>) {
+  task_list.add_routes(edit router)
+  history.add_routes(edit router)
+  outlook.add_routes(edit router)
+  digest.add_routes(edit router)
 }
 
 fn sign_in(request: http.SignInRequest) -> auth.SignIn<Text> {

@@ -283,7 +283,7 @@ test "history is by the team's own days, and covers up to a year that has passed
 
 // Finishes three tasks in each week of February, each of which takes two days.
 fn TestTeam.work_through_february(self) {
-  var list = [move("2027-01-29T09", "someday", "Backlog")] + List<Text>()
+  var list: List<Text> = [move("2027-01-29T09", "someday", "Backlog")]
   for week in 0..4 {
     for i in 0..3 {
       list.push(move("2027-02-{(1 + 7 * week).zero_pad(2)}T09", "{week}-{i}", "Doing"))
@@ -342,6 +342,42 @@ test "a forecast that's declined says why" with scenarios {
       == ("unmapped_columns", "A lead has to map these columns first: Shipped.")
     _ = team.post([move("2027-02-27T09", "someday", "Done")])
     expect team.why_declined() == ("nothing_left", "Every task is done.")
+  })
+}
+
+test "a member's digest has the tasks that are getting stuck, and the finish dates" with scenarios {
+  with_server(() => {
+    (team, bo) = (new_team("ann"), sign_up("bo"))
+    _ = team.seat("bo", "member")
+    team.work_through_february()
+    _ = team.post([
+      event("2027-02-20T09", "move", "stuck", [("column", "Doing"), ("title", "Fix login")]),
+      event("2027-02-22T09", "block", "stuck", [("reason", "needs a key")]),
+      move("2027-03-01T08", "stuck", "Backlog"),
+      move("2027-02-28T09", "fresh", "Doing"),
+    ])
+
+    path = "{team.path}/digest"
+    morning = bo.get(path)
+    expect morning.json_at("age_limit") == `{"seconds":172800,"basis":"recent_tasks","samples":12}`
+    expect morning.int_at("in_progress") == 2 and morning.int_at("old_task_count") == 1
+    expect morning.text_at("old_tasks.0.title") == "Fix login"
+    expect morning.text_at("old_tasks.0.blocked_reason") == "needs a key"
+    expect morning.int_at("old_tasks.0.age_seconds") / 86_400 == 9
+    expect morning.text_at("forecast.finish_by.p85") == "2027-03-08"
+
+    wait(25h)
+    next = bo.get(path)
+    expect next.text_at("date") == "2027-03-02" and next.text_at("old_tasks.1.id") == "fresh"
+  })
+}
+
+test "a new team's digest is empty, and says why it has no dates" with scenarios {
+  with_server(() => {
+    team = new_team("ann")
+    empty = team.lead.get("{team.path}/digest")
+    expect empty.int_at("old_tasks.size") == 0 and empty.text_at("age_limit.basis") == "default"
+    expect empty.text_at("forecast.declined.reason") == "too_few_weeks"
   })
 }
 

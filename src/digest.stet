@@ -1,0 +1,55 @@
+// The route for the morning digest.
+import json { Json }
+import time { Date }
+import server/http { Request, SignedIn }
+import server/verbs { Verbs }
+import ./access
+import ./aging
+import ./outlook { Outlook }
+import ./state { database }
+import ./task_list { TaskResponse }
+
+const max_listed = 1000
+
+pub fn add_routes(edit router: http.Router<Text>) { router.read("GET /teams/:team/digest", show) }
+
+data AgeLimit { seconds: Int, basis: aging.Basis, samples: Int }
+
+// `old_tasks` has the oldest first. If there are too many to list, `old_task_count` says so.
+data Digest is Json {
+  date: Date,
+  in_progress: Int,
+  blocked: Int,
+  unmapped_columns: List<Text>,
+  age_limit: AgeLimit,
+  old_task_count: Int,
+  old_tasks: List<TaskResponse>,
+  forecast: Outlook,
+}
+
+fn show(caller: SignedIn<Text>, request: Request, team: Str) -> Digest {
+  now = Clock.now()
+  database.read(request, state => {
+    viewer = access.admit(state, caller, team, :see_figures)
+    team_zone = viewer.team(state).zone()
+    today = team_zone.to_local(now).date
+    board = viewer.board(state, now)
+    limit = aging.limit(board, now)
+    old_ids = aging.older_than(board, limit.age)
+    Digest {
+      date: today,
+      in_progress: board.counts.in_progress,
+      blocked: board.counts.blocked,
+      unmapped_columns: board.unmapped_columns(),
+      age_limit: AgeLimit {
+        seconds: limit.age.seconds(),
+        basis: limit.basis,
+        samples: limit.samples,
+      },
+      old_task_count: old_ids.size,
+      old_tasks: old_ids.first_items(max_listed)
+        .map(id => task_list.describe(board, id, board.tasks[id])),
+      forecast: outlook.of_board(board, team_zone, today),
+    }
+  })
+}
