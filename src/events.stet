@@ -5,10 +5,10 @@ import json { Json }
 import server/http { Request, Response, SignedIn }
 import server/private_rows { Private }
 import server/verbs { Verbs }
-import ./access
+import ./access { Poster }
 import ./board
 import ./event { Change, Event, TaskId, Title }
-import ./state { database, EventId, SavedEvent, State }
+import ./state { database, EventId, EventKey, SavedEvent, State }
 
 // An earlier time is most likely a board's placeholder, and would make a task decades old.
 const earliest_time = Moment.from_seconds(946_684_800)  // 2000-01-01
@@ -28,28 +28,43 @@ data Receipt is Json { saved: Int = 0, repeated: Int = 0 }
 
 // Saves all of a batch, or none of it.
 fn post(caller: SignedIn<Text>, request: Request, team: Str, batch: Batch) -> Response {
-  // A task has to be on the board before it can be blocked, so take them in time order.
-  order = List.filled_by(batch.events.size, i => i).sorted_by(i => batch.events[i].at)
   database.write(request, caller, (state, tx) => {
     poster = access.admit_poster(state, tx, caller, team)
-    stages = poster.stages(state)
-    var receipt = Receipt {}
-    for index in order {
-      Posted { id, at, task, title, change } = batch.events[index]
-      event = Event { at, task, change: change.value, title }
-      if poster.event(state, id) is some(earlier) {
-        if earlier != event { fail refusal_error(:id_reused, index) }
-        receipt.repeated += 1
-        continue
-      }
+    http.json_of(200, record(edit state, poster, team, batch.events, tx.now))
+  })
+}
 
-      if refusal(state, team, stages, event, tx.now) is some(why) { fail refusal_error(why, index) }
-      save(edit state, team, SavedEvent { id, event })
-      receipt.saved += 1
+fn record(edit state: State, poster: Poster, team: Str, events: [Posted], now: Moment) -> Receipt {
+  claim keeps_events(old state, state)
+  claim if succeeds { result.saved + result.repeated == events.size }
+
+  stages = poster.stages(state)
+  var receipt = Receipt {}
+
+  // A task has to be on the board before it can be blocked, so take them in time order.
+  for index in List.filled_by(events.size, i => i).sorted_by(i => events[i].at) {
+    invariant keeps_events(old state, state)
+
+    Posted { id, at, task, title, change } = events[index]
+    event = Event { at, task, change: change.value, title }
+    if poster.event(state, id) is some(earlier) {
+      if earlier != event { fail refusal_error(:id_reused, index) }
+      receipt.repeated += 1
+      continue
     }
 
-    http.json_of(200, receipt)
-  })
+    if refusal(state, team, stages, event, now) is some(why) { fail refusal_error(why, index) }
+    save(edit state, team, SavedEvent { id, event })
+    receipt.saved += 1
+  }
+
+  receipt
+}
+
+spec fn keeps_events(before: State, after: State) -> Bool {
+  every key: EventKey {
+    if before.events.row(key) is some(row) { identical(after.events.row(key), some(row)) }
+  }
 }
 
 table Refusal        | status: u16 | field: Str | message: Literal {
