@@ -74,6 +74,12 @@ pub fn rebuild(stages: Stages, events: [Event], now: Moment) -> Board {
 }
 
 pub fn Board.apply(edit self, event: Event) {
+  // An event puts its task in the column that it names, and moves no other.
+  claim if event.placement() is some(placed) { @tasks.get(placed.task)?.column == placed.column }
+  claim every id: Text {
+    event.placement()?.task == id or @tasks.get(id)?.column == (old @tasks).get(id)?.column
+  }
+
   match event.change {
     :move(to) | :reopen(to) => @store(event.task, @moved(event.task, to.column, event.at))
     :block(block) => {

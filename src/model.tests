@@ -1,0 +1,126 @@
+// Compares the figures with a slow model, which ticks through a history an hour at a time. It's
+// written from the rules in NOTES.md and README.md, and calls none of the code that it checks.
+import time
+import zone { Zone }
+import ./board
+import ./daily
+import ./event { Event }
+import ./sample { blocked, day, moved, reopened, split, stages, unblocked }
+
+// There are few of each, so that random steps often meet. "QA" isn't mapped.
+type Name = a | b | c
+
+table Place | column: Str | is_active: Bool | is_done: Bool {
+  backlog   | "Backlog"   | false           | false
+  doing     | "Doing"     | true            | false
+  qa        | "QA"        | false           | false
+  done      | "Done"      | false           | true
+  archive   | "Archive"   | false           | true
+}
+
+type Action = move(Place) | reopen(Place) | block | unblock | split(Name, Place)
+type Gap = Int where 0 <= it <= 30
+data Step { hours_later: Gap, task: Name, action: Action }
+
+data Card {
+  place: Place,
+  is_started: Bool = false,
+  is_blocked: Bool = false,
+  hours_in_done: Int = 0,  // since it last came from a column that isn't done
+  age: Int = 0,
+  working: Int = 0,
+  waiting: Int = 0,
+}
+
+data Model { hour: Int = 0, cards: Map<Text, Card> = Map(), nights: List<List<Card>> = [] }
+
+fn Model.tick(edit self) {
+  for _, edit card in @cards {
+    if card.place.is_done {
+      card.hours_in_done += 1
+      continue
+    }
+
+    if card.is_started { card.age += 1 }
+    if card.place.is_active and not card.is_blocked { card.working += 1 } else { card.waiting += 1 }
+  }
+
+  @hour += 1
+  if @hour % 24 == 0 { @nights.push(@cards.values()) }
+}
+
+fn Model.put(edit self, id: Str, place: Place) {
+  edit card = @cards.get_or_insert(id, Card { place })
+  card.place = place
+  if place.is_active { card.is_started = true }
+  if place.is_done { card.is_blocked = false } else { card.hours_in_done = 0 }
+}
+
+// Returns the step's event, or none if the server would refuse it.
+fn Model.take_step(edit self, step: Step) -> Event? {
+  for _ in 0..step.hours_later { @tick() }
+  (at, id) = (day(0) + @hour * 1h, step.task.name)
+  if step.action is not :move(_) and not @cards.has(id) { return none }
+  match step.action {
+    :move(place) | :reopen(place) => {
+      @put(id, place)
+      if step.action is :move(_) {
+        moved(at, id, place.column)
+      } else {
+        reopened(at, id, place.column)
+      }
+    }
+    :block => {
+      @cards[id].is_blocked = not @cards[id].place.is_done
+      blocked(at, id)
+    }
+    :unblock => {
+      @cards[id].is_blocked = false
+      unblocked(at, id)
+    }
+    :split(child, place) => {
+      if child == step.task { return none }
+      parent = @cards[id]
+      @put(child.name, place)
+      edit card = @cards[child.name]
+      card.age = max(card.age, parent.age)
+      card.is_started = card.is_started or parent.is_started
+      split(at, id, child.name, place.column)
+    }
+  }
+}
+
+test "tasks and daily counts agree with an hour-by-hour model" (steps: List<Step>) {
+  var model = Model {}, events = List<Event>()
+  for step in steps {
+    if model.take_step(step) is some(event) { events.push(event) }
+  }
+
+  now = day(0) + model.hour * 1h
+  tasks = board.rebuild(stages, events, now).tasks
+  expect tasks.size == model.cards.size
+  for id, card in model.cards {
+    task = tasks[id]
+    expect task.column == card.place.column and task.age == card.age * 1h
+    expect task.working_time == card.working * 1h and task.waiting_time == card.waiting * 1h
+  }
+
+  days = daily.days(stages, events, Zone.new_utc(), time.date(day(0)), time.date(now), now)
+  nights = model.nights + [model.cards.values()]
+  expect days.size == nights.size
+  for i, cards in nights {
+    counts = days[i].counts
+    for place in Place.all {
+      expect (counts.columns.get(place.column) else 0) == cards.count(card => card.place == place)
+    }
+
+    expect counts.active == cards.count(card => card.place.is_active)
+    expect counts.done == cards.count(card => card.place.is_done)
+    expect counts.waiting == cards.size - counts.active - counts.done
+    expect counts.in_progress == cards.count(card => card.is_started and not card.place.is_done)
+    expect counts.blocked == cards.count(card => card.is_blocked)
+    expect days[i].finished == model.cards.count(
+      (_, card) => card.place.is_done and (model.hour - card.hours_in_done) / 24 == i
+    )
+  }
+}
