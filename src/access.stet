@@ -46,7 +46,10 @@ pub fn Viewer.team(self, state: State) -> Team { read_team(state, @reader) }
 // Returns all of the team's events, in time order.
 pub fn Viewer.events(self, state: State) -> List<Event> {
   var events = List<Event>()
-  for row in state.events.all().under(@team_id()) { events.push(read_event(row.value(), @reader)) }
+  for row in state.events.all().under(@team_id()) {
+    events.push(read_event(row.value(), @reader).event)
+  }
+
   events
 }
 
@@ -54,9 +57,15 @@ pub fn Viewer.board(self, state: State, now: Moment) -> Board {
   board.rebuild(@team(state).stages, @events(state), now)
 }
 
-fn read_event(stored: Private<SavedEvent>, reader: Reader) -> Event {
-  saved = stored.read(reader) else panic("a team owns its events")
-  saved.event
+// Returns the latest title that the board gave a task.
+pub fn Viewer.title(self, state: State, task: Str) -> Text? {
+  titled = state.events.all_with_key(it => it.titled, (@team_id(), task))
+  [latest] = titled.reversed().limit(1).values() else return none
+  read_event(latest, @reader).title.map(title => copy title)
+}
+
+fn read_event(stored: Private<SavedEvent>, reader: Reader) -> read SavedEvent {
+  stored.read(reader) else panic("a team owns its events")
 }
 
 fn read_team(state: State, reader: Reader) -> Team {
@@ -81,7 +90,7 @@ pub fn admit_poster(state: State, tx: Tx, caller: SignedIn<Text>, team: Str) -> 
 pub fn Poster.stages(self, state: State) -> Stages { read_team(state, @reader).stages }
 
 // Returns the team's event that has this id.
-pub fn Poster.event(self, state: State, id: Str) -> Event? {
+pub fn Poster.event(self, state: State, id: Str) -> SavedEvent? {
   (_, stored) = try state.events.find(it => it.id, (@reader.owner, id))
   read_event(stored, @reader)
 }

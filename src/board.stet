@@ -36,7 +36,6 @@ fn Counts.add(edit self, task: Task, amount: Int) {
 pub type Board {
   stages: Stages,
   pub readonly tasks: Map<Text, Task> = Map(),
-  pub readonly titles: Map<Text, Text> = Map(),
   pub readonly counts: Counts = Counts {},
 }
   // Every task is counted in exactly one column and one stage, which are those that it's in.
@@ -97,10 +96,6 @@ pub fn Board.apply(edit self, event: Event) {
       child.inherit_age(@task_at(event.task, event.at))
       @store(split.new_task, child)
     }
-  }
-
-  if event.title is some(title) and event.placement() is some(placed) {
-    @titles[placed.task] = title
   }
 }
 

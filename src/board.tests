@@ -27,13 +27,12 @@ test "age is passed down a chain of splits, even to a task that the board had al
     moved(day(0), "a", "Doing"),
     split(day(2), "a", "b", "Backlog"),
     moved(day(3), "c", "Doing"),
-    Event { ..split(day(4), "b", "c", "Doing"), title: "The rest" },
+    split(day(4), "b", "c", "Doing"),
   ]
 
   board = rebuild(stages, events, day(5))
   expect board.tasks.values().map(task => task.age) == [120h, 120h, 120h]
   expect board.tasks["a"].column == "Doing" and board.tasks["c"].working_time == 48h
-  expect board.titles == Map.of_pairs([("c", "The rest")])
 }
 
 test "an unmapped column counts as waiting, and is reported while it has tasks" {

@@ -48,7 +48,7 @@ fn show(caller: SignedIn<Text>, request: Request, team: Str) -> Digest {
       },
       old_task_count: old_ids.size,
       old_tasks: old_ids.first_items(max_listed)
-        .map(id => task_list.describe(board, id, board.tasks[id])),
+        .map(id => task_list.describe(state, viewer, id, board.tasks[id])),
       forecast: outlook.of_board(board, team_zone, today),
     }
   })

@@ -1,10 +1,10 @@
 // What a board tells us.
 import json { Json }
 
-pub type TaskId = Text where 1 <= it.char_count() <= 100
-pub type Column = Text where 1 <= it.char_count() <= 100
-pub type Title = Text where 1 <= it.char_count() <= 200
-pub type Reason = Text where it.char_count() <= 200
+// These are in bytes, since they bound the memory that it takes to replay a team's events.
+pub type TaskId = Text where 1 <= it.size <= 100
+pub type Column = Text where 1 <= it.size <= 100
+pub type Reason = Text where it.size <= 1024
 
 pub data Move { column: Column }
 pub data Block { reason: Reason = "" }
@@ -15,8 +15,7 @@ pub data Split { new_task: TaskId, column: Column }
 pub type Change = move(Move) | block(Block) | unblock | split(Split) | reopen(Move)
 pub Change is Json { tag = :member("type") }
 
-// A title is for the task that the event puts in a column.
-pub data Event { at: Moment, task: TaskId, change: Change, title: Title? = none }
+pub data Event { at: Moment, task: TaskId, change: Change }
 
 pub data Placement { task: Text, column: Text }
 

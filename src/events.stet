@@ -7,8 +7,8 @@ import server/private_rows { Private }
 import server/verbs { Verbs }
 import ./access { Poster }
 import ./board
-import ./event { Change, Event, TaskId, Title }
-import ./state { database, EventId, EventKey, SavedEvent, State }
+import ./event { Change, Event, TaskId }
+import ./state { database, EventId, EventKey, SavedEvent, State, Title }
 
 // An earlier time is most likely a board's placeholder, and would make a task decades old.
 const earliest_time = Moment.from_seconds(946_684_800)  // 2000-01-01
@@ -46,15 +46,16 @@ fn record(edit state: State, poster: Poster, team: Str, events: [Posted], now: M
     invariant keeps_events(old state, state)
 
     Posted { id, at, task, title, change } = events[index]
-    event = Event { at, task, change: change.value, title }
+    event = Event { at, task, change: change.value }
+    sent = SavedEvent { id, event, title }
     if poster.event(state, id) is some(earlier) {
-      if earlier != event { fail refusal_error(:id_reused, index) }
+      if earlier != sent { fail refusal_error(:id_reused, index) }
       receipt.repeated += 1
       continue
     }
 
     if refusal(state, team, stages, event, now) is some(why) { fail refusal_error(why, index) }
-    save(edit state, team, SavedEvent { id, event })
+    save(edit state, team, sent)
     receipt.saved += 1
   }
 

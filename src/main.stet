@@ -31,11 +31,15 @@ fn add_routes(edit router: http.Router<Text>) {
   columns.add_routes(edit router)
   board_keys.add_routes(edit router)
   events.add_routes(edit router)
-  router.with(http.Options { slow: :cut }, group => add_figure_routes(edit group))
+  router.with(
+    http.Options { slow: :cut, cpu: 5s, memory: 1 << 30 },
+    group => add_figure_routes(edit group),
+  )
   router.health("/healthz", () => true)
 }
 
 // These replay a team's whole history, so they go on behind other work if that takes a while.
+// Their limits leave room for the largest history that a team can save.
 fn add_figure_routes(edit router: http.Router<Text>) {
   task_list.add_routes(edit router)
   history.add_routes(edit router)

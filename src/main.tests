@@ -244,6 +244,23 @@ test "of two moves at the same moment, the one that arrived last wins" with scen
   })
 }
 
+test "a task has its latest title, and a split's is for the new task" with scenarios {
+  with_server(() => {
+    team = new_team("ann")
+    doing = ("column", "Doing")
+    _ = team.post([
+      event("2027-02-01T09", "move", "a", [doing, ("title", "First")]),
+      event("2027-02-02T09", "block", "a", [("title", "Second")]),
+      event("2027-02-03T09", "split", "a", [doing, ("new_task", "b"), ("title", "The rest")]),
+      move("2027-02-04T09", "a", "Done"),
+    ])
+
+    listed = team.lead.get("{team.path}/tasks")
+    expect listed.text_at("tasks.0.title") == "Second"
+    expect listed.text_at("tasks.1.title") == "The rest"
+  })
+}
+
 test "tasks are listed in pages, and by stage" with scenarios {
   with_server(() => {
     team = new_team("ann")

@@ -32,21 +32,35 @@ pub SeatIndexes is store.Indexes<(Text, Text), Role> {
 }
 
 // The board chooses an event's id, so that it can safely send the event again.
-pub type EventId = Text where 1 <= it.char_count() <= 100
-pub data SavedEvent { id: EventId, event: Event }
+pub type EventId = Text where 1 <= it.size <= 100
+pub type Title = Text where 1 <= it.size <= 1024
+
+// The title is kept apart from the event, so that a replay doesn't copy it. A split's is for the
+// new task.
+pub data SavedEvent { id: EventId, event: Event, title: Title? = none }
 
 // The team, the event's time, and how many events the team had before it, which breaks ties. So a
 // team's rows are in the order that they're replayed in.
 pub type EventKey = (Text, Moment, Int)
 
-// Each is by team too. `placed` has the events that put a task in a column.
-pub data EventIndexes { id: store.Index<(Text, Text)>, placed: store.Index<(Text, Text)> }
+// Each is by team too. `placed` has the events that put a task in a column, and `titled` has those
+// that give it a title.
+pub data EventIndexes {
+  id: store.Index<(Text, Text)>,
+  placed: store.Index<(Text, Text)>,
+  titled: store.Index<(Text, Text)>,
+}
 
 pub EventIndexes is store.Indexes<EventKey, Private<SavedEvent>> {
   fn add_keys(edit self, key: EventKey, stored: Private<SavedEvent>) {
     @id.add_unique((key.0, stored.read_for_index(@id).id))
     if stored.read_for_index(@placed).event.placement() is some(placed) {
       @placed.add((key.0, placed.task))
+    }
+
+    saved = stored.read_for_index(@titled)
+    if saved.title is not none {
+      @titled.add((key.0, saved.event.placement()?.task else saved.event.task))
     }
   }
 }

@@ -3,9 +3,8 @@ import error
 import json { Json }
 import server/http { Request, SignedIn }
 import server/verbs { Verbs }
-import ./access
-import ./board { Board }
-import ./state { database }
+import ./access { Viewer }
+import ./state { database, State }
 import ./task { Stage, Task }
 
 pub fn add_routes(edit router: http.Router<Text>) {
@@ -32,10 +31,10 @@ pub data TaskResponse {
 
 pub TaskResponse is Json { writes_null = true }
 
-pub fn describe(board: Board, id: Str, task: Task) -> TaskResponse {
+pub fn describe(state: State, viewer: Viewer, id: Str, task: Task) -> TaskResponse {
   TaskResponse {
     id,
-    title: board.titles.get(id),
+    title: viewer.title(state, id),
     column: task.column,
     stage: task.stage,
     in_progress: task.is_in_progress(),
@@ -54,8 +53,9 @@ pub fn describe(board: Board, id: Str, task: Task) -> TaskResponse {
 fn show(caller: SignedIn<Text>, request: Request, team: Str, id: http.WithSlashes) -> TaskResponse {
   now = Clock.now()
   database.read(request, state => {
-    board = access.admit(state, caller, team, :see_figures).board(state, now)
-    describe(board, id.text, error.found(board.tasks.get(id.text)))
+    viewer = access.admit(state, caller, team, :see_figures)
+    board = viewer.board(state, now)
+    describe(state, viewer, id.text, error.found(board.tasks.get(id.text)))
   })
 }
 
@@ -68,14 +68,15 @@ data TasksResponse is Json { tasks: List<TaskResponse>, next: Text? }
 fn list(caller: SignedIn<Text>, request: Request, team: Str, wanted: Wanted) -> TasksResponse {
   now = Clock.now()
   database.read(request, state => {
-    board = access.admit(state, caller, team, :see_figures).board(state, now)
+    viewer = access.admit(state, caller, team, :see_figures)
+    board = viewer.board(state, now)
     var ids = List<Text>()
     for id, task in board.tasks {
       if id >= wanted.from and (wanted.stage is none or wanted.stage == task.stage) { ids.push(id) }
     }
 
     ids.sort()
-    tasks = ids.first_items(wanted.limit).map(id => describe(board, id, board.tasks[id]))
+    tasks = ids.first_items(wanted.limit).map(id => describe(state, viewer, id, board.tasks[id]))
     TasksResponse { tasks, next: ids.get(wanted.limit) }
   })
 }
