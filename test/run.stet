@@ -1,0 +1,103 @@
+// Fills a team of the built server to its limits, kills the server, and then asks for every figure.
+// It runs in an empty folder, with the program's path in PROGRAM and its address in URL.
+import exec
+import json { Json }
+import settings
+import time
+import web
+
+const max_events = 250_000
+const batch_size = 1000
+const max_columns = 200
+
+// Starts the server, and waits until it says that it's ready.
+fn start() -> exec.Child {
+  program = settings.program("PROGRAM") else panic("PROGRAM isn't set")
+  options = exec.Start { output: :pipe, error: :inherit, overrides: exec.any_environment() }
+  :started(server) = exec.start(program, options) else panic("the server didn't start")
+  if Exec.stream(server, :output)?.next() is none { panic("the server didn't start") }
+  server
+}
+
+fn longest_name(number: Int) -> Text { "{number}".pad_end(100, 'x') }
+
+// Even columns are active, and odd ones are done.
+fn columns() -> Text {
+  stages = Map.of(List.filled_by(max_columns, i => i), i => {
+    (longest_name(i), if i % 2 == 0 { "active" } else { "done" })
+  })
+
+  json.object().put("columns", stages).finish()
+}
+
+data Move { id: Text, at: Moment, task: Text, kind: Text = "move", column: Text, title: Text }
+Move is Json { kind as "type" }
+data Batch is Json { events: List<Move> }
+
+// Each event is a new task's. They're two minutes apart, and so cover most of the year before
+// `now`.
+fn batch(first: Int, now: Moment) -> Batch {
+  events = List.filled_by(batch_size, i => {
+    number = first + i
+    Move {
+      id: longest_name(number),
+      at: now - (max_events + batch_size - number) * 2m,
+      task: longest_name(number),
+      column: longest_name(number % max_columns),
+      title: "t".repeat(1024),
+    }
+  })
+
+  Batch { events }
+}
+
+fn check_figures(api: web.Client, team: Str, now: Moment) {
+  digest = api.get("/teams/{team}/digest").json()
+  if digest.at("in_progress").int() != max_events / 2 { panic("tasks are lost") }
+  if digest.at("old_tasks").item(0).at("id").text() != longest_name(0) {
+    panic("the oldest task isn't first")
+  }
+
+  if digest.at("old_tasks").items().count() != 1000 { panic("the digest isn't cut at 1,000") }
+
+  outlook = api.get("/teams/{team}/forecast").json()
+  if outlook.at("finish_by").at("p95").opt_text() is none { panic("there are no dates") }
+
+  // This leaves a day to spare, in case the script runs past midnight.
+  from = time.date(now - 364 * 24h)
+  days = api.get("/teams/{team}/history?from={from}").json().at("days").items().list()
+  if days.sum(day => day.at("finished").int()) != max_events / 2 { panic("finishes are lost") }
+
+  page = api.get("/teams/{team}/tasks?limit=1000").json()
+  if page.at("tasks").items().count() != 1000 { panic("the page isn't full") }
+
+  task = api.get("/teams/{team}/tasks/{longest_name(1)}").json()
+  if task.at("stage").text() != "done" { panic("the task isn't done") }
+}
+
+data Joined is Json { token: Text }
+data Team is Json { id: Text }
+data Receipt is Json { saved: Int }
+
+fn main() {
+  url = settings.url("URL") else panic("URL isn't set")
+  var api = web.Client { site: web.site(url), timeout: 60s }, server = start()
+  token = api.post_json<Joined>("/join", `{"name":"ann","password":"a long password"}`).token
+  api.auth = web.bearer_from_secret(copy token, url)
+  team = api.post_json<Team>("/teams", `{"name":"Red"}`).id
+  _ = api.request("/teams/{team}/columns", web.Request { method: "PUT", body: :json(columns()) })
+
+  now = Clock.now()
+  for first in 0..max_events by batch_size {
+    receipt = api.post_json<Receipt>("/teams/{team}/events", json.encode(batch(first, now)))
+    if receipt.saved != batch_size { panic("a batch wasn't saved") }
+  }
+
+  extra = web.Request { method: "POST", body: :json(json.encode(batch(max_events, now))) }
+  if api.send("/teams/{team}/events", extra).status() != 409 { panic("the quota let more in") }
+
+  _ = exec.stop(server, :kill, 0s)
+  server = start()
+  check_figures(api, team, now)
+  if exec.stop(server, :term, 30s) is not :exited(0) { panic("the server didn't stop cleanly") }
+}
