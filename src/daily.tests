@@ -38,3 +38,11 @@ test "days follow the team's clocks when they change" {
   found = days(stages, events, new_york, time.date(day(68)), time.date(day(70)), day(71))
   expect "{found[1].date}" == "2027-03-14" and found.map(each => each.finished) == [0, 1, 1]
 }
+
+test "a day that the zone skipped has no finishes" {
+  samoa = tzdata.load("Pacific/Apia") else panic("that's a zone")
+  first = Date { year: 2011, month: 12, day: 29 }
+  events = [moved(first.start_of_day() + 34h, "a", "Done")]
+  found = days(stages, events, samoa, first, first.with_day(31), day(0))
+  expect found.map(each => each.finished) == [0, 0, 1]
+}

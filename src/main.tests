@@ -244,6 +244,34 @@ test "of two moves at the same moment, the one that arrived last wins" with scen
   })
 }
 
+test "times that differ by a microsecond, or have an offset, keep their order" with scenarios {
+  with_server(() => {
+    team = new_team("ann")
+    list: List<Text> = [
+      `{"id":"1","at":"2027-02-01T09:00:00.000002999Z","task":"a","type":"move","column":"Done"}`,
+      `{"id":"2","at":"2027-02-01T11:00:00.000001+02:00","task":"a","type":"move","column":"Doing"}`,
+    ]
+
+    for one in list { expect team.post([one]).int_at("saved") == 1 }
+    kill()
+    start([])
+    expect team.post(list).int_at("repeated") == 2
+    expect team.lead.get("{team.path}/tasks/a").text_at("column") == "Done"
+  })
+}
+
+test "an event from a board whose clock is a little fast counts once its time comes"
+    with scenarios {
+  with_server(() => {
+    team = new_team("ann")
+    early = `{"id":"1","at":"2027-03-01T09:04:00Z","task":"a","type":"move","column":"Doing"}`
+    expect team.post([early]).status() == 200
+    expect team.lead.get("{team.path}/digest").int_at("in_progress") == 0
+    wait(5m)
+    expect team.lead.get("{team.path}/digest").int_at("in_progress") == 1
+  })
+}
+
 test "a task has its latest title, and a split's is for the new task" with scenarios {
   with_server(() => {
     team = new_team("ann")
