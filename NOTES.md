@@ -18,3 +18,35 @@
 5. The same history gives the same forecast. With too little history we get a reason, and no dates.
 6. What our board was told is saved stays saved, and sending it again doesn't count it twice.
 7. Only our team sees our figures, and only a lead changes the columns or who's in the team.
+
+## Other rules
+- Days and weeks are those of the team's time zone, which can't be changed. A week starts on Monday.
+- A week is whole if it has ended, and began no earlier than the team's first event. So a board
+  that begins by posting all its old done cards doesn't raise the pace.
+- A task that first appears in a done column, or goes there without being started, counts as
+  finished, but isn't used for the age limit.
+- Moving from one done column to another doesn't finish a task again.
+- The forecast covers every task that isn't done, including the backlog, and assumes that no more
+  arrive. Its dates are whole weeks from today.
+- The forecast is also declined when nothing is left, when the 95% date would be over 520 weeks
+  away, and while any task is in an unmapped column, since that might be a done column.
+- An event may name an unmapped column, which counts as waiting until it's mapped. Columns' names
+  and tasks' ids are compared exactly, including their case.
+- Events at the same moment take effect in the order that they arrived.
+- A block, an unblock, a split or a reopening gets 409 `unknown_task` unless its task was already on
+  the board at that time. The board can send it again after the task's first move.
+- A different event under an id that's been used gets 409 `id_reused`. A saved event can't be
+  withdrawn, so a wrong move is corrected by another move at the same moment.
+- An event's time is from the year 2000 to five minutes from now. One that's in the future counts
+  once its time comes.
+- Blocking a task that's done has no effect.
+- A split may name a task that's already on the board, which is then moved. A split's title is for
+  the new task, and a task has the latest title that it was given.
+- The digest is fetched, not sent. It lists the 1,000 oldest tasks, and counts all that are old.
+- Anyone may sign up, and a lead adds an account by its name without asking its owner. Another
+  team's routes get 404.
+- A board's key can only post events. It ends when the lead who made it is demoted or leaves.
+- Accounts and teams can't be deleted.
+- One person creates at most 20 teams. A team has at most 500 members, 100 keys and 250,000 events.
+  Its events name at most 200 columns, and so does its mapping.
+- An id or a column's name has up to 100 bytes, a title or a reason 1,024, and a batch 4 MiB.
