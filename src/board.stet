@@ -62,6 +62,8 @@ pub fn Board.new(stages: Stages) -> Board { Board { stages } }
 
 // Returns the board at `now`. The events have to be in time order, and later ones are left out.
 pub fn rebuild(stages: Stages, events: [Event], now: Moment) -> Board {
+  claim every _, task in result.tasks { task.as_of == now }
+
   var board = Board(stages)
   for event in events {
     if event.at > now { break }
@@ -125,6 +127,8 @@ fn Board.store(edit self, id: Str, take task: Task) {
 }
 
 fn Board.advance(edit self, now: Moment) {
+  claim every _, task in @tasks { task.as_of == now }
+
   for _, edit task in @tasks { task.advance(now) }
 }
 
