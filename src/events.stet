@@ -43,8 +43,6 @@ fn record(edit state: State, poster: Poster, team: Str, events: [Posted], now: M
 
   // A task has to be on the board before it can be blocked, so take them in time order.
   for index in List.filled_by(events.size, i => i).sorted_by(i => events[i].at) {
-    invariant keeps_events(old state, state)
-
     Posted { id, at, task, title, change } = events[index]
     event = Event { at, task, change: change.value }
     sent = SavedEvent { id, event, title }

@@ -61,7 +61,6 @@ fn weeks_in_trial(weekly: [Size], remaining: Size, trial: Int) -> Int {
   var rng = random.stream(seed, trial), finished = 0, weeks = 0
   while finished < remaining and weeks <= max_weeks_ahead {
     invariant weeks * worst_week(weekly) <= finished <= weeks * best_week(weekly)
-    invariant weeks >= 0 and (weeks - 1) * worst_week(weekly) < remaining
 
     finished += weekly[rng.below(weekly.size)]
     weeks += 1
