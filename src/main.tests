@@ -3,7 +3,7 @@ import json
 import tasks
 import server/access_test { Customer }
 import server/request_search
-import server/scenarios { Reply, TestClient, anonymous, as_user, kill, start, wait }
+import server/scenarios { Reply, TestClient, anonymous, as_user, kill, move_clock, start, wait }
 
 fn with_server(scenario: fn()) { scenarios.run(main, scenario) }
 
@@ -387,6 +387,135 @@ test "a forecast that's declined says why" with scenarios {
       == ("unmapped_columns", "A lead has to map these columns first: Shipped.")
     _ = team.post([move("2027-02-27T09", "someday", "Done")])
     expect team.why_declined() == ("nothing_left", "Every task is done.")
+  })
+}
+
+// Sets the clock to Thursday 2027-01-07, and makes a team with 120 cards in its backlog, one of
+// which has been there for a year.
+fn team_with_an_old_card(time_zone: Str = "UTC") -> TestTeam {
+  move_clock(-53 * 24h)
+  team = new_team("ann", time_zone)
+  cards = List.filled_by(120, i => {
+    move(if i == 0 { "2026-01-05T12" } else { "2026-12-16T12" }, "card {i}", "Backlog")
+  })
+
+  expect team.post(cards).int_at("saved") == 120
+  team
+}
+
+// Moves `count` new tasks straight to Done on each of these days of December 2026.
+fn TestTeam.finish_on(self, days: [Int], count: Size = 6) {
+  for number in days {
+    at = "2026-12-{number.zero_pad(2)}T12"
+    expect @post(List.filled_by(count, i => move(at, "{number}-{i}", "Done"))).status() == 200
+  }
+}
+
+// Returns the forecast, which the digest has to agree with.
+fn TestTeam.outlook(self) -> Reply {
+  outlook = @lead.get("{@path}/forecast")
+  expect @lead.get("{@path}/digest").json_at("forecast") == outlook.body
+  outlook
+}
+
+// Returns each past week's Monday, with how many tasks were finished in it.
+fn weeks_of(outlook: Reply) -> Text {
+  List
+    .filled_by(outlook.int_at("past_weeks.size"), i => {
+      "{outlook.text_at("past_weeks.{i}.monday")}: {outlook.int_at("past_weeks.{i}.finished")}"
+    })
+    .join(", ")
+}
+
+fn has_only_date(outlook: Reply, date: Str) -> Bool {
+  ["p50", "p85", "p95"].all(share => outlook.text_at("finish_by.{share}") == date)
+}
+
+const four_steady_weeks = "2026-12-07: 6, 2026-12-14: 6, 2026-12-21: 6, 2026-12-28: 6"
+
+test "an old card adds no weeks of history, and finishes that arrive late do" with scenarios {
+  with_server(() => {
+    team = team_with_an_old_card()
+    team.finish_on([17, 24, 31])
+    expect weeks_of(team.outlook()) == "2026-12-21: 6, 2026-12-28: 6"
+    expect team.why_declined().0 == "too_few_weeks"
+
+    team.finish_on([3, 10])
+    outlook = team.outlook()
+    expect weeks_of(outlook) == four_steady_weeks and has_only_date(outlook, "2027-05-27")
+  })
+}
+
+test "a week without a finish counts as zero, once a task has been finished" with scenarios {
+  with_server(() => {
+    team = team_with_an_old_card()
+    team.finish_on([17, 31, 3, 10])
+    outlook = team.outlook()
+    expect weeks_of(outlook) == "2026-12-07: 6, 2026-12-14: 6, 2026-12-21: 0, 2026-12-28: 6"
+    expect outlook.contains("finish_by")
+  })
+}
+
+test "reopening the first tasks that were finished takes no weeks away" with scenarios {
+  with_server(() => {
+    team = team_with_an_old_card()
+    team.finish_on([17, 24, 31, 3, 10])
+    doing = ("column", "Doing")
+    _ = team.post(List.filled_by(6, i => event("2027-01-05T12", "reopen", "3-{i}", [doing])))
+    outlook = team.outlook()
+    expect weeks_of(outlook) == four_steady_weeks
+    expect outlook.int_at("remaining") == 126 and has_only_date(outlook, "2027-06-03")
+  })
+}
+
+test "done cards that a team imports as it joins don't raise its pace" with scenarios {
+  with_server(() => {
+    team = team_with_an_old_card()
+    team.finish_on([17, 24, 31, 3, 10])
+    without_import = team.outlook()
+    team.finish_on([2], 200)
+    outlook = team.outlook()
+    expect weeks_of(outlook) == four_steady_weeks and outlook.body == without_import.body
+  })
+}
+
+test "the first finish's week is whole only if that was its first moment in the team's zone"
+    with scenarios {
+  with_server(() => {
+    team = team_with_an_old_card("Europe/Berlin")
+    team.finish_on([10, 17, 24, 31])
+    at_midnight = move("2026-12-06T23", "first", "Done")
+    if each(true, false) {
+      _ = team.post([at_midnight])
+      outlook = team.outlook()
+      expect weeks_of(outlook) == "2026-12-07: 7, 2026-12-14: 6, 2026-12-21: 6, 2026-12-28: 6"
+      expect outlook.contains("finish_by")
+    } else {
+      expect team.post([at_midnight.replace(":00:00Z", ":00:01Z")]).int_at("saved") == 1
+      expect weeks_of(team.outlook()) == "2026-12-14: 6, 2026-12-21: 6, 2026-12-28: 6"
+      expect team.why_declined().0 == "too_few_weeks"
+    }
+  })
+}
+
+test "a team that has never finished a task has no past weeks" with scenarios {
+  with_server(() => {
+    team = team_with_an_old_card()
+    expect team.outlook().json_at("past_weeks") == "[]"
+    expect team.why_declined().0 == "too_few_weeks"
+  })
+}
+
+test "a new mapping can move the first finish either way" with scenarios {
+  with_server(() => {
+    team = team_with_an_old_card()
+    team.finish_on([17, 24, 31])
+    _ = team.post([move("2026-12-10T12", "a", "Review"), move("2026-12-11T12", "a", "Doing")])
+    path = "{team.path}/columns"
+    _ = team.lead.put(path, usual_columns.replace(`"Review":"waiting"`, `"Review":"done"`))
+    expect weeks_of(team.outlook()) == "2026-12-14: 6, 2026-12-21: 6, 2026-12-28: 6"
+    _ = team.lead.put(path, usual_columns)
+    expect weeks_of(team.outlook()) == "2026-12-21: 6, 2026-12-28: 6"
   })
 }
 
