@@ -5,7 +5,10 @@ import zone { Zone }
 import ./board
 import ./daily
 import ./event { Event }
+import ./pace
 import ./sample { blocked, day, moved, reopened, split, stages, unblocked }
+
+const hours_in_week = 7 * 24
 
 // There are few of each, so that random steps often meet. "QA" isn't mapped.
 type Name = a | b | c
@@ -32,9 +35,16 @@ data Card {
   waiting: Int = 0,
 }
 
-data Model { hour: Int = 0, cards: Map<Text, Card> = Map(), nights: List<List<Card>> = [] }
+data Model {
+  hour: Int = 0,
+  cards: Map<Text, Card> = Map(),
+  nights: List<List<Card>> = [],
+  has_had_a_finish: Bool = false,
+  whole_weeks: List<Int> = [],  // by number, including this one if it will be whole when it ends
+}
 
 fn Model.tick(edit self) {
+  if @hour % hours_in_week == 0 and @has_had_a_finish { @whole_weeks.push(@hour / hours_in_week) }
   for _, edit card in @cards {
     if card.place.is_done {
       card.hours_in_done += 1
@@ -54,6 +64,7 @@ fn Model.put(edit self, id: Str, place: Place) {
   card.place = place
   if place.is_active { card.is_started = true }
   if place.is_done { card.is_blocked = false } else { card.hours_in_done = 0 }
+  if place.is_done { @has_had_a_finish = true }
 }
 
 // Returns the step's event, or none if the server would refuse it.
@@ -122,5 +133,27 @@ test "tasks and daily counts agree with an hour-by-hour model" (steps: List<Step
     expect days[i].finished == model.cards.count(
       (_, card) => card.place.is_done and (model.hour - card.hours_in_done) / 24 == i
     )
+  }
+}
+
+type IdleDays = Int where 0 <= it <= 21
+
+test "the forecast's weeks agree with the model after each step" (steps: List<(Step, IdleDays)>) {
+  var model = Model {}, events = List<Event>()
+  for (step, idle_days) in steps {
+    if model.take_step(step) is some(event) { events.push(event) }
+    for _ in 0..24 * idle_days { model.tick() }
+
+    ended = model.whole_weeks.filter(week => week < model.hour / hours_in_week)
+    expected = ended.last_items(12).map(week => pace.Week {
+      monday: time.date(day(7 * week)),
+      finished: model.cards.count((_, card) => {
+        card.place.is_done and (model.hour - card.hours_in_done) / hours_in_week == week
+      }),
+    })
+
+    now = day(0) + model.hour * 1h
+    rebuilt = board.rebuild(stages, events, now)
+    expect pace.past_weeks(rebuilt, Zone.new_utc(), time.date(now)) == expected
   }
 }

@@ -31,3 +31,23 @@ test "a reopened task adds to one week's pace, and to none while it's open" {
   expect weekly_on(events, 14) == [0, 0]
   expect weekly_on(events, 21) == [0, 0, 1]
 }
+
+type PastDay = Int where 0 <= it <= 120
+type OpenColumn = Int where 0 <= it <= 2
+
+test "cards that have never been done don't change the weeks, whatever their dates" (
+  finishes: List<PastDay>,
+  open_moves: List<(PastDay, OpenColumn)>,
+) {
+  var events = List<Event>()
+  for i, number in finishes { events.push(moved(day(number), "done {i}", "Done")) }
+  events.sort_by(event => event.at)
+  without_them = weekly_on(events, 120)
+
+  for i, (number, column) in open_moves {
+    events.push(moved(day(number), "open {i % 3}", ["Backlog", "Doing", "QA"][column]))
+  }
+
+  events.sort_by(event => event.at)
+  expect weekly_on(events, 120) == without_them
+}
