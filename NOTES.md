@@ -7,6 +7,9 @@
   again. So a reopening lowers the pace of the week in which the task was first finished.
 - **What about canceled tasks?** The spec has only waiting, active and done. A "Won't do" column
   that's mapped to done counts toward the pace, and one that's mapped to waiting counts as work left.
+- **Should a corrected move into done still start the forecast's weeks?** Here it does, even if
+  another move undoes it at the same moment, since the task entered a done column. So one wrong old
+  finish adds weeks of zeros, until they're no longer among the last 12.
 
 ## Rules that must always hold
 1. Every task is in exactly one column at any moment, so a day's counts add up to the tasks on the
@@ -18,11 +21,10 @@
 5. The same history gives the same forecast. With too little history we get a reason, and no dates.
 6. What our board was told is saved stays saved, and sending it again doesn't count it twice.
 7. Only our team sees our figures, and only a lead changes the columns or who's in the team.
+8. The date of a card that has never been done doesn't change which weeks our forecast draws from.
 
 ## Other rules
 - Days and weeks are those of the team's time zone, which can't be changed. A week starts on Monday.
-- A week is whole if it has ended, and began no earlier than the team's first event. So a board
-  that begins by posting all its old done cards doesn't raise the pace.
 - A task that first appears in a done column, or goes there without being started, counts as
   finished, but isn't used for the age limit.
 - Moving from one done column to another doesn't finish a task again.

@@ -326,9 +326,13 @@ test "history is by the team's own days, and covers up to a year that has passed
   })
 }
 
-// Finishes three tasks in each week of February, each of which takes two days.
+// Finishes three tasks in each week of February, each of which takes two days. A finish in January
+// makes the first of those weeks whole.
 fn TestTeam.work_through_february(self) {
-  var list: List<Text> = [move("2027-01-29T09", "someday", "Backlog")]
+  var list: List<Text> = [
+    move("2027-01-29T09", "someday", "Backlog"),
+    move("2027-01-29T09", "first", "Done"),
+  ]
   for week in 0..4 {
     for i in 0..3 {
       list.push(move("2027-02-{(1 + 7 * week).zero_pad(2)}T09", "{week}-{i}", "Doing"))
@@ -371,9 +375,13 @@ test "a forecast that's declined says why" with scenarios {
     team = new_team("ann")
     _ = team.post([move("2027-02-10T09", "a", "Done")])
     expect team.why_declined()
-      == ("too_few_weeks", "A forecast needs 4 whole weeks of history, and the team has 2.")
+      == (
+        "too_few_weeks",
+        "A forecast needs 4 whole weeks of history, and the team has 2. "
+          + "Weeks are counted from the team's first finished task.",
+      )
 
-    _ = team.post([move("2027-01-20T09", "a", "Doing")])
+    _ = team.post([move("2027-01-20T09", "b", "Done")])
     expect team.why_declined()
       == (
         "too_few_finished",

@@ -68,7 +68,8 @@ fn explain(reason: Obstacle, board: Board, weekly: [Size]) -> Text {
     :unmapped_columns =>
       "A lead has to map these columns first: {board.unmapped_columns().join(", ")}."
     :too_few_weeks =>
-      "A forecast needs {min_weeks} whole weeks of history, and the team has {weekly.size}."
+      "A forecast needs {min_weeks} whole weeks of history, and the team has {weekly.size}. "
+        + "Weeks are counted from the team's first finished task."
     :too_few_finished => "A forecast needs {min_finished} finished tasks, and the last {weekly.size} whole weeks have {weekly.sum()}."
     :nothing_left => "Every task is done."
     :too_far_off => "At the team's recent pace, this could take over {max_weeks_ahead} weeks."

@@ -7,15 +7,16 @@ const max_past_weeks = 12
 
 pub data Week { monday: Date, finished: Size }
 
-// Returns the latest whole weeks, oldest first. This week and the one that the board's history
-// began in are only partly known, so they would misstate the pace.
+// Returns the latest whole weeks, oldest first: those that have ended, and began no earlier than
+// the team's first finish. Before that, a week without a finish may just not have been reported.
 pub fn past_weeks(board: Board, team_zone: Zone, today: Date) -> List<Week> {
-  began = board.tasks.values().map(task => task.appeared_at).min() else return []
+  first_finish =
+    board.tasks.values().filter_map(task => task.first_finished_at).min() else return []
   first = today.monday().plus_days(-7 * max_past_weeks) else panic("today is after the year 0")
   edges = period_edges(team_zone, first, max_past_weeks, 7)
   var weeks = List<Week>()
   for i, finished in finished_between(board, edges) {
-    if edges[i] >= began {
+    if edges[i] >= first_finish {
       weeks.push(Week { monday: team_zone.to_local(edges[i]).date, finished })
     }
   }

@@ -32,6 +32,11 @@ test "a reopened task adds to one week's pace, and to none while it's open" {
   expect weekly_on(events, 21) == [0, 0, 1]
 }
 
+test "a finish starts the weeks even if it's undone at the same moment" {
+  events = [moved(day(0), "a", "Done"), moved(day(0), "a", "Backlog")]
+  expect weekly_on(events, 14) == [0, 0]
+}
+
 type PastDay = Int where 0 <= it <= 120
 type OpenColumn = Int where 0 <= it <= 2
 

@@ -15,6 +15,7 @@ pub type Task {
   pub readonly as_of: Moment,
   pub readonly is_started: Bool,
   pub readonly finished_at: Moment?,
+  pub readonly first_finished_at: Moment?,  // A reopening doesn't undo this one.
   pub readonly blocked_by: Text? = none,
   pub readonly reopenings: Int = 0,
   pub readonly age: Duration = 0s,
@@ -38,13 +39,15 @@ pub type Task {
   claim every method { @age >= old @age and (@is_started or not old @is_started) }
 
 pub fn Task.new(column: Str, stage: Stage, at: Moment) -> Task {
+  finished_at: Moment? = if stage is :done { at } else { none }
   Task {
     column,
     stage,
     appeared_at: at,
     as_of: at,
     is_started: stage is :active,
-    finished_at: if stage is :done { at } else { none },
+    finished_at,
+    first_finished_at: finished_at,
   }
 }
 
@@ -92,6 +95,7 @@ pub fn Task.move_to(edit self, column: Str, stage: Stage) {
   was_done = @stage is :done
   if stage is :done {
     if not was_done { @finished_at = @as_of }
+    if @first_finished_at is none { @first_finished_at = @as_of }
     @blocked_by = none
   } else if was_done {
     @finished_at = none
