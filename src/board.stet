@@ -81,6 +81,20 @@ pub fn Board.apply(edit self, event: Event) {
     event.placement()?.task == id or @tasks.get(id)?.column == (old @tasks).get(id)?.column
   }
 
+  // A task's first finish is the first event that puts it in a done column, and it never changes.
+  claim every id: Text {
+    @tasks.get(id)?.first_finished_at
+      == if (old @tasks).get(id)?.first_finished_at is some(at) {
+        some(at)
+      } else if event.placement() is some(to)
+          and to.task == id
+          and @stages.get(to.column) is some(:done) {
+            some(event.at)
+          } else {
+            none
+          }
+  }
+
   match event.change {
     :move(to) | :reopen(to) => @store(event.task, @moved(event.task, to.column, event.at))
     :block(block) => {

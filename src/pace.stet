@@ -10,18 +10,31 @@ pub data Week { monday: Date, finished: Size }
 // Returns the latest whole weeks, oldest first: those that have ended, and began no earlier than
 // the team's first finish. Before that, a week without a finish may just not have been reported.
 pub fn past_weeks(board: Board, team_zone: Zone, today: Date) -> List<Week> {
+  // Of the last twelve weeks, it has as many as began once some task had been done.
+  claim if today.monday().plus_days(-7 * 12) is some(monday) {
+    if period_edges(team_zone, monday, 12, 7) returns starts {
+      result.size == starts[..12].count(start => had_finished_by(board, start))
+    }
+  }
+
   first_finish =
     board.tasks.values().filter_map(task => task.first_finished_at).min() else return []
   first = today.monday().plus_days(-7 * max_past_weeks) else panic("today is after the year 0")
   edges = period_edges(team_zone, first, max_past_weeks, 7)
   var weeks = List<Week>()
   for i, finished in finished_between(board, edges) {
+    invariant weeks.size == edges[..i].count(start => had_finished_by(board, start))
+
     if edges[i] >= first_finish {
       weeks.push(Week { monday: team_zone.to_local(edges[i]).date, finished })
     }
   }
 
   weeks
+}
+
+spec fn had_finished_by(board: Board, moment: Moment) -> Bool {
+  board.tasks.values().any(task => task.first_finished_at is some(at) and at <= moment)
 }
 
 // Returns when each of `count` periods of `days` days begins in the zone, and when the last ends.
