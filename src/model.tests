@@ -27,12 +27,15 @@ data Step { hours_later: Gap, task: Name, action: Action }
 
 data Card {
   place: Place,
+  first_hour: Int,
   is_started: Bool = false,
   is_blocked: Bool = false,
   hours_in_done: Int = 0,  // since it last came from a column that isn't done
   age: Int = 0,
   working: Int = 0,
   waiting: Int = 0,
+  blocked: Int = 0,
+  reopenings: Int = 0,
 }
 
 data Model {
@@ -43,6 +46,8 @@ data Model {
   whole_weeks: List<Int> = [],  // by number, including this one if it will be whole when it ends
 }
 
+fn Model.now(self) -> Moment { day(0) + @hour * 1h }
+
 fn Model.tick(edit self) {
   if @hour % hours_in_week == 0 and @has_had_a_finish { @whole_weeks.push(@hour / hours_in_week) }
   for _, edit card in @cards {
@@ -52,6 +57,7 @@ fn Model.tick(edit self) {
     }
 
     if card.is_started { card.age += 1 }
+    if card.is_blocked { card.blocked += 1 }
     if card.place.is_active and not card.is_blocked { card.working += 1 } else { card.waiting += 1 }
   }
 
@@ -60,7 +66,8 @@ fn Model.tick(edit self) {
 }
 
 fn Model.put(edit self, id: Str, place: Place) {
-  edit card = @cards.get_or_insert(id, Card { place })
+  edit card = @cards.get_or_insert(id, Card { place, first_hour: @hour })
+  if card.place.is_done and not place.is_done { card.reopenings += 1 }
   card.place = place
   if place.is_active { card.is_started = true }
   if place.is_done { card.is_blocked = false } else { card.hours_in_done = 0 }
@@ -70,7 +77,7 @@ fn Model.put(edit self, id: Str, place: Place) {
 // Returns the step's event, or none if the server would refuse it.
 fn Model.take_step(edit self, step: Step) -> Event? {
   for _ in 0..step.hours_later { @tick() }
-  (at, id) = (day(0) + @hour * 1h, step.task.name)
+  (at, id) = (@now(), step.task.name)
   if step.action is not :move(_) and not @cards.has(id) { return none }
   match step.action {
     :move(place) | :reopen(place) => {
@@ -101,21 +108,29 @@ fn Model.take_step(edit self, step: Step) -> Event? {
   }
 }
 
+fn Model.expect_same_tasks(self, events: [Event]) {
+  tasks = board.rebuild(stages, events, @now()).tasks
+  expect tasks.size == @cards.size
+  for id, card in @cards {
+    task = tasks[id]
+    expect task.column == card.place.column and task.age == card.age * 1h
+    expect task.working_time == card.working * 1h and task.waiting_time == card.waiting * 1h
+    expect task.blocked_time == card.blocked * 1h and task.reopenings == card.reopenings
+    expect (task.blocked_by is not none) == card.is_blocked
+    expect task.appeared_at == day(0) + card.first_hour * 1h
+    expect task.finished_at
+      == if card.place.is_done { some(@now() - card.hours_in_done * 1h) } else { none }
+  }
+}
+
 test "tasks and daily counts agree with an hour-by-hour model" (steps: List<Step>) {
   var model = Model {}, events = List<Event>()
   for step in steps {
     if model.take_step(step) is some(event) { events.push(event) }
+    model.expect_same_tasks(events)
   }
 
-  now = day(0) + model.hour * 1h
-  tasks = board.rebuild(stages, events, now).tasks
-  expect tasks.size == model.cards.size
-  for id, card in model.cards {
-    task = tasks[id]
-    expect task.column == card.place.column and task.age == card.age * 1h
-    expect task.working_time == card.working * 1h and task.waiting_time == card.waiting * 1h
-  }
-
+  now = model.now()
   days = daily.days(stages, events, Zone.new_utc(), time.date(day(0)), time.date(now), now)
   nights = model.nights + [model.cards.values()]
   expect days.size == nights.size
@@ -152,7 +167,7 @@ test "the forecast's weeks agree with the model after each step" (steps: List<(S
       }),
     })
 
-    now = day(0) + model.hour * 1h
+    now = model.now()
     rebuilt = board.rebuild(stages, events, now)
     expect pace.past_weeks(rebuilt, Zone.new_utc(), time.date(now)) == expected
   }
