@@ -1,7 +1,7 @@
 // A team's board, rebuilt by replaying its events in time order. No figure is stored, so a late
 // event or a new mapping of the columns corrects all of them, including the past.
 import ./event { Event }
-import ./task { Stage, Task }
+import ./task { age_at, Stage, Task }
 
 // The lead's mapping of columns to stages.
 pub type Stages = Map<Text, Stage>
@@ -94,6 +94,39 @@ pub fn Board.apply(edit self, event: Event) {
             none
           }
   }
+
+  // It changes one task, which for a split is the new one. The claims below are about that task.
+  spec changed = if event.change is :split(split) { split.new_task } else { event.task }
+  spec was = (old @tasks).get(changed)
+  spec parent = if event.change is :split(_) { (old @tasks).get(event.task) } else { none }
+  claim @tasks.has(changed) and @tasks[changed].as_of == event.at
+  claim every id: Text {
+    id == changed or identical(@tasks.get(id), (old @tasks).get(id))
+  }
+
+  // A split passes on its parent's age, and no other event changes an age.
+  claim @tasks[changed].age.micros() == max(age_at(was, event.at), age_at(parent, event.at))
+  claim @tasks[changed].is_started
+    == (@tasks[changed].stage is :active or was?.is_started == true or parent?.is_started == true)
+
+  // A block takes effect, with its reason, and lasts until the task is unblocked or done.
+  claim @tasks[changed].blocked_by
+    == if @tasks[changed].stage is :done or event.change is :unblock {
+      none
+    } else if event.change is :block(block) {
+      some(block.reason)
+    } else {
+      was?.blocked_by
+    }
+
+  // A task finishes when it comes into done, and each time that it leaves is one reopening.
+  claim if @tasks[changed].stage is :done {
+    @tasks[changed].finished_at == (was?.finished_at else event.at)
+  }
+
+  claim @tasks[changed].reopenings
+    == (was?.reopenings else 0)
+      + Int(was?.stage is some(:done) and @tasks[changed].stage is not :done)
 
   match event.change {
     :move(to) | :reopen(to) => @store(event.task, @moved(event.task, to.column, event.at))

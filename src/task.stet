@@ -34,6 +34,9 @@ pub type Task {
   claim if @stage is :done { @blocked_by is none }
   claim if @stage is :active { @is_started }
 
+  // It's no older than the earliest Moment, so adding to its age can't overflow.
+  claim @age.micros() <= @as_of.micros() + (1 << 59)
+
   // It never gets younger.
   claim @age >= @working_time
   claim every method { @age >= old @age and (@is_started or not old @is_started) }
@@ -54,6 +57,13 @@ pub fn Task.new(column: Str, stage: Stage, at: Moment) -> Task {
 // A task that has moved back to a waiting column is still work in progress.
 pub fn Task.is_in_progress(self) -> Bool { @is_started and @stage is not :done }
 
+// The age that a task has at `moment` if nothing happens to it first, in microseconds.
+pub spec fn age_at(task: Task?, moment: Moment) -> Int {
+  known = task else return 0
+  is_aging = known.is_started and known.stage is not :done
+  known.age.micros() + if is_aging { (moment - known.as_of).micros() } else { 0 }
+}
+
 // Lets the time up to `now` pass.
 pub fn Task.advance(edit self, now: Moment) {
   require now >= @as_of
@@ -69,6 +79,8 @@ pub fn Task.advance(edit self, now: Moment) {
     }
 
   claim @done_time == if @stage is :done { old @done_time + passed } else { old @done_time }
+  claim @blocked_time
+    == if @blocked_by is not none { old @blocked_time + passed } else { old @blocked_time }
 
   elapsed = now - @as_of
   match (@stage, @blocked_by) {
@@ -117,6 +129,8 @@ pub fn Task.unblock(edit self) { @blocked_by = none }
 // Takes on the age of the task that this one was split from, so that a split can't hide old work.
 // The time that was already spent stays with the parent.
 pub fn Task.inherit_age(edit self, parent: Task) {
+  proved require parent.as_of == @as_of
+
   claim @age == max(old @age, parent.age)
   claim @is_started == (old @is_started or parent.is_started)
 
