@@ -10,6 +10,9 @@
    board.
 2. A task never gets younger. Moving it backward, blocking, splitting or reopening it doesn't reset
    its age. Its age starts when it first enters an active column, and pauses while it's done.
+   This is about one history under one mapping. A new mapping, or an event that's dated no later
+   than our last read, corrects the past, so the next read may show a lower age. So may a server
+   whose clock is set back.
 3. A reopened task counts as finished only once: at its latest finish, and not while it's open.
 4. None of a task's time is lost or counted twice: it's working, waiting or done.
 5. The same history gives the same forecast. With too little history we get a reason, and no dates.

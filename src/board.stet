@@ -1,6 +1,7 @@
 // A team's board, rebuilt by replaying its events in time order. No figure is stored, so a late
 // event or a new mapping of the columns corrects all of them, including the past.
 import ./event { Event }
+import ./lifeline { after_waiting, Life, life_at, up_to }
 import ./task { age_at, Stage, Task }
 
 // The lead's mapping of columns to stages.
@@ -64,14 +65,68 @@ pub fn Board.new(stages: Stages) -> Board { Board { stages } }
 pub fn rebuild(stages: Stages, events: [Event], now: Moment) -> Board {
   claim every _, task in result.tasks { task.as_of == now }
 
+  // It has just the tasks that the history gives it, each with the right column and age.
+  claim every id: Text {
+    life_of(result.tasks.get(id), now) == life_at(stages, up_to(events, now), id, now)
+  }
+
   var board = Board(stages)
-  for event in events {
+  for i, event in events {
+    invariant identical(board.stages, stages)
+    invariant every earlier in events[..i] { earlier.at <= now }
+    invariant every id: Text {
+      every moment: Moment {
+        life_of(board.tasks.get(id), moment) == life_at(stages, events[..i], id, moment)
+      }
+    }
+
     if event.at > now { break }
     board.apply(event)
   }
 
   board.advance(now)
   board
+}
+
+// A task is still there at a later read, and no younger, unless the mapping has changed or an event
+// has arrived late. `events` is the history at the first read, and `later_events` at the second.
+pub proof fn no_task_gets_younger(
+  stages: Stages,
+  events: [Event],
+  now: Moment,
+  later_events: [Event],
+  later: Moment,
+  id: Str,
+) {
+  require now <= later and identical(up_to(later_events, now), up_to(events, now))
+  require every i in 1..later_events.size { later_events[i - 1].at <= later_events[i].at }
+
+  claim if rebuild(stages, events, now) returns first {
+    if rebuild(stages, later_events, later) returns second {
+      if first.tasks.get(id) is some(was) {
+        second.tasks.get(id) is some(task) and task.age >= was.age
+      }
+    }
+  }
+
+  lifeline.age_only_grows(
+    stages,
+    up_to(later_events, later),
+    up_to(events, now).size,
+    id,
+    now,
+    later,
+  )
+}
+
+spec fn life_of(task: Task?, moment: Moment) -> Life? {
+  known = task else return none
+  Life {
+    column: known.column,
+    stage: known.stage,
+    is_started: known.is_started,
+    age: age_at(task, moment),
+  }
 }
 
 pub fn Board.apply(edit self, event: Event) {
@@ -175,6 +230,9 @@ fn Board.store(edit self, id: Str, take task: Task) {
 
 fn Board.advance(edit self, now: Moment) {
   claim every _, task in @tasks { task.as_of == now }
+  claim every id: Text {
+    life_of(@tasks.get(id), now) == life_of((old @tasks).get(id), now)
+  }
 
   for _, edit task in @tasks { task.advance(now) }
 }

@@ -233,6 +233,25 @@ test "late events and a new mapping correct a task's figures, which outlast a cr
   })
 }
 
+fn TestTeam.days_old(self, task: Str) -> Int {
+  @lead.get("{@path}/tasks/{task}").int_at("age_seconds") / 86_400
+}
+
+test "a late event or a new mapping can lower an age, since it corrects the past" with scenarios {
+  with_server(() => {
+    team = new_team("ann")
+    _ = team.post([move("2027-02-01T09", "a", "Doing"), move("2027-02-21T09", "a", "Review")])
+    expect team.days_old("a") == 28
+
+    // It turns out to have been done for ten of those days.
+    _ = team.post([move("2027-02-11T09", "a", "Done")])
+    expect team.days_old("a") == 18
+
+    _ = team.lead.put("{team.path}/columns", `{"columns":{"Review":"active","Done":"done"}}`)
+    expect team.days_old("a") == 8
+  })
+}
+
 test "of two moves at the same moment, the one that arrived last wins" with scenarios {
   with_server(() => {
     team = new_team("ann")
