@@ -19,6 +19,8 @@
 6. What our board was told is saved stays saved, and sending it again doesn't count it twice.
 7. Only our team sees our figures, and only a lead changes the columns or who's in the team.
 8. The date of a card that has never been done doesn't change which weeks our forecast draws from.
+9. No saved event can break our figures: each is replayed at its own time, and one that isn't a move
+   comes after an event that put its task on the board.
 
 ## Other rules
 - Days and weeks are those of the team's time zone, which can't be changed. A week starts on Monday.

@@ -61,6 +61,14 @@ pub type Board {
 
 pub fn Board.new(stages: Stages) -> Board { Board { stages } }
 
+// Whether the events are in time order, and each is a move or follows one that placed its task.
+pub spec fn can_replay(events: [Event]) -> Bool {
+  (every i in 1..events.size { events[i - 1].at <= events[i].at }) and every i, event in events {
+    event.change is :move(_)
+      or any earlier in events[..i] { earlier.placement()?.task == event.task }
+  }
+}
+
 // Returns the board at `now`. The events have to be in time order, and later ones are left out.
 pub fn rebuild(stages: Stages, events: [Event], now: Moment) -> Board {
   claim every _, task in result.tasks { task.as_of == now }
@@ -70,8 +78,26 @@ pub fn rebuild(stages: Stages, events: [Event], now: Moment) -> Board {
     life_of(result.tasks.get(id), now) == life_at(stages, up_to(events, now), id, now)
   }
 
+  // The replay of a history that can be saved never meets a missing task, or goes back in time.
+  claim before Board.task_at(board, id, at) {
+    if can_replay(events) { board.tasks.get(id) is some(task) and task.as_of <= at }
+  }
+
+  claim before Board.advance(board, _) {
+    every _, task in board.tasks { task.as_of <= now }
+  }
+
   var board = Board(stages)
   for i, event in events {
+    invariant every earlier in events[..i] {
+      if earlier.placement() is some(placed) { board.tasks.has(placed.task) }
+    }
+
+    invariant every _, task in board.tasks { i > 0 and task.as_of <= now }
+    invariant if can_replay(events) {
+      every _, task in board.tasks { i > 0 and task.as_of <= events[i - 1].at }
+    }
+
     invariant identical(board.stages, stages)
     invariant every earlier in events[..i] { earlier.at <= now }
     invariant every id: Text {

@@ -36,6 +36,7 @@ fn post(caller: SignedIn<Text>, request: Request, team: Str, batch: Batch) -> Re
 
 fn record(edit state: State, poster: Poster, team: Str, events: [Posted], now: Moment) -> Receipt {
   claim keeps_events(old state, state)
+  claim adds_in_place(old state, state, team)
   claim if succeeds { result.saved + result.repeated == events.size }
 
   stages = poster.stages(state)
@@ -43,6 +44,9 @@ fn record(edit state: State, poster: Poster, team: Str, events: [Posted], now: M
 
   // A task has to be on the board before it can be blocked, so take them in time order.
   for index in List.filled_by(events.size, i => i).sorted_by(i => events[i].at) {
+    invariant keeps_events(old state, state)
+    invariant adds_in_place(old state, state, team)
+
     Posted { id, at, task, title, change } = events[index]
     event = Event { at, task, change: change.value }
     sent = SavedEvent { id, event, title }
@@ -52,8 +56,9 @@ fn record(edit state: State, poster: Poster, team: Str, events: [Posted], now: M
       continue
     }
 
-    if refusal(state, team, stages, event, now) is some(why) { fail refusal_error(why, index) }
-    save(edit state, team, sent)
+    key: EventKey = (copy team, at, state.events.count_under(team))
+    if refusal(state, key, stages, event, now) is some(why) { fail refusal_error(why, index) }
+    save(edit state, key, sent)
     receipt.saved += 1
   }
 
@@ -63,6 +68,14 @@ fn record(edit state: State, poster: Poster, team: Str, events: [Posted], now: M
 spec fn keeps_events(before: State, after: State) -> Bool {
   every key: EventKey {
     if before.events.row(key) is some(row) { identical(after.events.row(key), some(row)) }
+  }
+}
+
+spec fn adds_in_place(before: State, after: State, team: Str) -> Bool {
+  every key: EventKey {
+    if before.events.row(key) is none and after.events.row(key) is not none {
+      key.0 == team and after.is_in_place(key)
+    }
   }
 }
 
@@ -82,7 +95,13 @@ fn refusal_error(why: Refusal, index: Int) -> error.Error {
 
 // Events may come late and in any order, so this asks nothing about where a task is. It only has to
 // be on the board, which no later event can undo.
-fn refusal(state: State, team: Str, stages: board.Stages, event: Event, now: Moment) -> Refusal? {
+fn refusal(
+  state: State,
+  key: EventKey,
+  stages: board.Stages,
+  event: Event,
+  now: Moment,
+) -> Refusal? {
   if event.at < earliest_time { return :too_early }
   if event.at > now + max_clock_skew { return :in_the_future }
   match event.change {
@@ -92,14 +111,30 @@ fn refusal(state: State, team: Str, stages: board.Stages, event: Event, now: Mom
     :block(_) | :unblock => {}
   }
 
-  if state.is_on_board(team, event.task, event.at) { none } else { :unknown_task }
+  if state.is_on_board(event.task, key) { none } else { :unknown_task }
 }
 
-fn save(edit state: State, team: Str, take saved: SavedEvent) {
+fn save(edit state: State, key: EventKey, take saved: SavedEvent) {
+  proved require saved.event.at == key.1
+  proved require saved.event.change is :move(_) or state.was_placed(saved.event.task, key)
+
+  claim (old state).events.row(key) is none
+    and state.events.differs_only_at((old state).events, key)
+  claim state.event_at(key) == some(old saved) and state.is_in_place(key)
+  claim every other: EventKey {
+    if (old state).is_in_place(other) { state.is_in_place(other) }
+  }
+
+  spec before = state
+  team = key.0
   if saved.event.placement() is some(placed) and not state.columns.has((team, placed.column)) {
     state.columns.insert((team, placed.column), saved.event.at)
   }
 
-  key = (copy team, saved.event.at, state.events.count_under(team))
   state.events.insert(key, Private(team, saved))
+  prove every task: Text {
+    every other: EventKey {
+      if before.was_placed(task, other) { state.was_placed(task, other) }
+    }
+  }
 }

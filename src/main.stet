@@ -22,8 +22,9 @@ import ./state { database }
 import ./task_list
 import ./teams
 
-// A team's rows can only be read for someone who is in that team, or has its board's key.
-claim never uses private_rows.read_as except [access.admit, access.admit_poster]
+// A team's rows can only be read for someone who is in that team, or has its board's key. The
+// rules read the rows that a change saves, and show them to nobody.
+claim never uses private_rows.read_as except [access.admit, access.admit_poster, state.State.rules]
 
 fn add_routes(edit router: http.Router<Text>) {
   accounts.add_routes(edit router)

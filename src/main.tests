@@ -143,6 +143,19 @@ test "a bad event is named, and nothing in its batch is saved" with scenarios {
   })
 }
 
+test "a task has to be on this team's board, and a tie goes by the order of arrival"
+    with scenarios {
+  with_server(() => {
+    (team, other) = (new_team("ann"), new_team("cy"))
+    (first, block) = (move("2027-02-01T09", "a", "Doing"), event("2027-02-01T09", "block", "a"))
+    expect other.post([first]).status() == 200
+    expect team.post([block]).text_at("error") == "unknown_task"
+    expect team.post([block, first]).text_at("error") == "unknown_task"
+    expect team.post([first, block]).int_at("saved") == 2
+    expect team.lead.get("{team.path}/digest").int_at("blocked") == 1
+  })
+}
+
 // This runs many times, with a crash, a power loss, a full disk or a failed sync at each write.
 test "whatever fails, an acknowledged event is kept, and no retry saves one twice" with scenarios {
   with_server(() => {

@@ -93,9 +93,32 @@ fn is_board(tx: Tx, team: Str) -> Bool {
   api_keys.list(tx.members, :team(team)).any(key => key.id == id)
 }
 
-pub fn State.is_on_board(self, team: Str, task: Str, at: Moment) -> Bool {
-  first = @events.all_with_key(it => it.placed, (team, task)).limit(1).keys()
-  first is [(_, placed_at, _)] and placed_at <= at
+// Whether an event that's replayed before the one at `key` puts the task in a column.
+pub fn State.is_on_board(self, task: Str, key: EventKey) -> Bool {
+  claim result == @was_placed(task, key)
+
+  first = @events.all_with_key(it => it.placed, (key.0, task)).limit(1).keys()
+  first is [placed] and placed < key
+}
+
+pub spec fn State.event_at(self, key: EventKey) -> SavedEvent? {
+  stored = try @events.row(key)
+  stored.read(private_rows.read_as(stored.owner))
+}
+
+pub spec fn State.was_placed(self, task: Str, key: EventKey) -> Bool {
+  any earlier: EventKey {
+    earlier < key and @events.rows_with(it => it.placed, (key.0, task)).get(earlier) is not none
+  }
+}
+
+// Whether the event at `key`, if there is one, is filed under its own team and time, and is a move
+// or has a task that's on the board by then.
+pub spec fn State.is_in_place(self, key: EventKey) -> Bool {
+  saved = @event_at(key) else return true
+  @events.row(key)?.owner == some(key.0)
+    and saved.event.at == key.1
+    and (saved.event.change is :move(_) or @was_placed(saved.event.task, key))
 }
 
 pub State is saved_state.Stored {
@@ -108,6 +131,16 @@ pub State is saved_state.Stored {
     history_is_fixed = events.all_old_rows(before.events, _ => false)
     kept_history = tx.keeps_rule("a saved event is never changed or removed", history_is_fixed)
     proved require kept_history
+
+    // Events can't be withdrawn, so one that the replay panics on would end a team's figures.
+    replayable = events.all_changes(before.events, (key, _, row) => {
+      stored = row else return true
+      event = (stored.read(private_rows.read_as(stored.owner)) else return false).event
+      event.at == key.1 and (event.change is :move(_) or after.is_on_board(event.task, key))
+    })
+
+    kept_replayable = tx.keeps_rule("a saved event can be replayed", replayable)
+    proved require kept_replayable
 
     own_events = events.all_changes(before.events, ((team, _, _), _, row) => {
       row?.owner == some(team) and (before.is_lead(team, tx.user_id) or is_board(tx, team))

@@ -1,6 +1,6 @@
 // These tests break each rule in `State.rules` on purpose. The routes never break most of them, so
 // nothing else would notice if one were weakened or removed.
-import ./sample { day, moved }
+import ./sample { blocked, day, moved, reopened, split, unblocked }
 
 const red_team = Team { name: "Red", time_zone: "UTC" }
 
@@ -26,6 +26,48 @@ fn add_event(edit state: State, number: Int, column: Str = "Doing", owner: Str =
 test "a saved event is never changed or removed" {
   expect not is_allowed("ann", state => add_event(edit state, 0, "Done"))
   expect not is_allowed("ann", state => state.events.remove(("red", day(0), 0)))
+}
+
+fn file_event(edit state: State, key: EventKey, event: Event) {
+  state.events.insert(key, Private(key.0, SavedEvent { id: "{key.2}", event }))
+}
+
+// Each kind of event that needs its task to be on the board.
+fn change_to(task: Str, at: Moment) -> Event {
+  each(
+    blocked(at, task),
+    unblocked(at, task),
+    reopened(at, task, "Doing"),
+    split(at, task, "part", "Doing"),
+  )
+}
+
+test "an event that isn't a move is saved only if its task is on the board by then" {
+  for (key, task, is_fair) in [
+    (("red", day(0), 1), "a", true),
+    (("red", day(0), 1), "b", false),
+    (("red", day(-1), 1), "a", false),
+    (("red", day(0), -1), "a", false),  // It's at the move's time, but is replayed before it.
+  ] {
+    event = change_to(task, key.1)
+    expect is_allowed("ann", state => file_event(edit state, key, event)) == is_fair
+  }
+}
+
+test "a task that a split makes is on the board, but not in time for that split" {
+  expect is_allowed("ann", state => {
+    file_event(edit state, ("red", day(1), 1), split(day(1), "a", "b", "Doing"))
+    file_event(edit state, ("red", day(1), 2), blocked(day(1), "b"))
+  })
+
+  own_parent = split(day(1), "b", "b", "Doing")
+  expect not is_allowed("ann", state => file_event(edit state, ("red", day(1), 1), own_parent))
+}
+
+test "an event is filed under its own time, so that the replay never goes back" {
+  early = moved(day(-1), "a", "Done")
+  expect is_allowed("ann", state => file_event(edit state, ("red", day(-1), 1), early))
+  expect not is_allowed("ann", state => file_event(edit state, ("red", day(1), 1), early))
 }
 
 test "only a team's board or lead adds to its events" {
