@@ -34,9 +34,34 @@ pub fn admit(state: State, caller: SignedIn<Text>, team: Str, action: Action) ->
   Viewer { reader: private_rows.read_as(team), role }
 }
 
+// `admit`, for a change to a team or its members. The rules are about `tx.user_id`, and their
+// proofs only know that it's the caller because of this.
+pub fn admit_writer(
+  state: State,
+  tx: Tx,
+  caller: SignedIn<Text>,
+  team: Str,
+  action: Action,
+) -> Viewer {
+  if tx.user_id != caller.id { panic("a route's change is made for its caller") }
+  admit(state, caller, team, action)
+}
+
 // A lead may remove anyone, and anyone may leave.
-pub fn admit_to_remove(state: State, caller: SignedIn<Text>, team: Str, member: Str) -> Viewer {
-  admit(state, caller, team, if member == caller.id { :see_figures } else { :manage_team })
+pub fn admit_to_remove(
+  state: State,
+  tx: Tx,
+  caller: SignedIn<Text>,
+  team: Str,
+  member: Str,
+) -> Viewer {
+  admit_writer(
+    state,
+    tx,
+    caller,
+    team,
+    if member == caller.id { :see_figures } else { :manage_team },
+  )
 }
 
 pub fn Viewer.team_id(self) -> Str { @reader.owner }

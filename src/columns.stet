@@ -36,8 +36,8 @@ data NewColumns is Json { columns: Mapping }
 fn replace_all(caller: SignedIn<Text>, request: Request, team: Str, new: NewColumns) -> Response {
   var stages = Stages()
   for column, stage in new.columns { stages[column] = stage }
-  database.write(request, caller, (state, _) => {
-    viewer = access.admit(state, caller, team, :manage_team)
+  database.write(request, caller, (state, tx) => {
+    viewer = access.admit_writer(state, tx, caller, team, :manage_team)
     state.teams.put(team, Private(team, Team { ..viewer.team(state), stages }))
     http.json_of(200, describe(state, viewer))
   })

@@ -135,7 +135,7 @@ pub State is saved_state.Stored {
     // Events can't be withdrawn, so one that the replay panics on would end a team's figures.
     replayable = events.all_changes(before.events, (key, _, row) => {
       stored = row else return true
-      event = (stored.read(private_rows.read_as(stored.owner)) else return false).event
+      event = (stored.read(private_rows.read_as(key.0)) else return false).event
       event.at == key.1 and (event.change is :move(_) or after.is_on_board(event.task, key))
     })
 
@@ -149,20 +149,33 @@ pub State is saved_state.Stored {
     tx.guard_rule("only a team's board or lead adds to its events", own_events)
 
     owns_itself = teams.all_changes(before.teams, (id, _, row) => row?.owner == some(id))
-    tx.guard_rule("a team's row stays its own", owns_itself)
+    kept_owner = tx.keeps_rule("a team's row stays its own", owns_itself)
+    proved require kept_owner
 
     led = teams.all_changes(before.teams, (id, was, _) => {
       was is none or before.is_lead(id, tx.user_id)
     })
 
-    tx.guard_rule("only a lead changes a team", led)
+    kept_led = tx.keeps_rule("only a lead changes a team", led)
+    proved require kept_led
+
+    // Another zone would move every past day and week, and `Team.zone` relies on the first check.
+    same_zone = teams.all_changes(before.teams, (id, was, row) => {
+      reader = private_rows.read_as(id)
+      was is none or was?.read(reader)?.time_zone == row?.read(reader)?.time_zone
+    })
+
+    kept_zone = tx.keeps_rule("a team's time zone never changes", same_zone)
+    proved require kept_zone
 
     seated = seats.all_changes(before.seats, ((team, member), _, role) => {
       is_leaving = member == tx.user_id and role is none
       is_leaving or not before.teams.has(team) or before.is_lead(team, tx.user_id)
     })
 
-    tx.guard_rule("only a lead changes who's in a team, though anyone may leave", seated)
+    kept_seated =
+      tx.keeps_rule("only a lead changes who's in a team, though anyone may leave", seated)
+    proved require kept_seated
 
     // A request may break the rules that have a message, and then gets 409.
     has_lead = seats.all_changes(before.seats, ((team, _), _, _) => {

@@ -88,6 +88,7 @@ test "a board uses at most 200 columns" {
 test "a team's row stays its own" {
   expect is_allowed("ann", state => state.teams.put("red", Private("red", red_team)))
   expect not is_allowed("ann", state => state.teams.put("red", Private("blue", red_team)))
+  expect not is_allowed("ann", state => state.teams.insert("blue", Private("red", red_team)))
   expect not is_allowed("ann", state => state.teams.remove("red"))
 }
 
@@ -95,6 +96,12 @@ test "only a lead changes a team" {
   renamed = Private("red", Team { ..red_team, name: "Crimson" })
   expect is_allowed("ann", state => state.teams.put("red", renamed))
   expect not is_allowed(each("bo", "cy", ""), state => state.teams.put("red", renamed))
+}
+
+test "a team's time zone never changes" {
+  in_tokyo = Team { ..red_team, time_zone: "Asia/Tokyo" }
+  expect is_allowed("ann", state => state.teams.insert("blue", Private("blue", in_tokyo)))
+  expect not is_allowed("ann", state => state.teams.put("red", Private("red", in_tokyo)))
 }
 
 test "only a lead changes who's in a team, though anyone may leave" {

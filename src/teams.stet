@@ -76,7 +76,7 @@ data NewMember is Json { name: Text, role: Role }
 // Adds someone who has signed up, or changes their role.
 fn set_member(caller: SignedIn<Text>, request: Request, team: Str, new: NewMember) -> Response {
   database.write(request, caller, (state, tx) => {
-    _ = access.admit(state, caller, team, :manage_team)
+    _ = access.admit_writer(state, tx, caller, team, :manage_team)
     account = error.check_field("name", tx.members.by_name(new.name), "hasn't signed up")
     is_demoted = state.seats.get((team, account.id)) is some(:lead) and new.role is :member
     if is_demoted { end_rights(edit tx, team, account.id) }
@@ -87,7 +87,7 @@ fn set_member(caller: SignedIn<Text>, request: Request, team: Str, new: NewMembe
 
 fn remove_member(caller: SignedIn<Text>, request: Request, team: Str, member: Str) -> Response {
   database.write(request, caller, (state, tx) => {
-    _ = access.admit_to_remove(state, caller, team, member)
+    _ = access.admit_to_remove(state, tx, caller, team, member)
     _ = error.found(state.seats.get((team, member)))
     end_rights(edit tx, team, member)
     state.seats.remove((team, member))
