@@ -7,7 +7,7 @@ import server/private_rows { Private, Reader }
 import server/saved_state { Tx }
 import ./board { Board, Stages }
 import ./event { Event }
-import ./state { Role, SavedEvent, State, Team }
+import ./state { EventKey, Role, SavedEvent, State, Team }
 
 pub type Action = see_figures | post_events | manage_team
 
@@ -112,10 +112,16 @@ pub fn admit_poster(state: State, tx: Tx, caller: SignedIn<Text>, team: Str) -> 
   Poster { reader: private_rows.read_as(team) }
 }
 
+pub fn Poster.team_id(self) -> Str { @reader.owner }
+
 pub fn Poster.stages(self, state: State) -> Stages { read_team(state, @reader).stages }
 
 // Returns the team's event that has this id.
 pub fn Poster.event(self, state: State, id: Str) -> SavedEvent? {
+  claim if result is some(saved) {
+    any key: EventKey { key.0 == @team_id() and state.event_at(key) == some(saved) }
+  }
+
   (_, stored) = try state.events.find(it => it.id, (@reader.owner, id))
   read_event(stored, @reader)
 }

@@ -35,15 +35,29 @@ fn post(caller: SignedIn<Text>, request: Request, team: Str, batch: Batch) -> Re
 }
 
 fn record(edit state: State, poster: Poster, team: Str, events: [Posted], now: Moment) -> Receipt {
+  proved require poster.team_id() == team
+
   claim keeps_events(old state, state)
   claim adds_in_place(old state, state, team)
   claim if succeeds { result.saved + result.repeated == events.size }
+
+  // A receipt means that the team has each event as it was sent, and `saved` of them are new.
+  claim if succeeds {
+    every posted in events { has_event(state, team, posted) }
+  }
+
+  claim if succeeds {
+    state.events.size() == (old state).events.size() + result.saved
+  }
 
   stages = poster.stages(state)
   var receipt = Receipt {}
 
   // A task has to be on the board before it can be blocked, so take them in time order.
-  for index in List.filled_by(events.size, i => i).sorted_by(i => events[i].at) {
+  order = List.filled_by(events.size, i => i).sorted_by(i => events[i].at)
+  for done, index in order {
+    invariant every i in order[..done] { has_event(state, team, events[i]) }
+    invariant state.events.size() == (old state).events.size() + receipt.saved
     invariant keeps_events(old state, state)
     invariant adds_in_place(old state, state, team)
 
@@ -62,12 +76,21 @@ fn record(edit state: State, poster: Poster, team: Str, events: [Posted], now: M
     receipt.saved += 1
   }
 
+  prove every i in 0..events.size { order.has(i) }
   receipt
 }
 
 spec fn keeps_events(before: State, after: State) -> Bool {
   every key: EventKey {
     if before.events.row(key) is some(row) { identical(after.events.row(key), some(row)) }
+  }
+}
+
+spec fn has_event(state: State, team: Str, posted: Posted) -> Bool {
+  event = Event { at: posted.at, task: posted.task, change: posted.change.value }
+  any key: EventKey {
+    key.0 == team
+      and state.event_at(key) == some(SavedEvent { id: posted.id, event, title: posted.title })
   }
 }
 
@@ -120,6 +143,7 @@ fn save(edit state: State, key: EventKey, take saved: SavedEvent) {
 
   claim (old state).events.row(key) is none
     and state.events.differs_only_at((old state).events, key)
+  claim state.events.size() == (old state).events.size() + 1
   claim state.event_at(key) == some(old saved) and state.is_in_place(key)
   claim every other: EventKey {
     if (old state).is_in_place(other) { state.is_in_place(other) }
