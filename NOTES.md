@@ -25,7 +25,8 @@
 ## Other rules
 - Days and weeks are those of the team's time zone, which can't be changed. A week starts on Monday.
 - A task that first appears in a done column, or goes there without being started, counts as
-  finished, but isn't used for the age limit.
+  finished, but isn't used for the age limit, even if a split gives it an age. It's used if it's
+  then reopened, started and finished.
 - Moving from one done column to another doesn't finish a task again.
 - The forecast covers every task that isn't done, including the backlog, and assumes that no more
   arrive. Its dates are whole weeks from today.

@@ -12,12 +12,12 @@ pub type Basis = recent_tasks | default
 // go by.
 pub data Limit { age: Duration, basis: Basis, samples: Int }
 
-// The limit is the age by which 85% of recent tasks were finished. A task that never started says
-// nothing about how long work takes, so it's left out.
+// The limit is the age by which 85% of recent tasks were finished. A task that wasn't in progress
+// when it was finished says nothing about how long work takes, so it's left out.
 pub fn limit(board: Board, now: Moment) -> Limit {
   var ages = List<Duration>()
   for _, task in board.tasks {
-    if task.is_started and task.finished_at is some(at) and now - at <= recent {
+    if task.was_started_before_finish and task.finished_at is some(at) and now - at <= recent {
       ages.push(task.age)
     }
   }

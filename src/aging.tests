@@ -1,5 +1,5 @@
 import ./event { Event }
-import ./sample { blocked, day, moved, stages }
+import ./sample { blocked, day, moved, reopened, split, stages }
 
 // Tasks that start on day 0, and take 1, 2, 3 and so on days.
 fn finished_tasks(count: Int) -> List<Event> {
@@ -22,6 +22,18 @@ test "with under ten recent tasks that were worked on, the limit is two weeks" {
   fallback = Limit { age: 14 * 24h, basis: :default, samples: 9 }
   expect limit_on(finished_tasks(10), 86) == fallback
   expect limit_on(finished_tasks(9) + [moved(day(20), "skipped", "Done")], 30) == fallback
+}
+
+test "parts that are split straight into done don't raise the limit, and so hide no old task" {
+  var events = [moved(day(-100), "epic", "Doing")] + finished_tasks(10)
+  events.push(moved(day(11), "listed", "Backlog"))
+  events.push(moved(day(11), "skipped", "Done"))
+  for part in ["new", "listed", "skipped"] { events.push(split(day(20), "epic", part, "Done")) }
+  expect limit_on(events, 30) == Limit { age: 9 * 24h, basis: :recent_tasks, samples: 10 }
+
+  // One that's then worked on counts like any other, with the age that it was given.
+  events.extend([reopened(day(21), "new", "Doing"), moved(day(22), "new", "Done")])
+  expect limit_on(events, 30) == Limit { age: 10 * 24h, basis: :recent_tasks, samples: 11 }
 }
 
 test "old tasks are those in progress past the limit, wherever they've moved" {

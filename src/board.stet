@@ -205,6 +205,12 @@ pub fn Board.apply(edit self, event: Event) {
     @tasks[changed].finished_at == (was?.finished_at else event.at)
   }
 
+  claim if @tasks[changed].stage is :done {
+    @tasks[changed].was_started_before_finish
+      == (was is some(task)
+        and if task.stage is :done { task.was_started_before_finish } else { task.is_started })
+  }
+
   claim @tasks[changed].reopenings
     == (was?.reopenings else 0)
       + Int(was?.stage is some(:done) and @tasks[changed].stage is not :done)

@@ -14,6 +14,7 @@ pub type Task {
   pub readonly appeared_at: Moment,
   pub readonly as_of: Moment,
   pub readonly is_started: Bool,
+  pub readonly was_started_before_finish: Bool = false,  // A split can start a task that's done.
   pub readonly finished_at: Moment?,
   pub readonly first_finished_at: Moment?,  // A reopening doesn't undo this one.
   pub readonly blocked_by: Text? = none,
@@ -106,7 +107,11 @@ pub fn Task.move_to(edit self, column: Str, stage: Stage) {
 
   was_done = @stage is :done
   if stage is :done {
-    if not was_done { @finished_at = @as_of }
+    if not was_done {
+      @finished_at = @as_of
+      @was_started_before_finish = @is_started
+    }
+
     if @first_finished_at is none { @first_finished_at = @as_of }
     @blocked_by = none
   } else if was_done {
