@@ -1,6 +1,7 @@
 // Decides which tasks are unusually old.
 import ./board { Board }
 import ./percentile
+import ./task { Task }
 
 const recent = 84 * 24h
 const min_samples = 10
@@ -15,6 +16,17 @@ pub data Limit { age: Duration, basis: Basis, samples: Int }
 // The limit is the age by which 85% of recent tasks were finished. A task that wasn't in progress
 // when it was finished says nothing about how long work takes, so it's left out.
 pub fn limit(board: Board, now: Moment) -> Limit {
+  spec samples = board.tasks.values().filter(task => is_sample(task, now)).map(task => task.age)
+  claim result.samples == samples.size
+  claim (result.basis is :default) == (samples.size < 10)
+  claim if result.basis is :default { result.age == 14 * 24h }
+
+  // At least 85% of them were finished by that age, and by no lower one.
+  claim if result.basis is :recent_tasks {
+    100 * samples.count(each => each <= result.age) >= 85 * samples.size
+      and 100 * samples.count(each => each < result.age) < 85 * samples.size
+  }
+
   var ages = List<Duration>()
   for _, task in board.tasks {
     if task.was_started_before_finish and task.finished_at is some(at) and now - at <= recent {
@@ -22,11 +34,20 @@ pub fn limit(board: Board, now: Moment) -> Limit {
     }
   }
 
+  prove ages == samples
   if ages.size < min_samples {
     return Limit { age: default_limit, basis: :default, samples: ages.size }
   }
 
-  Limit { age: percentile.of_sorted(ages.sorted(), 85), basis: :recent_tasks, samples: ages.size }
+  sorted = ages.sorted()
+  age = percentile.of_sorted(sorted, 85)
+  prove sorted.count(each => each <= age) == ages.count(each => each <= age)
+  prove sorted.count(each => each < age) == ages.count(each => each < age)
+  Limit { age, basis: :recent_tasks, samples: ages.size }
+}
+
+spec fn is_sample(task: Task, now: Moment) -> Bool {
+  task.was_started_before_finish and task.finished_at is some(at) and now - at <= 84 * 24h
 }
 
 // Returns the ids of the tasks in progress that are older than `age`, oldest first.
@@ -37,6 +58,12 @@ pub fn older_than(board: Board, age: Duration) -> List<Text> {
         and task.is_started
         and task.stage is not :done
         and task.age > age)
+  }
+
+  // The oldest is first, ties go by id, and none is listed twice.
+  claim every i in 1..result.size {
+    (above, below) = (board.tasks[result[i - 1]].age, board.tasks[result[i]].age)
+    above > below or (above == below and result[i - 1] < result[i])
   }
 
   var ids =

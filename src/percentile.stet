@@ -3,8 +3,19 @@ pub type Percent = Int where 1 <= it <= 100
 // Returns the least item that `percent` of them don't exceed, which is the nearest-rank percentile.
 pub fn of_sorted<T: Copy + Ordered>(items: [T], percent: Percent) -> T {
   require items.size > 0
+  proved require every i in 0..items.size {
+    every j in i..items.size { items[i] <= items[j] }
+  }
 
-  items[(items.size * percent).ceil_div(100) - 1]
+  claim 100 * items.count(item => item <= result) >= percent * items.size
+  claim 100 * items.count(item => item < result) < percent * items.size
+
+  at = (items.size * percent).ceil_div(100) - 1
+  prove items[..at + 1].count(item => item <= items[at]) == at + 1
+  prove items[at..].count(item => item < items[at]) == 0
+  prove items.count(item => item <= items[at]) >= at + 1
+  prove items.count(item => item < items[at]) <= at
+  items[at]
 }
 
 expect of_sorted([7], each(1, 100)) == 7
