@@ -271,6 +271,11 @@ fn Board.advance(edit self, now: Moment) {
 
 // The unmapped columns that have tasks in them.
 pub fn Board.unmapped_columns(self) -> List<Text> {
+  claim every column: Text {
+    result.has(column)
+      == (not @stages.has(column) and @tasks.values().any(task => task.column == column))
+  }
+
   @counts.columns.filter_map((column, count) => {
     if count > 0 and not @stages.has(column) { some(copy column) } else { none }
   })

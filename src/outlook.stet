@@ -18,7 +18,7 @@ data Declined { reason: Obstacle, message: Text }
 
 // It has either `finish_by` or `declined`.
 pub data Outlook is Json {
-  remaining: Int,
+  remaining: Size,
   finish_by: Dates? = none,
   declined: Declined? = none,
   past_weeks: List<Week>,
@@ -30,6 +30,26 @@ pub fn of_board(board: Board, team_zone: Zone, today: Date, tasks: Size? = none)
   claim if result.finish_by is not none {
     result.past_weeks.size >= 4 and result.past_weeks.map(week => week.finished).sum() >= 10
   }
+
+  // It forecasts the tasks that aren't done, from this board's past weeks.
+  claim result.remaining == (tasks else board.tasks.values().count(task => task.stage is not :done))
+  claim result.past_weeks == pace.past_weeks(board, team_zone, today)
+
+  // Unless a task is in an unmapped column, it has that forecast's range as dates, or its reason.
+  claim if board.unmapped_columns().is_empty() {
+    match forecast.predict(result.past_weeks.map(week => week.finished), result.remaining) {
+      :range(range) => result.finish_by is some(dates)
+        and time.days_between(today, dates.p50) == 7 * range.p50
+        and time.days_between(today, dates.p85) == 7 * range.p85
+        and time.days_between(today, dates.p95) == 7 * range.p95
+      :declined(reason) => result.declined?.reason == reason
+    }
+  } else {
+    result.declined?.reason is some(:unmapped_columns)
+  }
+
+  // No date is already upon us, and a surer one is never earlier.
+  claim if result.finish_by is some(dates) { today < dates.p50 <= dates.p85 <= dates.p95 }
 
   past_weeks = pace.past_weeks(board, team_zone, today)
   weekly = past_weeks.map(week => week.finished)

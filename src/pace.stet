@@ -17,6 +17,14 @@ pub fn past_weeks(board: Board, team_zone: Zone, today: Date) -> List<Week> {
     }
   }
 
+  // They follow each other, up to the one before this. Each has the tasks that were last finished
+  // from its Monday's first moment up to the next Monday's.
+  claim every i, week in result {
+    time.days_between(week.monday, today.monday()) == 7 * (result.size - i)
+  }
+
+  claim every week in result { has_its_finishes(board, team_zone, week) }
+
   first_finish =
     board.tasks.values().filter_map(task => task.first_finished_at).min() else return []
   first = today.monday().plus_days(-7 * max_past_weeks) else panic("today is after the year 0")
@@ -24,9 +32,16 @@ pub fn past_weeks(board: Board, team_zone: Zone, today: Date) -> List<Week> {
   var weeks = List<Week>()
   for i, finished in finished_between(board, edges) {
     invariant weeks.size == edges[..i].count(start => had_finished_by(board, start))
+    invariant weeks.size == 0 or edges[i] >= first_finish
+    invariant every j, week in weeks {
+      time.days_between(first, week.monday) == 7 * (i - weeks.size + j)
+    }
+
+    invariant every week in weeks { has_its_finishes(board, team_zone, week) }
 
     if edges[i] >= first_finish {
-      weeks.push(Week { monday: team_zone.to_local(edges[i]).date, finished })
+      monday = first.plus_days(7 * i) else panic("a past Monday is a date")
+      weeks.push(Week { monday, finished })
     }
   }
 
@@ -37,8 +52,20 @@ spec fn had_finished_by(board: Board, moment: Moment) -> Bool {
   board.tasks.values().any(task => task.first_finished_at is some(at) and at <= moment)
 }
 
+spec fn has_its_finishes(board: Board, team_zone: Zone, week: Week) -> Bool {
+  next_monday = week.monday.plus_days(7) else return false
+  (start, end) = (team_zone.start_of_day(week.monday), team_zone.start_of_day(next_monday))
+  week.finished
+    == board.tasks.values().count(task => task.finished_at is some(at) and start <= at < end)
+}
+
 // Returns when each of `count` periods of `days` days begins in the zone, and when the last ends.
 pub fn period_edges(team_zone: Zone, first: Date, count: Size, days: Size) -> List<Moment> {
+  claim result.size == count + 1
+  claim every i, edge in result {
+    first.plus_days(i * days) is some(date) and edge == team_zone.start_of_day(date)
+  }
+
   List.filled_by(count + 1, i => {
     team_zone.start_of_day(first.plus_days(i * days) else panic("no period is after this year"))
   })
