@@ -1,9 +1,13 @@
 // These tests run the real server on a simulated network, disk and clock.
-import json
+import format { Flat }
+import json { Json }
+import random
 import tasks
 import server/access_test { Customer }
 import server/request_search
 import server/scenarios { Reply, TestClient, anonymous, as_user, kill, move_clock, start, wait }
+import ./event { Change, Event }
+import ./model { Model, Step }
 
 fn with_server(scenario: fn()) { scenarios.run(main, scenario) }
 
@@ -592,6 +596,121 @@ test "a new team's digest is empty, and says why it has no dates" with scenarios
     empty = team.lead.get("{team.path}/digest")
     expect empty.int_at("old_tasks.size") == 0 and empty.text_at("age_limit.basis") == "default"
     expect empty.text_at("forecast.declined.reason") == "too_few_weeks"
+  })
+}
+
+data SentEvent is Json { id: Text, at: Moment, task: Text, change: Flat<Change> }
+
+fn as_json(number: Int, sent: Event) -> Text {
+  // The model lets a reopening go to a done column, which a board has to send as a move.
+  change: Change = match sent.change {
+    :reopen(to) if to.column == "Done" or to.column == "Archive" => :move(to)
+    else => sent.change
+  }
+
+  json.encode(SentEvent {
+    id: "{number}",
+    at: sent.at,
+    task: sent.task,
+    change: Flat { value: change },
+  })
+}
+
+// Posts each moment's events as a batch, with the batches in a random order. As a board would, it
+// sends one again later if its task isn't known yet. Then it repeats them all.
+fn TestTeam.post_out_of_order(self, history: [Event], seed: u64) {
+  numbers = List.filled_by(history.size, i => i)
+  var rng = random.new(seed), unsent = List<List<Text>>()
+  for group in numbers.chunks_by(i => history[i].at) {
+    unsent.push(group.map(i => as_json(i, history[i])))
+  }
+
+  while not unsent.is_empty() {
+    rng.shuffle(edit unsent)
+    waiting = unsent.size
+    unsent.retain(list => {
+      reply = @post(list)
+      expect reply.status() == 200 or reply.text_at("error") == "unknown_task"
+      reply.status() != 200
+    })
+
+    expect unsent.size < waiting
+  }
+
+  expect @post(numbers.map(i => as_json(i, history[i]))).int_at("repeated") == history.size
+}
+
+fn TestTeam.expect_tasks_of(self, model: Model) {
+  expect @lead.get("{@path}/tasks").int_at("tasks.size") == model.cards.size
+  for id, card in model.cards {
+    task = @lead.get("{@path}/tasks/{id}")
+    hours =
+      ["age", "working", "waiting", "blocked"].map(kind => task.int_at("{kind}_seconds") / 3600)
+    expect hours == [card.age, card.working, card.waiting, card.blocked]
+    expect task.text_at("column") == card.place.column
+      and task.int_at("reopenings") == card.reopenings
+    expect task.json_at("blocked") == "{card.is_blocked}"
+    expect task.json_at("in_progress") == "{card.is_started and not card.place.is_done}"
+  }
+}
+
+fn TestTeam.expect_history_of(self, model: Model) {
+  history = @lead.get("{@path}/history?from=2027-01-04&to=2027-02-28")
+  expect history.int_at("days.size") == model.nights.size
+  for i, cards in model.nights {
+    counts = ["waiting", "active", "done", "in_progress", "blocked"].map(
+      kind => history.int_at("days.{i}.{kind}")
+    )
+    expect counts == [
+      cards.count(card => not card.place.is_active and not card.place.is_done),
+      cards.count(card => card.place.is_active),
+      cards.count(card => card.place.is_done),
+      cards.count(card => card.is_started and not card.place.is_done),
+      cards.count(card => card.is_blocked),
+    ]
+  }
+}
+
+// The model has only three tasks, so the limit is always two weeks. The server's clock is a moment
+// past the model's, so a task of just that age is already past it.
+fn TestTeam.expect_digest_of(self, model: Model) {
+  digest = @lead.get("{@path}/digest")
+  cards = model.cards.values()
+  expect digest.int_at("age_limit.samples")
+    == cards.count(card => card.place.is_done and card.has_been_in_progress)
+  expect digest.int_at("forecast.remaining") == cards.count(card => not card.place.is_done)
+
+  var old_ids = model.cards.keys().sorted()
+  old_ids.retain(id => not model.cards[id].place.is_done and model.cards[id].age >= 14 * 24)
+  old_ids.sort_by(id => -model.cards[id].age)
+  expect List.filled_by(digest.int_at("old_tasks.size"), i => digest.text_at("old_tasks.{i}.id"))
+    == old_ids
+}
+
+// These fit between the model's first day and the server's.
+type Steps = List<Step> where it.size <= 40
+
+test "the replies agree with the model, whatever order the events arrive in" (
+  steps: Steps,
+  seed: u64,
+) with scenarios {
+  set_time_limit(120s)
+  var model = Model {}, history = List<Event>()
+  for step in steps {
+    if model.take_step(step) is some(made) { history.push(made) }
+  }
+
+  while model.hour < 56 * 24 + 9 { model.tick() }
+  with_server(() => {
+    team = new_team("ann")
+    team.post_out_of_order(history, seed)
+    with_archive = usual_columns.replace(`"Done":`, `"Archive":"done","Done":`)
+    expect team.lead.put("{team.path}/columns", with_archive).status() == 200
+    kill()
+    start([])
+    team.expect_tasks_of(model)
+    team.expect_history_of(model)
+    team.expect_digest_of(model)
   })
 }
 

@@ -11,25 +11,26 @@ import ./sample { blocked, day, moved, reopened, split, stages, unblocked }
 const hours_in_week = 7 * 24
 
 // There are few of each, so that random steps often meet. "QA" isn't mapped.
-type Name = a | b | c
+pub type Name = a | b | c
 
-table Place | column: Str | is_active: Bool | is_done: Bool {
-  backlog   | "Backlog"   | false           | false
-  doing     | "Doing"     | true            | false
-  qa        | "QA"        | false           | false
-  done      | "Done"      | false           | true
-  archive   | "Archive"   | false           | true
+pub table Place | column: Str | is_active: Bool | is_done: Bool {
+  backlog       | "Backlog"   | false           | false
+  doing         | "Doing"     | true            | false
+  qa            | "QA"        | false           | false
+  done          | "Done"      | false           | true
+  archive       | "Archive"   | false           | true
 }
 
-type Action = move(Place) | reopen(Place) | block | unblock | split(Name, Place)
-type Gap = Int where 0 <= it <= 30
-data Step { hours_later: Gap, task: Name, action: Action }
+pub type Action = move(Place) | reopen(Place) | block | unblock | split(Name, Place)
+pub type Gap = Int where 0 <= it <= 30
+pub data Step { hours_later: Gap, task: Name, action: Action }
 
-data Card {
+pub data Card {
   place: Place,
   first_hour: Int,
   is_started: Bool = false,
   is_blocked: Bool = false,
+  has_been_in_progress: Bool = false,
   hours_in_done: Int = 0,  // since it last came from a column that isn't done
   age: Int = 0,
   working: Int = 0,
@@ -38,7 +39,7 @@ data Card {
   reopenings: Int = 0,
 }
 
-data Model {
+pub data Model {
   hour: Int = 0,
   cards: Map<Text, Card> = Map(),
   nights: List<List<Card>> = [],
@@ -48,7 +49,7 @@ data Model {
 
 fn Model.now(self) -> Moment { day(0) + @hour * 1h }
 
-fn Model.tick(edit self) {
+pub fn Model.tick(edit self) {
   if @hour % hours_in_week == 0 and @has_had_a_finish { @whole_weeks.push(@hour / hours_in_week) }
   for _, edit card in @cards {
     if card.place.is_done {
@@ -67,6 +68,7 @@ fn Model.tick(edit self) {
 
 fn Model.put(edit self, id: Str, place: Place) {
   edit card = @cards.get_or_insert(id, Card { place, first_hour: @hour })
+  if card.is_started and not card.place.is_done { card.has_been_in_progress = true }
   if card.place.is_done and not place.is_done { card.reopenings += 1 }
   card.place = place
   if place.is_active { card.is_started = true }
@@ -75,7 +77,7 @@ fn Model.put(edit self, id: Str, place: Place) {
 }
 
 // Returns the step's event, or none if the server would refuse it.
-fn Model.take_step(edit self, step: Step) -> Event? {
+pub fn Model.take_step(edit self, step: Step) -> Event? {
   for _ in 0..step.hours_later { @tick() }
   (at, id) = (@now(), step.task.name)
   if step.action is not :move(_) and not @cards.has(id) { return none }
