@@ -26,6 +26,14 @@ pub fn admit(state: State, caller: SignedIn<Text>, team: Str, action: Action) ->
   claim if succeeds { state.seats.row((team, caller.id)) == some(result.role) }
   claim if succeeds and action is not :see_figures { result.role is :lead }
 
+  // A lead is always let in, and a member may look. An outsider gets the same refusal whatever the
+  // team has, and whether or not it exists.
+  spec seat = state.seats.row((team, caller.id))
+  claim succeeds == (seat is some(:lead) or (seat is some(:member) and action is :see_figures))
+  claim if seat is none {
+    fails error.Error(refusal) and identical(refusal, error.not_found())
+  }
+
   role = error.found(state.seats.get((team, caller.id)))
   if not may(role, action) {
     fail error.forbidden("only a lead may do that", code: "lead_only")

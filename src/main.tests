@@ -6,6 +6,7 @@ import tasks
 import server/access_test { Customer }
 import server/request_search
 import server/scenarios { Reply, TestClient, anonymous, as_user, kill, move_clock, start, wait }
+import server/two_worlds
 import ./event { Change, Event }
 import ./model { Model, Step }
 
@@ -748,6 +749,35 @@ test "each route keeps teams apart" with scenarios {
   access_test.run(with_server, set_up_customer, [
     :shared_input("POST /teams/:team/members", "name"),
   ])
+}
+
+test "an outsider can't tell what a team has posted, mapped or handed out" with scenarios {
+  set_time_limit(5m)
+  two_worlds.run(with_server, worlds => {
+    (team, other, _) = (new_team("ann"), new_team("cy"), sign_up("bo"))
+    outsiders = [other.lead, other.board(other.lead), anonymous()]
+    posted = event("2027-02-01T09", "move", "merger", [("column", "Legal"), ("title", "Buy Acme")])
+    bo_seat = other.seat("bo", "member").replace(other.path, team.path)
+    _ = worlds.secretly(owner: team.lead, outsiders, () => {
+      expect team.lead.put("{team.path}/columns", `{"columns":{"Legal":"done"}}`).status() == 200
+      expect team.lead.post("{team.path}/keys", `{"label":"Acme's board"}`).status() == 201
+      expect team.seat("bo", "member") == bo_seat
+      team.post([posted])
+    })
+
+    for outsider in outsiders { _ = outsider.delete(bo_seat) }
+
+    // An outsider guesses at the task, the column and the event's id, in either team.
+    for path in [team.path, other.path] {
+      for guess in [
+        event("2027-02-02T09", "block", "merger"),
+        event("2027-02-02T09", "reopen", "merger", [("column", "Legal")]),
+        posted.replace("Acme", "Ajax"),
+      ] {
+        for outsider in outsiders { _ = outsider.post("{path}/events", batch([guess])) }
+      }
+    }
+  })
 }
 
 test "no sequence of requests breaks a rule" (seed: request_search.Seed) with scenarios {
