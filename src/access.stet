@@ -120,7 +120,7 @@ pub fn admit_poster(state: State, tx: Tx, caller: SignedIn<Text>, team: Str) -> 
   Poster { reader: private_rows.read_as(team) }
 }
 
-pub fn Poster.team_id(self) -> Str { @reader.owner }
+pub spec fn Poster.team_id(self) -> Str { @reader.owner }
 
 pub fn Poster.stages(self, state: State) -> Stages { read_team(state, @reader).stages }
 

@@ -17,11 +17,18 @@ pub fn days(
   last: Date,
   now: Moment,
 ) -> List<Day> {
+  claim result.map(day => day.date) == first.through(last)
+
+  // Each day counts as many tasks by column as it does by stage.
+  claim every day in result { adds_up(day.counts) }
+
   dates = first.through(last)
   edges = pace.period_edges(team_zone, first, dates.size, 1)
   past = events[..events.partition_point(event => event.at <= now)]
   var board = Board(stages), applied = 0, closing_counts = List<Counts>()
   for day_end in edges[1..] {
+    invariant every counts in closing_counts { adds_up(counts) }
+
     while applied < past.size and past[applied].at < day_end {
       board.apply(past[applied])
       applied += 1
@@ -38,4 +45,8 @@ pub fn days(
     counts: closing_counts[i],
     finished: finished[i],
   })
+}
+
+spec fn adds_up(counts: Counts) -> Bool {
+  counts.columns.values().sum() == counts.waiting + counts.active + counts.done
 }

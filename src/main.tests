@@ -161,6 +161,57 @@ test "a task has to be on this team's board, and a tie goes by the order of arri
   })
 }
 
+test "an event is taken right up to each limit on its size and time, and not past it"
+    with scenarios {
+  with_server(() => {
+    team = new_team("ann")
+    past = each(0, 1)
+    (name, words) = ("n".repeat(100 + past), "w".repeat(1024 + past))
+    (earliest, latest) = [
+      ("2000-01-01T00:00:00Z", "2027-03-01T09:05:00Z"),
+      ("1999-12-31T23:59:59.999999Z", "2027-03-01T09:05:30Z"),
+    ][past]
+
+    first = `{"id":"ID","at":"2027-02-01T09:00:00Z","task":"a","type":"move","column":"Doing"}`
+    expect team.post([first]).status() == 200
+    for i, list in [
+      [first.replace("ID", name)],
+      [first.replace("ID", "task").replace(`"a"`, json.quote(name))],
+      [move("2027-02-02T09", "a", name)],
+      [event("2027-02-03T09", "block", "a", [("reason", words)])],
+      [event("2027-02-04T09", "block", "a", [("title", words)])],
+      [first.replace("ID", "early").replace("2027-02-01T09:00:00Z", earliest)],
+      [first.replace("ID", "late").replace("2027-02-01T09:00:00Z", latest)],
+    ] {
+      expect (i, team.post(list).status()) == (i, [200, 400][past])
+    }
+
+    expect team.post(List.filled(1000 + past, first)).status() == [200, 400][past]
+  })
+}
+
+// The rules count rows that these routes have to write, so state.tests can't show this.
+test "the routes stop at the quotas on columns, teams and keys" with scenarios {
+  with_server(() => {
+    team = new_team("ann")
+    at = "2027-02-01T09"
+    expect team.post(List.filled_by(200, i => move(at, "{i}", "column {i}"))).status() == 200
+    expect team.post([move(at, "a", "column 0"), move(at, "b", "Column 0")]).status() == 409
+    part = event(at, "split", "0", [("new_task", "b"), ("column", "another")])
+    expect team.post([part]).status() == 409
+    expect team.post([move(at, "a", "column 0")]).int_at("saved") == 1
+
+    for _ in 1..20 {
+      expect team.lead.post("/teams", `{"name":"Red"}`).status() == 201
+    }
+
+    expect team.lead.post("/teams", `{"name":"Red"}`).status() == 409
+
+    for _ in 0..100 { _ = team.board(team.lead) }
+    expect team.lead.post("{team.path}/keys", `{"label":"board"}`).status() == 409
+  })
+}
+
 // This runs many times, with a crash, a power loss, a full disk or a failed sync at each write.
 test "whatever fails, an acknowledged event is kept, and no retry saves one twice" with scenarios {
   with_server(() => {
@@ -211,6 +262,24 @@ test "a key ends when the lead who made it is demoted or removed" with scenarios
     if each(true, false) { _ = team.lead.delete(seat) } else { _ = team.seat("bo", "member") }
     expect ended.post("{team.path}/events", batch([])).status() == 401
     expect kept.post("{team.path}/events", batch([])).status() == 200
+  })
+}
+
+test "of two leads who demote each other at once, the loser changes nothing" with scenarios {
+  with_server(() => {
+    (team, bo) = (new_team("ann"), sign_up("bo"))
+    _ = team.seat("bo", "lead")
+    rivals = [(team.lead, team.board(team.lead), "bo"), (bo, team.board(bo), "ann")]
+    statuses = simulate(only: [], () => tasks.map_index(2, i => {
+      body = json.object().put("name", rivals[i].2).put("role", "member").finish()
+      rivals[i].0.post("{team.path}/members", body).status()
+    }))
+
+    expect statuses.sorted() == [200, 403]
+    for i, (_, board, _) in rivals {
+      expect board.post("{team.path}/events", batch([])).status()
+        == if statuses[i] == 200 { 200 } else { 401 }
+    }
   })
 }
 
