@@ -1,7 +1,7 @@
 // A team's board, rebuilt by replaying its events in time order. No figure is stored, so a late
 // event or a new mapping of the columns corrects all of them, including the past.
 import ./event { Event }
-import ./lifeline { after_waiting, Life, life_at, up_to }
+import ./lifeline { after_event, after_waiting, Life, life_at, up_to }
 import ./task { age_at, Stage, Task }
 
 // The lead's mapping of columns to stages.
@@ -108,6 +108,11 @@ pub fn rebuild(stages: Stages, events: [Event], now: Moment) -> Board {
 
     if event.at > now { break }
     board.apply(event)
+
+    // It agrees at the event's time, and so at any other, since only waiting separates them.
+    prove every id: Text {
+      life_of(board.tasks.get(id), event.at) == life_at(stages, events[..i + 1], id, event.at)
+    }
   }
 
   board.advance(now)
@@ -214,6 +219,13 @@ pub fn Board.apply(edit self, event: Event) {
   claim @tasks[changed].reopenings
     == (was?.reopenings else 0)
       + Int(was?.stage is some(:done) and @tasks[changed].stage is not :done)
+
+  // So it takes each task one step along its lifeline.
+  claim every id: Text {
+    (before, source) =
+      (life_of((old @tasks).get(id), event.at), life_of((old @tasks).get(event.task), event.at))
+    life_of(@tasks.get(id), event.at) == after_event(@stages, event, id, before, source)
+  }
 
   match event.change {
     :move(to) | :reopen(to) => @store(event.task, @moved(event.task, to.column, event.at))

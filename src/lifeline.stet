@@ -14,14 +14,19 @@ pub spec fn life_at(stages: Stages, events: [Event], id: Str, now: Moment) -> Li
   last = events.last() else return none
   earlier = events[..events.size - 1]
   was = life_at(stages, earlier, id, last.at)
-  life = match last.change {
-    :move(to) | :reopen(to) if last.task == id => some(entering(stages, to.column, was, none))
-    :split(split) if split.new_task == id =>
-      some(entering(stages, split.column, was, life_at(stages, earlier, last.task, last.at)))
+  parent = life_at(stages, earlier, last.task, last.at)
+  after_waiting(after_event(stages, last, id, was, parent), now.micros() - last.at.micros())
+}
+
+// `was` is the life of the task `id` just before the event, and `parent` is that of `event.task`.
+pub spec fn after_event(stages: Stages, event: Event, id: Str, was: Life?, parent: Life?) -> Life? {
+  opaque
+
+  match event.change {
+    :move(to) | :reopen(to) if event.task == id => some(entering(stages, to.column, was, none))
+    :split(split) if split.new_task == id => some(entering(stages, split.column, was, parent))
     else => was
   }
-
-  after_waiting(life, now.micros() - last.at.micros())
 }
 
 spec fn entering(stages: Stages, column: Str, was: Life?, parent: Life?) -> Life {
