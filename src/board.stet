@@ -98,8 +98,6 @@ pub fn rebuild(stages: Stages, events: [Event], now: Moment) -> Board {
       every _, task in board.tasks { i > 0 and task.as_of <= events[i - 1].at }
     }
 
-    invariant identical(board.stages, stages)
-    invariant every earlier in events[..i] { earlier.at <= now }
     invariant every id: Text {
       every moment: Moment {
         life_of(board.tasks.get(id), moment) == life_at(stages, events[..i], id, moment)

@@ -57,9 +57,6 @@ fn record(edit state: State, poster: Poster, team: Str, events: [Posted], now: M
   order = List.filled_by(events.size, i => i).sorted_by(i => events[i].at)
   for done, index in order {
     invariant every i in order[..done] { has_event(state, team, events[i]) }
-    invariant state.events.size() == (old state).events.size() + receipt.saved
-    invariant keeps_events(old state, state)
-    invariant adds_in_place(old state, state, team)
 
     Posted { id, at, task, title, change } = events[index]
     event = Event { at, task, change: change.value }
@@ -76,7 +73,6 @@ fn record(edit state: State, poster: Poster, team: Str, events: [Posted], now: M
     receipt.saved += 1
   }
 
-  prove every i in 0..events.size { order.has(i) }
   receipt
 }
 

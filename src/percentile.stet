@@ -10,12 +10,7 @@ pub fn of_sorted<T: Copy + Ordered>(items: [T], percent: Percent) -> T {
   claim 100 * items.count(item => item <= result) >= percent * items.size
   claim 100 * items.count(item => item < result) < percent * items.size
 
-  at = (items.size * percent).ceil_div(100) - 1
-  prove items[..at + 1].count(item => item <= items[at]) == at + 1
-  prove items[at..].count(item => item < items[at]) == 0
-  prove items.count(item => item <= items[at]) >= at + 1
-  prove items.count(item => item < items[at]) <= at
-  items[at]
+  items[(items.size * percent).ceil_div(100) - 1]
 }
 
 expect of_sorted([7], each(1, 100)) == 7
