@@ -36,6 +36,12 @@ test "parts that are split straight into done don't raise the limit, and so hide
   expect limit_on(events, 30) == Limit { age: 10 * 24h, basis: :recent_tasks, samples: 11 }
 }
 
+test "a split that names tasks in done doesn't change the ages that they were finished by" {
+  var events = [moved(day(-100), "epic", "Doing")] + finished_tasks(10)
+  for part in ["0", "1"] { events.push(split(day(20), "epic", part, "Done")) }
+  expect limit_on(events, 30) == Limit { age: 9 * 24h, basis: :recent_tasks, samples: 10 }
+}
+
 test "old tasks are those in progress past the limit, wherever they've moved" {
   events = [
     moved(day(0), "untouched", "Backlog"),
