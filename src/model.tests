@@ -2,9 +2,10 @@
 // written from the rules in NOTES.md and README.md, and calls none of the code that it checks.
 import time
 import zone { Zone }
+import ./aging
 import ./board
 import ./daily
-import ./event { Event }
+import ./event { Event, Split }
 import ./pace
 import ./sample { blocked, day, moved, reopened, split, stages, unblocked }
 
@@ -31,6 +32,7 @@ pub data Card {
   is_started: Bool = false,
   is_blocked: Bool = false,
   has_been_in_progress: Bool = false,
+  last_open_age: Int = 0,  // its age when it last left a column that isn't done
   hours_in_done: Int = 0,  // since it last came from a column that isn't done
   age: Int = 0,
   working: Int = 0,
@@ -69,6 +71,7 @@ pub fn Model.tick(edit self) {
 fn Model.put(edit self, id: Str, place: Place) {
   edit card = @cards.get_or_insert(id, Card { place, first_hour: @hour })
   if card.is_started and not card.place.is_done { card.has_been_in_progress = true }
+  if not card.place.is_done { card.last_open_age = card.age }
   if card.place.is_done and not place.is_done { card.reopenings += 1 }
   card.place = place
   if place.is_active { card.is_started = true }
@@ -172,5 +175,32 @@ test "the forecast's weeks agree with the model after each step" (steps: List<(S
     now = model.now()
     rebuilt = board.rebuild(stages, events, now)
     expect pace.past_weeks(rebuilt, Zone.new_utc(), time.date(now)) == expected
+  }
+}
+
+// The model has too few tasks to set a limit, so this makes ten copies of each.
+fn ten_copies(event: Event) -> List<Event> {
+  List.filled_by(10, i => Event {
+    at: event.at,
+    task: "{event.task}{i}",
+    change: match event.change {
+      :split(part) => :split(Split { ..part, new_task: "{part.new_task}{i}" })
+      else => event.change
+    },
+  })
+}
+
+test "the age limit goes by the ages at which the model's tasks were finished" (steps: List<Step>) {
+  var model = Model {}, events = List<Event>()
+  for step in steps {
+    if model.take_step(step) is some(event) { events.extend(ten_copies(event)) }
+    ages = model.cards.values()
+      .filter(card => card.place.is_done and card.has_been_in_progress)
+      .filter(card => card.hours_in_done <= 84 * 24)
+      .map(card => card.last_open_age * 1h)
+
+    // Each is at least a third of the samples, so only the highest has 85% at or below it.
+    limit = aging.limit(board.rebuild(stages, events, model.now()), model.now())
+    expect limit.samples == 10 * ages.size and limit.age == (ages.max() else (14 * 24h))
   }
 }
