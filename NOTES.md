@@ -27,6 +27,8 @@
 - A task that first appears in a done column, or goes there without being started, counts as
   finished, but isn't used for the age limit, even if a split gives it an age. It's used if it's
   then reopened, started and finished.
+- The age limit takes a task at the age that it had as it came into done. A split into a done column
+  may make the task older, but doesn't change that.
 - Moving from one done column to another doesn't finish a task again.
 - The forecast covers every task that isn't done, including the backlog, and assumes that no more
   arrive. Its dates are whole weeks from today.

@@ -16,7 +16,7 @@ pub data Limit { age: Duration, basis: Basis, samples: Int }
 // The limit is the age by which 85% of recent tasks were finished. A task that wasn't in progress
 // when it was finished says nothing about how long work takes, so it's left out.
 pub fn limit(board: Board, now: Moment) -> Limit {
-  spec samples = board.tasks.values().filter(task => is_sample(task, now)).map(task => task.age)
+  spec samples = board.tasks.values().filter_map(task => sample_of(task, now))
   claim result.samples == samples.size
   claim (result.basis is :default) == (samples.size < 10)
   claim if result.basis is :default { result.age == 14 * 24h }
@@ -29,8 +29,8 @@ pub fn limit(board: Board, now: Moment) -> Limit {
 
   var ages = List<Duration>()
   for _, task in board.tasks {
-    if task.was_started_before_finish and task.finished_at is some(at) and now - at <= recent {
-      ages.push(task.age)
+    if task.age_at_finish is some(age) and task.finished_at is some(at) and now - at <= recent {
+      ages.push(age)
     }
   }
 
@@ -46,8 +46,8 @@ pub fn limit(board: Board, now: Moment) -> Limit {
   Limit { age, basis: :recent_tasks, samples: ages.size }
 }
 
-spec fn is_sample(task: Task, now: Moment) -> Bool {
-  task.was_started_before_finish and task.finished_at is some(at) and now - at <= 84 * 24h
+spec fn sample_of(task: Task, now: Moment) -> Duration? {
+  if task.finished_at is some(at) and now - at <= 84 * 24h { task.age_at_finish } else { none }
 }
 
 // Returns the ids of the tasks in progress that are older than `age`, oldest first.

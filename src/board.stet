@@ -208,15 +208,22 @@ pub fn Board.apply(edit self, event: Event) {
     @tasks[changed].finished_at == (was?.finished_at else event.at)
   }
 
-  claim if @tasks[changed].stage is :done {
-    @tasks[changed].was_started_before_finish
-      == (was is some(task)
-        and if task.stage is :done { task.was_started_before_finish } else { task.is_started })
-  }
-
   claim @tasks[changed].reopenings
     == (was?.reopenings else 0)
       + Int(was?.stage is some(:done) and @tasks[changed].stage is not :done)
+
+  // A task that's finished while it's in progress keeps the age that it had just before that event,
+  // for as long as it's done. No other task has an age at its finish.
+  claim @tasks[changed].age_at_finish.map(age => age.micros())
+    == if @tasks[changed].stage is :done and was is some(task) and task.is_started {
+      if task.stage is :done {
+        task.age_at_finish.map(age => age.micros())
+      } else {
+        some(age_at(was, event.at))
+      }
+    } else {
+      none
+    }
 
   // So it takes each task one step along its lifeline.
   claim every id: Text {

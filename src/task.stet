@@ -14,9 +14,9 @@ pub type Task {
   pub readonly appeared_at: Moment,
   pub readonly as_of: Moment,
   pub readonly is_started: Bool,
-  pub readonly was_started_before_finish: Bool = false,  // A split can start a task that's done.
   pub readonly finished_at: Moment?,
-  pub readonly first_finished_at: Moment?,  // A reopening doesn't undo this one.
+  pub readonly first_finished_at: Moment?,       // A reopening doesn't undo this one.
+  pub readonly age_at_finish: Duration? = none,  // A split can raise `age` later, but not this.
   pub readonly blocked_by: Text? = none,
   pub readonly reopenings: Int = 0,
   pub readonly age: Duration = 0s,
@@ -32,8 +32,8 @@ pub type Task {
 
   // It has one finish while it's done, and none otherwise.
   claim (@finished_at is not none) == (@stage is :done)
-  claim if @stage is :done { @blocked_by is none }
-  claim if @stage is :active { @is_started }
+  claim if @stage is :done { @blocked_by is none } else { @age_at_finish is none }
+  claim if @stage is :active or @age_at_finish is not none { @is_started }
 
   // It's no older than the earliest Moment, so adding to its age can't overflow.
   claim @age.micros() <= @as_of.micros() + (1 << 59)
@@ -109,13 +109,14 @@ pub fn Task.move_to(edit self, column: Str, stage: Stage) {
   if stage is :done {
     if not was_done {
       @finished_at = @as_of
-      @was_started_before_finish = @is_started
+      if @is_started { @age_at_finish = @age }
     }
 
     if @first_finished_at is none { @first_finished_at = @as_of }
     @blocked_by = none
   } else if was_done {
     @finished_at = none
+    @age_at_finish = none
     @reopenings += 1
   }
 
