@@ -378,6 +378,18 @@ test "an event from a board whose clock is a little fast counts once its time co
   })
 }
 
+test "a title that's dated in the future waits for its time too" with scenarios {
+  with_server(() => {
+    team = new_team("ann")
+    first = event("2027-02-01T09", "move", "a", [("column", "Doing"), ("title", "First")])
+    early = `{"id":"1","at":"2027-03-01T09:04:00Z","task":"a","type":"block","title":"Second"}`
+    expect team.post([first, early]).status() == 200
+    expect team.lead.get("{team.path}/tasks/a").text_at("title") == "First"
+    wait(5m)
+    expect team.lead.get("{team.path}/tasks/a").text_at("title") == "Second"
+  })
+}
+
 test "a task has its latest title, and a split's is for the new task" with scenarios {
   with_server(() => {
     team = new_team("ann")
