@@ -9,6 +9,7 @@ import server/scenarios { Reply, TestClient, anonymous, as_user, kill, move_cloc
 import server/two_worlds
 import ./event { Change, Event }
 import ./model { Model, Step }
+import ./sample
 
 fn with_server(scenario: fn()) { scenarios.run(main, scenario) }
 
@@ -681,7 +682,7 @@ test "a new team's digest is empty, and says why it has no dates" with scenarios
   })
 }
 
-data SentEvent is Json { id: Text, at: Moment, task: Text, change: Flat<Change> }
+data SentEvent is Json { id: Text, at: Moment, task: Text, title: Text, change: Flat<Change> }
 
 fn as_json(number: Int, sent: Event) -> Text {
   // The model lets a reopening go to a done column, which a board has to send as a move.
@@ -694,6 +695,7 @@ fn as_json(number: Int, sent: Event) -> Text {
     id: "{number}",
     at: sent.at,
     task: sent.task,
+    title: "title {number}",
     change: Flat { value: change },
   })
 }
@@ -793,6 +795,36 @@ test "the replies agree with the model, whatever order the events arrive in" (
     team.expect_tasks_of(model)
     team.expect_history_of(model)
     team.expect_digest_of(model)
+  })
+}
+
+// Returns every reply that's worked out from the team's events.
+fn TestTeam.figures(self) -> List<Text> {
+  ["digest", "forecast", "history", "tasks", "tasks/a", "tasks/b", "tasks/c"].map(
+    route => @lead.get("{@path}/{route}").body
+  )
+}
+
+test "no figure shows anything of an event until its time comes" (past: Steps, future: Steps)
+    with scenarios {
+  set_time_limit(120s)
+  var model = Model {}, history = List<Text>(), early = List<Text>()
+  for i, step in past {
+    if model.take_step(step) is some(made) { history.push(as_json(i, made)) }
+  }
+
+  in_four_minutes = sample.day(56) + 9h + 4m
+  for i, step in future {
+    made = model.take_step(step) else continue
+    early.push(as_json(past.size + i, Event { ..made, at: in_four_minutes }))
+  }
+
+  with_server(() => {
+    team = new_team("ann")
+    expect team.post(history).status() == 200
+    before = team.figures()
+    expect team.post(early).int_at("saved") == early.size
+    expect team.figures() == before
   })
 }
 
