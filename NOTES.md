@@ -42,7 +42,7 @@
 - A different event under an id that's been used gets 409 `id_reused`. A saved event can't be
   withdrawn, so a wrong move is corrected by another move at the same moment.
 - An event's time is from the year 2000 to five minutes from now. One that's in the future counts
-  once its time comes.
+  once its time comes, and so does its title. Only `GET /columns` lists its column at once.
 - Blocking a task that's done has no effect.
 - A split may name a task that's already on the board, which is then moved. A split's title is for
   the new task, and a task has the latest title that it was given.

@@ -90,10 +90,10 @@ pub fn Viewer.board(self, state: State, now: Moment) -> Board {
   board.rebuild(@team(state).stages, @events(state), now)
 }
 
-// Returns the latest title that the board gave a task.
-pub fn Viewer.title(self, state: State, task: Str) -> Text? {
+// Returns the latest title that the board had given a task by `now`.
+pub fn Viewer.title(self, state: State, task: Str, now: Moment) -> Text? {
   titled = state.events.all_with_key(it => it.titled, (@team_id(), task))
-  [latest] = titled.reversed().limit(1).values() else return none
+  [latest] = titled.through((@team_id(), now)).reversed().limit(1).values() else return none
   read_event(latest, @reader).title.map(title => copy title)
 }
 

@@ -34,7 +34,7 @@ pub TaskResponse is Json { writes_null = true }
 pub fn describe(state: State, viewer: Viewer, id: Str, task: Task) -> TaskResponse {
   TaskResponse {
     id,
-    title: viewer.title(state, id),
+    title: viewer.title(state, id, task.as_of),
     column: task.column,
     stage: task.stage,
     in_progress: task.is_in_progress(),
