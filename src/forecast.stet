@@ -23,6 +23,11 @@ pub fn predict(weekly: [Size], remaining: Size) -> Outcome uses nothing {
   claim (result is :declined(:too_few_finished)) == (weekly.size >= 4 and weekly.sum() < 10)
   claim if result is :range(range) { 1 <= range.p50 <= range.p85 <= range.p95 <= 520 }
 
+  // It says that nothing is left only if that's so, and it knows nothing about columns.
+  claim (result is :declined(:nothing_left))
+    == (weekly.size >= 4 and weekly.sum() >= 10 and remaining == 0)
+  claim result is not :declined(:unmapped_columns)
+
   // It never promises a pace that's better than the team's best week, or worse than its worst.
   claim if result is :range(range) { range.p50 * best_week(weekly) >= remaining }
   claim if result is :range(range) { (range.p95 - 1) * worst_week(weekly) < remaining }
