@@ -1,9 +1,16 @@
 # Notes
 
 ## Open questions
-- **Should a corrected move into done still start the forecast's weeks?** Here it does, even if
-  another move undoes it at the same moment, since the task entered a done column. So one wrong old
-  finish adds weeks of zeros, until they're no longer among the last 12.
+- **Should a board be able to withdraw a wrong move?** Here it can't. Another move at the same moment
+  puts the task back in its column, but the first still has its effects:
+  - One into an active column starts the task's age, so a backlog card is reported as stuck.
+  - One into done ends a block, adds a reopening, and can start the forecast's weeks. A wrong old
+    finish then adds weeks of zeros, and gives dates to a team that has too little history.
+  - One out of done moves the task's finish to that moment.
+
+  Counting only a moment's last move would mend these. But a board with coarse times also sends real
+  moves at one moment, and a task that passed through Doing would then never be started. An event
+  that withdraws another by its id would tell the two apart.
 
 ## Rules that must always hold
 1. Every task is in exactly one column at any moment, so a day's counts add up to the tasks on the
@@ -40,12 +47,14 @@
 - A block, an unblock, a split or a reopening gets 409 `unknown_task` unless its task was already on
   the board at that time. The board can send it again after the task's first move.
 - A different event under an id that's been used gets 409 `id_reused`. A saved event can't be
-  withdrawn, so a wrong move is corrected by another move at the same moment.
+  withdrawn. Another move at the same moment corrects a wrong move's column, but not its effects.
 - An event's time is from the year 2000 to five minutes from now. One that's in the future counts
   once its time comes, and so does its title. Only `GET /columns` lists its column at once.
 - Blocking a task that's done has no effect.
 - A split may name a task that's already on the board, which is then moved. A split's title is for
   the new task, and a task has the latest title that it was given.
+- `GET /tasks/:id` gets 400 for an id that has a control character, or `.` or `..` as a segment.
+  `GET /tasks?limit=1&from=` finds such a task.
 - The digest is fetched, not sent. It lists the 1,000 oldest tasks, and counts all that are old.
 - Anyone may sign up, and a lead adds an account by its name without asking its owner. Another
   team's routes get 404.

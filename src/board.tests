@@ -35,6 +35,27 @@ test "age is passed down a chain of splits, even to a task that the board had al
   expect board.tasks["a"].column == "Doing" and board.tasks["c"].working_time == 48h
 }
 
+// NOTES.md asks the owner whether this is what they want.
+test "a move has its effects even if another takes the task back at the same moment" {
+  events = [
+    moved(day(0), "listed", "Backlog"),
+    moved(day(0), "held up", "Doing"),
+    blocked(day(0), "held up"),
+    moved(day(0), "shipped", "Done"),
+    moved(day(10), "listed", "Doing"),
+    moved(day(10), "listed", "Backlog"),
+    moved(day(10), "held up", "Done"),
+    moved(day(10), "held up", "Doing"),
+    moved(day(10), "shipped", "Doing"),
+    moved(day(10), "shipped", "Done"),
+  ]
+
+  tasks = rebuild(stages, events, day(30)).tasks
+  expect tasks["listed"].is_in_progress() and tasks["listed"].age == 20 * 24h
+  expect tasks["held up"].blocked_by is none and tasks["held up"].reopenings == 1
+  expect tasks["shipped"].finished_at == day(10) and tasks["shipped"].age_at_finish == 0s
+}
+
 test "an unmapped column counts as waiting, and is reported while it has tasks" {
   events = [moved(day(0), "a", "QA"), moved(day(2), "a", "Done")]
   early = rebuild(stages, events, day(1))

@@ -424,6 +424,17 @@ test "tasks are listed in pages, and by stage" with scenarios {
   })
 }
 
+test "a task whose id can't be in a path is found through the list" with scenarios {
+  with_server(() => {
+    team = new_team("ann")
+    for (id, escaped) in [("a/../b", "a%2F..%2Fb"), ("a\tb", "a%09b")] {
+      expect team.post([move("2027-02-01T09", id, "Doing")]).status() == 200
+      expect team.lead.get("{team.path}/tasks/{escaped}").text_at("error") == "odd_path"
+      expect team.lead.get("{team.path}/tasks?limit=1&from={escaped}").text_at("tasks.0.id") == id
+    }
+  })
+}
+
 test "history is by the team's own days, and covers up to a year that has passed" with scenarios {
   with_server(() => {
     team = new_team("ann", "Asia/Tokyo")
