@@ -11,6 +11,17 @@
   Counting only a moment's last move would mend these. But a board with coarse times also sends real
   moves at one moment, and a task that passed through Doing would then never be started. An event
   that withdraws another by its id would tell the two apart.
+- **Should anyone be able to sign up and make teams?** Here they can. One account's quotas come to
+  about 12 GB, all in memory, and nothing can be deleted. So a stranger can fill the server, and then
+  every team's events get 507. Lower quotas wouldn't stop someone with many accounts. Sign-up by
+  invitation would, and so would a server that only your own people can reach.
+- **Should joining a team need the person's consent?** Here a lead adds any account by its name. So a
+  stranger can put us in their teams, and leave us as the only lead, who can't leave without naming
+  another. Being removed from any team also turns our retries of earlier writes, under an
+  `idempotency-key`, into 409 `already_done`. The alternative is an invitation that we accept.
+- **What should happen at a team's 250,000th event, or its 200th column?** Here any batch that goes
+  past either is refused for good, and the digest goes on without saying that the board has stopped.
+  The alternative is to let a lead drop old history.
 
 ## Rules that must always hold
 1. Every task is in exactly one column at any moment, so a day's counts add up to the tasks on the
