@@ -37,14 +37,25 @@ fn TestTeam.seat(self, name: Str, role: Str) -> Text {
   "{@path}/members/{@lead.post("{@path}/members", body).text_at("id")}"
 }
 
-// Writes an event, whose id is made from its other fields. The server starts on 2027-03-01.
-fn event(at: Str, kind: Str, task: Str, fields: [(Str, Str)] = []) -> Text {
-  var object = json.object().put("id", "{at} {kind} {task}").put("at", "{at}:00:00Z")
+fn named_event(id: Str, at: Str, kind: Str, task: Str, fields: [(Str, Str)] = []) -> Text {
+  var object = json.object().put("id", id).put("at", at)
   for (name, value) in fields { object = object.put(name, value) }
   object.put("type", kind).put("task", task).finish()
 }
 
+fn named_move(id: Str, at: Str, task: Str, column: Str) -> Text {
+  named_event(id, at, "move", task, [("column", column)])
+}
+
+// Writes an event, whose id is made from its other fields. The server starts on 2027-03-01.
+fn event(at: Str, kind: Str, task: Str, fields: [(Str, Str)] = []) -> Text {
+  named_event("{at} {kind} {task}", "{at}:00:00Z", kind, task, fields)
+}
+
 fn move(at: Str, task: Str, column: Str) -> Text { event(at, "move", task, [("column", column)]) }
+
+// Returns the time that's this long before the server starts.
+fn ago(span: Duration) -> Text { "{sample.day(56) + 9h - span}" }
 
 fn batch(list: [Text]) -> Text { "\{\"events\":[{list.join(",")}]}" }
 
@@ -159,6 +170,16 @@ test "a task has to be on this team's board, and a tie goes by the order of arri
     expect team.post([block, first]).text_at("error") == "unknown_task"
     expect team.post([first, block]).int_at("saved") == 2
     expect team.lead.get("{team.path}/digest").int_at("blocked") == 1
+  })
+}
+
+test "a move doesn't put a task with its column's name on the board" with scenarios {
+  with_server(() => {
+    team = new_team("ann")
+    expect team.post([named_move("1", ago(2h), "A", "Doing")]).status() == 200
+    reply = team.post([named_event("2", ago(1h), "block", "Doing")])
+    expect reply.status() == 409 and reply.text_at("error") == "unknown_task"
+    expect team.lead.get("{team.path}/digest").status() == 200
   })
 }
 
