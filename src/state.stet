@@ -106,9 +106,10 @@ pub spec fn State.event_at(self, key: EventKey) -> SavedEvent? {
   stored.read(private_rows.read_as(stored.owner))
 }
 
+// This goes by what the events say, and not by the index that the code looks them up in.
 pub spec fn State.was_placed(self, task: Str, key: EventKey) -> Bool {
   any earlier: EventKey {
-    earlier < key and @events.rows_with(it => it.placed, (key.0, task)).get(earlier) is not none
+    earlier.0 == key.0 and earlier < key and @event_at(earlier)?.event.placement()?.task == task
   }
 }
 
