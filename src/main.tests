@@ -61,6 +61,12 @@ fn batch(list: [Text]) -> Text { "\{\"events\":[{list.join(",")}]}" }
 
 fn TestTeam.post(self, list: [Text]) -> Reply { @lead.post("{@path}/events", batch(list)) }
 
+fn withdrawal(ids: [Text]) -> Text { json.object().put("events", ids).finish() }
+
+fn TestTeam.withdraw(self, ids: [Text]) -> Reply {
+  @lead.post("{@path}/withdrawals", withdrawal(ids))
+}
+
 // Returns a client that has a new key, which `lead` made.
 fn TestTeam.board(self, lead: TestClient) -> TestClient {
   key = lead.post("{@path}/keys", `{"label":"board"}`).text_at("key")
@@ -711,6 +717,48 @@ test "a new team's digest is empty, and says why it has no dates" with scenarios
     empty = team.lead.get("{team.path}/digest")
     expect empty.int_at("old_tasks.size") == 0 and empty.text_at("age_limit.basis") == "default"
     expect empty.text_at("forecast.declined.reason") == "too_few_weeks"
+  })
+}
+
+test "withdrawing a wrong old finish gives the team its forecast back" with scenarios {
+  with_server(() => {
+    team = new_team("ann")
+    var list = List.filled_by(120, i => named_move("{i}", ago(40 * 24h), "card {i}", "Backlog"))
+    for days in [7, 14, 21, 28, 35] {
+      for i in 0..6 {
+        list.push(named_move("{days}-{i}", ago(days * 24h), "{days}-{i}", "Done"))
+      }
+    }
+
+    list.push(named_move("x1", ago(300 * 24h), "X", "Done"))
+    list.push(named_move("x2", ago(300 * 24h), "X", "Backlog"))
+    expect team.post(list).status() == 200
+    expect team.outlook().int_at("past_weeks.size") == 12
+    expect team.lead.get("{team.path}/tasks/X").int_at("reopenings") == 1
+
+    expect team.withdraw(["x1"]).body == `{"withdrawn":1,"repeated":0}`
+    outlook = team.outlook()
+    expect weeks_of(outlook) == "2027-02-01: 6, 2027-02-08: 6, 2027-02-15: 6, 2027-02-22: 6"
+    expect outlook.int_at("remaining") == 121 and has_only_date(outlook, "2027-07-26")
+    expect team.lead.get("{team.path}/tasks/X").int_at("reopenings") == 0
+  })
+}
+
+test "withdrawing a wrong start takes a card out of the digest and the history" with scenarios {
+  with_server(() => {
+    team = new_team("ann")
+    at = ago(300 * 24h)
+    _ = team.post([named_move("y1", at, "Y", "Doing"), named_move("y2", at, "Y", "Backlog")])
+    digest = team.lead.get("{team.path}/digest")
+    expect digest.text_at("old_tasks.0.id") == "Y"
+    expect digest.int_at("old_tasks.0.age_seconds") / 86_400 == 300
+
+    expect team.withdraw(["y1", "y1"]).body == `{"withdrawn":1,"repeated":1}`
+    task = team.lead.get("{team.path}/tasks/Y")
+    expect task.int_at("age_seconds") == 0 and task.json_at("in_progress") == "false"
+    expect team.lead.get("{team.path}/digest").int_at("old_tasks.size") == 0
+    history = team.lead.get("{team.path}/history")
+    for i in 0..30 { expect history.int_at("days.{i}.in_progress") == 0 }
   })
 }
 
