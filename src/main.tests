@@ -8,7 +8,7 @@ import server/request_search
 import server/scenarios { Reply, TestClient, anonymous, as_user, kill, move_clock, start, wait }
 import server/two_worlds
 import ./event { Change, Event }
-import ./model { Model, Step }
+import ./model { Model, Step, stranded }
 import ./sample
 
 fn with_server(scenario: fn()) { scenarios.run(main, scenario) }
@@ -905,6 +905,64 @@ test "no figure shows anything of an event until its time comes" (past: Steps, f
     before = team.figures()
     expect team.post(early).int_at("saved") == early.size
     expect team.figures() == before
+  })
+}
+
+// Each withdrawal picks a few events by their position.
+type Picks = List<u8> where it.size <= 4
+type Withdrawals = List<Picks> where it.size <= 12
+
+// `kept` has the positions of the events that remain. The id after the last was never posted.
+fn TestTeam.try_withdrawal(self, history: [Event], edit kept: List<Int>, picks: Picks) {
+  numbers = picks.map(pick => Int(pick) % (history.size + 1))
+  reply = @withdraw(numbers.map(i => "{i}"))
+  left = kept.filter(i => not numbers.has(i))
+  in_need = stranded(history, left)
+  if numbers.has(history.size) {
+    expect reply.status() == 409 and reply.text_at("error") == "unknown_event"
+  } else if not in_need.is_empty() {
+    expect reply.status() == 409 and reply.text_at("error") == "event_needed"
+    expect in_need.any(i => reply.text_at("message").contains("\"{i}\""))
+  } else {
+    expect reply.status() == 200 and reply.int_at("withdrawn") == kept.size - left.size
+    expect reply.int_at("withdrawn") + reply.int_at("repeated") == numbers.size
+    kept = left
+  }
+}
+
+test "after any withdrawals, the figures are those of a team that never posted the events" (
+  past: Steps,
+  future: Steps,
+  withdrawals: Withdrawals,
+) with scenarios {
+  set_time_limit(120s)
+  var model = Model {}, history = List<Event>()
+  for step in past {
+    if model.take_step(step) is some(made) { history.push(made) }
+  }
+
+  for step in future.first_items(3) {
+    made = model.take_step(step) else continue
+    history.push(Event { ..made, at: sample.day(56) + 9h + 4m })
+  }
+
+  sent = List.filled_by(history.size, i => as_json(i, history[i]))
+  with_server(() => {
+    (team, twin) = (new_team("ann"), new_team("cy"))
+    expect team.post(sent).status() == 200
+    var kept = List.filled_by(history.size, i => i)
+    for picks in withdrawals { team.try_withdrawal(history, edit kept, picks) }
+    expect twin.post(kept.map(i => sent[i])).status() == 200
+
+    expect team.post(sent).int_at("repeated") == sent.size
+    kill()
+    start([])
+    for pause in [0s, 5m] {
+      wait(pause)
+      expect team.lead.get("{team.path}/digest").status() == 200
+      expect team.figures() == twin.figures()
+      expect team.lead.get("{team.path}/columns").body == twin.lead.get("{twin.path}/columns").body
+    }
   })
 }
 

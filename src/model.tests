@@ -113,6 +113,23 @@ pub fn Model.take_step(edit self, step: Step) -> Event? {
   }
 }
 
+// Returns those of the `kept` positions in a history whose events would have no task on the board,
+// if the others had never been posted.
+pub fn stranded(history: [Event], kept: [Int]) -> List<Int> {
+  var on_board = Set<Text>(), found = List<Int>()
+  for i in kept {
+    Event { task, change, .. } = history[i]
+    if change is not :move(_) and not on_board.has(task) { found.push(i) }
+    match change {
+      :move(_) | :reopen(_) => on_board.add(task)
+      :split(part) => on_board.add(part.new_task)
+      :block(_) | :unblock => {}
+    }
+  }
+
+  found
+}
+
 fn Model.expect_same_tasks(self, events: [Event]) {
   tasks = board.rebuild(stages, events, @now()).tasks
   expect tasks.size == @cards.size
