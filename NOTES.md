@@ -1,16 +1,6 @@
 # Notes
 
 ## Open questions
-- **Should a board be able to withdraw a wrong move?** Here it can't. Another move at the same moment
-  puts the task back in its column, but the first still has its effects:
-  - One into an active column starts the task's age, so a backlog card is reported as stuck.
-  - One into done ends a block, adds a reopening, and can start the forecast's weeks. A wrong old
-    finish then adds weeks of zeros, and gives dates to a team that has too little history.
-  - One out of done moves the task's finish to that moment.
-
-  Counting only a moment's last move would mend these. But a board with coarse times also sends real
-  moves at one moment, and a task that passed through Doing would then never be started. An event
-  that withdraws another by its id would tell the two apart.
 - **Should anyone be able to sign up and make teams?** Here they can. One account's quotas come to
   about 12 GB, all in memory, and nothing can be deleted. So a stranger can fill the server, and then
   every team's events get 507. Lower quotas wouldn't stop someone with many accounts. Sign-up by
@@ -28,17 +18,20 @@
    board.
 2. A task never gets younger. Moving it backward, blocking, splitting or reopening it doesn't reset
    its age. Its age starts when it first enters an active column, and pauses while it's done.
-   This is about one history under one mapping. A new mapping, or an event that's dated no later
-   than our last read, corrects the past, so the next read may show a lower age. So may a server
-   whose clock is set back.
+   This is about one history under one mapping. A new mapping, a withdrawal, or an event that's
+   dated no later than our last read, corrects the past, so the next read may show a lower age. So
+   may a server whose clock is set back.
 3. A reopened task counts as finished only once: at its latest finish, and not while it's open.
 4. None of a task's time is lost or counted twice: it's working, waiting or done.
 5. The same history gives the same forecast. With too little history we get a reason, and no dates.
-6. What our board was told is saved stays saved, and sending it again doesn't count it twice.
+6. What our board was told is saved stays saved, and counts until it's withdrawn. Sending it again
+   doesn't count it twice.
 7. Only our team sees our figures, and only a lead changes the columns or who's in the team.
 8. The date of a card that has never been done doesn't change which weeks our forecast draws from.
-9. No saved event can break our figures: each is replayed at its own time, and one that isn't a move
-   comes after an event that put its task on the board.
+9. No event or withdrawal that's accepted can break our figures: each remaining event is replayed at
+   its own time, and one that isn't a move comes after a remaining one that put its task on the board.
+10. After a withdrawal, our figures are those of a team that never posted the event, and no resending
+    or restart brings it back.
 
 ## Other rules
 - Days and weeks are those of the team's time zone, which can't be changed. A week starts on Monday.
@@ -57,8 +50,12 @@
 - Events at the same moment take effect in the order that they arrived.
 - A block, an unblock, a split or a reopening gets 409 `unknown_task` unless its task was already on
   the board at that time. The board can send it again after the task's first move.
-- A different event under an id that's been used gets 409 `id_reused`. A saved event can't be
-  withdrawn. Another move at the same moment corrects a wrong move's column, but not its effects.
+- A different event under an id that's been used gets 409 `id_reused`.
+- Another move at the same moment corrects a wrong move's column, but not its effects.
+- A move that's posted in place of one that a block needs has to be dated before the block, since a
+  tie goes by arrival. Otherwise withdrawing the old move still gets 409 `event_needed`.
+- A withdrawal gets 400 for an id that no event could have, which is an empty one or one that's too
+  long. It hides an event's texts, but doesn't erase them from the server's files.
 - An event's time is from the year 2000 to five minutes from now. One that's in the future counts
   once its time comes, and so does its title. Only `GET /columns` lists its column at once.
 - Blocking a task that's done has no effect.
@@ -69,7 +66,7 @@
 - The digest is fetched, not sent. It lists the 1,000 oldest tasks, and counts all that are old.
 - Anyone may sign up, and a lead adds an account by its name without asking its owner. Another
   team's routes get 404.
-- A board's key can only post events. It ends when the lead who made it is demoted or leaves.
+- A board's key can only post and withdraw events. It ends when the lead who made it is demoted or leaves.
 - Accounts and teams can't be deleted.
 - One person creates at most 20 teams. A team has at most 500 members, 100 keys and 250,000 events.
   Its events name at most 200 columns, and so does its mapping.

@@ -7,7 +7,7 @@ import server/private_rows { Private, Reader }
 import server/saved_state { Tx }
 import ./board { Board, Stages }
 import ./event { Event }
-import ./state { EventKey, Role, SavedEvent, State, Team }
+import ./state { EventId, EventKey, Role, SavedEvent, State, Team }
 
 pub type Action = see_figures | post_events | manage_team
 
@@ -76,11 +76,12 @@ pub fn Viewer.team_id(self) -> Str { @reader.owner }
 
 pub fn Viewer.team(self, state: State) -> Team { read_team(state, @reader) }
 
-// Returns all of the team's events, in time order.
+// Returns the team's events that aren't withdrawn, in time order.
 pub fn Viewer.events(self, state: State) -> List<Event> {
   var events = List<Event>()
   for row in state.events.all().under(@team_id()) {
-    events.push(read_event(row.value(), @reader).event)
+    saved = read_event(row.value(), @reader)
+    if not saved.is_withdrawn { events.push(saved.event) }
   }
 
   events
@@ -106,7 +107,8 @@ fn read_team(state: State, reader: Reader) -> Team {
   stored.read(reader) else panic("a team owns its row")
 }
 
-// A team's board or one of its leads. It can see only what it takes to check an event.
+// A team's board or one of its leads. It can see only what it takes to check an event or a
+// withdrawal.
 pub check Poster { reader: Reader }
 
 pub fn admit_poster(state: State, tx: Tx, caller: SignedIn<Text>, team: Str) -> Poster {
@@ -124,12 +126,19 @@ pub spec fn Poster.team_id(self) -> Str { @reader.owner }
 
 pub fn Poster.stages(self, state: State) -> Stages { read_team(state, @reader).stages }
 
-// Returns the team's event that has this id.
-pub fn Poster.event(self, state: State, id: Str) -> SavedEvent? {
-  claim if result is some(saved) {
-    any key: EventKey { key.0 == @team_id() and state.event_at(key) == some(saved) }
+// Returns the team's event that has this id, even if it's withdrawn.
+pub fn Poster.event(self, state: State, id: Str) -> (EventKey, SavedEvent)? {
+  claim if result is some((key, saved)) {
+    key.0 == @team_id()
+      and state.events.row(key)?.owner == some(key.0)
+      and state.event_at(key) == some(saved)
+      and saved.id == id
   }
 
-  (_, stored) = try state.events.find(it => it.id, (@reader.owner, id))
-  read_event(stored, @reader)
+  (key, stored) = try state.events.find(it => it.id, (@reader.owner, id))
+  (key, read_event(stored, @reader))
+}
+
+pub fn Poster.id_at(self, state: State, key: EventKey) -> EventId {
+  read_event(state.events.get(key) else panic("the key is from an index"), @reader).id
 }

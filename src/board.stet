@@ -117,8 +117,9 @@ pub fn rebuild(stages: Stages, events: [Event], now: Moment) -> Board {
   board
 }
 
-// A task is still there at a later read, and no younger, unless the mapping has changed or an event
-// has arrived late. `events` is the history at the first read, and `later_events` at the second.
+// A task is still there at a later read, and no younger, unless the mapping has changed, or an
+// event has arrived late or been withdrawn. `events` is the history at the first read, and
+// `later_events` at the second.
 pub proof fn no_task_gets_younger(
   stages: Stages,
   events: [Event],

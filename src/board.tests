@@ -35,7 +35,7 @@ test "age is passed down a chain of splits, even to a task that the board had al
   expect board.tasks["a"].column == "Doing" and board.tasks["c"].working_time == 48h
 }
 
-// NOTES.md asks the owner whether this is what they want.
+// To undo a wrong move, a board withdraws it.
 test "a move has its effects even if another takes the task back at the same moment" {
   events = [
     moved(day(0), "listed", "Backlog"),

@@ -16,12 +16,15 @@ pub fn add_routes(edit router: http.Router<Text>) {
   })
 }
 
-// `unmapped` has the columns that the board has used, and that aren't in `columns`.
+// `unmapped` has the columns that the remaining events name, and that aren't in `columns`.
 data ColumnsResponse is Json { columns: Stages, unmapped: List<Text> }
 
 fn describe(state: State, viewer: Viewer) -> ColumnsResponse {
   stages = viewer.team(state).stages
-  used = state.columns.all().under(viewer.team_id()).keys().map(((_, column)) => copy column)
+  named = state.columns.all().under(viewer.team_id()).keys()
+  used = named
+    .filter(key => state.events.count_by(it => it.column, key) > 0)
+    .map(((_, column)) => copy column)
   ColumnsResponse { columns: stages, unmapped: used.filter(column => not stages.has(column)) }
 }
 

@@ -61,8 +61,9 @@ fn record(edit state: State, poster: Poster, team: Str, events: [Posted], now: M
     Posted { id, at, task, title, change } = events[index]
     event = Event { at, task, change: change.value }
     sent = SavedEvent { id, event, title }
-    if poster.event(state, id) is some(earlier) {
-      if earlier != sent { fail refusal_error(:id_reused, index) }
+    if poster.event(state, id) is some((_, earlier)) {
+      as_sent = SavedEvent { ..earlier, is_withdrawn: false }
+      if as_sent != sent { fail refusal_error(:id_reused, index) }
       receipt.repeated += 1
       continue
     }
@@ -86,14 +87,15 @@ spec fn has_event(state: State, team: Str, posted: Posted) -> Bool {
   event = Event { at: posted.at, task: posted.task, change: posted.change.value }
   any key: EventKey {
     key.0 == team
-      and state.event_at(key) == some(SavedEvent { id: posted.id, event, title: posted.title })
+      and state.event_at(key) is some(saved)
+      and (saved.id == posted.id and saved.event == event and saved.title == posted.title)
   }
 }
 
 spec fn adds_in_place(before: State, after: State, team: Str) -> Bool {
   every key: EventKey {
     if before.events.row(key) is none and after.events.row(key) is not none {
-      key.0 == team and after.is_in_place(key)
+      key.0 == team and after.remaining_at(key) is not none and after.is_in_place(key)
     }
   }
 }
@@ -113,7 +115,7 @@ fn refusal_error(why: Refusal, index: Int) -> error.Error {
 }
 
 // Events may come late and in any order, so this asks nothing about where a task is. It only has to
-// be on the board, which no later event can undo.
+// be on the board, which no later event can undo, and no withdrawal may.
 fn refusal(
   state: State,
   key: EventKey,
@@ -134,7 +136,7 @@ fn refusal(
 }
 
 fn save(edit state: State, key: EventKey, take saved: SavedEvent) {
-  proved require saved.event.at == key.1
+  proved require saved.event.at == key.1 and not saved.is_withdrawn
   proved require saved.event.change is :move(_) or state.was_placed(saved.event.task, key)
 
   claim (old state).events.row(key) is none

@@ -21,6 +21,7 @@ import ./outlook
 import ./state { database }
 import ./task_list
 import ./teams
+import ./withdrawals
 
 // A team's rows can only be read for someone who is in that team, or has its board's key. The
 // rules read the rows that a change saves, and show them to nobody.
@@ -32,6 +33,7 @@ fn add_routes(edit router: http.Router<Text>) {
   columns.add_routes(edit router)
   board_keys.add_routes(edit router)
   events.add_routes(edit router)
+  withdrawals.add_routes(edit router)
   router.with(
     http.Options { slow: :cut, cpu: 5s, memory: 1 << 30 },
     group => add_figure_routes(edit group),

@@ -762,6 +762,103 @@ test "withdrawing a wrong start takes a card out of the digest and the history" 
   })
 }
 
+fn events_with_a_typo() -> List<Text> {
+  [
+    named_event("a1", ago(10 * 24h), "move", "A", [("column", "Doing"), ("title", "Fix login")]),
+    named_event("a2", ago(6 * 24h), "block", "A", [("reason", "needs a key")]),
+    named_event("a3", ago(2 * 24h), "move", "A", [("column", "Dnoe"), ("title", "Oops")]),
+  ]
+}
+
+fn team_that_withdrew_a_typo() -> TestTeam {
+  team = new_team("ann")
+  expect team.post(events_with_a_typo()).int_at("saved") == 3
+  expect team.withdraw(["a3"]).int_at("withdrawn") == 1
+  team
+}
+
+fn TestTeam.expect_no_typo(self) {
+  task = @lead.get("{@path}/tasks/A")
+  expect task.text_at("column") == "Doing" and task.text_at("title") == "Fix login"
+  expect task.text_at("blocked_reason") == "needs a key"
+  expect ["age", "working", "waiting"].map(kind => task.int_at("{kind}_seconds") / 86_400)
+    == [10, 4, 6]
+  expect @lead.get("{@path}/columns").json_at("unmapped") == "[]"
+}
+
+test "a withdrawn event keeps its id, and no resending or restart brings it back" with scenarios {
+  with_server(() => {
+    team = team_that_withdrew_a_typo()
+    team.expect_no_typo()
+    expect team.post(events_with_a_typo()).body == `{"saved":0,"repeated":3}`
+    reused = team.post([named_move("a3", ago(2 * 24h), "A", "Done")])
+    expect reused.status() == 409 and reused.text_at("error") == "id_reused"
+    team.expect_no_typo()
+    kill()
+    start([])
+    team.expect_no_typo()
+  })
+}
+
+fn needs(reply: Reply, id: Str) -> Bool {
+  reply.status() == 409
+    and reply.text_at("error") == "event_needed"
+    and reply.text_at("message")
+      == "The event \"{id}\" would have no task on the board at its time."
+}
+
+test "a task's only move is withdrawn along with its block, or not at all" with scenarios {
+  with_server(() => {
+    team = team_that_withdrew_a_typo()
+    expect needs(team.withdraw(["a1"]), "a2")
+    unknown = team.withdraw([each("a1", "a2"), "nope"])
+    expect unknown.status() == 409 and unknown.text_at("error") == "unknown_event"
+    expect unknown.text_at("field") == "events[1]"
+    team.expect_no_typo()
+
+    expect team.withdraw(["a1", "a2", "a3"]).body == `{"withdrawn":2,"repeated":1}`
+    expect team.lead.get("{team.path}/tasks/A").status() == 404
+    block = team.post([named_event("a4", ago(1h), "block", "A")])
+    expect block.status() == 409 and block.text_at("error") == "unknown_task"
+  })
+}
+
+test "a split is withdrawn once a move puts its new task on the board in time" with scenarios {
+  with_server(() => {
+    team = new_team("ann")
+    _ = team.post([
+      named_move("p1", ago(30 * 24h), "P", "Doing"),
+      named_event("p2", ago(10 * 24h), "split", "P", [("new_task", "C"), ("column", "Doing")]),
+      named_event("c1", ago(5 * 24h), "block", "C"),
+    ])
+
+    expect team.days_old("C") == 30
+    expect needs(team.withdraw(["p2"]), "c1")
+    _ = team.post([named_move("c0", ago(8 * 24h), "C", "Doing")])
+    expect team.withdraw(["p2"]).int_at("withdrawn") == 1
+    expect team.days_old("C") == 8 and team.days_old("P") == 30
+    expect team.lead.get("{team.path}/tasks/C").json_at("blocked") == "true"
+  })
+}
+
+test "a lead or a board withdraws its own team's event, and no other's" with scenarios {
+  with_server(() => {
+    (team, other, bo) = (new_team("ann"), new_team("cy"), sign_up("bo"))
+    _ = team.seat("bo", "member")
+    for poster in [team, other] { _ = poster.post([named_move("1", ago(24h), "a", "Doing")]) }
+    (path, body, before) = ("{team.path}/withdrawals", withdrawal(["1"]), other.figures())
+    refused = bo.post(path, body)
+    expect refused.status() == 403 and refused.text_at("error") == "lead_only"
+    for outsider in [other.lead, other.board(other.lead)] {
+      expect outsider.post(path, body).status() == 404
+    }
+
+    expect team.board(team.lead).post(path, body).int_at("withdrawn") == 1
+    expect team.lead.get("{team.path}/tasks/a").status() == 404
+    expect other.figures() == before
+  })
+}
+
 data SentEvent is Json { id: Text, at: Moment, task: Text, title: Text, change: Flat<Change> }
 
 fn as_json(number: Int, sent: Event) -> Text {
@@ -986,6 +1083,7 @@ fn set_up_customer(name: Str) -> Customer {
   ])
 
   expect history.status() == 200
+  expect team.withdraw(["2027-01-06T09 unblock {task}"]).status() == 200
   Customer {
     people: [team.lead, member, team.board(team.lead)],
     refused: [(member, "POST PUT /teams/:team/*"), (member, "/teams/:team/keys/*")],

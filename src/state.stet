@@ -36,29 +36,36 @@ pub type EventId = Text where 1 <= it.size <= 100
 pub type Title = Text where 1 <= it.size <= 1024
 
 // The title is kept apart from the event, so that a replay doesn't copy it. A split's is for the
-// new task.
-pub data SavedEvent { id: EventId, event: Event, title: Title? = none }
+// new task. A withdrawn event is in no figure, and is kept so that it can't be posted again.
+pub data SavedEvent { id: EventId, event: Event, title: Title? = none, is_withdrawn: Bool = false }
 
 // The team, the event's time, and how many events the team had before it, which breaks ties. So a
 // team's rows are in the order that they're replayed in.
 pub type EventKey = (Text, Moment, Int)
 
-// Each is by team too. `placed` has the events that put a task in a column, and `titled` has those
-// that give it a title.
+// Each is by team too, and only `id` has the withdrawn events. `placed` has those that put a task
+// in a column, and `column` has the same by that column. `needs` has those that need a task to be
+// on the board already, and `titled` has those that give it a title.
 pub data EventIndexes {
   id: store.Index<(Text, Text)>,
   placed: store.Index<(Text, Text)>,
+  column: store.Index<(Text, Text)>,
+  needs: store.Index<(Text, Text)>,
   titled: store.Index<(Text, Text)>,
 }
 
 pub EventIndexes is store.Indexes<EventKey, Private<SavedEvent>> {
   fn add_keys(edit self, key: EventKey, stored: Private<SavedEvent>) {
-    @id.add_unique((key.0, stored.read_for_index(@id).id))
-    if stored.read_for_index(@placed).event.placement() is some(placed) {
+    saved = stored.read_for_index(@id)
+    @id.add_unique((key.0, saved.id))
+    if saved.is_withdrawn { return }
+
+    if saved.event.placement() is some(placed) {
       @placed.add((key.0, placed.task))
+      @column.add((key.0, placed.column))
     }
 
-    saved = stored.read_for_index(@titled)
+    if saved.event.change is not :move(_) { @needs.add((key.0, saved.event.task)) }
     if saved.title is not none {
       @titled.add((key.0, saved.event.placement()?.task else saved.event.task))
     }
@@ -72,7 +79,8 @@ pub type State {
   pub events: store.Table<EventKey, Private<SavedEvent>, store.InMemory, EventIndexes> =
     store.Table(),
 
-  // Each column that the team's events name, with the time of the first such event to arrive.
+  // Each column that the team's events name, with the time of the first such event to arrive. This
+  // is for the quota, so a withdrawal takes none away.
   pub columns: store.Table<(Text, Text), Moment> = store.Table(),
 
   // Who created each team, by member and team. A quota on seats would let others use it up.
@@ -93,7 +101,7 @@ fn is_board(tx: Tx, team: Str) -> Bool {
   api_keys.list(tx.members, :team(team)).any(key => key.id == id)
 }
 
-// Whether an event that's replayed before the one at `key` puts the task in a column.
+// Whether a remaining event that's replayed before the one at `key` puts the task in a column.
 pub fn State.is_on_board(self, task: Str, key: EventKey) -> Bool {
   claim result == @was_placed(task, key)
 
@@ -101,25 +109,52 @@ pub fn State.is_on_board(self, task: Str, key: EventKey) -> Bool {
   first is [placed] and placed < key
 }
 
+// Returns the first remaining event that needs this task, if the task isn't on the board by then.
+// If it is, it's there for the later ones too.
+pub fn State.first_stranded(self, team: Str, task: Str) -> EventKey? {
+  claim if result is some(key) { @is_stranded(team, task, key) } else { @strands_none(team, task) }
+
+  [first] = @events.all_with_key(it => it.needs, (team, task)).limit(1).keys() else return none
+  if @is_on_board(task, first) { none } else { some(first) }
+}
+
 pub spec fn State.event_at(self, key: EventKey) -> SavedEvent? {
   stored = try @events.row(key)
   stored.read(private_rows.read_as(stored.owner))
 }
 
+pub spec fn State.remaining_at(self, key: EventKey) -> Event? {
+  saved = try @event_at(key)
+  if saved.is_withdrawn { none } else { some(saved.event) }
+}
+
 // This goes by what the events say, and not by the index that the code looks them up in.
 pub spec fn State.was_placed(self, task: Str, key: EventKey) -> Bool {
   any earlier: EventKey {
-    earlier.0 == key.0 and earlier < key and @event_at(earlier)?.event.placement()?.task == task
+    earlier.0 == key.0 and earlier < key and @remaining_at(earlier)?.placement()?.task == task
   }
 }
 
-// Whether the event at `key`, if there is one, is filed under its own team and time, and is a move
+// Whether a remaining event of the team's, at `key`, needs this task before it's on the board.
+pub spec fn State.is_stranded(self, team: Str, task: Str, key: EventKey) -> Bool {
+  event = @remaining_at(key) else return false
+  key.0 == team
+    and event.task == task
+    and event.change is not :move(_)
+    and not @was_placed(task, key)
+}
+
+pub spec fn State.strands_none(self, team: Str, task: Str) -> Bool {
+  every key: EventKey { not @is_stranded(team, task, key) }
+}
+
+// Whether the event at `key`, if one remains, is filed under its own team and time, and is a move
 // or has a task that's on the board by then.
 pub spec fn State.is_in_place(self, key: EventKey) -> Bool {
-  saved = @event_at(key) else return true
+  event = @remaining_at(key) else return true
   @events.row(key)?.owner == some(key.0)
-    and saved.event.at == key.1
-    and (saved.event.change is :move(_) or @was_placed(saved.event.task, key))
+    and event.at == key.1
+    and (event.change is :move(_) or @was_placed(event.task, key))
 }
 
 pub State is saved_state.Stored {
@@ -129,25 +164,39 @@ pub State is saved_state.Stored {
     // A new table won't compile until it's listed here.
     State { teams, seats, events, columns, founders } = after
 
-    history_is_fixed = events.all_old_rows(before.events, _ => false)
-    kept_history = tx.keeps_rule("a saved event is never changed or removed", history_is_fixed)
+    history_is_fixed = events.all_changes(before.events, (key, was, row) => {
+      reader = private_rows.read_as(key.0)
+      saved = (was else return true).read(reader) else return false
+      row?.read(reader) == some(SavedEvent { ..saved, is_withdrawn: true })
+    })
+
+    kept_history = tx.keeps_rule(
+      "a saved event is never removed, and changes only to withdrawn",
+      history_is_fixed,
+    )
     proved require kept_history
 
-    // Events can't be withdrawn, so one that the replay panics on would end a team's figures.
+    // An event that the replay panics on would end a team's figures.
     replayable = events.all_changes(before.events, (key, _, row) => {
       stored = row else return true
-      event = (stored.read(private_rows.read_as(key.0)) else return false).event
+      saved = stored.read(private_rows.read_as(key.0)) else return false
+      event = saved.event
+      if saved.is_withdrawn {
+        placed = event.placement() else return true
+        return after.first_stranded(key.0, placed.task) is none
+      }
+
       event.at == key.1 and (event.change is :move(_) or after.is_on_board(event.task, key))
     })
 
-    kept_replayable = tx.keeps_rule("a saved event can be replayed", replayable)
+    kept_replayable = tx.keeps_rule("the remaining events can be replayed", replayable)
     proved require kept_replayable
 
     own_events = events.all_changes(before.events, ((team, _, _), _, row) => {
       row?.owner == some(team) and (before.is_lead(team, tx.user_id) or is_board(tx, team))
     })
 
-    tx.guard_rule("only a team's board or lead adds to its events", own_events)
+    tx.guard_rule("only a team's board or lead posts or withdraws its events", own_events)
 
     owns_itself = teams.all_changes(before.teams, (id, _, row) => row?.owner == some(id))
     kept_owner = tx.keeps_rule("a team's row stays its own", owns_itself)

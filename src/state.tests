@@ -4,14 +4,22 @@ import ./sample { blocked, day, moved, reopened, split, unblocked }
 
 const red_team = Team { name: "Red", time_zone: "UTC" }
 
-// Returns whether the rules let `user_id` make this edit, starting from a State in which Ann leads
-// the team "red" and Bo is a member of it. It has one event.
+// Ann leads the team "red", and Bo is a member of it. It has one event.
+fn red_state() -> State {
+  var state = State {}
+  state.teams.insert("red", Private("red", red_team))
+  state.seats.insert(("red", "ann"), :lead)
+  state.seats.insert(("red", "bo"), :member)
+  add_event(edit state, 0)
+  state
+}
+
 fn is_allowed(user_id: Str, make_edit: fn(edit State)) -> Bool {
-  var before = State {}
-  before.teams.insert("red", Private("red", red_team))
-  before.seats.insert(("red", "ann"), :lead)
-  before.seats.insert(("red", "bo"), :member)
-  add_event(edit before, 0)
+  is_allowed_from(red_state(), user_id, make_edit)
+}
+
+// Returns whether the rules let `user_id` make this edit.
+fn is_allowed_from(before: State, user_id: Str, make_edit: fn(edit State)) -> Bool {
   var after = copy before, tx = saved_state.fake_tx(user_id, Moment.epoch())
   make_edit(edit after)
   saved_state.run_rules(before, after, edit tx)
@@ -23,9 +31,29 @@ fn add_event(edit state: State, number: Int, column: Str = "Doing", owner: Str =
   state.events.put(("red", day(0), number), Private(owner, saved))
 }
 
-test "a saved event is never changed or removed" {
+fn set_withdrawn(edit state: State, key: EventKey, is_withdrawn: Bool = true) {
+  stored = state.events.get(key) else panic("the test saved it")
+  saved = stored.read(private_rows.read_as(key.0)) else panic("the team owns it")
+  state.events.put(key, Private(key.0, SavedEvent { ..saved, is_withdrawn }))
+}
+
+const first_key: EventKey = ("red", day(0), 0)
+
+test "a saved event is never removed, and changes only to withdrawn" {
+  expect is_allowed("ann", state => set_withdrawn(edit state, first_key))
   expect not is_allowed("ann", state => add_event(edit state, 0, "Done"))
-  expect not is_allowed("ann", state => state.events.remove(("red", day(0), 0)))
+  expect not is_allowed("ann", state => state.events.remove(first_key))
+  expect not is_allowed("ann", state => {
+    add_event(edit state, 0, "Done")
+    set_withdrawn(edit state, first_key)
+  })
+}
+
+test "a withdrawn event never comes back" {
+  var before = red_state()
+  set_withdrawn(edit before, first_key)
+  expect not is_allowed_from(before, "ann", state => set_withdrawn(edit state, first_key, false))
+  expect not is_allowed_from(before, "ann", state => state.events.remove(first_key))
 }
 
 fn file_event(edit state: State, key: EventKey, event: Event) {
@@ -64,16 +92,37 @@ test "a task that a split makes is on the board, but not in time for that split"
   expect not is_allowed("ann", state => file_event(edit state, ("red", day(1), 1), own_parent))
 }
 
+test "a move is withdrawn only if each remaining event still has its task on the board" {
+  var before = red_state()
+  needy: EventKey = ("red", day(2), 1)
+  file_event(edit before, needy, change_to("a", day(2)))
+  expect not is_allowed_from(before, "ann", state => set_withdrawn(edit state, first_key))
+  expect is_allowed_from(before, "ann", state => {
+    set_withdrawn(edit state, first_key)
+    set_withdrawn(edit state, needy)
+  })
+
+  // Another move will do, unless it's replayed too late.
+  at = day(each(1, 2, 3))
+  file_event(edit before, ("red", at, 2), moved(at, "a", "Doing"))
+  expect is_allowed_from(before, "ann", state => set_withdrawn(edit state, first_key))
+    == (at < day(2))
+}
+
 test "an event is filed under its own time, so that the replay never goes back" {
   early = moved(day(-1), "a", "Done")
   expect is_allowed("ann", state => file_event(edit state, ("red", day(-1), 1), early))
   expect not is_allowed("ann", state => file_event(edit state, ("red", day(1), 1), early))
 }
 
-test "only a team's board or lead adds to its events" {
+test "only a team's board or lead posts or withdraws its events" {
   expect is_allowed("ann", state => add_event(edit state, 1))
   expect not is_allowed("ann", state => add_event(edit state, 1, owner: "blue"))
   expect not is_allowed(each("bo", "cy", "key:1", ""), state => add_event(edit state, 1))
+  expect not is_allowed(
+    each("bo", "cy", "key:1", ""),
+    state => set_withdrawn(edit state, first_key),
+  )
 }
 
 fn use_columns(edit state: State, count: Int) {
