@@ -157,6 +157,13 @@ pub spec fn State.is_in_place(self, key: EventKey) -> Bool {
     and (event.change is :move(_) or @was_placed(event.task, key))
 }
 
+// Whether every team's remaining events can be replayed. Each change is proved to keep this true.
+pub spec fn State.is_replayable(self) -> Bool {
+  every key: EventKey { @is_in_place(key) }
+}
+
+pub proof fn new_state_is_replayable() { claim State {}.is_replayable() }
+
 pub State is saved_state.Stored {
   keeps_members = true
 
@@ -191,6 +198,11 @@ pub State is saved_state.Stored {
 
     kept_replayable = tx.keeps_rule("the remaining events can be replayed", replayable)
     proved require kept_replayable
+
+    // That rule looks only at the events that changed, and this says that those are enough.
+    if not tx.skips_proof {
+      proved require if before.is_replayable() { after.is_replayable() }
+    }
 
     own_events = events.all_changes(before.events, ((team, _, _), _, row) => {
       row?.owner == some(team) and (before.is_lead(team, tx.user_id) or is_board(tx, team))
