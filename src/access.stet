@@ -78,8 +78,20 @@ pub fn Viewer.team(self, state: State) -> Team { read_team(state, @reader) }
 
 // Returns the team's events that aren't withdrawn, in time order.
 pub fn Viewer.events(self, state: State) -> List<Event> {
+  claim every event in result { state.has_remaining(@team_id(), event) }
+  claim every key: EventKey {
+    if key.0 == @team_id() and state.remaining_at(key) is some(event) { result.has(event) }
+  }
+
   var events = List<Event>()
   for row in state.events.all().under(@team_id()) {
+    invariant every event in events { state.has_remaining(@team_id(), event) }
+    invariant every key: EventKey {
+      if key.0 == @team_id() and state.remaining_at(key) is some(event) {
+        events.has(event) or _rest.rows_left().get(key) is not none
+      }
+    }
+
     saved = read_event(row.value(), @reader)
     if not saved.is_withdrawn { events.push(saved.event) }
   }

@@ -128,6 +128,10 @@ pub spec fn State.remaining_at(self, key: EventKey) -> Event? {
   if saved.is_withdrawn { none } else { some(saved.event) }
 }
 
+pub spec fn State.has_remaining(self, team: Str, event: Event) -> Bool {
+  any key: EventKey { key.0 == team and @remaining_at(key) == some(event) }
+}
+
 // This goes by what the events say, and not by the index that the code looks them up in.
 pub spec fn State.was_placed(self, task: Str, key: EventKey) -> Bool {
   any earlier: EventKey {
