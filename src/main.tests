@@ -5,7 +5,9 @@ import random
 import tasks
 import server/access_test { Customer }
 import server/request_search
-import server/scenarios { Reply, TestClient, anonymous, as_user, kill, move_clock, start, wait }
+import server/scenarios {
+  Reply, TestClient, anonymous, as_user, checkpoint, kill, move_clock, start, wait,
+}
 import server/two_worlds
 import ./event { Change, Event }
 import ./model { Model, Step, stranded }
@@ -859,6 +861,77 @@ test "a lead or a board withdraws its own team's event, and no other's" with sce
   })
 }
 
+test "a withdrawal takes up to 1,000 of the longest ids, even at the quota on columns"
+    with scenarios {
+  with_server(() => {
+    team = new_team("ann")
+    ids = List.filled_by(1000, i => "{i}".pad_end(100, '"'))
+    list = List.filled_by(1000, i => named_move(ids[i], ago(1h), "{i}", "column {i % 200}"))
+    expect team.post(list).int_at("saved") == 1000
+    for bad in [ids + [ids[0]], [""], [ids[0] + "x"]] { expect team.withdraw(bad).status() == 400 }
+
+    expect team.withdraw([]).body == `{"withdrawn":0,"repeated":0}`
+    expect team.withdraw(ids).body == `{"withdrawn":1000,"repeated":0}`
+    expect team.lead.get("{team.path}/columns").json_at("unmapped") == "[]"
+
+    // The withdrawn columns still count, and can be used again.
+    expect team.post([named_move("new", ago(1h), "a", "another")]).status() == 409
+    expect team.post([named_move("new", ago(1h), "a", "column 7")]).status() == 200
+    expect team.lead.get("{team.path}/columns").json_at("unmapped") == `["column 7"]`
+  })
+}
+
+test "a needed event's id is in the reply as it was sent, and isn't logged" with scenarios {
+  with_server(() => {
+    team = new_team("ann")
+    id = "Acme's \"\{id}\"\né"
+    _ = team.post([named_move("1", ago(2h), "a", "Doing"), named_event(id, ago(1h), "block", "a")])
+    since = checkpoint()
+    expect needs(team.withdraw(["1"]), id)
+    expect since.was_logged("withdrawals") and since.places_reached("Acme").is_empty()
+  })
+}
+
+test "of a block and a withdrawal of its task's move, sent at once, just one is taken"
+    with scenarios {
+  with_server(() => {
+    team = new_team("ann")
+    _ = team.post([named_move("1", ago(2h), "a", "Doing")])
+    replies = simulate(only: [], () => tasks.map_index(2, i => {
+      if i == 0 {
+        team.post([named_event("2", ago(1h), "block", "a")])
+      } else {
+        team.withdraw(["1"])
+      }
+    }))
+
+    expect replies.map(reply => reply.status()).sorted() == [200, 409]
+    expect team.lead.get("{team.path}/digest").int_at("blocked") == Int(replies[0].status() == 200)
+  })
+}
+
+test "of two withdrawals at once, each of a move that a block could use, just one is taken"
+    with scenarios {
+  with_server(() => {
+    team = new_team("ann")
+    moves = List.filled_by(2, i => named_move("{i}", ago(2h), "a", "Doing"))
+    _ = team.post(moves + [named_event("2", ago(1h), "block", "a")])
+    statuses = simulate(only: [], () => tasks.map_index(2, i => team.withdraw(["{i}"]).status()))
+    expect statuses.sorted() == [200, 409]
+    expect team.lead.get("{team.path}/digest").int_at("blocked") == 1
+  })
+}
+
+test "whatever fails, a withdrawal is whole, and an acknowledged one is kept" with scenarios {
+  with_server(() => {
+    team = new_team("ann")
+    _ = team.post(events_with_a_typo())
+    reply = simulate(() => team.withdraw(["a2", "a3"]))
+    withdrawn = team.withdraw(["a2", "a3"]).int_at("withdrawn")
+    expect withdrawn == 0 or (withdrawn == 2 and reply.end is not :status(200))
+  })
+}
+
 data SentEvent is Json { id: Text, at: Moment, task: Text, title: Text, change: Flat<Change> }
 
 fn as_json(number: Int, sent: Event) -> Text {
@@ -1124,6 +1197,10 @@ test "an outsider can't tell what a team has posted, mapped or handed out" with 
         posted.replace("Acme", "Ajax"),
       ] {
         for outsider in outsiders { _ = outsider.post("{path}/events", batch([guess])) }
+      }
+
+      for outsider in outsiders {
+        _ = outsider.post("{path}/withdrawals", withdrawal(["2027-02-01T09 move merger"]))
       }
     }
   })
