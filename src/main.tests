@@ -722,6 +722,35 @@ test "a new team's digest is empty, and says why it has no dates" with scenarios
   })
 }
 
+// Returns the time of the last event, and the room for events and for columns.
+fn TestTeam.board_status(self) -> (Text, Int, Int) {
+  digest = @lead.get("{@path}/digest")
+  (digest.text_at("last_event_at"), digest.int_at("room.events"), digest.int_at("room.columns"))
+}
+
+test "the digest shows a board that has stopped at the quota on columns" with scenarios {
+  with_server(() => {
+    team = new_team("ann")
+    at = ago(20 * 24h)
+    _ = team.post(List.filled_by(200, i => named_move("{i}", at, "a", "column {i}")))
+    expect team.post([named_move("last", ago(1h), "a", "Done")]).status() == 409
+    expect team.board_status() == (at, 249_800, 0)
+  })
+}
+
+test "a future event takes room at once, and is the last event once its time comes" with scenarios {
+  with_server(() => {
+    team = new_team("ann")
+    _ = team.post([named_move("1", ago(2h), "A", "Doing")])
+    expect team.post([named_event("2", ago(1h), "block", "Doing")]).status() == 409
+    expect team.board_status() == (ago(2h), 249_999, 199)
+    _ = team.post([named_move("3", ago(-4m), "A", "Done")])
+    expect team.board_status() == (ago(2h), 249_998, 198)
+    wait(5m)
+    expect team.board_status() == (ago(-4m), 249_998, 198)
+  })
+}
+
 test "withdrawing a wrong old finish gives the team its forecast back" with scenarios {
   with_server(() => {
     team = new_team("ann")
@@ -786,6 +815,7 @@ fn TestTeam.expect_no_typo(self) {
   expect ["age", "working", "waiting"].map(kind => task.int_at("{kind}_seconds") / 86_400)
     == [10, 4, 6]
   expect @lead.get("{@path}/columns").json_at("unmapped") == "[]"
+  expect @board_status() == (ago(6 * 24h), 249_997, 198)
 }
 
 test "a withdrawn event keeps its id, and no resending or restart brings it back" with scenarios {
@@ -820,6 +850,7 @@ test "a task's only move is withdrawn along with its block, or not at all" with 
 
     expect team.withdraw(["a1", "a2", "a3"]).body == `{"withdrawn":2,"repeated":1}`
     expect team.lead.get("{team.path}/tasks/A").status() == 404
+    expect team.lead.get("{team.path}/digest").json_at("last_event_at") == "null"
     block = team.post([named_event("a4", ago(1h), "block", "A")])
     expect block.status() == 409 and block.text_at("error") == "unknown_task"
   })
