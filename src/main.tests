@@ -1131,6 +1131,17 @@ fn TestTeam.try_withdrawal(self, history: [Event], edit kept: List<Int>, picks: 
   }
 }
 
+// Every event takes room, but only one that remains and is due can be the last.
+fn TestTeam.expect_status_of(self, history: [Event], kept: [Int], now: Moment) {
+  digest = @lead.get("{@path}/digest")
+  due = kept.map(i => history[i].at).filter(at => at <= now)
+  expect digest.json_at("last_event_at") == json.encode(due.max())
+
+  columns = Set.of(history.filter_map(made => made.placement().map(placed => copy placed.column)))
+  expect digest.int_at("room.events") == 250_000 - history.size
+  expect digest.int_at("room.columns") == 200 - columns.size
+}
+
 test "after any withdrawals, the figures are those of a team that never posted the events" (
   past: Steps,
   future: Steps,
@@ -1160,7 +1171,7 @@ test "after any withdrawals, the figures are those of a team that never posted t
     start([])
     for pause in [0s, 5m] {
       wait(pause)
-      expect team.lead.get("{team.path}/digest").status() == 200
+      team.expect_status_of(history, kept, sample.day(56) + 9h + pause)
       expect team.figures() == twin.figures()
       expect team.lead.get("{team.path}/columns").body == twin.lead.get("{twin.path}/columns").body
     }
