@@ -9,9 +9,6 @@
   stranger can put us in their teams, and leave us as the only lead, who can't leave without naming
   another. Being removed from any team also turns our retries of earlier writes, under an
   `idempotency-key`, into 409 `already_done`. The alternative is an invitation that we accept.
-- **What should happen at a team's 250,000th event, or its 200th column?** Here any batch that goes
-  past either is refused for good, and the digest goes on without saying that the board has stopped.
-  The alternative is to let a lead drop old history.
 
 ## Rules that must always hold
 1. Every task is in exactly one column at any moment, so a day's counts add up to the tasks on the
@@ -57,7 +54,8 @@
 - A withdrawal gets 400 for an id that no event could have, which is an empty one or one that's too
   long. It hides an event's texts, but doesn't erase them from the server's files.
 - An event's time is from the year 2000 to five minutes from now. One that's in the future counts
-  once its time comes, and so does its title. Only `GET /columns` lists its column at once.
+  once its time comes, and so does its title. It takes `room` at once, and `GET /columns` lists
+  its column at once.
 - Blocking a task that's done has no effect.
 - A split may name a task that's already on the board, which is then moved. A split's title is for
   the new task, and a task has the latest title that it was given.
@@ -69,5 +67,6 @@
 - A board's key can only post and withdraw events. It ends when the lead who made it is demoted or leaves.
 - Accounts and teams can't be deleted.
 - One person creates at most 20 teams. A team has at most 500 members, 100 keys and 250,000 events.
-  Its events name at most 200 columns, and so does its mapping.
+  Its events name at most 200 columns, and so does its mapping. A batch that would go past a quota
+  gets 409, and nothing frees room for it.
 - An id or a column's name has up to 100 bytes, a title or a reason 1,024, and a batch 4 MiB.

@@ -103,6 +103,16 @@ pub fn Viewer.board(self, state: State, now: Moment) -> Board {
   board.rebuild(@team(state).stages, @events(state), now)
 }
 
+// Returns the latest time among the events that count at `now`.
+pub fn Viewer.last_event_at(self, state: State, now: Moment) -> Moment? {
+  for row in state.events.all().under(@team_id()).through((@team_id(), now)).reversed() {
+    saved = read_event(row.value(), @reader)
+    if not saved.is_withdrawn { return saved.event.at }
+  }
+
+  none
+}
+
 // Returns the latest title that the board had given a task by `now`.
 pub fn Viewer.title(self, state: State, task: Str, now: Moment) -> Text? {
   titled = state.events.all_with_key(it => it.titled, (@team_id(), task))

@@ -6,7 +6,7 @@ import server/verbs { Verbs }
 import ./access
 import ./aging
 import ./outlook { Outlook }
-import ./state { database }
+import ./state { database, max_columns, max_events }
 import ./task_list { TaskResponse }
 
 const max_listed = 1000
@@ -15,9 +15,14 @@ pub fn add_routes(edit router: http.Router<Text>) { router.read("GET /teams/:tea
 
 data AgeLimit { seconds: Int, basis: aging.Basis, samples: Int }
 
+// How many more events the team may save, and how many more columns they may name.
+data Room { events: Int, columns: Int }
+
 // `old_tasks` has the oldest first. If there are too many to list, `old_task_count` says so.
-data Digest is Json {
+data Digest {
   date: Date,
+  last_event_at: Moment?,
+  room: Room,
   in_progress: Int,
   blocked: Int,
   unmapped_columns: List<Text>,
@@ -26,6 +31,8 @@ data Digest is Json {
   old_tasks: List<TaskResponse>,
   forecast: Outlook,
 }
+
+Digest is Json { writes_null = true }
 
 fn show(caller: SignedIn<Text>, request: Request, team: Str) -> Digest {
   now = Clock.now()
@@ -38,6 +45,11 @@ fn show(caller: SignedIn<Text>, request: Request, team: Str) -> Digest {
     old_ids = aging.older_than(board, limit.age)
     Digest {
       date: today,
+      last_event_at: viewer.last_event_at(state, now),
+      room: Room {
+        events: max_events - state.events.count_under(viewer.team_id()),
+        columns: max_columns - state.columns.count_under(viewer.team_id()),
+      },
       in_progress: board.counts.in_progress,
       blocked: board.counts.blocked,
       unmapped_columns: board.unmapped_columns(),

@@ -1079,11 +1079,14 @@ test "the replies agree with the model, whatever order the events arrive in" (
   })
 }
 
-// Returns every reply that's worked out from the team's events.
+// Returns every reply that's worked out from the team's events. It leaves out the digest's `room`,
+// which future and withdrawn events take too.
 fn TestTeam.figures(self) -> List<Text> {
-  ["digest", "forecast", "history", "tasks", "tasks/a", "tasks/b", "tasks/c"].map(
-    route => @lead.get("{@path}/{route}").body
-  )
+  digest = @lead.get("{@path}/digest")
+  routes = ["forecast", "history", "tasks", "tasks/a", "tasks/b", "tasks/c"]
+  var bodies = routes.map(route => @lead.get("{@path}/{route}").body)
+  bodies.push(digest.body.replace(digest.json_at("room"), ""))
+  bodies
 }
 
 test "no figure shows anything of an event until its time comes" (past: Steps, future: Steps)

@@ -9,7 +9,7 @@ import ./board { Stages }
 import ./event { Event }
 
 pub const max_columns = 200
-const max_events = 250_000
+pub const max_events = 250_000
 
 pub type TeamName = Text where 1 <= it.char_count() <= 100
 
