@@ -6,7 +6,7 @@ import tasks
 import server/access_test { Customer }
 import server/request_search
 import server/scenarios {
-  Reply, TestClient, anonymous, as_user, checkpoint, kill, move_clock, start, wait,
+  Reply, TestClient, anonymous, as_user, checkpoint, kill, move_clock, start, start_command, wait,
 }
 import server/two_worlds
 import ./event { Change, Event }
@@ -73,6 +73,46 @@ fn TestTeam.withdraw(self, ids: [Text]) -> Reply {
 fn TestTeam.board(self, lead: TestClient) -> TestClient {
   key = lead.post("{@path}/keys", `{"label":"board"}`).text_at("key")
   as_user("{lead.name}-board").with_header("authorization", "Bearer {key}")
+}
+
+const join_code = "correct horse battery"
+
+fn with_join_code(scenario: fn()) {
+  scenarios.run(main, settings: ["JOIN_CODE={join_code}"], scenario)
+}
+
+const bo_login = `{"name":"bo","password":"bo password"}`
+
+// Tries to join as Bo, with this JSON as the code.
+fn join_with(code_json: Str) -> Reply {
+  anonymous().post("/join", bo_login.replace("}", ",\"code\":{code_json}}"))
+}
+
+fn is_bad_code(reply: Reply) -> Bool {
+  reply.status() == 403 and reply.text_at("error") == "bad_join_code"
+}
+
+test "while a join code is set, joining needs it, and logging in doesn't" with scenarios {
+  with_join_code(() => {
+    expect is_bad_code(anonymous().post("/join", bo_login))
+    expect is_bad_code(join_with(`"correct horse"`))
+    expect anonymous().post("/login", bo_login).status() == 401
+
+    expect join_with(json.quote(join_code)).status() == 200
+    expect anonymous().post("/login", bo_login).status() == 200
+    expect is_bad_code(join_with(`"correct horse"`))
+    expect join_with(json.quote(join_code)).text_at("error") == "taken"
+  })
+}
+
+test "the server doesn't start with a join code of under 16 characters" with scenarios {
+  code = each("", "short", "x".repeat(15), "é".repeat(15))
+  scenarios.run(main, autostart: false, settings: ["JOIN_CODE={code}"], () => {
+    server = start_command("")
+    expect server.wait_for_exit(10s) == 2
+    expect server.stderr().contains("JOIN_CODE: has to have at least 16 characters")
+    expect code.is_empty() or not server.stderr().contains(code)
+  })
 }
 
 test "a team needs a signed-in creator, a name and a real time zone" with scenarios {
