@@ -6,7 +6,8 @@ import tasks
 import server/access_test { Customer }
 import server/request_search
 import server/scenarios {
-  Reply, TestClient, anonymous, as_user, checkpoint, kill, move_clock, start, start_command, wait,
+  Reply, TestClient, anonymous, as_user, checkpoint, count_files_containing, kill, move_clock,
+  start, start_command, stored_rows, wait,
 }
 import server/two_worlds
 import ./event { Change, Event }
@@ -102,6 +103,53 @@ test "while a join code is set, joining needs it, and logging in doesn't" with s
     expect anonymous().post("/login", bo_login).status() == 200
     expect is_bad_code(join_with(`"correct horse"`))
     expect join_with(json.quote(join_code)).text_at("error") == "taken"
+  })
+}
+
+type CodeSize = Int where 0 <= it <= 21
+
+// A guess is some of the code, with other text around it.
+test "no guess at the code makes an account, or shows whose names are taken" (
+  before: Text,
+  size: CodeSize,
+  after: Text,
+  is_taken: Bool,
+) with scenarios {
+  guess = before + join_code.first_bytes(size) + after
+  if guess == join_code { return }
+  with_join_code(() => {
+    if is_taken { expect join_with(json.quote(join_code)).status() == 200 }
+    rows = stored_rows()
+    expect is_bad_code(join_with(json.quote(guess)))
+    form = "name=bo&password=bo+password&code={guess.percent_encode()}"
+    expect is_bad_code(anonymous().post("/join", form, :form))
+    expect stored_rows() == rows
+  })
+}
+
+test "a code that's nearly right, or isn't text, is wrong, and no code is shown or logged"
+    with scenarios {
+  with_join_code(() => {
+    since = checkpoint()
+    for code in [
+      `""`,
+      `"Correct horse battery"`,
+      `"correct horse battery "`,
+      `"correct horse battery\u0000"`,
+      `["correct horse battery"]`,
+      "null",
+      "true",
+      "0",
+    ] {
+      reply = join_with(code)
+      expect is_bad_code(reply) and not reply.contains("horse")
+    }
+
+    joined =
+      anonymous().post("/join", "name=bo&password=bo+password&code=correct+horse+battery", :form)
+    expect joined.status() == 200 and not joined.contains("horse")
+    expect since.was_logged("/join") and since.places_reached("horse").is_empty()
+    expect count_files_containing("horse") == 0
   })
 }
 
