@@ -1,14 +1,7 @@
 # Notes
 
 ## Open questions
-- **Should anyone be able to sign up and make teams?** Here they can. One account's quotas come to
-  about 12 GB, all in memory, and nothing can be deleted. So a stranger can fill the server, and then
-  every team's events get 507. Lower quotas wouldn't stop someone with many accounts. Sign-up by
-  invitation would, and so would a server that only your own people can reach.
-- **Should joining a team need the person's consent?** Here a lead adds any account by its name. So a
-  stranger can put us in their teams, and leave us as the only lead, who can't leave without naming
-  another. Being removed from any team also turns our retries of earlier writes, under an
-  `idempotency-key`, into 409 `already_done`. The alternative is an invitation that we accept.
+None.
 
 ## Rules that must always hold
 1. Every task is in exactly one column at any moment, so a day's counts add up to the tasks on the
@@ -29,6 +22,7 @@
    its own time, and one that isn't a move comes after a remaining one that put its task on the board.
 10. After a withdrawal, our figures are those of a team that never posted the event, and no resending
     or restart brings it back.
+11. While a join code is set, nobody gets an account without it.
 
 ## Other rules
 - Days and weeks are those of the team's time zone, which can't be changed. A week starts on Monday.
@@ -62,8 +56,10 @@
 - `GET /tasks/:id` gets 400 for an id that has a control character, or `.` or `..` as a segment.
   `GET /tasks?limit=1&from=` finds such a task.
 - The digest is fetched, not sent. It lists the 1,000 oldest tasks, and counts all that are old.
-- Anyone may sign up, and a lead adds an account by its name without asking its owner. Another
-  team's routes get 404.
+- A join code is compared exactly, including its case and spaces. While one is set, a body that can't
+  be read, or whose `code` isn't text, gets 403 `bad_join_code` too. With none set, `code` is ignored.
+- Setting or changing the join code doesn't end the accounts that were made before.
+- A lead adds an account by its name without asking its owner. Another team's routes get 404.
 - A board's key can only post and withdraw events. It ends when the lead who made it is demoted or leaves.
 - Accounts and teams can't be deleted.
 - One person creates at most 20 teams. A team has at most 500 members, 100 keys and 250,000 events.

@@ -8,3 +8,8 @@ limits src/main.stet
   may edit ($DATA or data) including $MORE_DATA
   // A change that skipped its proof could break a rule that README.md calls proved.
   nobody may use saved_state.Tx.skip_proof
+  // These would make an account without the join code.
+  nobody may use members.sign_up, members.sign_up_and_log_in, members.sign_up_with_identity
+  nobody may use members.sign_up_as_guest, members.add_account
+  nobody may use members.add_admin_from_env, members.add_admin_from_env_with
+  only src/join_code may use settings.Secret.expose

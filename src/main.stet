@@ -17,6 +17,7 @@ import ./columns
 import ./digest
 import ./events
 import ./history
+import ./join_code
 import ./outlook
 import ./state { database }
 import ./task_list
@@ -26,6 +27,9 @@ import ./withdrawals
 // A team's rows can only be read for someone who is in that team, or has its board's key. The
 // rules read the rows that a change saves, and show them to nobody.
 claim never uses private_rows.read_as except [access.admit, access.admit_poster, state.State.rules]
+
+// `accounts.join` checks the join code, and package.stet rules out other ways to make an account.
+claim never uses members.sign_up_by_name except [accounts.join]
 
 fn add_routes(edit router: http.Router<Text>) {
   accounts.add_routes(edit router)
@@ -62,7 +66,8 @@ fn main() {
 
   // Check the settings first, since opening the data may upgrade it, and that can't be undone.
   http_config.validate(host)
-  with saved_state.Store = database.open() {
+  code = join_code.from_settings()
+  with saved_state.Store = database.open(), settings.Given = settings.give(code) {
     cores.each(config.core_count(port), _ => {
       http.serve(
         host,

@@ -76,10 +76,10 @@ fn TestTeam.board(self, lead: TestClient) -> TestClient {
   as_user("{lead.name}-board").with_header("authorization", "Bearer {key}")
 }
 
-const join_code = "correct horse battery"
+const right_code = "correct horse battery"
 
 fn with_join_code(scenario: fn()) {
-  scenarios.run(main, settings: ["JOIN_CODE={join_code}"], scenario)
+  scenarios.run(main, settings: ["JOIN_CODE={right_code}"], scenario)
 }
 
 const bo_login = `{"name":"bo","password":"bo password"}`
@@ -99,10 +99,10 @@ test "while a join code is set, joining needs it, and logging in doesn't" with s
     expect is_bad_code(join_with(`"correct horse"`))
     expect anonymous().post("/login", bo_login).status() == 401
 
-    expect join_with(json.quote(join_code)).status() == 200
+    expect join_with(json.quote(right_code)).status() == 200
     expect anonymous().post("/login", bo_login).status() == 200
     expect is_bad_code(join_with(`"correct horse"`))
-    expect join_with(json.quote(join_code)).text_at("error") == "taken"
+    expect join_with(json.quote(right_code)).text_at("error") == "taken"
   })
 }
 
@@ -115,10 +115,10 @@ test "no guess at the code makes an account, or shows whose names are taken" (
   after: Text,
   is_taken: Bool,
 ) with scenarios {
-  guess = before + join_code.first_bytes(size) + after
-  if guess == join_code { return }
+  guess = before + right_code.first_bytes(size) + after
+  if guess == right_code { return }
   with_join_code(() => {
-    if is_taken { expect join_with(json.quote(join_code)).status() == 200 }
+    if is_taken { expect join_with(json.quote(right_code)).status() == 200 }
     rows = stored_rows()
     expect is_bad_code(join_with(json.quote(guess)))
     form = "name=bo&password=bo+password&code={guess.percent_encode()}"
@@ -148,18 +148,32 @@ test "a code that's nearly right, or isn't text, is wrong, and no code is shown 
     joined =
       anonymous().post("/join", "name=bo&password=bo+password&code=correct+horse+battery", :form)
     expect joined.status() == 200 and not joined.contains("horse")
+    wait(1m)  // The log lags.
     expect since.was_logged("/join") and since.places_reached("horse").is_empty()
     expect count_files_containing("horse") == 0
   })
 }
 
+test "a join code of just 16 characters will do, and with none set, any code is ignored"
+    with scenarios {
+  with_server(() => {
+    expect join_with(each(`"anything"`, "0")).status() == 200
+    code = "é".repeat(16)
+    start(["JOIN_CODE={code}"])
+    expect anonymous().post("/login", bo_login).status() == 200
+    expect is_bad_code(join_with(`"anything"`))
+    expect join_with(json.quote(code)).text_at("error") == "taken"
+  })
+}
+
+// test/empty_join_code.sh has the empty code.
 test "the server doesn't start with a join code of under 16 characters" with scenarios {
-  code = each("", "short", "x".repeat(15), "é".repeat(15))
+  code = each("short", "x".repeat(15), "é".repeat(15))
   scenarios.run(main, autostart: false, settings: ["JOIN_CODE={code}"], () => {
     server = start_command("")
     expect server.wait_for_exit(10s) == 2
     expect server.stderr().contains("JOIN_CODE: has to have at least 16 characters")
-    expect code.is_empty() or not server.stderr().contains(code)
+    expect not server.stderr().contains(code)
   })
 }
 
@@ -1007,6 +1021,7 @@ test "a needed event's id is in the reply as it was sent, and isn't logged" with
     _ = team.post([named_move("1", ago(2h), "a", "Doing"), named_event(id, ago(1h), "block", "a")])
     since = checkpoint()
     expect needs(team.withdraw(["1"]), id)
+    wait(1m)  // The log lags.
     expect since.was_logged("withdrawals") and since.places_reached("Acme").is_empty()
   })
 }
