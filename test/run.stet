@@ -1,4 +1,5 @@
 // Fills a team of the built server to its limits, kills the server, and then asks for every figure.
+// It also withdraws events at those limits.
 // It runs in an empty folder, with the program's path in PROGRAM and its address in URL.
 import exec
 import json { Json }
@@ -75,9 +76,25 @@ fn check_figures(api: web.Client, team: Str, now: Moment) {
   if task.at("stage").text() != "done" { panic("the task isn't done") }
 }
 
+// Withdraws the oldest batch, which frees no room.
+fn check_withdrawal(api: web.Client, team: Str) {
+  ids = json.object().put("events", List.filled_by(batch_size, longest_name)).finish()
+  receipt = api.post_json<Withdrawn>("/teams/{team}/withdrawals", ids)
+  if receipt.withdrawn != batch_size { panic("a full team can't withdraw") }
+
+  digest = api.get("/teams/{team}/digest").json()
+  if digest.at("in_progress").int() != (max_events - batch_size) / 2 {
+    panic("withdrawn events still count")
+  }
+
+  room = digest.at("room")
+  if room.at("events").int() != 0 or room.at("columns").int() != 0 { panic("a full team has room") }
+}
+
 data Joined is Json { token: Text }
 data Team is Json { id: Text }
 data Receipt is Json { saved: Int }
+data Withdrawn is Json { withdrawn: Int }
 
 fn main() {
   url = settings.url("URL") else panic("URL isn't set")
@@ -99,5 +116,6 @@ fn main() {
   _ = exec.stop(server, :kill, 0s)
   server = start()
   check_figures(api, team, now)
+  check_withdrawal(api, team)
   if exec.stop(server, :term, 30s) is not :exited(0) { panic("the server didn't stop cleanly") }
 }
