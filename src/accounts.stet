@@ -34,7 +34,7 @@ fn join(_: Anyone<NoLimit>, request: Request) -> Response {
 
 // A body that can't be read, or whose code isn't text, has no code.
 fn code_in(request: Request) -> Text? {
-  account.text_if_sent(request, "code") catch error.Error { status: 400, .. } { none }
+  account.text_if_sent(request, "code") catch error.Error { status: 400 | 415, .. } { none }
 }
 
 fn log_in(_: Anyone<NoLimit>, request: Request) -> Response {

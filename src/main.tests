@@ -6,8 +6,8 @@ import tasks
 import server/access_test { Customer }
 import server/request_search
 import server/scenarios {
-  Reply, TestClient, anonymous, as_user, checkpoint, count_files_containing, kill, move_clock,
-  start, start_command, stored_rows, wait,
+  BodyType, Reply, TestClient, anonymous, as_user, checkpoint, count_files_containing, kill,
+  move_clock, start, start_command, stored_rows, wait,
 }
 import server/two_worlds
 import ./event { Change, Event }
@@ -143,6 +143,10 @@ test "a code that's nearly right, or isn't text, is wrong, and no code is shown 
     ] {
       reply = join_with(code)
       expect is_bad_code(reply) and not reply.contains("horse")
+    }
+
+    for body in ["", "\{", "[]"] {
+      expect is_bad_code(anonymous().post("/join", body, each(BodyType.json, BodyType.text)))
     }
 
     joined =
