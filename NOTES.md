@@ -19,9 +19,10 @@ None.
 7. Only our team sees our figures, and only a lead changes the columns or who's in the team.
 8. The date of a card that has never been done doesn't change which weeks our forecast draws from.
 9. No event or withdrawal that's accepted can break our figures: each remaining event is replayed at
-   its own time, and one that isn't a move comes after a remaining one that put its task on the board.
-10. After a withdrawal, our figures are those of a team that never posted the event, and no resending
-    or restart brings it back.
+   its own time, and one that isn't a move comes after a remaining one that put its task on the
+   board.
+10. After a withdrawal, our figures are those of a team that never posted the event, and no
+    resending or restart brings it back.
 11. While a join code is set, nobody gets an account without it.
 
 ## Other rules
@@ -56,11 +57,13 @@ None.
 - `GET /tasks/:id` gets 400 for an id that has a control character, or `.` or `..` as a segment.
   `GET /tasks?limit=1&from=` finds such a task.
 - The digest is fetched, not sent. It lists the 1,000 oldest tasks, and counts all that are old.
-- A join code is compared exactly, including its case and spaces. While one is set, a body that can't
-  be read, or whose `code` isn't text, gets 403 `bad_join_code` too. With none set, `code` is ignored.
+- A join code is compared exactly, including its case and spaces. While one is set, a body that
+  can't be read, or whose `code` isn't text, gets 403 `bad_join_code` too. With none set, `code` is
+  ignored.
 - Setting or changing the join code doesn't end the accounts that were made before.
 - A lead adds an account by its name without asking its owner. Another team's routes get 404.
-- A board's key can only post and withdraw events. It ends when the lead who made it is demoted or leaves.
+- A board's key can only post and withdraw events. It ends when the lead who made it is demoted or
+  leaves.
 - Accounts and teams can't be deleted.
 - One person creates at most 20 teams. A team has at most 500 members, 100 keys and 250,000 events.
   Its events name at most 200 columns, and so does its mapping. A batch that would go past a quota
