@@ -1072,19 +1072,24 @@ test "whatever fails, a withdrawal is whole, and an acknowledged one is kept" wi
 
 data SentEvent is Json { id: Text, at: Moment, task: Text, title: Text, change: Flat<Change> }
 
-fn as_json(number: Int, sent: Event) -> Text {
-  // The model lets a reopening go to a done column, which a board has to send as a move.
-  change: Change = match sent.change {
+// The model lets a reopening go to a done column, which a board has to send as a move.
+fn as_sent(made: Event) -> Event {
+  change: Change = match made.change {
     :reopen(to) if to.column == "Done" or to.column == "Archive" => :move(to)
-    else => sent.change
+    else => made.change
   }
 
+  Event { ..made, change }
+}
+
+fn as_json(number: Int, made: Event) -> Text {
+  sent = as_sent(made)
   json.encode(SentEvent {
     id: "{number}",
     at: sent.at,
     task: sent.task,
     title: "title {number}",
-    change: Flat { value: change },
+    change: Flat { value: sent.change },
   })
 }
 
@@ -1260,12 +1265,12 @@ test "after any withdrawals, the figures are those of a team that never posted t
   set_time_limit(120s)
   var model = Model {}, history = List<Event>()
   for step in past {
-    if model.take_step(step) is some(made) { history.push(made) }
+    if model.take_step(step) is some(made) { history.push(as_sent(made)) }
   }
 
   for step in future.first_items(3) {
     made = model.take_step(step) else continue
-    history.push(Event { ..made, at: sample.day(56) + 9h + 4m })
+    history.push(Event { ..as_sent(made), at: sample.day(56) + 9h + 4m })
   }
 
   sent = List.filled_by(history.size, i => as_json(i, history[i]))
