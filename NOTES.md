@@ -1,7 +1,9 @@
 # Notes
 
 ## Open questions
-None.
+- Is a release's `chance` meant to count a trial that takes over 520 weeks, if `due` is later still?
+  For now it doesn't, since such a trial is given up. So a release whose 95% date is near that limit
+  may have a `chance` of 95 to 99, however late its `due` is.
 
 ## Rules that must always hold
 1. Every task is in exactly one column at any moment, so a day's counts add up to the tasks on the
@@ -16,7 +18,8 @@ None.
 5. The same history gives the same forecast. With too little history we get a reason, and no dates.
 6. What our board was told is saved stays saved, and counts until it's withdrawn. Sending it again
    doesn't count it twice.
-7. Only our team sees our figures, and only a lead changes the columns or who's in the team.
+7. Only our team sees our figures, and only a lead changes the columns, the list of releases or
+   who's in the team.
 8. The date of a card that has never been done doesn't change which weeks our forecast draws from.
 9. No event or withdrawal that's accepted can break our figures: each remaining event is replayed at
    its own time, and one that isn't a move comes after a remaining one that put its task on the
@@ -24,6 +27,11 @@ None.
 10. After a withdrawal, our figures are those of a team that never posted the event, and no
     resending or restart brings it back.
 11. While a join code is set, nobody gets an account without it.
+12. A task is in at most one release at any moment, and work that's split off never slips out of it
+    unless the board says so.
+13. A release's `chance` never contradicts its dates. It's at least 50, 85 or 95 exactly when that
+    date is on or before `due`.
+14. Planning a task changes no column, age or time of any task, nor the team's own forecast.
 
 ## Other rules
 - Days and weeks are those of the team's time zone, which can't be changed. A week starts on Monday.
@@ -34,14 +42,14 @@ None.
   may make the task older, but doesn't change that.
 - Moving from one done column to another doesn't finish a task again.
 - The forecast covers every task that isn't done, including the backlog, and assumes that no more
-  arrive. Its dates are whole weeks from today.
+  arrive. Its dates are counted in days from today, and the earliest is tomorrow.
 - The forecast is also declined when nothing is left, when the 95% date would be over 520 weeks
   away, and while any task is in an unmapped column, since that might be a done column.
 - An event may name an unmapped column, which counts as waiting until it's mapped. Columns' names
   and tasks' ids are compared exactly, including their case.
 - Events at the same moment take effect in the order that they arrived.
-- A block, an unblock, a split or a reopening gets 409 `unknown_task` unless its task was already on
-  the board at that time. The board can send it again after the task's first move.
+- Any event but a move gets 409 `unknown_task` unless its task was already on the board at that
+  time. The board can send it again after the task's first move.
 - A different event under an id that's been used gets 409 `id_reused`.
 - Another move at the same moment corrects a wrong move's column, but not its effects.
 - A move that's posted in place of one that a block needs has to be dated before the block, since a
@@ -54,6 +62,17 @@ None.
 - Blocking a task that's done has no effect.
 - A split may name a task that's already on the board, which is then moved. A split's title is for
   the new task, and a task has the latest title that it was given.
+- A split gives `new_task` its parent's release even if `new_task` was unplanned before. A plan of
+  the parent at the split's own moment is passed on only if it arrived first.
+- An `unplan` of a task that's in no release is saved, and has no effect.
+- Events may name any number of releases, listed or not. An empty `?release=` filters nothing, and a
+  name that no task has gives no tasks, and counts of 0.
+- In a release's history, a task is `finished` on the day of its latest finish, if it was in the
+  release at that day's end. So one that's planned on a later day adds to `done` from then on, and
+  to no day's `finished`. The release's forecast does count that finish.
+- Releases are in the order of their names' bytes, so "10.0" is before "2.0". A `due` may be in the
+  past. The reply to `PUT /releases` leaves out a `due` or a `share` that's absent.
+- A release keeps its `share` of the 100 while it's listed, even once it's done.
 - `GET /tasks/:id` gets 400 for an id that has a control character, or `.` or `..` as a segment.
   `GET /tasks?limit=1&from=` finds such a task.
 - The digest is fetched, not sent. It lists the 1,000 oldest tasks, and counts all that are old.
@@ -68,4 +87,5 @@ None.
 - One person creates at most 20 teams. A team has at most 500 members, 100 keys and 250,000 events.
   Its events name at most 200 columns, and so does its mapping. A batch that would go past a quota
   gets 409, and nothing frees room for it.
-- An id or a column's name has up to 100 bytes, a title or a reason 1,024, and a batch 4 MiB.
+- An id or the name of a column or a release has up to 100 bytes, a title or a reason 1,024, and a
+  batch 4 MiB.
