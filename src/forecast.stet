@@ -1,16 +1,17 @@
-// Works out how many weeks the remaining tasks will take, by resampling past weeks.
+// Works out how many days the remaining tasks will take, by resampling past weeks.
 import random
 import ./percentile
 
 pub const min_weeks = 4
 pub const min_finished = 10
 pub const max_weeks_ahead = 520
+const max_days_ahead = 7 * max_weeks_ahead
 pub const trials = 10_000
 
 // Changing this changes every team's dates.
 pub const seed = 1
 
-// The weeks within which 50%, 85% and 95% of the trials finished.
+// The days within which 50%, 85% and 95% of the trials finished.
 pub data Range { p50: Int, p85: Int, p95: Int }
 
 pub type Obstacle = unmapped_columns | too_few_weeks | too_few_finished | nothing_left | too_far_off
@@ -21,7 +22,7 @@ pub fn predict(weekly: [Size], remaining: Size) -> Outcome uses nothing {
   // It declines for too little history exactly when there is too little.
   claim (result is :declined(:too_few_weeks)) == (weekly.size < 4)
   claim (result is :declined(:too_few_finished)) == (weekly.size >= 4 and weekly.sum() < 10)
-  claim if result is :range(range) { 1 <= range.p50 <= range.p85 <= range.p95 <= 520 }
+  claim if result is :range(range) { 1 <= range.p50 <= range.p85 <= range.p95 <= 7 * 520 }
 
   // It says that nothing is left only if that's so, and it knows nothing about columns.
   claim (result is :declined(:nothing_left))
@@ -29,8 +30,8 @@ pub fn predict(weekly: [Size], remaining: Size) -> Outcome uses nothing {
   claim result is not :declined(:unmapped_columns)
 
   // It never promises a pace that's better than the team's best week, or worse than its worst.
-  claim if result is :range(range) { range.p50 * best_week(weekly) >= remaining }
-  claim if result is :range(range) { (range.p95 - 1) * worst_week(weekly) < remaining }
+  claim if result is :range(range) { range.p50 * best_week(weekly) >= 7 * remaining }
+  claim if result is :range(range) { (range.p95 - 1) * worst_week(weekly) < 7 * remaining }
 
   // A team that would finish in time even at its worst pace gets a forecast.
   claim if weekly.size >= 4 and weekly.sum() >= 10 and 0 < remaining <= 520 * worst_week(weekly) {
@@ -41,35 +42,37 @@ pub fn predict(weekly: [Size], remaining: Size) -> Outcome uses nothing {
   if weekly.sum() < min_finished { return :declined(:too_few_finished) }
   if remaining == 0 { return :declined(:nothing_left) }
 
-  lengths = List.filled_by(trials, trial => weeks_in_trial(weekly, remaining, trial)).sorted()
+  lengths = List.filled_by(trials, trial => days_in_trial(weekly, remaining, trial)).sorted()
   range = Range {
     p50: percentile.of_sorted(lengths, 50),
     p85: percentile.of_sorted(lengths, 85),
     p95: percentile.of_sorted(lengths, 95),
   }
 
-  if range.p95 > max_weeks_ahead { :declined(:too_far_off) } else { :range(range) }
+  if range.p95 > max_days_ahead { :declined(:too_far_off) } else { :range(range) }
 }
 
 spec fn best_week(weekly: [Size]) -> Int { weekly.max() else 0 }
 spec fn worst_week(weekly: [Size]) -> Int { weekly.min() else 0 }
 
-// Draws past weeks until the tasks are finished. It gives up one week past `max_weeks_ahead`. Each
-// trial has its own generator, so it draws the same weeks however many tasks remain, and more tasks
-// never give an earlier date.
-fn weeks_in_trial(weekly: [Size], remaining: Size, trial: Int) -> Int {
+// Draws past weeks until the tasks are finished, and takes the last of them at an even pace. If it
+// gives up, it returns a day past the limit. Each trial has its own generator, so it draws the same
+// weeks however many tasks remain, and more tasks never give an earlier date.
+fn days_in_trial(weekly: [Size], remaining: Size, trial: Int) -> Int {
   require weekly.size > 0 and remaining > 0
 
-  claim result >= 1 and (result - 1) * worst_week(weekly) < remaining
-  claim result > max_weeks_ahead or result * best_week(weekly) >= remaining
+  claim result >= 1 and (result - 1) * worst_week(weekly) < 7 * remaining
+  claim result > max_days_ahead or result * best_week(weekly) >= 7 * remaining
 
-  var rng = random.stream(seed, trial), finished = 0, weeks = 0
-  while finished < remaining and weeks <= max_weeks_ahead {
-    invariant weeks * worst_week(weekly) <= finished <= weeks * best_week(weekly)
+  var rng = random.stream(seed, trial), left = remaining
+  for weeks in 0..max_weeks_ahead {
+    invariant left > 0
+    invariant weeks * worst_week(weekly) <= remaining - left <= weeks * best_week(weekly)
 
-    finished += weekly[rng.below(weekly.size)]
-    weeks += 1
+    drawn = weekly[rng.below(weekly.size)]
+    if drawn >= left { return 7 * weeks + (7 * left).ceil_div(drawn) }
+    left -= drawn
   }
 
-  weeks
+  max_days_ahead + 1
 }

@@ -614,15 +614,17 @@ test "a forecast has dates for the tasks left, or for any number of them" with s
     team.work_through_february()
     path = "{team.path}/forecast"
     outlook = team.lead.get(path)
-    expect outlook.int_at("remaining") == 1 and outlook.text_at("finish_by.p95") == "2027-03-08"
+    expect outlook.int_at("remaining") == 1 and outlook.text_at("finish_by.p95") == "2027-03-04"
     expect outlook.json_at("past_weeks.0") == `{"monday":"2027-02-01","finished":3}`
-    expect team.lead.get("{path}?tasks=7").text_at("finish_by.p50") == "2027-03-22"
+    expect team.lead.get("{path}?tasks=7").text_at("finish_by.p50") == "2027-03-18"
     expect team.lead.get("{path}?tasks=0").status() == 400
 
     _ = team.post([event("2027-03-01T08", "reopen", "0-0", [("column", "Doing")])])
     uneven = team.lead.get("{path}?tasks=33")
+
+    // The exact chance of May 28 is 84.2%, and the fixed seed's trials just reach 85%.
     expect uneven.json_at("finish_by")
-      == `{"p50":"2027-05-24","p85":"2027-05-31","p95":"2027-05-31"}`
+      == `{"p50":"2027-05-24","p85":"2027-05-28","p95":"2027-05-31"}`
     kill()
     start([])
     expect team.lead.get("{path}?tasks=33").body == uneven.body
@@ -876,7 +878,7 @@ test "withdrawing a wrong old finish gives the team its forecast back" with scen
     expect team.withdraw(["x1"]).body == `{"withdrawn":1,"repeated":0}`
     outlook = team.outlook()
     expect weeks_of(outlook) == "2027-02-01: 6, 2027-02-08: 6, 2027-02-15: 6, 2027-02-22: 6"
-    expect outlook.int_at("remaining") == 121 and has_only_date(outlook, "2027-07-26")
+    expect outlook.int_at("remaining") == 121 and has_only_date(outlook, "2027-07-21")
     expect team.lead.get("{team.path}/tasks/X").int_at("reopenings") == 0
   })
 }

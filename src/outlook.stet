@@ -39,9 +39,9 @@ pub fn of_board(board: Board, team_zone: Zone, today: Date, tasks: Size? = none)
   claim if board.unmapped_columns().is_empty() {
     match forecast.predict(result.past_weeks.map(week => week.finished), result.remaining) {
       :range(range) => result.finish_by is some(dates)
-        and time.days_between(today, dates.p50) == 7 * range.p50
-        and time.days_between(today, dates.p85) == 7 * range.p85
-        and time.days_between(today, dates.p95) == 7 * range.p95
+        and time.days_between(today, dates.p50) == range.p50
+        and time.days_between(today, dates.p85) == range.p85
+        and time.days_between(today, dates.p95) == range.p95
       :declined(reason) => result.declined?.reason == reason
     }
   } else {
@@ -65,9 +65,9 @@ pub fn of_board(board: Board, team_zone: Zone, today: Date, tasks: Size? = none)
   match outcome {
     :range(range) => {
       dates = Dates {
-        p50: weeks_after(today, range.p50),
-        p85: weeks_after(today, range.p85),
-        p95: weeks_after(today, range.p95),
+        p50: days_after(today, range.p50),
+        p85: days_after(today, range.p85),
+        p95: days_after(today, range.p95),
       }
 
       Outlook { remaining, finish_by: dates, past_weeks }
@@ -79,8 +79,8 @@ pub fn of_board(board: Board, team_zone: Zone, today: Date, tasks: Size? = none)
   }
 }
 
-fn weeks_after(today: Date, weeks: Int) -> Date {
-  today.plus_days(7 * weeks) else panic("ten years from today is a date")
+fn days_after(today: Date, days: Int) -> Date {
+  today.plus_days(days) else panic("ten years from today is a date")
 }
 
 fn explain(reason: Obstacle, board: Board, weekly: [Size]) -> Text {
