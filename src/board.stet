@@ -247,8 +247,20 @@ pub fn Board.apply(edit self, event: Event) {
     }
     :split(split) => {
       var child = @moved(split.new_task, split.column, event.at)
-      child.inherit_age(@task_at(event.task, event.at))
+      source = @task_at(event.task, event.at)
+      child.inherit_age(source)
+      child.inherit_release(source)
       @store(split.new_task, child)
+    }
+    :plan(plan) => {
+      var task = @task_at(event.task, event.at)
+      task.plan(plan.release)
+      @store(event.task, task)
+    }
+    :unplan => {
+      var task = @task_at(event.task, event.at)
+      task.unplan()
+      @store(event.task, task)
     }
   }
 }

@@ -1,4 +1,4 @@
-import ./sample { blocked, day, moved, reopened, split, stages, unblocked }
+import ./sample { blocked, day, moved, planned, reopened, split, stages, unblocked, unplanned }
 
 test "a board counts each task in the column that it's in" {
   events = [
@@ -33,6 +33,25 @@ test "age is passed down a chain of splits, even to a task that the board had al
   board = rebuild(stages, events, day(5))
   expect board.tasks.values().map(task => task.age) == [120h, 120h, 120h]
   expect board.tasks["a"].column == "Doing" and board.tasks["c"].working_time == 48h
+}
+
+test "a split passes on the release that its task has at that point, to a task that has none" {
+  events = [
+    moved(day(0), "a", "Doing"),
+    moved(day(0), "dropped", "Backlog"),
+    planned(day(0), "dropped", "1.0"),
+    unplanned(day(0), "dropped"),
+    split(day(1), "a", "too soon", "Backlog"),
+    planned(day(1), "a", "2.0"),
+    split(day(1), "a", "part", "Done"),
+    split(day(1), "a", "dropped", "Backlog"),
+    unplanned(day(2), "a"),
+    split(day(3), "a", "part", "Doing"),
+  ]
+
+  tasks = rebuild(stages, events, day(4)).tasks
+  expect tasks["a"].release is none and tasks["too soon"].release is none
+  expect tasks["part"].release == "2.0" and tasks["dropped"].release == "2.0"
 }
 
 // To undo a wrong move, a board withdraws it.

@@ -4,15 +4,25 @@ import json { Json }
 // These are in bytes, since they bound the memory that it takes to replay a team's events.
 pub type TaskId = Text where 1 <= it.size <= 100
 pub type Column = Text where 1 <= it.size <= 100
+pub type ReleaseName = Text where 1 <= it.size <= 100
 pub type Reason = Text where it.size <= 1024
 
 pub data Move { column: Column }
 pub data Block { reason: Reason = "" }
 pub data Split { new_task: TaskId, column: Column }
+pub data Plan { release: ReleaseName }
 
 // A task's first move puts it on the board. A split leaves its task where it is, and puts
 // `new_task` in `column`.
-pub type Change = move(Move) | block(Block) | unblock | split(Split) | reopen(Move)
+pub type Change =
+  | move(Move)
+  | block(Block)
+  | unblock
+  | split(Split)
+  | reopen(Move)
+  | plan(Plan)
+  | unplan
+
 pub Change is Json { tag = :member("type") }
 
 pub data Event { at: Moment, task: TaskId, change: Change }
@@ -24,6 +34,6 @@ pub fn Event.placement(self) -> Placement? {
   match @change {
     :move(to) | :reopen(to) => Placement { task: @task, column: to.column }
     :split(split) => Placement { task: split.new_task, column: split.column }
-    :block(_) | :unblock => none
+    :block(_) | :unblock | :plan(_) | :unplan => none
   }
 }

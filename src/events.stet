@@ -129,7 +129,7 @@ fn refusal(
     :move(_) => return none
     :split(split) => if split.new_task == event.task { return :split_into_itself }
     :reopen(to) => if board.stage_of(stages, to.column) is :done { return :reopened_into_done }
-    :block(_) | :unblock => {}
+    :block(_) | :unblock | :plan(_) | :unplan => {}
   }
 
   if state.is_on_board(event.task, key) { none } else { :unknown_task }

@@ -11,7 +11,7 @@ import server/scenarios {
 }
 import server/two_worlds
 import ./event { Change, Event }
-import ./model { Model, Step, stranded }
+import ./model { Model, Step, Version, stranded }
 import ./sample
 
 fn with_server(scenario: fn()) { scenarios.run(main, scenario) }
@@ -316,6 +316,7 @@ test "an event is taken right up to each limit on its size and time, and not pas
       [move("2027-02-02T09", "a", name)],
       [event("2027-02-03T09", "block", "a", [("reason", words)])],
       [event("2027-02-04T09", "block", "a", [("title", words)])],
+      [event("2027-02-05T09", "plan", "a", [("release", name)])],
       [first.replace("ID", "early").replace("2027-02-01T09:00:00Z", earliest)],
       [first.replace("ID", "late").replace("2027-02-01T09:00:00Z", latest)],
     ] {
@@ -1072,6 +1073,110 @@ test "whatever fails, a withdrawal is whole, and an acknowledged one is kept" wi
   })
 }
 
+fn days_ago(count: Int) -> Text { ago(count * 24h) }
+
+fn named_plan(id: Str, at: Str, task: Str, release: Str) -> Text {
+  named_event(id, at, "plan", task, [("release", release)])
+}
+
+fn named_split(id: Str, at: Str, task: Str, new_task: Str) -> Text {
+  named_event(id, at, "split", task, [("new_task", new_task), ("column", "Backlog")])
+}
+
+// Returns the task's release as JSON.
+fn TestTeam.release_of(self, task: Str) -> Text {
+  @lead.get("{@path}/tasks/{task}").json_at("release")
+}
+
+fn TestTeam.tasks_in(self, release: Str) -> List<Text> {
+  listed = @lead.get("{@path}/tasks?release={release.percent_encode()}")
+  List.filled_by(listed.int_at("tasks.size"), i => listed.text_at("tasks.{i}.id"))
+}
+
+// P was in 2.0 when C was split from it, and G was split from C.
+fn team_with_split_work() -> TestTeam {
+  team = new_team("ann")
+  posted = team.post([
+    named_move("p1", days_ago(30), "P", "Doing"),
+    named_plan("p2", days_ago(20), "P", "2.0"),
+    named_split("c1", days_ago(10), "P", "C"),
+    named_split("g1", days_ago(8), "C", "G"),
+    named_plan("p3", days_ago(5), "P", "2.1"),
+  ])
+
+  expect posted.int_at("saved") == 5
+  team
+}
+
+test "work that's split off has the release that its parent had, however late that's told"
+    with scenarios {
+  with_server(() => {
+    team = team_with_split_work()
+    expect team.tasks_in("2.0") == ["C", "G"]
+    expect team.days_old("C") == 30 and team.days_old("G") == 30
+
+    expect team.withdraw(["p2"]).int_at("withdrawn") == 1
+    expect ["C", "G", "P"].map(task => team.release_of(task)) == ["null", "null", `"2.1"`]
+
+    expect team.post([named_plan("p4", days_ago(15), "P", "2.0")]).int_at("saved") == 1
+    expect team.tasks_in("2.0") == ["C", "G"] and team.tasks_in("2.1") == ["P"]
+  })
+}
+
+test "a task keeps its own release through a split, and a plan needs its task on the board"
+    with scenarios {
+  with_server(() => {
+    team = new_team("ann")
+    _ = team.post([
+      named_move("p1", days_ago(12), "P", "Backlog"),
+      named_move("q1", days_ago(12), "Q", "Backlog"),
+      named_plan("p2", days_ago(11), "P", "2.0"),
+      named_plan("q2", days_ago(11), "Q", "3.0"),
+      named_split("p3", days_ago(10), "P", "Q"),
+    ])
+
+    expect team.release_of("Q") == `"3.0"`
+    expect needs(team.withdraw(["q1"]), "q2")
+    expect team.post([named_event("q3", days_ago(1), "unplan", "Q")]).status() == 200
+    expect team.release_of("Q") == "null"
+    expect team.post([named_plan("q4", ago(-4m), "Q", "4.0")]).status() == 200
+    expect team.release_of("Q") == "null"
+    wait(5m)
+    expect team.release_of("Q") == `"4.0"`
+
+    for stray in [
+      named_plan("r1", ago(1h), "R", "2.0"),
+      named_event("r1", ago(1h), "unplan", "R"),
+    ] {
+      reply = team.post([stray])
+      expect reply.status() == 409 and reply.text_at("error") == "unknown_task"
+    }
+
+    expect team.post([named_plan("q5", ago(1h), "Q", "")]).status() == 400
+    expect team.post([named_event("q5", ago(1h), "plan", "Q")]).status() == 400
+    expect team.post([named_plan("q2", days_ago(11), "Q", "3.1")]).text_at("error") == "id_reused"
+  })
+}
+
+test "a release's name is compared exactly, and its tasks are listed in pages and by stage"
+    with scenarios {
+  with_server(() => {
+    team = new_team("ann")
+    names = ["v2", "V2", "v2 ", " ", "next/ö", "a+b&c\n", "v2", "v2"]
+    for i, name in names {
+      placed = named_move("m{i}", ago(2h), "{i}", if i == 6 { "Done" } else { "Doing" })
+      expect team.post([placed, named_plan("p{i}", ago(1h), "{i}", name)]).status() == 200
+    }
+
+    for i in 1..6 { expect team.tasks_in(names[i]) == ["{i}"] }
+    expect team.tasks_in("v2") == ["0", "6", "7"] and team.tasks_in("v3").is_empty()
+    expect team.tasks_in("").size == names.size
+
+    page = team.lead.get("{team.path}/tasks?release=v2&stage=active&limit=1")
+    expect page.text_at("tasks.0.id") == "0" and page.text_at("next") == "7"
+  })
+}
+
 data SentEvent is Json { id: Text, at: Moment, task: Text, title: Text, change: Flat<Change> }
 
 // The model lets a reopening go to a done column, which a board has to send as a move.
@@ -1130,6 +1235,12 @@ fn TestTeam.expect_tasks_of(self, model: Model) {
       and task.int_at("reopenings") == card.reopenings
     expect task.json_at("blocked") == "{card.is_blocked}"
     expect task.json_at("in_progress") == "{card.is_started and not card.place.is_done}"
+    expect task.json_at("release") == json.encode(card.release?.name)
+  }
+
+  for version in Version.all {
+    ids = model.cards.keys().filter(id => model.cards[id].release == version)
+    expect @tasks_in(version.name) == ids.sorted()
   }
 }
 
@@ -1308,6 +1419,8 @@ fn set_up_customer(name: Str) -> Customer {
     event("2027-01-04T09", "move", task, [doing, ("title", "{name}'s title")]),
     event("2027-01-05T09", "block", task, [("reason", "{name}'s reason")]),
     event("2027-01-06T09", "unblock", task),
+    event("2027-01-06T10", "unplan", task),
+    event("2027-01-06T11", "plan", task, [("release", "{name}'s release")]),
     event("2027-01-07T09", "split", task, [doing, ("new_task", "{name}-part")]),
     move("2027-01-08T09", task, "Done"),
     event("2027-01-09T09", "reopen", task, [doing]),

@@ -6,8 +6,9 @@ import ./aging
 import ./board
 import ./daily
 import ./event { Event, Split }
+import ./outlook
 import ./pace
-import ./sample { blocked, day, moved, reopened, split, stages, unblocked }
+import ./sample { blocked, day, moved, planned, reopened, split, stages, unblocked, unplanned }
 
 const hours_in_week = 7 * 24
 
@@ -22,13 +23,24 @@ pub table Place | column: Str | is_active: Bool | is_done: Bool {
   archive       | "Archive"   | false           | true
 }
 
-pub type Action = move(Place) | reopen(Place) | block | unblock | split(Name, Place)
+pub type Version = v1 | v2
+
+pub type Action =
+  | move(Place)
+  | reopen(Place)
+  | block
+  | unblock
+  | split(Name, Place)
+  | plan(Version)
+  | unplan
+
 pub type Gap = Int where 0 <= it <= 30
 pub data Step { hours_later: Gap, task: Name, action: Action }
 
 pub data Card {
   place: Place,
   first_hour: Int,
+  release: Version? = none,
   is_started: Bool = false,
   is_blocked: Bool = false,
   has_been_in_progress: Bool = false,
@@ -108,7 +120,16 @@ pub fn Model.take_step(edit self, step: Step) -> Event? {
       edit card = @cards[child.name]
       card.age = max(card.age, parent.age)
       card.is_started = card.is_started or parent.is_started
+      card.release = card.release else parent.release
       split(at, id, child.name, place.column)
+    }
+    :plan(version) => {
+      @cards[id].release = version
+      planned(at, id, version.name)
+    }
+    :unplan => {
+      @cards[id].release = none
+      unplanned(at, id)
     }
   }
 }
@@ -123,7 +144,7 @@ pub fn stranded(history: [Event], kept: [Int]) -> List<Int> {
     match change {
       :move(_) | :reopen(_) => on_board.add(task)
       :split(part) => on_board.add(part.new_task)
-      :block(_) | :unblock => {}
+      :block(_) | :unblock | :plan(_) | :unplan => {}
     }
   }
 
@@ -139,6 +160,7 @@ fn Model.expect_same_tasks(self, events: [Event]) {
     expect task.working_time == card.working * 1h and task.waiting_time == card.waiting * 1h
     expect task.blocked_time == card.blocked * 1h and task.reopenings == card.reopenings
     expect (task.blocked_by is not none) == card.is_blocked
+    expect task.release == card.release?.name
     expect task.appeared_at == day(0) + card.first_hour * 1h
     expect task.finished_at
       == if card.place.is_done { some(@now() - card.hours_in_done * 1h) } else { none }
@@ -220,4 +242,28 @@ test "the age limit goes by the ages at which the model's tasks were finished" (
     limit = aging.limit(board.rebuild(stages, events, model.now()), model.now())
     expect limit.samples == 10 * ages.size and limit.age == (ages.max() else (14 * 24h))
   }
+}
+
+test "planning changes nothing else about any task, nor the team's forecast" (
+  steps: List<(Step, IdleDays)>,
+) {
+  var model = Model {}, events = List<Event>()
+  for (step, idle_days) in steps {
+    if model.take_step(step) is some(event) { events.extend(ten_copies(event)) }
+    for _ in 0..24 * idle_days { model.tick() }
+  }
+
+  now = model.now()
+  with_plans = board.rebuild(stages, events, now)
+  events.retain(event => event.change is not :plan(_) | :unplan)
+  without = board.rebuild(stages, events, now)
+  expect with_plans.counts == without.counts
+  for id, task in with_plans.tasks {
+    var in_no_release = copy task
+    in_no_release.unplan()
+    expect in_no_release == without.tasks[id]
+  }
+
+  (utc, today) = (Zone.new_utc(), time.date(now))
+  expect outlook.of_board(with_plans, utc, today) == outlook.of_board(without, utc, today)
 }

@@ -1,6 +1,6 @@
 // Short ways to write a board's history in tests.
 import ./board { Stages }
-import ./event { Block, Event, Move, Split }
+import ./event { Block, Event, Move, Plan, Split }
 
 pub const stages: Stages = Map.of_pairs([
   ("Backlog", :waiting),
@@ -28,3 +28,9 @@ pub fn unblocked(at: Moment, task: Str) -> Event { Event { at, task, change: :un
 pub fn split(at: Moment, task: Str, new_task: Str, column: Str) -> Event {
   Event { at, task, change: :split(Split { new_task, column }) }
 }
+
+pub fn planned(at: Moment, task: Str, release: Str) -> Event {
+  Event { at, task, change: :plan(Plan { release }) }
+}
+
+pub fn unplanned(at: Moment, task: Str) -> Event { Event { at, task, change: :unplan } }

@@ -1,6 +1,6 @@
 // These tests break each rule in `State.rules` on purpose. The routes never break most of them, so
 // nothing else would notice if one were weakened or removed.
-import ./sample { blocked, day, moved, reopened, split, unblocked }
+import ./sample { blocked, day, moved, planned, reopened, split, unblocked, unplanned }
 
 const red_team = Team { name: "Red", time_zone: "UTC" }
 
@@ -67,6 +67,8 @@ fn change_to(task: Str, at: Moment) -> Event {
     unblocked(at, task),
     reopened(at, task, "Doing"),
     split(at, task, "part", "Doing"),
+    planned(at, task, "2.0"),
+    unplanned(at, task),
   )
 }
 

@@ -18,6 +18,7 @@ pub type Task {
   pub readonly first_finished_at: Moment?,       // A reopening doesn't undo this one.
   pub readonly age_at_finish: Duration? = none,  // A split can raise `age` later, but not this.
   pub readonly blocked_by: Text? = none,
+  pub readonly release: Text? = none,
   pub readonly reopenings: Int = 0,
   pub readonly age: Duration = 0s,
   pub readonly working_time: Duration = 0s,
@@ -131,6 +132,15 @@ pub fn Task.block(edit self, reason: Str) {
 }
 
 pub fn Task.unblock(edit self) { @blocked_by = none }
+
+pub fn Task.plan(edit self, release: Str) { @release = some(copy release) }
+
+pub fn Task.unplan(edit self) { @release = none }
+
+// Work that's split off stays in its parent's release, unless it has been planned into another.
+pub fn Task.inherit_release(edit self, parent: Task) {
+  if @release is none { @release = parent.release }
+}
 
 // Takes on the age of the task that this one was split from, so that a split can't hide old work.
 // The time that was already spent stays with the parent.

@@ -4,6 +4,7 @@ import json { Json }
 import server/http { Request, SignedIn }
 import server/verbs { Verbs }
 import ./access { Viewer }
+import ./event { ReleaseName }
 import ./state { database, State }
 import ./task { Stage, Task }
 
@@ -17,6 +18,7 @@ pub data TaskResponse {
   title: Text?,
   column: Text,
   stage: Stage,
+  release: Text?,
   in_progress: Bool,
   blocked: Bool,
   blocked_reason: Text?,
@@ -37,6 +39,7 @@ pub fn describe(state: State, viewer: Viewer, id: Str, task: Task) -> TaskRespon
     title: viewer.title(state, id, task.as_of),
     column: task.column,
     stage: task.stage,
+    release: task.release,
     in_progress: task.is_in_progress(),
     blocked: task.blocked_by is not none,
     blocked_reason: task.blocked_by,
@@ -60,7 +63,17 @@ fn show(caller: SignedIn<Text>, request: Request, team: Str, id: http.WithSlashe
 }
 
 type PageSize = Int where 1 <= it <= 1000
-data Wanted is http.Query { stage: Stage?, from: Text = "", limit: PageSize = 100 }
+
+data Wanted is http.Query {
+  stage: Stage?,
+  release: ReleaseName?,
+  from: Text = "",
+  limit: PageSize = 100,
+}
+
+fn Wanted.matches(self, task: Task) -> Bool {
+  (@stage is none or @stage == task.stage) and (@release is none or @release == task.release)
+}
 
 // Tasks are in the order of their ids, and `next` is the id that the next page is `from`.
 data TasksResponse is Json { tasks: List<TaskResponse>, next: Text? }
@@ -72,7 +85,7 @@ fn list(caller: SignedIn<Text>, request: Request, team: Str, wanted: Wanted) -> 
     board = viewer.board(state, now)
     var ids = List<Text>()
     for id, task in board.tasks {
-      if id >= wanted.from and (wanted.stage is none or wanted.stage == task.stage) { ids.push(id) }
+      if id >= wanted.from and wanted.matches(task) { ids.push(id) }
     }
 
     ids.sort()
