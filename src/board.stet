@@ -34,10 +34,13 @@ fn Counts.add(edit self, task: Task, amount: Int) {
 
 // The counts are kept as events are applied, so that a day's figures don't take a pass over every
 // task. Each task is only brought up to date by its own events, and by `advance`.
+// `release_counts` has only the tasks that are in `counted_release`, if the board was given one.
 pub type Board {
   stages: Stages,
+  counted_release: Text? = none,
   pub readonly tasks: Map<Text, Task> = Map(),
   pub readonly counts: Counts = Counts {},
+  pub readonly release_counts: Counts = Counts {},
 }
   // Every task is counted in exactly one column and one stage, which are those that it's in.
   claim every column: Text {
@@ -59,7 +62,9 @@ pub type Board {
     }
   }
 
-pub fn Board.new(stages: Stages) -> Board { Board { stages } }
+pub fn Board.new(stages: Stages, counted_release: Text? = none) -> Board {
+  Board { stages, counted_release }
+}
 
 // Whether the events are in time order, and each is a move or follows one that placed its task.
 pub spec fn can_replay(events: [Event]) -> Bool {
@@ -285,8 +290,13 @@ fn Board.store(edit self, id: Str, take task: Task) {
   proved require task.stage == stage_of(@stages, task.column)
   proved require if @tasks.get(id) is some(was) { task.age >= was.age }
 
-  if @tasks.get(id) is some(was) { @counts.add(was, -1) }
+  if @tasks.get(id) is some(was) {
+    @counts.add(was, -1)
+    if was.is_in(@counted_release) { @release_counts.add(was, -1) }
+  }
+
   @counts.add(task, 1)
+  if task.is_in(@counted_release) { @release_counts.add(task, 1) }
   @tasks[id] = task
 }
 

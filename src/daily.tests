@@ -1,5 +1,5 @@
 import tzdata
-import ./sample { day, moved, reopened, stages }
+import ./sample { day, moved, planned, reopened, stages, unplanned }
 
 fn utc_days(events: [Event], first: Int, last: Int, now: Moment) -> List<Day> {
   days(stages, events, Zone.new_utc(), time.date(day(first)), time.date(day(last)), now)
@@ -29,6 +29,26 @@ test "a reopened task is finished on one day only" {
   expect found.map(each => each.counts.done) == [1, 0, 1, 1]
   expect found.map(each => each.finished) == [0, 0, 1, 0]
   expect utc_days(events, 0, 0, day(4))[0].finished == 0
+}
+
+test "a release has a finish only if it had the task at the end of that day" {
+  events = [
+    moved(day(0), "joins that day", "Done"),
+    moved(day(0), "joins later", "Done"),
+    moved(day(0), "leaves that day", "Done"),
+    moved(day(0), "reopened", "Done"),
+    planned(day(0), "leaves that day", "2.0"),
+    planned(day(0), "reopened", "2.0"),
+    planned(day(0) + 23h, "joins that day", "2.0"),
+    planned(day(0) + 23h, "leaves that day", "2.1"),
+    planned(day(1), "joins later", "2.0"),
+    unplanned(day(2), "joins that day"),
+    reopened(day(3), "reopened", "Doing"),
+  ]
+
+  found = days(stages, events, Zone.new_utc(), time.date(day(0)), time.date(day(2)), day(4), "2.0")
+  expect found.map(each => each.counts.done) == [2, 3, 2]
+  expect found.map(each => each.finished) == [1, 0, 0]
 }
 
 test "days follow the team's clocks when they change" {

@@ -7,6 +7,7 @@ import server/verbs { Verbs }
 import ./access
 import ./board { Counts }
 import ./daily { Day }
+import ./event { ReleaseName }
 import ./state { database }
 
 const usual_days = 30
@@ -14,7 +15,7 @@ const max_days = 366
 
 pub fn add_routes(edit router: http.Router<Text>) { router.read("GET /teams/:team/history", show) }
 
-data Wanted is http.Query { from: Date?, to: Date? }
+data Wanted is http.Query { from: Date?, to: Date?, release: ReleaseName? }
 
 data DayResponse is Json {
   date: Date,
@@ -36,7 +37,8 @@ fn show(caller: SignedIn<Text>, request: Request, team: Str, wanted: Wanted) -> 
     settings = viewer.team(state)
     team_zone = settings.zone()
     (first, last) = wanted.range(team_zone.to_local(now).date)
-    days = daily.days(settings.stages, viewer.events(state), team_zone, first, last, now)
+    events = viewer.events(state)
+    days = daily.days(settings.stages, events, team_zone, first, last, now, wanted.release)
     HistoryResponse { days: days.map(describe) }
   })
 }

@@ -1123,6 +1123,19 @@ test "work that's split off has the release that its parent had, however late th
   })
 }
 
+test "a release's history has the tasks that were in it at each day's end" with scenarios {
+  with_server(() => {
+    team = team_with_split_work()
+    history = team.lead.get("{team.path}/history?release=2.0")
+    for (days, active, waiting) in [(21, 0, 0), (15, 1, 0), (9, 1, 1), (7, 1, 2), (0, 0, 2)] {
+      expect history.int_at("days.{29 - days}.active") == active
+      expect history.int_at("days.{29 - days}.waiting") == waiting
+    }
+
+    expect history.json_at("days.29.columns") == `{"Backlog":2}`
+  })
+}
+
 test "a task keeps its own release through a split, and a plan needs its task on the board"
     with scenarios {
   with_server(() => {
@@ -1244,10 +1257,13 @@ fn TestTeam.expect_tasks_of(self, model: Model) {
   }
 }
 
-fn TestTeam.expect_history_of(self, model: Model) {
-  history = @lead.get("{@path}/history?from=2027-01-04&to=2027-02-28")
+// With no `release`, this is for the whole board.
+fn TestTeam.expect_history_of(self, model: Model, release: Version? = none) {
+  query = "from=2027-01-04&to=2027-02-28&release={release?.name else ""}"
+  history = @lead.get("{@path}/history?{query}")
   expect history.int_at("days.size") == model.nights.size
-  for i, cards in model.nights {
+  for i, night in model.nights {
+    cards = night.values().filter(card => release is none or card.release == release)
     counts = ["waiting", "active", "done", "in_progress", "blocked"].map(
       kind => history.int_at("days.{i}.{kind}")
     )
@@ -1300,6 +1316,7 @@ test "the replies agree with the model, whatever order the events arrive in" (
     start([])
     team.expect_tasks_of(model)
     team.expect_history_of(model)
+    team.expect_history_of(model, :v1)
     team.expect_digest_of(model)
   })
 }
@@ -1308,7 +1325,7 @@ test "the replies agree with the model, whatever order the events arrive in" (
 // which future and withdrawn events take too.
 fn TestTeam.figures(self) -> List<Text> {
   digest = @lead.get("{@path}/digest")
-  routes = ["forecast", "history", "tasks", "tasks/a", "tasks/b", "tasks/c"]
+  routes = ["forecast", "history", "history?release=v1", "tasks", "tasks/a", "tasks/b", "tasks/c"]
   var bodies = routes.map(route => @lead.get("{@path}/{route}").body)
   bodies.push(digest.body.replace(digest.json_at("room"), ""))
   bodies

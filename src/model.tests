@@ -56,7 +56,7 @@ pub data Card {
 pub data Model {
   hour: Int = 0,
   cards: Map<Text, Card> = Map(),
-  nights: List<List<Card>> = [],
+  nights: List<Map<Text, Card>> = [],
   has_had_a_finish: Bool = false,
   whole_weeks: List<Int> = [],  // by number, including this one if it will be whole when it ends
 }
@@ -77,7 +77,7 @@ pub fn Model.tick(edit self) {
   }
 
   @hour += 1
-  if @hour % 24 == 0 { @nights.push(@cards.values()) }
+  if @hour % 24 == 0 { @nights.push(@cards) }
 }
 
 fn Model.put(edit self, id: Str, place: Place) {
@@ -174,11 +174,19 @@ test "tasks and daily counts agree with an hour-by-hour model" (steps: List<Step
     model.expect_same_tasks(events)
   }
 
-  now = model.now()
-  days = daily.days(stages, events, Zone.new_utc(), time.date(day(0)), time.date(now), now)
-  nights = model.nights + [model.cards.values()]
+  model.expect_same_days(events, none)
+  for version in Version.all { model.expect_same_days(events, version) }
+}
+
+// With no `release`, this is for the whole board.
+fn Model.expect_same_days(self, events: [Event], release: Version?) {
+  (now, name) = (@now(), release.map(version => copy version.name))
+  days = daily.days(stages, events, Zone.new_utc(), time.date(day(0)), time.date(now), now, name)
+  nights = @nights + [@cards]
   expect days.size == nights.size
-  for i, cards in nights {
+  for i, night in nights {
+    ids = night.keys().filter(id => release is none or night[id].release == release)
+    cards = ids.map(id => night[id])
     counts = days[i].counts
     for place in Place.all {
       expect (counts.columns.get(place.column) else 0) == cards.count(card => card.place == place)
@@ -189,9 +197,8 @@ test "tasks and daily counts agree with an hour-by-hour model" (steps: List<Step
     expect counts.waiting == cards.size - counts.active - counts.done
     expect counts.in_progress == cards.count(card => card.is_started and not card.place.is_done)
     expect counts.blocked == cards.count(card => card.is_blocked)
-    expect days[i].finished == model.cards.count(
-      (_, card) => card.place.is_done and (model.hour - card.hours_in_done) / 24 == i
-    )
+    expect days[i].finished
+      == ids.count(id => @cards[id].place.is_done and (@hour - @cards[id].hours_in_done) / 24 == i)
   }
 }
 

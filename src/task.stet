@@ -59,6 +59,8 @@ pub fn Task.new(column: Str, stage: Stage, at: Moment) -> Task {
 // A task that has moved back to a waiting column is still work in progress.
 pub fn Task.is_in_progress(self) -> Bool { @is_started and @stage is not :done }
 
+pub fn Task.is_in(self, release: Text?) -> Bool { release is not none and @release == release }
+
 // The age that a task has at `moment` if nothing happens to it first, in microseconds.
 pub spec fn age_at(task: Task?, moment: Moment) -> Int {
   known = task else return 0
