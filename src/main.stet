@@ -19,6 +19,7 @@ import ./events
 import ./history
 import ./join_code
 import ./outlook
+import ./releases
 import ./state { database }
 import ./task_list
 import ./teams
@@ -35,6 +36,7 @@ fn add_routes(edit router: http.Router<Text>) {
   accounts.add_routes(edit router)
   teams.add_routes(edit router)
   columns.add_routes(edit router)
+  releases.add_routes(edit router)
   board_keys.add_routes(edit router)
   events.add_routes(edit router)
   withdrawals.add_routes(edit router)

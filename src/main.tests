@@ -1190,6 +1190,67 @@ test "a release's name is compared exactly, and its tasks are listed in pages an
   })
 }
 
+// `entries` is what goes between the braces of `releases`.
+fn release_list(entries: Str) -> Text { "\{\"releases\":\{{entries}}}" }
+
+fn TestTeam.list_releases(self, entries: Str) -> Reply {
+  @lead.put("{@path}/releases", release_list(entries))
+}
+
+// Returns the entries for `count` releases that have the longest names.
+fn many_releases(count: Size) -> Text {
+  List.filled_by(count, i => json.quote("{i}".pad_end(100, '"')) + `:{"share":1}`).join(",")
+}
+
+test "a list of releases is taken right up to each limit, and not past it" with scenarios {
+  with_server(() => {
+    team = new_team("ann")
+    for entries in [
+      "",
+      `"2.0":{"due":"2027-03-01","share":50},"next/ö":{}`,
+      `"a":{"share":100},"b":{"due":"0000-01-01"},"c":{"due":"9999-12-31"}`,
+      `"a":{"share":1},"b":{"share":99}`,
+      many_releases(20),
+    ] {
+      expect team.list_releases(entries).body == release_list(entries)
+    }
+
+    expect team.list_releases(`"a":{"due":null,"share":null}`).body == release_list(`"a":{}`)
+
+    rows = stored_rows()
+    for entries in [
+      many_releases(21),
+      `"a":{"share":0}`,
+      `"a":{"share":101}`,
+      `"a":{"share":2.5}`,
+      `"a":{"share":30},"b":{"share":71}`,
+      `"a":{"due":"2027-02-30"}`,
+      `"a":{"due":"2027-03-01T09:00:00Z"}`,
+      `"a":{"date":"2027-03-01"}`,
+      `"a":{"share":60},"a":{"share":60}`,
+      `"":{}`,
+      json.quote("n".repeat(101)) + `:{}`,
+    ] {
+      expect (entries, team.list_releases(entries).status()) == (entries, 400)
+    }
+
+    expect team.lead.put("{team.path}/releases", `{}`).status() == 400
+    expect stored_rows() == rows
+  })
+}
+
+test "only a lead lists the releases" with scenarios {
+  with_server(() => {
+    (team, other, bo) = (new_team("ann"), new_team("cy"), sign_up("bo"))
+    _ = team.seat("bo", "member")
+    (path, body) = ("{team.path}/releases", release_list(`"2.0":{}`))
+    refused = bo.put(path, body)
+    expect refused.status() == 403 and refused.text_at("error") == "lead_only"
+    expect other.lead.put(path, body).status() == 404
+    expect team.board(team.lead).put(path, body).status() == 401
+  })
+}
+
 data SentEvent is Json { id: Text, at: Moment, task: Text, title: Text, change: Flat<Change> }
 
 // The model lets a reopening go to a done column, which a board has to send as a move.
@@ -1472,6 +1533,7 @@ test "an outsider can't tell what a team has posted, mapped or handed out" with 
     _ = worlds.secretly(owner: team.lead, outsiders, () => {
       expect team.lead.put("{team.path}/columns", `{"columns":{"Legal":"done"}}`).status() == 200
       expect team.lead.post("{team.path}/keys", `{"label":"Acme's board"}`).status() == 201
+      expect team.list_releases(`"Takeover":{"due":"2027-04-01"}`).status() == 200
       expect team.seat("bo", "member") == bo_seat
       team.post([posted])
     })

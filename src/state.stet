@@ -7,6 +7,7 @@ import server/saved_state { Tx }
 import server/store
 import ./board { Stages }
 import ./event { Event }
+import ./release { Releases }
 
 pub const max_columns = 200
 pub const max_events = 250_000
@@ -14,7 +15,12 @@ pub const max_events = 250_000
 pub type TeamName = Text where 1 <= it.char_count() <= 100
 
 // `time_zone` is an IANA name. It decides where the team's days and weeks begin.
-pub data Team { name: TeamName, time_zone: Text, stages: Stages = Map() }
+pub data Team {
+  name: TeamName,
+  time_zone: Text,
+  stages: Stages = Map(),
+  releases: Releases = Map(),
+}
 
 pub fn Team.zone(self) -> Zone {
   tzdata.load(@time_zone) else panic("a team's zone was checked when it was created")
