@@ -6,6 +6,7 @@ import server/verbs { Verbs }
 import ./access
 import ./aging
 import ./outlook { Outlook }
+import ./progress { Progress }
 import ./state { database, max_columns, max_events }
 import ./task_list { TaskResponse }
 
@@ -30,6 +31,8 @@ data Digest {
   old_task_count: Int,
   old_tasks: List<TaskResponse>,
   forecast: Outlook,
+  releases: List<Progress>,
+  unlisted_releases: List<Text>,
 }
 
 Digest is Json { writes_null = true }
@@ -38,11 +41,14 @@ fn show(caller: SignedIn<Text>, request: Request, team: Str) -> Digest {
   now = Clock.now()
   database.read(request, state => {
     viewer = access.admit(state, caller, team, :see_figures)
-    team_zone = viewer.team(state).zone()
+    settings = viewer.team(state)
+    team_zone = settings.zone()
     today = team_zone.to_local(now).date
     board = viewer.board(state, now)
     limit = aging.limit(board, now)
     old_ids = aging.older_than(board, limit.age)
+    forecast = outlook.of_board(board, team_zone, today)
+    releases = progress.of_listed(board, forecast.past_weeks, team_zone, today, settings.releases)
     Digest {
       date: today,
       last_event_at: viewer.last_event_at(state, now),
@@ -61,7 +67,9 @@ fn show(caller: SignedIn<Text>, request: Request, team: Str) -> Digest {
       old_task_count: old_ids.size,
       old_tasks: old_ids.first_items(max_listed)
         .map(id => task_list.describe(state, viewer, id, board.tasks[id])),
-      forecast: outlook.of_board(board, team_zone, today),
+      forecast,
+      releases,
+      unlisted_releases: progress.unlisted(board, settings.releases),
     }
   })
 }

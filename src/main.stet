@@ -53,6 +53,7 @@ fn add_figure_routes(edit router: http.Router<Text>) {
   task_list.add_routes(edit router)
   history.add_routes(edit router)
   outlook.add_routes(edit router)
+  releases.add_figure_routes(edit router)
   digest.add_routes(edit router)
 }
 

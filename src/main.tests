@@ -3,6 +3,7 @@ import format { Flat }
 import json { Json }
 import random
 import tasks
+import time
 import server/access_test { Customer }
 import server/request_search
 import server/scenarios {
@@ -1251,6 +1252,174 @@ test "only a lead lists the releases" with scenarios {
   })
 }
 
+// Moves a new card to a column, and plans it into the release at the same moment, if there is one.
+fn new_card(task: Str, at: Str, column: Str, release: Str?) -> List<Text> {
+  var list: List<Text> = [named_move("move {task}", at, task, column)]
+  if release is some(name) { list.push(named_plan("plan {task}", at, task, name)) }
+  list
+}
+
+// Makes a team with 120 cards in its backlog, which finished six others on each of these days ago.
+// The release, if there is one, has the first 20 of the backlog, and three of each six.
+fn steady_team(release: Str?, finish_days: [Int] = [7, 14, 21, 28, 35]) -> TestTeam {
+  team = new_team("ann")
+  var list = List<Text>()
+  for i in 0..120 {
+    list.append(new_card("card {i}", days_ago(40), "Backlog", if i < 20 { release } else { none }))
+  }
+
+  for days in finish_days {
+    for i in 0..6 {
+      list.append(
+        new_card("{days}-{i}", days_ago(days), "Done", if i < 3 { release } else { none })
+      )
+    }
+  }
+
+  expect team.post(list).int_at("saved") == list.size
+  team
+}
+
+fn in_days(count: Int) -> Text { "{time.date(sample.day(56 + count))}" }
+
+// Returns the releases, which the digest has to agree with.
+fn TestTeam.releases(self) -> Reply {
+  (reply, digest) = (@lead.get("{@path}/releases"), @lead.get("{@path}/digest"))
+  for field in ["releases", "unlisted_releases"] {
+    expect digest.json_at(field) == reply.json_at(field)
+  }
+
+  reply
+}
+
+// Returns a release's name, `done`, `remaining` and weekly counts, and then its dates in days from
+// today, or why it has none.
+fn summary(reply: Reply, index: Int) -> Text {
+  (release, forecast) = ("releases.{index}", "releases.{index}.forecast")
+  weekly = List.filled_by(reply.int_at("{forecast}.past_weeks.size"), i => {
+    reply.int_at("{forecast}.past_weeks.{i}.finished")
+  })
+
+  verdict = if reply.json_at(forecast).contains("finish_by") {
+    days = ["p50", "p85", "p95"].map(share => {
+      date = json.decode<time.Date>(reply.json_at("{forecast}.finish_by.{share}"))
+      time.days_between(time.date(sample.day(56)), date)
+    })
+
+    "in {days} days"
+  } else {
+    reply.text_at("{forecast}.declined.reason")
+  }
+
+  "{reply.text_at("{release}.name")}: {reply.int_at("{release}.done")} done, "
+    + "{reply.int_at("{forecast}.remaining")} left, weeks {weekly}, {verdict}"
+}
+
+test "a release with no share goes by its own pace" with scenarios {
+  with_server(() => {
+    team = steady_team("2.0")
+    _ = team.list_releases(`"2.0":{}`)
+    reply = team.releases()
+    expect summary(reply, 0) == "2.0: 15 done, 20 left, weeks [3, 3, 3, 3], in [47, 47, 47] days"
+    expect reply.json_at("releases.0.due") == "null" and reply.json_at("releases.0.share") == "null"
+
+    for (query, days) in [("", 140), ("?tasks=20", 24), ("?tasks=1", 2)] {
+      expect has_only_date(team.lead.get("{team.path}/forecast{query}"), in_days(days))
+    }
+  })
+}
+
+test "a new release has dates once it has a share of the team's pace" with scenarios {
+  with_server(() => {
+    team = steady_team("2.0")
+    _ = team.list_releases(`"2.0":{}`)
+    _ = team.post(List.filled_by(10, i => named_plan("{i}", days_ago(1), "card {20 + i}", "2.1")))
+    expect team.releases().json_at("unlisted_releases") == `["2.1"]`
+
+    _ = team.list_releases(`"2.1":{},"2.0":{}`)
+    unshared = team.releases()
+    expect summary(unshared, 1) == "2.1: 0 done, 10 left, weeks [], too_few_weeks"
+    expect unshared.text_at("releases.1.forecast.declined.message").contains("the release has 0.")
+    expect unshared.json_at("unlisted_releases") == "[]"
+
+    _ = team.list_releases(`"2.0":{"share":30},"2.1":{"share":70}`)
+    reply = team.releases()
+    expect summary(reply, 0) == "2.0: 15 done, 20 left, weeks [6, 6, 6, 6], in [79, 79, 79] days"
+    expect summary(reply, 1) == "2.1: 0 done, 10 left, weeks [6, 6, 6, 6], in [18, 18, 18] days"
+    expect reply.int_at("releases.1.share") == 70
+
+    expect team.list_releases(`"2.0":{"share":30},"2.1":{"share":71}`).status() == 400
+    expect team.lead.put("{team.path}/columns", usual_columns).status() == 200
+    expect team.releases().body == reply.body
+  })
+}
+
+test "a release's weeks go by the finishes that stand, and any unmapped column stops it"
+    with scenarios {
+  with_server(() => {
+    team = steady_team("2.0")
+    _ = team.list_releases(`"2.0":{"due":"2027-12-31"}`)
+    backlog = ("column", "Backlog")
+    _ = team.post([
+      named_move("x1", days_ago(300), "X", "Done"),
+      named_event("x2", days_ago(1), "reopen", "X", [backlog]),
+      named_plan("x3", days_ago(1), "X", "2.0"),
+    ])
+
+    expect team.outlook().int_at("past_weeks.size") == 12
+    expect summary(team.releases(), 0)
+      == "2.0: 15 done, 21 left, weeks [3, 3, 3, 3], in [49, 49, 49] days"
+
+    _ = team.post([named_event("again", ago(2h), "reopen", "7-0", [backlog])])
+    expect summary(team.releases(), 0).starts_with("2.0: 14 done, 22 left, weeks [3, 3, 3, 2], in ")
+
+    _ = team.post([named_move("typo", ago(1h), "card 99", "Dnoe")])
+    reply = team.releases()
+    expect summary(reply, 0) == "2.0: 14 done, 22 left, weeks [3, 3, 3, 2], unmapped_columns"
+  })
+}
+
+test "a release with nothing unfinished says so, and keeps its tasks once it's unlisted"
+    with scenarios {
+  with_server(() => {
+    (team, other, bo) = (new_team("ann"), new_team("cy"), sign_up("bo"))
+    _ = team.seat("bo", "member")
+    _ = team.post([
+      named_move("a1", days_ago(2), "A", "Done"),
+      named_plan("a2", days_ago(1), "A", "1.0"),
+      named_move("b1", days_ago(1), "B", each("Backlog", "Dnoe")),
+    ])
+
+    expect team.releases().body == `{"releases":[],"unlisted_releases":[]}`
+    _ = team.list_releases(`"next/ö":{"due":"2027-03-02"},"1.0":{"due":"2027-03-02"}`)
+    reply = team.releases()
+    expect summary(reply, 0) == "1.0: 1 done, 0 left, weeks [], nothing_left"
+    expect summary(reply, 1) == "next/ö: 0 done, 0 left, weeks [], nothing_left"
+    expect reply.text_at("releases.1.due") == "2027-03-02"
+
+    path = "{team.path}/releases"
+    expect bo.get(path).body == reply.body and other.lead.get(path).status() == 404
+    expect team.board(team.lead).get(path).status() == 401
+
+    _ = team.list_releases("")
+    expect team.releases().json_at("releases") == "[]" and team.release_of("A") == `"1.0"`
+  })
+}
+
+test "the unlisted releases are the first hundred that have unfinished tasks" with scenarios {
+  with_server(() => {
+    team = new_team("ann")
+    names = List.filled_by(103, i => i.zero_pad(3))
+    _ = team.post(names.reversed().flat_map(name => {
+      new_card(name, ago(1h), if name == "001" { "Done" } else { "Doing" }, name)
+    }))
+
+    _ = team.post(new_card("another", ago(1h), "Backlog", "002"))
+    _ = team.list_releases(`"000":{}`)
+    expect team.releases().json_at("unlisted_releases") == json.encode(names[2..102])
+  })
+}
+
 data SentEvent is Json { id: Text, at: Moment, task: Text, title: Text, change: Flat<Change> }
 
 // The model lets a reopening go to a done column, which a board has to send as a move.
@@ -1386,7 +1555,10 @@ test "the replies agree with the model, whatever order the events arrive in" (
 // which future and withdrawn events take too.
 fn TestTeam.figures(self) -> List<Text> {
   digest = @lead.get("{@path}/digest")
-  routes = ["forecast", "history", "history?release=v1", "tasks", "tasks/a", "tasks/b", "tasks/c"]
+  routes = [
+    "forecast", "history", "history?release=v1", "releases", "tasks", "tasks/a", "tasks/b",
+    "tasks/c",
+  ]
   var bodies = routes.map(route => @lead.get("{@path}/{route}").body)
   bodies.push(digest.body.replace(digest.json_at("room"), ""))
   bodies
@@ -1409,6 +1581,7 @@ test "no figure shows anything of an event until its time comes" (past: Steps, f
   with_server(() => {
     team = new_team("ann")
     expect team.post(history).status() == 200
+    expect team.list_releases(`"v1":{}`).status() == 200
     before = team.figures()
     expect team.post(early).int_at("saved") == early.size
     expect team.figures() == before
@@ -1467,6 +1640,7 @@ test "after any withdrawals, the figures are those of a team that never posted t
   sent = List.filled_by(history.size, i => as_json(i, history[i]))
   with_server(() => {
     (team, twin) = (new_team("ann"), new_team("cy"))
+    for each_team in [team, twin] { expect each_team.list_releases(`"v1":{}`).status() == 200 }
     expect team.post(sent).status() == 200
     var kept = List.filled_by(history.size, i => i)
     for picks in withdrawals { team.try_withdrawal(history, edit kept, picks) }
@@ -1514,11 +1688,19 @@ fn set_up_customer(name: Str) -> Customer {
   }
 }
 
+// Ages grow by the second, and the test below would blame that on another team's request.
+fn with_stopped_clock(scenario: fn()) {
+  with_server(() => {
+    scenarios.main_host().set_clock_speed(0)
+    scenario()
+  })
+}
+
 test "each route keeps teams apart" with scenarios {
   set_time_limit(5m)
 
   // One person may be in several teams, so a lead can add any account by its name.
-  access_test.run(with_server, set_up_customer, [
+  access_test.run(with_stopped_clock, set_up_customer, [
     :shared_input("POST /teams/:team/members", "name"),
   ])
 }

@@ -6,7 +6,7 @@ import server/http { Request, SignedIn }
 import server/verbs { Verbs }
 import ./access
 import ./board { Board }
-import ./forecast { Obstacle, max_weeks_ahead, min_finished, min_weeks }
+import ./forecast { Obstacle, Outcome, max_weeks_ahead, min_finished, min_weeks }
 import ./pace { Week }
 import ./state { database }
 
@@ -52,16 +52,27 @@ pub fn of_board(board: Board, team_zone: Zone, today: Date, tasks: Size? = none)
   claim if result.finish_by is some(dates) { today < dates.p50 <= dates.p85 <= dates.p95 }
 
   past_weeks = pace.past_weeks(board, team_zone, today)
-  weekly = past_weeks.map(week => week.finished)
   remaining = tasks else (board.counts.waiting + board.counts.active)
+  describe(predict(board, past_weeks, remaining), :team, board, past_weeks, remaining, today)
+}
 
+pub fn predict(board: Board, past_weeks: [Week], tasks: Size) -> Outcome {
   // An unmapped column may be a done one, and then both the pace and the work left would be wrong.
-  outcome = if board.unmapped_columns().is_empty() {
-    forecast.predict(weekly, remaining)
-  } else {
-    :declined(:unmapped_columns)
-  }
+  if not board.unmapped_columns().is_empty() { return :declined(:unmapped_columns) }
+  forecast.predict(past_weeks.map(week => week.finished), tasks)
+}
 
+// Whose weeks or tasks a refusal's message speaks of.
+pub type Subject = team | release
+
+pub fn describe(
+  outcome: Outcome,
+  subject: Subject,
+  board: Board,
+  take past_weeks: List<Week>,
+  remaining: Size,
+  today: Date,
+) -> Outlook {
   match outcome {
     :range(range) => {
       dates = Dates {
@@ -73,7 +84,8 @@ pub fn of_board(board: Board, team_zone: Zone, today: Date, tasks: Size? = none)
       Outlook { remaining, finish_by: dates, past_weeks }
     }
     :declined(reason) => {
-      declined = Declined { reason, message: explain(reason, board, weekly) }
+      weekly = past_weeks.map(week => week.finished)
+      declined = Declined { reason, message: explain(reason, subject, board, weekly) }
       Outlook { remaining, declined, past_weeks }
     }
   }
@@ -83,16 +95,17 @@ fn days_after(today: Date, days: Int) -> Date {
   today.plus_days(days) else panic("ten years from today is a date")
 }
 
-fn explain(reason: Obstacle, board: Board, weekly: [Size]) -> Text {
+fn explain(reason: Obstacle, subject: Subject, board: Board, weekly: [Size]) -> Text {
   match reason {
     :unmapped_columns =>
       "A lead has to map these columns first: {board.unmapped_columns().join(", ")}."
     :too_few_weeks =>
-      "A forecast needs {min_weeks} whole weeks of history, and the team has {weekly.size}. "
-        + "Weeks are counted from the team's first finished task."
+      "A forecast needs {min_weeks} whole weeks of history, and the {subject} has {weekly.size}. "
+        + "Weeks are counted from the {subject}'s first finished task."
     :too_few_finished => "A forecast needs {min_finished} finished tasks, and the last {weekly.size} whole weeks have {weekly.sum()}."
+    :nothing_left if subject is :release => "The release has no unfinished tasks."
     :nothing_left => "Every task is done."
-    :too_far_off => "At the team's recent pace, this could take over {max_weeks_ahead} weeks."
+    :too_far_off => "At the {subject}'s recent pace, this could take over {max_weeks_ahead} weeks."
   }
 }
 

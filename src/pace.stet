@@ -48,6 +48,16 @@ pub fn past_weeks(board: Board, team_zone: Zone, today: Date) -> List<Week> {
   weeks
 }
 
+// Returns the pace of some of a team's tasks, given when those that are done were finished. It has
+// those of the team's weeks that began no earlier than the first of these finishes.
+pub fn weeks_of_part(team_weeks: [Week], team_zone: Zone, finishes: [Moment]) -> List<Week> {
+  first_finish = finishes.min() else return []
+  team_weeks.filter(week => team_zone.start_of_day(week.monday) >= first_finish).map(week => {
+    edges = period_edges(team_zone, week.monday, 1, 7)
+    Week { ..week, finished: finishes.count(at => edges[0] <= at < edges[1]) }
+  })
+}
+
 spec fn had_finished_by(board: Board, moment: Moment) -> Bool {
   board.tasks.values().any(task => task.first_finished_at is some(at) and at <= moment)
 }
