@@ -11,8 +11,19 @@ pub const trials = 10_000
 // Changing this changes every team's dates.
 pub const seed = 1
 
-// The days within which 50%, 85% and 95% of the trials finished.
-pub data Range { p50: Int, p85: Int, p95: Int }
+// The days within which 50%, 85% and 95% of the trials finished, and the days that each one took.
+pub type Range {
+  pub readonly p50: Int,
+  pub readonly p85: Int,
+  pub readonly p95: Int,
+  lengths: List<Int>,
+}
+
+// Returns the percent of the trials that finished within `days`, rounded down. One that was given
+// up never finished.
+pub fn Range.chance_within(self, days: Int) -> Int {
+  100 * @lengths.count(length => length <= min(days, max_days_ahead)) / trials
+}
 
 pub type Obstacle = unmapped_columns | too_few_weeks | too_few_finished | nothing_left | too_far_off
 pub type Outcome = range(Range) | declined(Obstacle)
@@ -47,6 +58,7 @@ pub fn predict(weekly: [Size], remaining: Size) -> Outcome uses nothing {
     p50: percentile.of_sorted(lengths, 50),
     p85: percentile.of_sorted(lengths, 85),
     p95: percentile.of_sorted(lengths, 95),
+    lengths,
   }
 
   if range.p95 > max_days_ahead { :declined(:too_far_off) } else { :range(range) }

@@ -1,14 +1,24 @@
+fn range_for(weekly: [Size], remaining: Size) -> Range {
+  :range(range) = predict(weekly, remaining) else panic("the test gives it enough history")
+  range
+}
+
+fn days_for(weekly: [Size], remaining: Size) -> [Int; 3] {
+  range = range_for(weekly, remaining)
+  [range.p50, range.p85, range.p95]
+}
+
 test "a steady team gets one date" {
-  expect predict([5, 5, 5, 5], 20) == :range(Range { p50: 28, p85: 28, p95: 28 })
-  expect predict([5, 5, 5, 5], 21) == :range(Range { p50: 30, p85: 30, p95: 30 })
+  expect days_for([5, 5, 5, 5], 20) == [28, 28, 28]
+  expect days_for([5, 5, 5, 5], 21) == [30, 30, 30]
 }
 
 test "the last week goes at an even pace, and its days are rounded up" {
   for i, days in [2, 3, 4, 5, 6, 7, 9] {
-    expect predict([6, 6, 6, 6], i + 1) == :range(Range { p50: days, p85: days, p95: days })
+    expect days_for([6, 6, 6, 6], i + 1) == [days, days, days]
   }
 
-  expect predict([900, 900, 900, 900], 1) == :range(Range { p50: 1, p85: 1, p95: 1 })
+  expect days_for([900, 900, 900, 900], 1) == [1, 1, 1]
 }
 
 test "it declines without enough history, work or time" {
@@ -16,7 +26,7 @@ test "it declines without enough history, work or time" {
   expect predict([9, 9, 9], 5) == :declined(:too_few_weeks)
   expect predict([3, 3, 3, 0], 5) == :declined(:too_few_finished)
   expect predict([3, 3, 3, 1], 0) == :declined(:nothing_left)
-  expect predict([3, 3, 3, 3], 1560) == :range(Range { p50: 3640, p85: 3640, p95: 3640 })
+  expect days_for([3, 3, 3, 3], 1560) == [3640, 3640, 3640]
   expect predict([3, 3, 3, 3], 1561) == :declined(:too_far_off)
 }
 
@@ -43,19 +53,39 @@ type Remaining = Size where 1 <= it <= 20
 test "each date has the chance that it's said to have" (paces: [Pace; 4], remaining: Remaining) {
   set_time_limit(120s)
   weekly: List<Size> = [paces[0], paces[1], paces[2], paces[3], 10]
-  :range(range) = predict(weekly, remaining) else panic("that's enough history")
+  range = range_for(weekly, remaining)
   for (days, chance) in [(range.p50, 0.50), (range.p85, 0.85), (range.p95, 0.95)] {
     expect exact_chance(weekly, remaining, days) > chance - 0.02
     expect exact_chance(weekly, remaining, days - 1) < chance + 0.02
   }
 }
 
+type DaysAhead = Int where -1 <= it <= 60
+
+// The percent is rounded down, which can take one more from it.
+test "any day has the chance that it's said to have" (
+  paces: [Pace; 4],
+  remaining: Remaining,
+  days: DaysAhead,
+) {
+  set_time_limit(120s)
+  weekly: List<Size> = [paces[0], paces[1], paces[2], paces[3], 10]
+  exact = if days < 0 { 0.0 } else { 100.0 * exact_chance(weekly, remaining, days) }
+  expect exact - 3.0 < F64(range_for(weekly, remaining).chance_within(days)) < exact + 2.0
+}
+
+test "a trial that's given up doesn't finish by any day" {
+  range = range_for([0, 0, 0, 0, 0, 0, 0, 0, 0, 0, 0, 10], 320)
+  expect 95 <= range.chance_within(7 * 520) < 100
+  expect range.chance_within(each(7 * 520 + 1, 1_000_000)) == range.chance_within(7 * 520)
+}
+
 test "more tasks never give an earlier date" {
-  var last = Range { p50: 0, p85: 0, p95: 0 }
+  var last = [0, 0, 0]
   for remaining in 1..=30 {
-    :range(range) = predict([0, 7, 1, 3, 2], remaining) else panic("that's enough history")
-    expect range.p50 >= last.p50 and range.p85 >= last.p85 and range.p95 >= last.p95
-    last = range
+    days = days_for([0, 7, 1, 3, 2], remaining)
+    for i in 0..3 { expect days[i] >= last[i] }
+    last = days
   }
 }
 
@@ -63,5 +93,5 @@ test "more tasks never give an earlier date" {
 // others.
 test "the seed is fixed" {
   weekly: List<Size> = [0, 0, 0, 0, 0, 0, 0, 0, 0, 0, 0, 10]
-  expect predict(weekly, 200) == :range(Range { p50: 7 * 234, p85: 7 * 292, p95: 7 * 329 })
+  expect days_for(weekly, 200) == [7 * 234, 7 * 292, 7 * 329]
 }

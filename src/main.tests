@@ -1315,6 +1315,13 @@ fn summary(reply: Reply, index: Int) -> Text {
     + "{reply.int_at("{forecast}.remaining")} left, weeks {weekly}, {verdict}"
 }
 
+// Lists 2.0 alone, due this many days from today, and returns its chance.
+fn TestTeam.chance_in(self, days: Int, share: Int? = none) -> Int {
+  fields = json.object().put("due", in_days(days)).put("share", share).finish()
+  expect @list_releases(`"2.0":` + fields).status() == 200
+  @releases().int_at("releases.0.chance")
+}
+
 test "a release with no share goes by its own pace" with scenarios {
   with_server(() => {
     team = steady_team("2.0")
@@ -1322,6 +1329,8 @@ test "a release with no share goes by its own pace" with scenarios {
     reply = team.releases()
     expect summary(reply, 0) == "2.0: 15 done, 20 left, weeks [3, 3, 3, 3], in [47, 47, 47] days"
     expect reply.json_at("releases.0.due") == "null" and reply.json_at("releases.0.share") == "null"
+    expect reply.json_at("releases.0.chance") == "null"
+    expect team.chance_in(47) == 100 and team.chance_in(46) == 0
 
     for (query, days) in [("", 140), ("?tasks=20", 24), ("?tasks=1", 2)] {
       expect has_only_date(team.lead.get("{team.path}/forecast{query}"), in_days(days))
@@ -1354,6 +1363,38 @@ test "a new release has dates once it has a share of the team's pace" with scena
   })
 }
 
+test "a release's chance agrees with its dates, and is the same on each read" with scenarios {
+  with_server(() => {
+    team = steady_team(none, [7, 21, 28, 35])
+    _ = team.post(List.filled_by(6, i => named_plan("{i}", days_ago(1), "card {i}", "2.0")))
+    expect team.chance_in(-1, 100) == 0 and team.chance_in(6, 100) == 0
+    expect 73 <= team.chance_in(7, 100) <= 76 and 92 <= team.chance_in(14, 100) <= 94
+
+    reply = team.releases()
+    expect summary(reply, 0) == "2.0: 0 done, 6 left, weeks [6, 6, 0, 6], in [7, 14, 21] days"
+    kill()
+    start([])
+    expect team.releases().body == reply.body
+  })
+}
+
+// The server starts at 09:00 UTC on Monday, which is 23:00 on Sunday in Honolulu.
+test "a release's weeks and due date are those of the team's zone" with scenarios {
+  with_server(() => {
+    team = new_team("ann", "Pacific/Honolulu")
+    var list = new_card("left", days_ago(1), "Backlog", "2.0")
+    for week in 0..4 {
+      monday = ago((35 - 7 * week) * 24h - 1h)
+      for i in 0..7 { list.append(new_card("{week}-{i}", monday, "Done", "2.0")) }
+    }
+
+    expect team.post(list).status() == 200
+    expect team.chance_in(-1) == 0 and team.chance_in(0) == 100
+    expect summary(team.releases(), 0)
+      == "2.0: 28 done, 1 left, weeks [7, 7, 7, 7], in [0, 0, 0] days"
+  })
+}
+
 test "a release's weeks go by the finishes that stand, and any unmapped column stops it"
     with scenarios {
   with_server(() => {
@@ -1376,6 +1417,7 @@ test "a release's weeks go by the finishes that stand, and any unmapped column s
     _ = team.post([named_move("typo", ago(1h), "card 99", "Dnoe")])
     reply = team.releases()
     expect summary(reply, 0) == "2.0: 14 done, 22 left, weeks [3, 3, 3, 2], unmapped_columns"
+    expect reply.json_at("releases.0.chance") == "null"
   })
 }
 
@@ -1396,6 +1438,7 @@ test "a release with nothing unfinished says so, and keeps its tasks once it's u
     expect summary(reply, 0) == "1.0: 1 done, 0 left, weeks [], nothing_left"
     expect summary(reply, 1) == "next/ö: 0 done, 0 left, weeks [], nothing_left"
     expect reply.text_at("releases.1.due") == "2027-03-02"
+    for i in 0..2 { expect reply.json_at("releases.{i}.chance") == "null" }
 
     path = "{team.path}/releases"
     expect bo.get(path).body == reply.body and other.lead.get(path).status() == 404

@@ -10,7 +10,16 @@ import ./release { Release, Releases, Share }
 
 const max_unlisted = 100
 
-pub data Progress { name: Text, due: Date?, share: Share?, done: Size, forecast: Outlook }
+// `chance` is the percent of the forecast's trials that finish on or before `due`.
+pub data Progress {
+  name: Text,
+  due: Date?,
+  share: Share?,
+  done: Size,
+  forecast: Outlook,
+  chance: Int?,
+}
+
 pub Progress is Json { writes_null = true }
 
 // Returns the listed releases in order of name. `team_weeks` are the team's own past weeks.
@@ -53,6 +62,12 @@ fn of_release(
     outlook.predict(board, past_weeks, tasks)
   }
 
+  chance = if outcome is :range(range) and release.due is some(due) {
+    some(range.chance_within(time.days_between(today, due)))
+  } else {
+    none
+  }
+
   subject: Subject = if release.share is none or remaining == 0 { :release } else { :team }
   Progress {
     name,
@@ -60,6 +75,7 @@ fn of_release(
     share: release.share,
     done: finishes.size,
     forecast: outlook.describe(outcome, subject, board, past_weeks, remaining, today),
+    chance,
   }
 }
 
