@@ -8,6 +8,8 @@ import ./daily
 import ./event { Event, Split }
 import ./outlook
 import ./pace
+import ./progress
+import ./release { Release, Releases, Share }
 import ./sample { blocked, day, moved, planned, reopened, split, stages, unblocked, unplanned }
 
 const hours_in_week = 7 * 24
@@ -273,4 +275,69 @@ test "planning changes nothing else about any task, nor the team's forecast" (
 
   (utc, today) = (Zone.new_utc(), time.date(now))
   expect outlook.of_board(with_plans, utc, today) == outlook.of_board(without, utc, today)
+}
+
+// Returns the weeks of a release that has no share, with ten copies of each task.
+fn Model.own_weeks(self, version: Version) -> List<pace.Week> {
+  finish_hours = @cards.values()
+    .filter(card => card.release == version and card.place.is_done)
+    .map(card => @hour - card.hours_in_done)
+  ended = @whole_weeks.filter(week => week < @hour / hours_in_week)
+  ended.last_items(12)
+    .filter(week => finish_hours.any(hour => hour <= week * hours_in_week))
+    .map(week => pace.Week {
+      monday: time.date(day(7 * week)),
+      finished: 10 * finish_hours.count(hour => hour / hours_in_week == week),
+    })
+}
+
+type DaysToDue = Int where -1 <= it <= 300
+
+// Few drawn histories would give a release dates, so this one begins with work that's under way.
+const release_under_way: List<(Step, IdleDays)> = [
+  (Step { hours_later: 0, task: :a, action: :move(:done) }, 0),
+  (Step { hours_later: 0, task: :a, action: :plan(:v1) }, 14),
+  (Step { hours_later: 0, task: :a, action: :split(:b, :doing) }, 14),
+]
+
+test "a release's progress agrees with the model" (
+  steps: List<(Step, IdleDays)>,
+  share: Share?,
+  days_to_due: DaysToDue,
+) {
+  set_time_limit(120s)
+  var model = Model {}, events = List<Event>()
+  for (step, idle_days) in release_under_way + steps.first_items(8) {
+    if model.take_step(step) is some(event) { events.extend(ten_copies(event)) }
+    for _ in 0..24 * idle_days { model.tick() }
+  }
+
+  (utc, today) = (Zone.new_utc(), time.date(model.now()))
+  due = time.date(model.now() + days_to_due * 24h)
+  rebuilt = board.rebuild(stages, events, model.now())
+  listed: Releases = Map.of_pairs([("v1", Release { due, share })])
+  found = progress.of_listed(rebuilt, pace.past_weeks(rebuilt, utc, today), utc, today, listed)[0]
+
+  cards = model.cards.values().filter(card => card.release is some(:v1))
+  remaining = 10 * cards.count(card => not card.place.is_done)
+  expect found.forecast.remaining == remaining and found.done == 10 * cards.size - remaining
+  expect (found.forecast.declined?.reason is some(:nothing_left)) == (remaining == 0)
+
+  if share is none { expect found.forecast.past_weeks == model.own_weeks(:v1) }
+  if share is some(percent) and remaining > 0 {
+    var tasks = remaining
+    while tasks * percent < remaining * 100 { tasks += 1 }
+    for_team = outlook.of_board(rebuilt, utc, today, tasks)
+    expect found.forecast == outlook.Outlook { ..for_team, remaining }
+  }
+
+  expect (found.chance is none) == (found.forecast.finish_by is none)
+  if found.forecast.finish_by is some(dates) and found.chance is some(chance) {
+    expect [chance >= 50, chance >= 85, chance >= 95]
+      == [dates.p50 <= due, dates.p85 <= due, dates.p95 <= due]
+  }
+
+  has_other_work =
+    model.cards.any((_, card) => card.release is some(:v2) and not card.place.is_done)
+  expect progress.unlisted(rebuilt, listed).join(",") == if has_other_work { "v2" } else { "" }
 }

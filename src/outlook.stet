@@ -13,8 +13,8 @@ import ./state { database }
 pub fn add_routes(edit router: http.Router<Text>) { router.read("GET /teams/:team/forecast", show) }
 
 // The dates by which 50%, 85% and 95% of the trials finished.
-data Dates { p50: Date, p85: Date, p95: Date }
-data Declined { reason: Obstacle, message: Text }
+pub data Dates { p50: Date, p85: Date, p95: Date }
+pub data Declined { reason: Obstacle, message: Text }
 
 // It has either `finish_by` or `declined`.
 pub data Outlook is Json {
