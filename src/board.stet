@@ -55,6 +55,14 @@ pub type Board {
   claim @counts.blocked == @tasks.values().count(task => task.blocked_by is not none)
   claim every _, task in @tasks { task.stage == stage_of(@stages, task.column) }
 
+  // The same goes for the release's counts and its tasks.
+  claim every column: Text {
+    (@release_counts.columns.get(column) else 0)
+      == @tasks.values().count(task => task.is_in(@counted_release) and task.column == column)
+  }
+  claim @release_counts.columns.values().sum()
+    == @release_counts.waiting + @release_counts.active + @release_counts.done
+
   // No event removes a task or makes it younger.
   claim every method {
     every id: Text {
@@ -78,7 +86,8 @@ pub spec fn can_replay(events: [Event]) -> Bool {
 pub fn rebuild(stages: Stages, events: [Event], now: Moment) -> Board {
   claim every _, task in result.tasks { task.as_of == now }
 
-  // It has just the tasks that the history gives it, each with the right column and age.
+  // It has just the tasks that the history gives it, each with the right column, age and
+  // release.
   claim every id: Text {
     life_of(result.tasks.get(id), now) == life_at(stages, up_to(events, now), id, now)
   }
@@ -161,6 +170,7 @@ spec fn life_of(task: Task?, moment: Moment) -> Life? {
     stage: known.stage,
     is_started: known.is_started,
     age: age_at(task, moment),
+    release: known.release,
   }
 }
 
@@ -209,6 +219,14 @@ pub fn Board.apply(edit self, event: Event) {
       was?.blocked_by
     }
 
+  // Only its own plan or unplan takes a task out of a release, and work that's split from a
+  // release's task is in a release too.
+  claim if event.change is not :plan(_) | :unplan and was?.release is some(name) {
+    @tasks[changed].release == name
+  }
+
+  claim if parent?.release is not none { @tasks[changed].release is not none }
+
   // A task finishes when it comes into done, and each time that it leaves is one reopening.
   claim if @tasks[changed].stage is :done {
     @tasks[changed].finished_at == (was?.finished_at else event.at)
@@ -254,7 +272,7 @@ pub fn Board.apply(edit self, event: Event) {
       var child = @moved(split.new_task, split.column, event.at)
       source = @task_at(event.task, event.at)
       child.inherit_age(source)
-      child.inherit_release(source)
+      child.plan(child.release else source.release)
       @store(split.new_task, child)
     }
     :plan(plan) => {
@@ -264,7 +282,7 @@ pub fn Board.apply(edit self, event: Event) {
     }
     :unplan => {
       var task = @task_at(event.task, event.at)
-      task.unplan()
+      task.plan(none)
       @store(event.task, task)
     }
   }

@@ -18,10 +18,27 @@ pub type Range {
   pub readonly p95: Int,
   lengths: List<Int>,
 }
+  claim @lengths.size == trials and 1 <= @p50 <= @p85 <= @p95 <= 7 * 520
+  claim is_percentile(@lengths, 50, @p50)
+  claim is_percentile(@lengths, 85, @p85)
+  claim is_percentile(@lengths, 95, @p95)
+
+// Whether that percent of the trials finished within `days`, and within no fewer.
+spec fn is_percentile(lengths: [Int], percent: Int, days: Int) -> Bool {
+  100 * lengths.count(length => length <= days) >= percent * trials
+    and 100 * lengths.count(length => length < days) < percent * trials
+}
 
 // Returns the percent of the trials that finished within `days`, rounded down. One that was given
 // up never finished.
 pub fn Range.chance_within(self, days: Int) -> Int {
+  claim 0 <= result <= 100
+
+  // It never contradicts the range.
+  claim (result >= 50) == (@p50 <= days)
+  claim (result >= 85) == (@p85 <= days)
+  claim (result >= 95) == (@p95 <= days)
+
   100 * @lengths.count(length => length <= min(days, max_days_ahead)) / trials
 }
 
@@ -33,7 +50,6 @@ pub fn predict(weekly: [Size], remaining: Size) -> Outcome uses nothing {
   // It declines for too little history exactly when there is too little.
   claim (result is :declined(:too_few_weeks)) == (weekly.size < 4)
   claim (result is :declined(:too_few_finished)) == (weekly.size >= 4 and weekly.sum() < 10)
-  claim if result is :range(range) { 1 <= range.p50 <= range.p85 <= range.p95 <= 7 * 520 }
 
   // It says that nothing is left only if that's so, and it knows nothing about columns.
   claim (result is :declined(:nothing_left))
@@ -54,14 +70,11 @@ pub fn predict(weekly: [Size], remaining: Size) -> Outcome uses nothing {
   if remaining == 0 { return :declined(:nothing_left) }
 
   lengths = List.filled_by(trials, trial => days_in_trial(weekly, remaining, trial)).sorted()
-  range = Range {
-    p50: percentile.of_sorted(lengths, 50),
-    p85: percentile.of_sorted(lengths, 85),
-    p95: percentile.of_sorted(lengths, 95),
-    lengths,
-  }
+  p95 = percentile.of_sorted(lengths, 95)
+  if p95 > max_days_ahead { return :declined(:too_far_off) }
 
-  if range.p95 > max_days_ahead { :declined(:too_far_off) } else { :range(range) }
+  (p50, p85) = (percentile.of_sorted(lengths, 50), percentile.of_sorted(lengths, 85))
+  :range(Range { p50, p85, p95, lengths })
 }
 
 spec fn best_week(weekly: [Size]) -> Int { weekly.max() else 0 }

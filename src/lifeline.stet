@@ -1,11 +1,11 @@
-// What a history says of one task's place and age, by the rules in NOTES.md. Only proofs use this,
-// and it calls none of the code that it describes.
+// What a history says of one task's place, age and release, by the rules in NOTES.md. Only proofs
+// use this, and it calls none of the code that it describes.
 import ./board { Stages }
 import ./event { Event }
 import ./task { Stage }
 
 // `age` is in microseconds.
-pub spec data Life { column: Text, stage: Stage, is_started: Bool, age: Int }
+pub spec data Life { column: Text, stage: Stage, is_started: Bool, age: Int, release: Text? }
 
 // Returns a task's life at `now`, after all of these events, or none if it's not on the board.
 pub spec fn life_at(stages: Stages, events: [Event], id: Str, now: Moment) -> Life? {
@@ -25,6 +25,8 @@ pub spec fn after_event(stages: Stages, event: Event, id: Str, was: Life?, paren
   match event.change {
     :move(to) | :reopen(to) if event.task == id => some(entering(stages, to.column, was, none))
     :split(split) if split.new_task == id => some(entering(stages, split.column, was, parent))
+    :plan(plan) if event.task == id => some(Life { ..(try was), release: plan.release })
+    :unplan if event.task == id => some(Life { ..(try was), release: none })
     else => was
   }
 }
@@ -36,6 +38,7 @@ spec fn entering(stages: Stages, column: Str, was: Life?, parent: Life?) -> Life
     stage,
     is_started: stage is :active or was?.is_started == true or parent?.is_started == true,
     age: max(was?.age else 0, parent?.age else 0),
+    release: was?.release else parent?.release,
   }
 }
 

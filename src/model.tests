@@ -269,7 +269,7 @@ test "planning changes nothing else about any task, nor the team's forecast" (
   expect with_plans.counts == without.counts
   for id, task in with_plans.tasks {
     var in_no_release = copy task
-    in_no_release.unplan()
+    in_no_release.plan(none)
     expect in_no_release == without.tasks[id]
   }
 

@@ -37,13 +37,11 @@ pub fn of_board(board: Board, team_zone: Zone, today: Date, tasks: Size? = none)
 
   // Unless a task is in an unmapped column, it has that forecast's range as dates, or its reason.
   claim if board.unmapped_columns().is_empty() {
-    match forecast.predict(result.past_weeks.map(week => week.finished), result.remaining) {
-      :range(range) => result.finish_by is some(dates)
-        and time.days_between(today, dates.p50) == range.p50
-        and time.days_between(today, dates.p85) == range.p85
-        and time.days_between(today, dates.p95) == range.p95
-      :declined(reason) => result.declined?.reason == reason
-    }
+    shows(
+      result,
+      forecast.predict(result.past_weeks.map(week => week.finished), result.remaining),
+      today,
+    )
   } else {
     result.declined?.reason is some(:unmapped_columns)
   }
@@ -73,6 +71,9 @@ pub fn describe(
   remaining: Size,
   today: Date,
 ) -> Outlook {
+  claim shows(result, outcome, today)
+  claim result.remaining == remaining and result.past_weeks == old past_weeks
+
   match outcome {
     :range(range) => {
       dates = Dates {
@@ -88,6 +89,18 @@ pub fn describe(
       declined = Declined { reason, message: explain(reason, subject, board, weekly) }
       Outlook { remaining, declined, past_weeks }
     }
+  }
+}
+
+// Whether the outlook has the outcome's range as dates, or its reason.
+pub spec fn shows(outlook: Outlook, outcome: Outcome, today: Date) -> Bool {
+  match outcome {
+    :range(range) => outlook.declined is none
+      and outlook.finish_by is some(dates)
+      and time.days_between(today, dates.p50) == range.p50
+      and time.days_between(today, dates.p85) == range.p85
+      and time.days_between(today, dates.p95) == range.p95
+    :declined(reason) => outlook.finish_by is none and outlook.declined?.reason == reason
   }
 }
 

@@ -51,6 +51,17 @@ pub fn past_weeks(board: Board, team_zone: Zone, today: Date) -> List<Week> {
 // Returns the pace of some of a team's tasks, given when those that are done were finished. It has
 // those of the team's weeks that began no earlier than the first of these finishes.
 pub fn weeks_of_part(team_weeks: [Week], team_zone: Zone, finishes: [Moment]) -> List<Week> {
+  claim result.map(week => week.monday)
+    == team_weeks
+      .filter(week => finishes.any(at => at <= team_zone.start_of_day(week.monday)))
+      .map(week => week.monday)
+  claim every week in result {
+    week.monday.plus_days(7) is some(next_monday)
+      and week.finished == finishes.count(at => {
+        team_zone.start_of_day(week.monday) <= at < team_zone.start_of_day(next_monday)
+      })
+  }
+
   first_finish = finishes.min() else return []
   team_weeks.filter(week => team_zone.start_of_day(week.monday) >= first_finish).map(week => {
     edges = period_edges(team_zone, week.monday, 1, 7)

@@ -7,6 +7,7 @@ import ./forecast { Outcome }
 import ./outlook { Outlook, Subject }
 import ./pace { Week }
 import ./release { Release, Releases, Share }
+import ./task { Task }
 
 const max_unlisted = 100
 
@@ -43,11 +44,51 @@ fn of_release(
   name: Str,
   release: Release,
 ) -> Progress {
-  var finishes = List<Moment>(), remaining = 0
-  for _, task in board.tasks {
-    if task.release != name { continue }
-    if task.finished_at is some(at) { finishes.push(at) } else { remaining += 1 }
+  spec left = result.forecast.remaining
+  claim result.name == name and result.due == release.due and result.share == release.share
+  claim result.done
+    == board.tasks.values().count(task => task.release == name and task.stage is :done)
+  claim left == board.tasks.values().count(task => task.release == name and task.stage is not :done)
+
+  // It says that nothing is left exactly when that's so, and has no dates past an unmapped column.
+  claim (result.forecast.declined?.reason is some(:nothing_left)) == (left == 0)
+  claim if result.forecast.finish_by is not none { board.unmapped_columns().is_empty() }
+
+  // With too little history it has no dates.
+  claim if result.forecast.finish_by is not none {
+    result.forecast.past_weeks.size >= 4
+      and result.forecast.past_weeks.map(week => week.finished).sum() >= 10
   }
+
+  // With a share it has the team's weeks, and otherwise its own.
+  claim result.forecast.past_weeks
+    == if release.share is none {
+      pace.weeks_of_part(team_weeks, team_zone, finishes_in(board, name))
+    } else {
+      team_weeks
+    }
+
+  // Its dates are for the fewest tasks whose share covers those that are left. With no share, all
+  // of its weeks' tasks are its own.
+  spec needed = (100 * left).ceil_div(release.share else 100)
+  claim if left > 0 {
+    if outlook.predict(board, result.forecast.past_weeks, needed) returns outcome {
+      outlook.shows(result.forecast, outcome, today)
+    }
+  }
+
+  // It has a chance whenever it has dates and is due, and the chance never contradicts them.
+  claim (result.chance is none) == (release.due is none or result.forecast.finish_by is none)
+  claim if result.chance is some(percent)
+      and result.forecast.finish_by is some(dates)
+      and release.due is some(due) {
+    (percent >= 50) == (dates.p50 <= due)
+      and (percent >= 85) == (dates.p85 <= due)
+      and (percent >= 95) == (dates.p95 <= due)
+  }
+
+  finishes = finishes_in(board, name)
+  remaining = board.tasks.count((_, task) => task.release == name and task.stage is not :done)
 
   // With a share, it's done once the team has finished enough tasks for that share to cover it.
   (past_weeks, tasks) = if release.share is some(share) {
@@ -56,6 +97,7 @@ fn of_release(
     (pace.weeks_of_part(team_weeks, team_zone, finishes), remaining)
   }
 
+  prove tasks == (100 * remaining).ceil_div(release.share else 100)
   outcome: Outcome = if remaining == 0 {
     :declined(:nothing_left)
   } else {
@@ -79,14 +121,48 @@ fn of_release(
   }
 }
 
+// Returns when each of the release's done tasks was finished.
+fn finishes_in(board: Board, name: Str) -> List<Moment> {
+  claim result == board.tasks.values().filter_map(task => finish_in(task, name))
+  claim result.size
+    == board.tasks.values().count(task => task.release == name and task.stage is :done)
+
+  board.tasks.filter_map((_, task) => if task.release == name { task.finished_at } else { none })
+}
+
+spec fn finish_in(task: Task, name: Str) -> Moment? {
+  if task.release == name { task.finished_at } else { none }
+}
+
 // Returns the first names, in order, of the other releases that have unfinished tasks.
 pub fn unlisted(board: Board, listed: Releases) -> List<Text> {
+  // It has only releases that it should, and all of them unless it's full.
+  claim result.size <= 100 and every name in result { is_unlisted(board, listed, name) }
+  claim every name: Text {
+    if is_unlisted(board, listed, name) { result.has(name) or result.size == 100 }
+  }
+
   var names = Set<Text>()
   for _, task in board.tasks {
+    invariant every name: Text {
+      if names.has(name) { is_unlisted(board, listed, name) }
+    }
+
+    invariant every id, seen in board.tasks {
+      if not _rest.has(id) and seen.stage is not :done and seen.release is some(name) {
+        listed.has(name) or names.has(name)
+      }
+    }
+
     if task.stage is not :done and task.release is some(name) and not listed.has(name) {
       names.add(name)
     }
   }
 
   copy names.keys().sorted().first_items(max_unlisted)
+}
+
+spec fn is_unlisted(board: Board, listed: Releases, name: Text) -> Bool {
+  not listed.has(name)
+    and any _, task in board.tasks { task.release == name and task.stage is not :done }
 }

@@ -135,13 +135,11 @@ pub fn Task.block(edit self, reason: Str) {
 
 pub fn Task.unblock(edit self) { @blocked_by = none }
 
-pub fn Task.plan(edit self, release: Str) { @release = some(copy release) }
+// Planning changes nothing else about a task.
+pub fn Task.plan(edit self, release: Text?) {
+  claim identical(self, Task { ..old self, release })
 
-pub fn Task.unplan(edit self) { @release = none }
-
-// Work that's split off stays in its parent's release, unless it has been planned into another.
-pub fn Task.inherit_release(edit self, parent: Task) {
-  if @release is none { @release = parent.release }
+  @release = release
 }
 
 // Takes on the age of the task that this one was split from, so that a split can't hide old work.
