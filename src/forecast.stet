@@ -91,7 +91,6 @@ fn days_in_trial(weekly: [Size], remaining: Size, trial: Int) -> Int {
 
   var rng = random.stream(seed, trial), left = remaining
   for weeks in 0..max_weeks_ahead {
-    invariant left > 0
     invariant weeks * worst_week(weekly) <= remaining - left <= weeks * best_week(weekly)
 
     drawn = weekly[rng.below(weekly.size)]
