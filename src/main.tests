@@ -1421,6 +1421,20 @@ test "a release's weeks go by the finishes that stand, and any unmapped column s
   })
 }
 
+test "whatever fails, a list and a mapping that are sent at once are each kept if acknowledged"
+    with scenarios {
+  with_server(() => {
+    team = new_team("ann")
+    columns = "{team.path}/columns"
+    replies = simulate(() => tasks.map_index(2, i => {
+      if i == 0 { team.list_releases(`"2.0":{}`) } else { team.lead.put(columns, `{"columns":{}}`) }
+    }))
+
+    if replies[0].end is :status(200) { expect team.releases().text_at("releases.0.name") == "2.0" }
+    if replies[1].end is :status(200) { expect team.lead.get(columns).json_at("columns") == `{}` }
+  })
+}
+
 test "a release with nothing unfinished says so, and keeps its tasks once it's unlisted"
     with scenarios {
   with_server(() => {
