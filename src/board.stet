@@ -55,7 +55,7 @@ pub type Board {
   claim @counts.blocked == @tasks.values().count(task => task.blocked_by is not none)
   claim every _, task in @tasks { task.stage == stage_of(@stages, task.column) }
 
-  // The same goes for the release's counts and its tasks.
+  // The release's counts have each of its tasks in its column, and as many by stage as by column.
   claim every column: Text {
     (@release_counts.columns.get(column) else 0)
       == @tasks.values().count(task => task.is_in(@counted_release) and task.column == column)
@@ -86,8 +86,7 @@ pub spec fn can_replay(events: [Event]) -> Bool {
 pub fn rebuild(stages: Stages, events: [Event], now: Moment) -> Board {
   claim every _, task in result.tasks { task.as_of == now }
 
-  // It has just the tasks that the history gives it, each with the right column, age and
-  // release.
+  // It has just the tasks that the history gives it, each with the right column, age and release.
   claim every id: Text {
     life_of(result.tasks.get(id), now) == life_at(stages, up_to(events, now), id, now)
   }
