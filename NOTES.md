@@ -1,20 +1,25 @@
 # Notes
 
 ## Open questions
-- Is a release's `chance` meant to count a trial that takes over 520 weeks, if `due` is later still?
-  For now it doesn't, since such a trial is given up. So a release whose 95% date is near that limit
-  may have a `chance` of 95 to 99, however late its `due` is.
+- Does "dropping work never raises our pace" cover a release's own pace too? For now it's about the
+  team's. A release with no share starts its weeks at the earliest `finished_at` among its tasks, and
+  a canceled task has none. So canceling its earliest done task can take idle weeks away and make
+  its dates earlier, as reopening that task does. No week's count goes up.
+- Should a task that was started, canceled and then moved straight to done be used for the age
+  limit? For now it is, at the age that it had when it was canceled, like any started task that's
+  finished.
 
 ## Rules that must always hold
 1. Every task is in exactly one column at any moment, so a day's counts add up to the tasks on the
-   board.
-2. A task never gets younger. Moving it backward, blocking, splitting or reopening it doesn't reset
-   its age. Its age starts when it first enters an active column, and pauses while it's done.
+   board. Canceled tasks have a count of their own.
+2. A task never gets younger. Moving it backward, blocking, splitting, canceling or reopening it
+   doesn't reset its age. Its age starts when it first enters an active column, and pauses while
+   it's done or canceled.
    This is about one history under one mapping. A new mapping, a withdrawal, or an event that's
    dated no later than our last read, corrects the past, so the next read may show a lower age. So
    may a server whose clock is set back.
 3. A reopened task counts as finished only once: at its latest finish, and not while it's open.
-4. None of a task's time is lost or counted twice: it's working, waiting or done.
+4. None of a task's time is lost or counted twice: it's working, waiting, done or canceled.
 5. The same history gives the same forecast. With too little history we get a reason, and no dates.
 6. What our board was told is saved stays saved, and counts until it's withdrawn. Sending it again
    doesn't count it twice.
@@ -32,6 +37,9 @@
 13. A release's `chance` never contradicts its dates. It's at least 50, 85 or 95 exactly when that
     date is on or before `due`.
 14. Planning a task changes no column, age or time of any task, nor the team's own forecast.
+15. A task counts as finished only while it's in a done column, so dropping work never raises our
+    pace.
+16. A team that maps no column to `canceled` gets the same figures as before there was such a stage.
 
 ## Other rules
 - Days and weeks are those of the team's time zone, which can't be changed. A week starts on Monday.
@@ -41,8 +49,16 @@
 - The age limit takes a task at the age that it had as it came into done. A split into a done column
   may make the task older, but doesn't change that.
 - Moving from one done column to another doesn't finish a task again.
-- The forecast covers every task that isn't done, including the backlog, and assumes that no more
-  arrive. Its dates are counted in days from today, and the earliest is tomorrow.
+- A canceled task isn't finished, work left, in progress or blocked, and its age and its working and
+  waiting times stand still. A split into a canceled column still passes on its parent's age.
+- A move from done to canceled is a reopening, and one out of canceled isn't. A `reopen` may name a
+  canceled column. A task that comes back from one isn't blocked, and is in progress if it had been
+  started.
+- Canceling the team's first finished task doesn't change which weeks the team's forecast draws from.
+- A canceled task keeps its release, and is in that release's list of tasks and history.
+- The forecast covers every task that isn't done or canceled, including the backlog, and assumes that
+  no more arrive. Its dates are counted in days from today, and the earliest is tomorrow.
+- A trial that's given up at 520 weeks never counts toward `chance`, however late `due` is.
 - The forecast is also declined when nothing is left, when the 95% date would be over 520 weeks
   away, and while any task is in an unmapped column, since that might be a done column.
 - An event may name an unmapped column, which counts as waiting until it's mapped. Columns' names
@@ -59,7 +75,7 @@
 - An event's time is from the year 2000 to five minutes from now. One that's in the future counts
   once its time comes, and so does its title. It takes `room` at once, and `GET /columns` lists
   its column at once.
-- Blocking a task that's done has no effect.
+- Blocking a task that's done or canceled has no effect.
 - A split may name a task that's already on the board, which is then moved. A split's title is for
   the new task, and a task has the latest title that it was given.
 - A split gives `new_task` its parent's release even if `new_task` was unplanned before. A plan of
