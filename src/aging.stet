@@ -13,7 +13,7 @@ pub type Basis = recent_tasks | default
 // go by.
 pub data Limit { age: Duration, basis: Basis, samples: Int }
 
-// The limit is the age by which 85% of recent tasks were finished. A task that wasn't in progress
+// The limit is the age by which 85% of recent tasks were finished. A task that hadn't been started
 // when it was finished says nothing about how long work takes, so it's left out.
 pub fn limit(board: Board, now: Moment) -> Limit {
   spec samples = board.tasks.values().filter_map(task => sample_of(task, now))
@@ -56,7 +56,7 @@ pub fn older_than(board: Board, age: Duration) -> List<Text> {
     result.has(id)
       == (board.tasks.get(id) is some(task)
         and task.is_started
-        and task.stage is not :done
+        and task.stage is not :done | :canceled
         and task.age > age)
   }
 

@@ -10,12 +10,13 @@ pub type Stages = Map<Text, Stage>
 // A column that the lead hasn't mapped counts as waiting.
 pub fn stage_of(stages: Stages, column: Str) -> Stage { stages.get(column) else :waiting }
 
-// How many tasks there are of each kind. `in_progress` and `blocked` overlap the three stages.
+// How many tasks there are of each kind. `in_progress` and `blocked` overlap the four stages.
 pub data Counts {
   columns: Map<Text, Int> = Map(),
   waiting: Int = 0,
   active: Int = 0,
   done: Int = 0,
+  canceled: Int = 0,
   in_progress: Int = 0,
   blocked: Int = 0,
 }
@@ -26,6 +27,7 @@ fn Counts.add(edit self, task: Task, amount: Int) {
     :waiting => @waiting += amount
     :active => @active += amount
     :done => @done += amount
+    :canceled => @canceled += amount
   }
 
   if task.is_in_progress() { @in_progress += amount }
@@ -50,7 +52,8 @@ pub type Board {
   claim @counts.waiting == @tasks.values().count(task => task.stage is :waiting)
   claim @counts.active == @tasks.values().count(task => task.stage is :active)
   claim @counts.done == @tasks.values().count(task => task.stage is :done)
-  claim @counts.waiting + @counts.active + @counts.done == @tasks.size
+  claim @counts.canceled == @tasks.values().count(task => task.stage is :canceled)
+  claim @counts.waiting + @counts.active + @counts.done + @counts.canceled == @tasks.size
   claim @counts.in_progress == @tasks.values().count(task => task.is_in_progress())
   claim @counts.blocked == @tasks.values().count(task => task.blocked_by is not none)
   claim every _, task in @tasks { task.stage == stage_of(@stages, task.column) }
@@ -61,7 +64,10 @@ pub type Board {
       == @tasks.values().count(task => task.is_in(@counted_release) and task.column == column)
   }
   claim @release_counts.columns.values().sum()
-    == @release_counts.waiting + @release_counts.active + @release_counts.done
+    == @release_counts.waiting
+      + @release_counts.active
+      + @release_counts.done
+      + @release_counts.canceled
 
   // No event removes a task or makes it younger.
   claim every method {
@@ -208,9 +214,9 @@ pub fn Board.apply(edit self, event: Event) {
   claim @tasks[changed].is_started
     == (@tasks[changed].stage is :active or was?.is_started == true or parent?.is_started == true)
 
-  // A block takes effect, with its reason, and lasts until the task is unblocked or done.
+  // A block takes effect, with its reason, and lasts until the task is unblocked, done or canceled.
   claim @tasks[changed].blocked_by
-    == if @tasks[changed].stage is :done or event.change is :unblock {
+    == if @tasks[changed].stage is :done | :canceled or event.change is :unblock {
       none
     } else if event.change is :block(block) {
       some(block.reason)
@@ -235,8 +241,8 @@ pub fn Board.apply(edit self, event: Event) {
     == (was?.reopenings else 0)
       + Int(was?.stage is some(:done) and @tasks[changed].stage is not :done)
 
-  // A task that's finished while it's in progress keeps the age that it had just before that event,
-  // for as long as it's done. No other task has an age at its finish.
+  // A task that's finished once it has been started keeps the age that it had just before that
+  // event, for as long as it's done. No other task has an age at its finish.
   claim @tasks[changed].age_at_finish.map(age => age.micros())
     == if @tasks[changed].stage is :done and was is some(task) and task.is_started {
       if task.stage is :done {

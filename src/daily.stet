@@ -77,5 +77,5 @@ fn moved_in_release(board: Board, events: [Event], release: Text?) -> Set<Text> 
 }
 
 spec fn adds_up(counts: Counts) -> Bool {
-  counts.columns.values().sum() == counts.waiting + counts.active + counts.done
+  counts.columns.values().sum() == counts.waiting + counts.active + counts.done + counts.canceled
 }

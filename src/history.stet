@@ -22,6 +22,7 @@ data DayResponse is Json {
   waiting: Int,
   active: Int,
   done: Int,
+  canceled: Int,
   in_progress: Int,
   blocked: Int,
   finished: Int,
@@ -53,7 +54,7 @@ fn Wanted.range(self, today: Date) -> (Date, Date) {
 }
 
 fn describe(day: Day) -> DayResponse {
-  Counts { waiting, active, done, in_progress, blocked, .. } = day.counts
+  Counts { waiting, active, done, canceled, in_progress, blocked, .. } = day.counts
   var columns = copy day.counts.columns
   columns.retain((_, count) => count > 0)
   DayResponse {
@@ -61,6 +62,7 @@ fn describe(day: Day) -> DayResponse {
     waiting,
     active,
     done,
+    canceled,
     in_progress,
     blocked,
     finished: day.finished,

@@ -44,7 +44,7 @@ spec fn entering(stages: Stages, column: Str, was: Life?, parent: Life?) -> Life
 
 pub spec fn after_waiting(life: Life?, micros: Int) -> Life? {
   known = life else return none
-  is_aging = known.is_started and known.stage is not :done
+  is_aging = known.is_started and known.stage is not :done | :canceled
   Life { ..known, age: known.age + if is_aging { micros } else { 0 } }
 }
 

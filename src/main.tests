@@ -580,8 +580,8 @@ test "history is by the team's own days, and covers up to a year that has passed
     days = team.lead.get("{path}?from=2027-02-01&to=2027-02-02")
     expect days.int_at("days.0.in_progress") == 1
     expect days.json_at("days.1")
-      == `{"date":"2027-02-02","waiting":0,"active":0,"done":1,"in_progress":0,"blocked":0,`
-        + `"finished":1,"columns":{"Done":1}}`
+      == `{"date":"2027-02-02","waiting":0,"active":0,"done":1,"canceled":0,"in_progress":0,`
+        + `"blocked":0,"finished":1,"columns":{"Done":1}}`
 
     usual = team.lead.get(path)
     expect usual.int_at("days.size") == 30 and usual.text_at("days.29.date") == "2027-03-01"
@@ -1474,6 +1474,88 @@ test "the unlisted releases are the first hundred that have unfinished tasks" wi
     _ = team.post(new_card("another", ago(1h), "Backlog", "002"))
     _ = team.list_releases(`"000":{}`)
     expect team.releases().json_at("unlisted_releases") == json.encode(names[2..102])
+  })
+}
+
+// The usual columns, with Dropped mapped to this stage.
+fn with_dropped(stage: Str) -> Text {
+  usual_columns.replace(`"Done":`, "\"Dropped\":\"{stage}\",\"Done\":")
+}
+
+fn TestTeam.map_dropped(self, stage: Str = "canceled") {
+  expect @lead.put("{@path}/columns", with_dropped(stage)).status() == 200
+}
+
+test "only a lead maps a column to canceled, which has one spelling" with scenarios {
+  with_server(() => {
+    (team, bo) = (new_team("ann"), sign_up("bo"))
+    _ = team.seat("bo", "member")
+    _ = team.post([named_move("1", ago(1h), "A", "Dropped")])
+    (path, rows) = ("{team.path}/columns", stored_rows())
+    expect team.lead.put(path, with_dropped("cancelled")).status() == 400
+    refused = bo.put(path, with_dropped("canceled"))
+    expect refused.status() == 403 and refused.text_at("error") == "lead_only"
+    expect stored_rows() == rows and bo.get(path).json_at("unmapped") == `["Dropped"]`
+
+    team.map_dropped()
+    shown = bo.get(path)
+    expect shown.text_at("columns.Dropped") == "canceled" and shown.json_at("unmapped") == "[]"
+    expect bo.get("{team.path}/digest").json_at("unmapped_columns") == "[]"
+  })
+}
+
+test "a canceled task isn't blocked, in progress or old, and its times stand still" with scenarios {
+  with_server(() => {
+    team = new_team("ann")
+    team.map_dropped()
+    _ = team.post([
+      named_move("a1", days_ago(30), "A", "Doing"),
+      named_event("a2", days_ago(26), "block", "A"),
+      named_move("a3", days_ago(20), "A", "Dropped"),
+      named_event("a4", days_ago(10), "block", "A"),
+    ])
+
+    task = team.lead.get("{team.path}/tasks/A")
+    expect task.text_at("stage") == "canceled"
+    expect task.json_at("blocked") == "false" and task.json_at("in_progress") == "false"
+    expect ["age", "working", "waiting", "blocked"].map(kind => task.int_at("{kind}_seconds"))
+      == [10, 4, 6, 6].map(days => days * 86_400)
+
+    digest = team.lead.get("{team.path}/digest")
+    for field in ["old_tasks.size", "in_progress", "blocked", "age_limit.samples"] {
+      expect digest.int_at(field) == 0
+    }
+
+    history = team.lead.get("{team.path}/history")
+    kinds = ["waiting", "active", "done", "canceled", "in_progress", "blocked", "finished"]
+    expect kinds.map(kind => history.int_at("days.{29 - 22}.{kind}")) == [0, 1, 0, 0, 1, 1, 0]
+    expect kinds.map(kind => history.int_at("days.{29 - 20}.{kind}")) == [0, 0, 0, 1, 0, 0, 0]
+    expect history.json_at("days.29.columns") == `{"Dropped":1}`
+  })
+}
+
+test "a reopening or a split can cancel a task and bring it back, and only leaving done reopens it"
+    with scenarios {
+  with_server(() => {
+    team = new_team("ann")
+    team.map_dropped()
+    _ = team.post(["A", "P"].map(task => named_move(task, days_ago(9), task, "Done")))
+    is_split = each(false, true)
+    for i, (column, stage) in [
+      ("Dropped", "canceled"),
+      ("Backlog", "waiting"),
+      ("Dropped", "canceled"),
+    ] {
+      sent = if is_split {
+        named_event("{i}", days_ago(8 - i), "split", "P", [("new_task", "A"), ("column", column)])
+      } else {
+        named_event("{i}", days_ago(8 - i), "reopen", "A", [("column", column)])
+      }
+
+      expect team.post([sent]).status() == 200
+      task = team.lead.get("{team.path}/tasks/A")
+      expect task.text_at("stage") == stage and task.int_at("reopenings") == 1
+    }
   })
 }
 

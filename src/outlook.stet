@@ -24,15 +24,16 @@ pub data Outlook is Json {
   past_weeks: List<Week>,
 }
 
-// Forecasts `tasks` more tasks, or else all of those on the board that aren't done.
+// Forecasts `tasks` more tasks, or else all of those on the board that are open.
 pub fn of_board(board: Board, team_zone: Zone, today: Date, tasks: Size? = none) -> Outlook {
   claim (result.finish_by is none) == (result.declined is not none)
   claim if result.finish_by is not none {
     result.past_weeks.size >= 4 and result.past_weeks.map(week => week.finished).sum() >= 10
   }
 
-  // It forecasts the tasks that aren't done, from this board's past weeks.
-  claim result.remaining == (tasks else board.tasks.values().count(task => task.stage is not :done))
+  // It forecasts the tasks that aren't done or canceled, from this board's past weeks.
+  claim result.remaining
+    == (tasks else board.tasks.values().count(task => task.stage is not :done | :canceled))
   claim result.past_weeks == pace.past_weeks(board, team_zone, today)
 
   // Unless a task is in an unmapped column, it has that forecast's range as dates, or its reason.

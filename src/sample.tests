@@ -8,6 +8,7 @@ pub const stages: Stages = Map.of_pairs([
   ("Review", :waiting),
   ("Done", :done),
   ("Archive", :done),
+  ("Dropped", :canceled),
 ])
 
 // Day 0 is Monday 2027-01-04, in UTC.

@@ -1,13 +1,13 @@
 // One task: where it is, how old it is, and how it has spent its time.
 
 // What a team lead maps each column to.
-pub type Stage = waiting | active | done
+pub type Stage = waiting | active | done | canceled
 
 // A task as it was at `as_of`. Only `advance` moves that on, and other changes happen at that time.
 //
-// Its age runs from when it first enters an active column, and stands still only while it's done.
-// Its time is working while it's in an active column and isn't blocked, and otherwise waiting,
-// until it's done. `blocked_time` is a part of `waiting_time`.
+// It's open unless it's done or canceled. Its age runs from when it first enters an active column,
+// for as long as it's open. An open task's time is working while it's in an active column and isn't
+// blocked, and otherwise waiting. `blocked_time` is a part of `waiting_time`.
 pub type Task {
   pub readonly column: Text,
   pub readonly stage: Stage,
@@ -25,16 +25,24 @@ pub type Task {
   pub readonly waiting_time: Duration = 0s,
   pub readonly blocked_time: Duration = 0s,
   pub readonly done_time: Duration = 0s,
+  pub readonly canceled_time: Duration = 0s,
 }
   // None of its time is lost or counted twice.
-  claim @working_time.micros() + @waiting_time.micros() + @done_time.micros()
+  claim @working_time.micros()
+      + @waiting_time.micros()
+      + @done_time.micros()
+      + @canceled_time.micros()
     == (@as_of - @appeared_at).micros()
-  claim @working_time >= 0s and @done_time >= 0s and 0s <= @blocked_time <= @waiting_time
+  claim @working_time >= 0s and @done_time >= 0s and @canceled_time >= 0s
+  claim 0s <= @blocked_time <= @waiting_time
 
   // It has one finish while it's done, and none otherwise.
   claim (@finished_at is not none) == (@stage is :done)
   claim if @stage is :done { @blocked_by is none } else { @age_at_finish is none }
   claim if @stage is :active or @age_at_finish is not none { @is_started }
+
+  // It's never blocked while it's canceled.
+  claim if @stage is :canceled { @blocked_by is none }
 
   // It's no older than the earliest Moment, so adding to its age can't overflow.
   claim @age.micros() <= @as_of.micros() + (1 << 59)
@@ -56,15 +64,22 @@ pub fn Task.new(column: Str, stage: Stage, at: Moment) -> Task {
   }
 }
 
+// Whether it's work that's left to do.
+pub fn Task.is_open(self) -> Bool { @stage is :waiting | :active }
+
 // A task that has moved back to a waiting column is still work in progress.
-pub fn Task.is_in_progress(self) -> Bool { @is_started and @stage is not :done }
+pub fn Task.is_in_progress(self) -> Bool {
+  claim result == (@is_started and @stage is not :done | :canceled)
+
+  @is_started and @is_open()
+}
 
 pub fn Task.is_in(self, release: Text?) -> Bool { release is not none and @release == release }
 
 // The age that a task has at `moment` if nothing happens to it first, in microseconds.
 pub spec fn age_at(task: Task?, moment: Moment) -> Int {
   known = task else return 0
-  is_aging = known.is_started and known.stage is not :done
+  is_aging = known.is_started and known.stage is not :done | :canceled
   known.age.micros() + if is_aging { (moment - known.as_of).micros() } else { 0 }
 }
 
@@ -74,7 +89,8 @@ pub fn Task.advance(edit self, now: Moment) {
 
   spec passed = now - (old @as_of)
   claim @as_of == now
-  claim @age == if @is_started and @stage is not :done { old @age + passed } else { old @age }
+  claim @age
+    == if @is_started and @stage is not :done | :canceled { old @age + passed } else { old @age }
   claim @working_time
     == if @stage is :active and @blocked_by is none {
       old @working_time + passed
@@ -83,12 +99,15 @@ pub fn Task.advance(edit self, now: Moment) {
     }
 
   claim @done_time == if @stage is :done { old @done_time + passed } else { old @done_time }
+  claim @canceled_time
+    == if @stage is :canceled { old @canceled_time + passed } else { old @canceled_time }
   claim @blocked_time
     == if @blocked_by is not none { old @blocked_time + passed } else { old @blocked_time }
 
   elapsed = now - @as_of
   match (@stage, @blocked_by) {
     (:done, _) => @done_time += elapsed
+    (:canceled, _) => @canceled_time += elapsed
     (:active, none) => @working_time += elapsed
     (:waiting, none) => @waiting_time += elapsed
     (_, some(_)) => {
@@ -97,7 +116,7 @@ pub fn Task.advance(edit self, now: Moment) {
     }
   }
 
-  if @stage is not :done and @is_started { @age += elapsed }
+  if @is_in_progress() { @age += elapsed }
   @as_of = now
 }
 
@@ -116,7 +135,6 @@ pub fn Task.move_to(edit self, column: Str, stage: Stage) {
     }
 
     if @first_finished_at is none { @first_finished_at = @as_of }
-    @blocked_by = none
   } else if was_done {
     @finished_at = none
     @age_at_finish = none
@@ -124,13 +142,14 @@ pub fn Task.move_to(edit self, column: Str, stage: Stage) {
   }
 
   if stage is :active { @is_started = true }
+  if stage is :done | :canceled { @blocked_by = none }
   @column = column
   @stage = stage
 }
 
-// A block follows the task from column to column, and ends when it's unblocked or done.
+// A block follows the task from column to column, and ends when it's unblocked, done or canceled.
 pub fn Task.block(edit self, reason: Str) {
-  if @stage is not :done { @blocked_by = some(copy reason) }
+  if @is_open() { @blocked_by = some(copy reason) }
 }
 
 pub fn Task.unblock(edit self) { @blocked_by = none }

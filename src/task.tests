@@ -53,3 +53,30 @@ test "a task that's split off is as old as its parent" {
   child.advance(hour(10))
   expect child.age == 10h and child.working_time == 0s and child.waiting_time == 2h
 }
+
+test "a canceled task's times stand still, and go on when it comes back without its block" {
+  var task = Task("Doing", :active, hour(0))
+  task.advance(hour(2))
+  task.block("needs a key")
+  task.move_at(3, :canceled)
+  task.block("too late")
+  task.move_at(50, :canceled)
+  task.advance(hour(100))
+  expect task.age == 3h and task.working_time == 2h and task.waiting_time == 1h
+  expect task.canceled_time == 97h and task.blocked_by is none and not task.is_in_progress()
+
+  task.move_at(100, :waiting)
+  task.advance(hour(104))
+  expect task.age == 7h and task.waiting_time == 5h and task.blocked_time == 1h
+  expect task.is_in_progress() and task.reopenings == 0
+}
+
+test "canceling a done task undoes its finish, and it may be finished again" {
+  var task = Task("Doing", :active, hour(0))
+  task.move_at(3, :done)
+  task.move_at(10, :canceled)
+  expect task.finished_at is none and task.age_at_finish is none and task.reopenings == 1
+
+  task.move_at(20, :done)
+  expect task.finished_at == hour(20) and task.age_at_finish == 3h and task.reopenings == 1
+}
