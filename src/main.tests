@@ -1559,6 +1559,122 @@ test "a reopening or a split can cancel a task and bring it back, and only leavi
   })
 }
 
+// Moves a steady team's backlog cards from `first` up to `end` to Dropped, a week ago.
+fn TestTeam.drop_cards(self, first: Int, end: Int) {
+  var list = List<Text>()
+  for i in first..end {
+    list.push(named_move("drop {i}", days_ago(7), "card {i}", "Dropped"))
+  }
+
+  expect @post(list).int_at("saved") == end - first
+}
+
+fn TestTeam.expect_sixty_canceled(self) {
+  outlook = @outlook()
+  expect weeks_of(outlook) == february_weeks(6)
+  expect outlook.int_at("remaining") == 60 and has_only_date(outlook, in_days(70))
+
+  listed = @lead.get("{@path}/tasks?stage=canceled")
+  expect listed.int_at("tasks.size") == 60
+  for i, id in List.filled_by(60, i => "card {i}").sorted() {
+    expect listed.text_at("tasks.{i}.id") == id
+      and listed.json_at("tasks.{i}.finished_at") == "null"
+  }
+}
+
+// A steady team's weeks, with this many finishes in the last.
+fn february_weeks(last: Int) -> Text {
+  "2027-02-01: 6, 2027-02-08: 6, 2027-02-15: 6, 2027-02-22: {last}"
+}
+
+test "canceled cards are neither pace nor work left, for as long as they're mapped so"
+    with scenarios {
+  with_server(() => {
+    team = steady_team(none)
+    team.map_dropped()
+    team.drop_cards(0, 60)
+    team.expect_sixty_canceled()
+
+    team.map_dropped("done")
+    expect weeks_of(team.outlook()) == february_weeks(66)
+    team.map_dropped("waiting")
+    outlook = team.outlook()
+    expect outlook.int_at("remaining") == 120 and has_only_date(outlook, in_days(140))
+
+    team.map_dropped()
+    team.expect_sixty_canceled()
+    kill()
+    start([])
+    team.expect_sixty_canceled()
+  })
+}
+
+test "canceling a done card takes it out of the pace, and adds no work" with scenarios {
+  with_server(() => {
+    team = steady_team(none)
+    team.map_dropped()
+    _ = team.post([named_move("drop", days_ago(1), "7-0", "Dropped")])
+    task = team.lead.get("{team.path}/tasks/7-0")
+    expect task.json_at("finished_at") == "null" and task.int_at("reopenings") == 1
+    outlook = team.outlook()
+    expect outlook.int_at("remaining") == 120 and weeks_of(outlook) == february_weeks(5)
+  })
+}
+
+test "a cancellation counts once its time comes, and until it's withdrawn" with scenarios {
+  with_server(() => {
+    team = new_team("ann")
+    team.map_dropped()
+    _ = team.post([
+      named_move("b1", days_ago(10), "B", "Backlog"),
+      named_move("b2", days_ago(4), "B", "Dropped"),
+    ])
+
+    expect team.standing_of("B") == ("canceled", 6, 0)
+    expect team.withdraw(["b2"]).int_at("withdrawn") == 1
+    expect team.standing_of("B") == ("waiting", 10, 1)
+    expect team.post([named_move("b3", ago(-4m), "B", "Dropped")]).int_at("saved") == 1
+    expect team.standing_of("B") == ("waiting", 10, 1)
+    wait(5m)
+    expect team.standing_of("B") == ("canceled", 10, 0)
+  })
+}
+
+// Returns the task's stage, the days that it has waited, and how many tasks the team has left.
+fn TestTeam.standing_of(self, id: Str) -> (Text, Int, Int) {
+  task = @lead.get("{@path}/tasks/{id}")
+  (task.text_at("stage"), task.int_at("waiting_seconds") / 86_400, @outlook().int_at("remaining"))
+}
+
+test "a team that has canceled the rest of its work isn't told that it's all done" with scenarios {
+  with_server(() => {
+    team = steady_team(none)
+    team.map_dropped()
+    team.drop_cards(0, 120)
+    expect team.why_declined() == ("nothing_left", "Every task is done or canceled.")
+  })
+}
+
+test "a release counts its canceled cards as neither done nor left" with scenarios {
+  with_server(() => {
+    team = steady_team("2.0")
+    team.map_dropped()
+    team.drop_cards(0, 12)
+    expect team.chance_in(14) == 0 and team.chance_in(19) == 100
+    expect summary(team.releases(), 0)
+      == "2.0: 15 done, 8 left, weeks [3, 3, 3, 3], in [19, 19, 19] days"
+    _ = team.list_releases(`"2.0":{"share":40}`)
+    expect summary(team.releases(), 0)
+      == "2.0: 15 done, 8 left, weeks [6, 6, 6, 6], in [24, 24, 24] days"
+
+    team.drop_cards(12, 20)
+    expect summary(team.releases(), 0) == "2.0: 15 done, 0 left, weeks [6, 6, 6, 6], nothing_left"
+    _ = team.list_releases("")
+    expect team.releases().body == `{"releases":[],"unlisted_releases":[]}`
+    expect team.lead.get("{team.path}/tasks?release=2.0&stage=canceled").int_at("tasks.size") == 20
+  })
+}
+
 data SentEvent is Json { id: Text, at: Moment, task: Text, title: Text, change: Flat<Change> }
 
 // The model lets a reopening go to a done column, which a board has to send as a move.

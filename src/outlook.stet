@@ -118,6 +118,7 @@ fn explain(reason: Obstacle, subject: Subject, board: Board, weekly: [Size]) -> 
         + "Weeks are counted from the {subject}'s first finished task."
     :too_few_finished => "A forecast needs {min_finished} finished tasks, and the last {weekly.size} whole weeks have {weekly.sum()}."
     :nothing_left if subject is :release => "The release has no unfinished tasks."
+    :nothing_left if board.counts.canceled > 0 => "Every task is done or canceled."
     :nothing_left => "Every task is done."
     :too_far_off => "At the {subject}'s recent pace, this could take over {max_weeks_ahead} weeks."
   }

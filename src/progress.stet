@@ -48,7 +48,8 @@ fn of_release(
   claim result.name == name and result.due == release.due and result.share == release.share
   claim result.done
     == board.tasks.values().count(task => task.release == name and task.stage is :done)
-  claim left == board.tasks.values().count(task => task.release == name and task.stage is not :done)
+  claim left == board.tasks.values()
+    .count(task => task.release == name and task.stage is not :done | :canceled)
 
   // It says that nothing is left exactly when that's so, and has no dates past an unmapped column.
   claim (result.forecast.declined?.reason is some(:nothing_left)) == (left == 0)
@@ -88,7 +89,7 @@ fn of_release(
   }
 
   finishes = finishes_in(board, name)
-  remaining = board.tasks.count((_, task) => task.release == name and task.stage is not :done)
+  remaining = board.tasks.count((_, task) => task.release == name and task.is_open())
 
   // With a share, it's done once the team has finished enough tasks for that share to cover it.
   (past_weeks, tasks) = if release.share is some(share) {
@@ -134,7 +135,7 @@ spec fn finish_in(task: Task, name: Str) -> Moment? {
   if task.release == name { task.finished_at } else { none }
 }
 
-// Returns the first names, in order, of the other releases that have unfinished tasks.
+// Returns the first names, in order, of the other releases that have open tasks.
 pub fn unlisted(board: Board, listed: Releases) -> List<Text> {
   // It has only releases that it should, and all of them unless it's full.
   claim result.size <= 100 and every name in result { is_unlisted(board, listed, name) }
@@ -149,14 +150,12 @@ pub fn unlisted(board: Board, listed: Releases) -> List<Text> {
     }
 
     invariant every id, seen in board.tasks {
-      if not _rest.has(id) and seen.stage is not :done and seen.release is some(name) {
+      if not _rest.has(id) and seen.is_open() and seen.release is some(name) {
         listed.has(name) or names.has(name)
       }
     }
 
-    if task.stage is not :done and task.release is some(name) and not listed.has(name) {
-      names.add(name)
-    }
+    if task.is_open() and task.release is some(name) and not listed.has(name) { names.add(name) }
   }
 
   copy names.keys().sorted().first_items(max_unlisted)
@@ -164,5 +163,5 @@ pub fn unlisted(board: Board, listed: Releases) -> List<Text> {
 
 spec fn is_unlisted(board: Board, listed: Releases, name: Text) -> Bool {
   not listed.has(name)
-    and any _, task in board.tasks { task.release == name and task.stage is not :done }
+    and any _, task in board.tasks { task.release == name and task.stage is not :done | :canceled }
 }
