@@ -1732,7 +1732,7 @@ fn TestTeam.expect_tasks_of(self, model: Model) {
     expect task.text_at("column") == card.place.column
       and task.int_at("reopenings") == card.reopenings
     expect task.json_at("blocked") == "{card.is_blocked}"
-    expect task.json_at("in_progress") == "{card.is_started and not card.place.is_done}"
+    expect task.json_at("in_progress") == "{card.is_started and card.is_work_left()}"
     expect task.json_at("release") == json.encode(card.release?.name)
   }
 
@@ -1749,14 +1749,15 @@ fn TestTeam.expect_history_of(self, model: Model, release: Version? = none) {
   expect history.int_at("days.size") == model.nights.size
   for i, night in model.nights {
     cards = night.values().filter(card => release is none or card.release == release)
-    counts = ["waiting", "active", "done", "in_progress", "blocked"].map(
+    counts = ["waiting", "active", "done", "canceled", "in_progress", "blocked"].map(
       kind => history.int_at("days.{i}.{kind}")
     )
     expect counts == [
-      cards.count(card => not card.place.is_active and not card.place.is_done),
+      cards.count(card => card.is_work_left() and not card.place.is_active),
       cards.count(card => card.place.is_active),
       cards.count(card => card.place.is_done),
-      cards.count(card => card.is_started and not card.place.is_done),
+      cards.count(card => card.place.is_canceled),
+      cards.count(card => card.is_started and card.is_work_left()),
       cards.count(card => card.is_blocked),
     ]
   }
@@ -1769,10 +1770,10 @@ fn TestTeam.expect_digest_of(self, model: Model) {
   cards = model.cards.values()
   expect digest.int_at("age_limit.samples")
     == cards.count(card => card.place.is_done and card.has_been_in_progress)
-  expect digest.int_at("forecast.remaining") == cards.count(card => not card.place.is_done)
+  expect digest.int_at("forecast.remaining") == cards.count(card => card.is_work_left())
 
   var old_ids = model.cards.keys().sorted()
-  old_ids.retain(id => not model.cards[id].place.is_done and model.cards[id].age >= 14 * 24)
+  old_ids.retain(id => model.cards[id].is_work_left() and model.cards[id].age >= 14 * 24)
   old_ids.sort_by(id => -model.cards[id].age)
   expect List.filled_by(digest.int_at("old_tasks.size"), i => digest.text_at("old_tasks.{i}.id"))
     == old_ids
@@ -1795,7 +1796,7 @@ test "the replies agree with the model, whatever order the events arrive in" (
   with_server(() => {
     team = new_team("ann")
     team.post_out_of_order(history, seed)
-    with_archive = usual_columns.replace(`"Done":`, `"Archive":"done","Done":`)
+    with_archive = with_dropped("canceled").replace(`"Done":`, `"Archive":"done","Done":`)
     expect team.lead.put("{team.path}/columns", with_archive).status() == 200
     kill()
     start([])
@@ -1835,6 +1836,7 @@ test "no figure shows anything of an event until its time comes" (past: Steps, f
 
   with_server(() => {
     team = new_team("ann")
+    team.map_dropped()
     expect team.post(history).status() == 200
     expect team.list_releases(`"v1":{}`).status() == 200
     before = team.figures()
@@ -1895,7 +1897,11 @@ test "after any withdrawals, the figures are those of a team that never posted t
   sent = List.filled_by(history.size, i => as_json(i, history[i]))
   with_server(() => {
     (team, twin) = (new_team("ann"), new_team("cy"))
-    for each_team in [team, twin] { expect each_team.list_releases(`"v1":{}`).status() == 200 }
+    for each_team in [team, twin] {
+      each_team.map_dropped()
+      expect each_team.list_releases(`"v1":{}`).status() == 200
+    }
+
     expect team.post(sent).status() == 200
     var kept = List.filled_by(history.size, i => i)
     for picks in withdrawals { team.try_withdrawal(history, edit kept, picks) }

@@ -17,12 +17,13 @@ const hours_in_week = 7 * 24
 // There are few of each, so that random steps often meet. "QA" isn't mapped.
 pub type Name = a | b | c
 
-pub table Place | column: Str | is_active: Bool | is_done: Bool {
-  backlog       | "Backlog"   | false           | false
-  doing         | "Doing"     | true            | false
-  qa            | "QA"        | false           | false
-  done          | "Done"      | false           | true
-  archive       | "Archive"   | false           | true
+pub table Place | column: Str | is_active: Bool | is_done: Bool | is_canceled: Bool {
+  backlog       | "Backlog"   | false           | false         | false
+  doing         | "Doing"     | true            | false         | false
+  qa            | "QA"        | false           | false         | false
+  done          | "Done"      | false           | true          | false
+  archive       | "Archive"   | false           | true          | false
+  dropped       | "Dropped"   | false           | false         | true
 }
 
 pub type Version = v1 | v2
@@ -45,15 +46,17 @@ pub data Card {
   release: Version? = none,
   is_started: Bool = false,
   is_blocked: Bool = false,
-  has_been_in_progress: Bool = false,
-  last_open_age: Int = 0,  // its age when it last left a column that isn't done
-  hours_in_done: Int = 0,  // since it last came from a column that isn't done
+  has_been_in_progress: Bool = false,  // or started, and then canceled
+  last_open_age: Int = 0,              // its age when it last left a column that isn't done
+  hours_in_done: Int = 0,              // since it last came from a column that isn't done
   age: Int = 0,
   working: Int = 0,
   waiting: Int = 0,
   blocked: Int = 0,
   reopenings: Int = 0,
 }
+
+pub fn Card.is_work_left(self) -> Bool { not @place.is_done and not @place.is_canceled }
 
 pub data Model {
   hour: Int = 0,
@@ -73,6 +76,7 @@ pub fn Model.tick(edit self) {
       continue
     }
 
+    if card.place.is_canceled { continue }
     if card.is_started { card.age += 1 }
     if card.is_blocked { card.blocked += 1 }
     if card.place.is_active and not card.is_blocked { card.working += 1 } else { card.waiting += 1 }
@@ -90,6 +94,7 @@ fn Model.put(edit self, id: Str, place: Place) {
   card.place = place
   if place.is_active { card.is_started = true }
   if place.is_done { card.is_blocked = false } else { card.hours_in_done = 0 }
+  if place.is_canceled { card.is_blocked = false }
   if place.is_done { @has_had_a_finish = true }
 }
 
@@ -108,7 +113,7 @@ pub fn Model.take_step(edit self, step: Step) -> Event? {
       }
     }
     :block => {
-      @cards[id].is_blocked = not @cards[id].place.is_done
+      @cards[id].is_blocked = @cards[id].is_work_left()
       blocked(at, id)
     }
     :unblock => {
@@ -196,8 +201,9 @@ fn Model.expect_same_days(self, events: [Event], release: Version?) {
 
     expect counts.active == cards.count(card => card.place.is_active)
     expect counts.done == cards.count(card => card.place.is_done)
-    expect counts.waiting == cards.size - counts.active - counts.done
-    expect counts.in_progress == cards.count(card => card.is_started and not card.place.is_done)
+    expect counts.canceled == cards.count(card => card.place.is_canceled)
+    expect counts.waiting == cards.size - counts.active - counts.done - counts.canceled
+    expect counts.in_progress == cards.count(card => card.is_started and card.is_work_left())
     expect counts.blocked == cards.count(card => card.is_blocked)
     expect days[i].finished
       == ids.count(id => @cards[id].place.is_done and (@hour - @cards[id].hours_in_done) / 24 == i)
@@ -224,6 +230,26 @@ test "the forecast's weeks agree with the model after each step" (steps: List<(S
     rebuilt = board.rebuild(stages, events, now)
     expect pace.past_weeks(rebuilt, Zone.new_utc(), time.date(now)) == expected
   }
+}
+
+test "dropping a task raises no week's pace, and takes no week away" (
+  steps: List<(Step, IdleDays)>,
+  dropped: Name,
+  days_later: IdleDays,
+) {
+  var model = Model {}, events = List<Event>()
+  for (step, idle_days) in steps {
+    if model.take_step(step) is some(event) { events.push(event) }
+    for _ in 0..24 * idle_days { model.tick() }
+  }
+
+  now = model.now() + days_later * 24h
+  (utc, today) = (Zone.new_utc(), time.date(now))
+  before = pace.past_weeks(board.rebuild(stages, events, now), utc, today)
+  events.push(moved(model.now(), dropped.name, "Dropped"))
+  after = pace.past_weeks(board.rebuild(stages, events, now), utc, today)
+  expect after.map(week => week.monday) == before.map(week => week.monday)
+  for i, week in after { expect week.finished <= before[i].finished }
 }
 
 // The model has too few tasks to set a limit, so this makes ten copies of each.
@@ -319,8 +345,9 @@ test "a release's progress agrees with the model" (
   found = progress.of_listed(rebuilt, pace.past_weeks(rebuilt, utc, today), utc, today, listed)[0]
 
   cards = model.cards.values().filter(card => card.release is some(:v1))
-  remaining = 10 * cards.count(card => not card.place.is_done)
-  expect found.forecast.remaining == remaining and found.done == 10 * cards.size - remaining
+  remaining = 10 * cards.count(card => card.is_work_left())
+  expect found.forecast.remaining == remaining
+  expect found.done == 10 * cards.count(card => card.place.is_done)
   expect (found.forecast.declined?.reason is some(:nothing_left)) == (remaining == 0)
 
   if share is none { expect found.forecast.past_weeks == model.own_weeks(:v1) }
@@ -337,7 +364,6 @@ test "a release's progress agrees with the model" (
       == [dates.p50 <= due, dates.p85 <= due, dates.p95 <= due]
   }
 
-  has_other_work =
-    model.cards.any((_, card) => card.release is some(:v2) and not card.place.is_done)
+  has_other_work = model.cards.any((_, card) => card.release is some(:v2) and card.is_work_left())
   expect progress.unlisted(rebuilt, listed).join(",") == if has_other_work { "v2" } else { "" }
 }

@@ -38,7 +38,7 @@ test "a finish starts the weeks even if it's undone at the same moment" {
 }
 
 type PastDay = Int where 0 <= it <= 120
-type OpenColumn = Int where 0 <= it <= 2
+type OpenColumn = Int where 0 <= it <= 3
 
 test "cards that have never been done don't change the weeks, whatever their dates" (
   finishes: List<PastDay>,
@@ -50,7 +50,7 @@ test "cards that have never been done don't change the weeks, whatever their dat
   without_them = weekly_on(events, 120)
 
   for i, (number, column) in open_moves {
-    events.push(moved(day(number), "open {i % 3}", ["Backlog", "Doing", "QA"][column]))
+    events.push(moved(day(number), "open {i % 3}", ["Backlog", "Doing", "QA", "Dropped"][column]))
   }
 
   events.sort_by(event => event.at)
