@@ -179,6 +179,10 @@ spec fn life_of(task: Task?, moment: Moment) -> Life? {
   }
 }
 
+spec fn finishes_between(tasks: Map<Text, Task>, start: Moment, end: Moment) -> Int {
+  tasks.values().count(task => task.finished_at is some(at) and start <= at < end)
+}
+
 pub fn Board.apply(edit self, event: Event) {
   // An event puts its task in the column that it names, and moves no other.
   claim if event.placement() is some(placed) { @tasks.get(placed.task)?.column == placed.column }
@@ -240,6 +244,28 @@ pub fn Board.apply(edit self, event: Event) {
   claim @tasks[changed].reopenings
     == (was?.reopenings else 0)
       + Int(was?.stage is some(:done) and @tasks[changed].stage is not :done)
+
+  // A canceled task has no finish, and isn't blocked or in progress.
+  claim if @tasks[changed].stage is :canceled {
+    task = @tasks[changed]
+    task.finished_at is none and task.blocked_by is none and not task.is_in_progress()
+  }
+
+  // Dropping work never raises the team's pace. No period gains a finish, and the first finish,
+  // from which the weeks are counted, stays as it was.
+  claim if @tasks[changed].stage is :canceled {
+    @tasks[changed].first_finished_at == was?.first_finished_at and every start: Moment {
+      every end: Moment {
+        finishes_between(@tasks, start, end) <= finishes_between(old @tasks, start, end)
+      }
+    }
+  }
+
+  // No working or waiting time has passed since it was canceled.
+  claim if was is some(task) and task.stage is :canceled {
+    @tasks[changed].working_time == task.working_time
+      and @tasks[changed].waiting_time == task.waiting_time
+  }
 
   // A task that's finished once it has been started keeps the age that it had just before that
   // event, for as long as it's done. No other task has an age at its finish.

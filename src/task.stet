@@ -105,6 +105,7 @@ pub fn Task.advance(edit self, now: Moment) {
     == if @blocked_by is not none { old @blocked_time + passed } else { old @blocked_time }
 
   elapsed = now - @as_of
+  if @is_in_progress() { @age += elapsed }
   match (@stage, @blocked_by) {
     (:done, _) => @done_time += elapsed
     (:canceled, _) => @canceled_time += elapsed
@@ -116,7 +117,6 @@ pub fn Task.advance(edit self, now: Moment) {
     }
   }
 
-  if @is_in_progress() { @age += elapsed }
   @as_of = now
 }
 
