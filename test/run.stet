@@ -1,5 +1,6 @@
 // Fills a team of the built server to its limits, kills the server, and then asks for every figure.
-// It also withdraws events at those limits, and forecasts the most releases for another full team.
+// It also withdraws events and cancels half the tasks at those limits, and forecasts the most
+// releases for another full team.
 // It runs in an empty folder, with the program's path in PROGRAM and its address in URL.
 import exec
 import json { Json }
@@ -23,13 +24,14 @@ fn start() -> exec.Child {
 
 fn longest_name(number: Int) -> Text { "{number}".pad_end(100, 'x') }
 
-// Even columns are active, and odd ones are done.
-fn columns() -> Text {
+// Even columns have this stage, and odd ones are done.
+fn map_columns(api: web.Client, team: Str, even_stage: Str) {
   stages = Map.of(List.filled_by(max_columns, i => i), i => {
-    (longest_name(i), if i % 2 == 0 { "active" } else { "done" })
+    (longest_name(i), if i % 2 == 0 { copy even_stage } else { "done" })
   })
 
-  json.object().put("columns", stages).finish()
+  body = json.object().put("columns", stages).finish()
+  _ = api.request("/teams/{team}/columns", web.Request { method: "PUT", body: :json(body) })
 }
 
 data Move { id: Text, at: Moment, task: Text, kind: Text = "move", column: Text, title: Text }
@@ -92,6 +94,22 @@ fn check_withdrawal(api: web.Client, team: Str) {
   if room.at("events").int() != 0 or room.at("columns").int() != 0 { panic("a full team has room") }
 }
 
+// Cancels every task that's still open after the withdrawal.
+fn check_canceling(api: web.Client, team: Str) {
+  map_columns(api, team, "canceled")
+  digest = api.get("/teams/{team}/digest").json()
+  if digest.at("in_progress").int() != 0 { panic("canceled tasks are in progress") }
+  if digest.at("forecast").at("remaining").int() != 0 { panic("canceled tasks are work left") }
+
+  today = api.get("/teams/{team}/history").json().at("days").item(29)
+  for stage in ["done", "canceled"] {
+    if today.at(stage).int() != (max_events - batch_size) / 2 { panic("a stage's count is wrong") }
+  }
+
+  page = api.get("/teams/{team}/tasks?stage=canceled&limit=1000").json()
+  if page.at("tasks").items().count() != 1000 { panic("the page of canceled tasks isn't full") }
+}
+
 // The first 5,000 tasks were finished 40 minutes apart, which is 252 a week. The other 120,000 will
 // take 476 weeks. Each has a move, and a plan into the next of the releases.
 fn planned_batch(first_task: Int, now: Moment) -> Text {
@@ -151,7 +169,7 @@ fn check_releases(api: web.Client, now: Moment) {
 
 fn new_team(api: web.Client) -> Text {
   team = api.post_json<Team>("/teams", `{"name":"Red"}`).id
-  _ = api.request("/teams/{team}/columns", web.Request { method: "PUT", body: :json(columns()) })
+  map_columns(api, team, "active")
   team
 }
 
@@ -180,6 +198,7 @@ fn main() {
   server = start()
   check_figures(api, team, now)
   check_withdrawal(api, team)
+  check_canceling(api, team)
   check_releases(api, now)
   if exec.stop(server, :term, 30s) is not :exited(0) { panic("the server didn't stop cleanly") }
 }
