@@ -2,9 +2,9 @@
 
 ## Open questions
 - Does "dropping work never raises our pace" cover a release's own pace too? For now it's about the
-  team's. A release with no share starts its weeks at the earliest `finished_at` among its tasks, and
-  a canceled task has none. So canceling its earliest done task can take idle weeks away and make
-  its dates earlier, as reopening that task does. No week's count goes up.
+  team's. A release with no share starts its weeks at the earliest `finished_at` among its tasks,
+  and a canceled task has none. So canceling its earliest done task can take idle weeks away and
+  make its dates earlier, as reopening that task does. No week's count goes up.
 - Should a task that was started, canceled and then moved straight to done be used for the age
   limit? For now it is, at the age that it had when it was canceled, like any started task that's
   finished.
@@ -54,10 +54,11 @@
 - A move from done to canceled is a reopening, and one out of canceled isn't. A `reopen` may name a
   canceled column. A task that comes back from one isn't blocked, and is in progress if it had been
   started.
-- Canceling the team's first finished task doesn't change which weeks the team's forecast draws from.
+- Canceling the team's first finished task doesn't change which weeks the team's forecast draws
+  from.
 - A canceled task keeps its release, and is in that release's list of tasks and history.
-- The forecast covers every task that isn't done or canceled, including the backlog, and assumes that
-  no more arrive. Its dates are counted in days from today, and the earliest is tomorrow.
+- The forecast covers every task that isn't done or canceled, including the backlog, and assumes
+  that no more arrive. Its dates are counted in days from today, and the earliest is tomorrow.
 - A trial that's given up at 520 weeks never counts toward `chance`, however late `due` is.
 - The forecast is also declined when nothing is left, when the 95% date would be over 520 weeks
   away, and while any task is in an unmapped column, since that might be a done column.
