@@ -1675,6 +1675,95 @@ test "a release counts its canceled cards as neither done nor left" with scenari
   })
 }
 
+// Maps the usual columns, with Dropped as canceled and Archive as a second done column.
+fn TestTeam.map_archive(self) {
+  with_archive = with_dropped("canceled").replace(`"Done":`, `"Archive":"done","Done":`)
+  expect @lead.put("{@path}/columns", with_archive).status() == 200
+}
+
+// Returns the names "{prefix}0", "{prefix}1" and so on.
+fn numbered(prefix: Str, count: Size) -> List<Text> { List.filled_by(count, i => "{prefix}{i}") }
+
+// Moves the cards to a column, this many days ago. An event's id is like "card 0 to Done 7".
+fn TestTeam.move_all(self, cards: [Text], column: Str, days: Int) {
+  list = cards.map(card => named_move("{card} to {column} {days}", days_ago(days), card, column))
+  expect @post(list).int_at("saved") == cards.size
+}
+
+fn TestTeam.expect_done_without_a_finish(self, cards: [Text], reopenings: Int) {
+  for card in cards {
+    task = @lead.get("{@path}/tasks/{card.percent_encode()}")
+    expect task.text_at("stage") == "done" and task.json_at("finished_at") == "null"
+    expect task.int_at("reopenings") == reopenings
+  }
+}
+
+test "dropped cards that are archived add nothing to the pace, unless the drop is withdrawn"
+    with scenarios {
+  with_server(() => {
+    (team, cards) = (steady_team(none), numbered("card ", 60))
+    team.map_archive()
+    team.move_all(cards, "Dropped", 14)
+    team.move_all(cards, "Archive", 7)
+    if each(false, true) {
+      kill()
+      start([])
+    }
+
+    outlook = team.outlook()
+    expect weeks_of(outlook) == february_weeks(6)
+    expect outlook.int_at("remaining") == 60 and has_only_date(outlook, in_days(70))
+    team.expect_done_without_a_finish(cards, reopenings: 0)
+    history = team.lead.get("{team.path}/history")
+    expect ["done", "canceled", "finished"].map(kind => history.int_at("days.{29 - 7}.{kind}"))
+      == [90, 0, 6]
+
+    expect team.withdraw(["card 0 to Dropped 14"]).int_at("withdrawn") == 1
+    expect team.lead.get("{team.path}/tasks/card%200").text_at("finished_at") == days_ago(7)
+    expect weeks_of(team.outlook()) == february_weeks(7)
+  })
+}
+
+test "a late drop between a card's finish and its archiving doesn't finish it again"
+    with scenarios {
+  with_server(() => {
+    (team, cards) = (steady_team(none), numbered("35-", 6))
+    team.map_archive()
+    team.move_all(cards, "Archive", 7)
+    before = team.outlook()
+    expect weeks_of(before) == february_weeks(6) and has_only_date(before, in_days(140))
+
+    team.move_all(cards, "Dropped", 10)
+    expect team.outlook().body == before.body
+    team.expect_done_without_a_finish(cards, reopenings: 1)
+  })
+}
+
+test "an archived drop starts no weeks and sets no limit, until it's reopened and finished"
+    with scenarios {
+  with_server(() => {
+    team = new_team("ann")
+    team.map_archive()
+    _ = team.list_releases(`"2.0":{}`)
+    _ = team.post(new_card("A", days_ago(100), "Doing", "2.0"))
+    for (column, days) in [("Dropped", 99), ("Archive", 90), ("Done", 80)] {
+      team.move_all(["A"], column, days)
+    }
+
+    team.expect_done_without_a_finish(["A"], reopenings: 0)
+    expect team.lead.get("{team.path}/digest").int_at("age_limit.samples") == 0
+    expect team.outlook().json_at("past_weeks") == "[]"
+    expect summary(team.releases(), 0) == "2.0: 1 done, 0 left, weeks [], nothing_left"
+
+    team.move_all(["A"], "Doing", 3)
+    team.move_all(["A"], "Done", 2)
+    task = team.lead.get("{team.path}/tasks/A")
+    expect task.text_at("finished_at") == days_ago(2) and task.int_at("reopenings") == 1
+    expect task.int_at("age_seconds") == 2 * 86_400
+    expect team.lead.get("{team.path}/digest").int_at("age_limit.samples") == 1
+  })
+}
+
 data SentEvent is Json { id: Text, at: Moment, task: Text, title: Text, change: Flat<Change> }
 
 // The model lets a reopening go to a done column, which a board has to send as a move.
@@ -1796,8 +1885,7 @@ test "the replies agree with the model, whatever order the events arrive in" (
   with_server(() => {
     team = new_team("ann")
     team.post_out_of_order(history, seed)
-    with_archive = with_dropped("canceled").replace(`"Done":`, `"Archive":"done","Done":`)
-    expect team.lead.put("{team.path}/columns", with_archive).status() == 200
+    team.map_archive()
     kill()
     start([])
     team.expect_tasks_of(model)
