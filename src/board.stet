@@ -92,7 +92,8 @@ pub spec fn can_replay(events: [Event]) -> Bool {
 pub fn rebuild(stages: Stages, events: [Event], now: Moment) -> Board {
   claim every _, task in result.tasks { task.as_of == now }
 
-  // It has just the tasks that the history gives it, each with the right column, age and release.
+  // It has just the tasks that the history gives it, each with the right column, age, finishes and
+  // release.
   claim every id: Text {
     life_of(result.tasks.get(id), now) == life_at(stages, up_to(events, now), id, now)
   }
@@ -168,6 +169,58 @@ pub proof fn no_task_gets_younger(
   )
 }
 
+// Dropping work never raises the team's count for any period, however late the drop arrives, and
+// whatever the task did next. `dropped` is the history with the drop, and `events` without it.
+pub proof fn dropping_raises_no_count(
+  stages: Stages,
+  events: [Event],
+  dropped: [Event],
+  position: Int,
+  now: Moment,
+  start: Moment,
+  end: Moment,
+) {
+  require lifeline.adds_a_drop(stages, up_to(events, now), up_to(dropped, now), position)
+
+  claim if rebuild(stages, events, now) returns without {
+    if rebuild(stages, dropped, now) returns with_drop {
+      finishes_between(with_drop.tasks, start, end) <= finishes_between(without.tasks, start, end)
+    }
+  }
+
+  prove every id: Text {
+    if life_at(stages, up_to(dropped, now), id, now)?.finished_at is some(at) {
+      life_at(stages, up_to(events, now), id, now)?.finished_at == at
+    }
+  } by {
+    lifeline.drop_adds_no_finish(stages, up_to(events, now), up_to(dropped, now), position, id, now)
+  }
+}
+
+proof fn fewer_finishes(
+  some_tasks: Map<Text, Task>,
+  tasks: Map<Text, Task>,
+  start: Moment,
+  end: Moment,
+) {
+  require every id, task in some_tasks {
+    if task.finished_at is some(at) { tasks.get(id)?.finished_at == at }
+  }
+
+  about finishes_between(some_tasks, start, end), finishes_between(tasks, start, end)
+
+  claim finishes_between(some_tasks, start, end) <= finishes_between(tasks, start, end)
+
+  pigeonhole(
+    some_tasks.entry_list()
+      .filter(entry => entry.value.finished_at is some(at) and start <= at < end),
+    entry => entry.key,
+    tasks.entry_list()
+      .filter(entry => entry.value.finished_at is some(at) and start <= at < end)
+      .map(entry => entry.key),
+  )
+}
+
 spec fn life_of(task: Task?, moment: Moment) -> Life? {
   known = task else return none
   Life {
@@ -175,6 +228,8 @@ spec fn life_of(task: Task?, moment: Moment) -> Life? {
     stage: known.stage,
     is_started: known.is_started,
     age: age_at(task, moment),
+    finished_at: known.finished_at,
+    first_finished_at: known.first_finished_at,
     release: known.release,
   }
 }

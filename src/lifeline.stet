@@ -1,15 +1,25 @@
-// What a history says of one task's place, age and release, by the rules in NOTES.md. Only proofs
-// use this, and it calls none of the code that it describes.
+// What a history says of one task's place, age, finishes and release, by the rules in NOTES.md.
+// Only proofs use this, and it calls none of the code that it describes.
 import ./board { Stages }
 import ./event { Event }
 import ./task { Stage }
 
 // `age` is in microseconds.
-pub spec data Life { column: Text, stage: Stage, is_started: Bool, age: Int, release: Text? }
+pub spec data Life {
+  column: Text,
+  stage: Stage,
+  is_started: Bool,
+  age: Int,
+  finished_at: Moment?,
+  first_finished_at: Moment?,
+  release: Text?,
+}
 
 // Returns a task's life at `now`, after all of these events, or none if it's not on the board.
 pub spec fn life_at(stages: Stages, events: [Event], id: Str, now: Moment) -> Life? {
   decreases events.size
+
+  claim if result?.finished_at is not none { result?.stage is some(:done) }
 
   last = events.last() else return none
   earlier = events[..events.size - 1]
@@ -23,21 +33,31 @@ pub spec fn after_event(stages: Stages, event: Event, id: Str, was: Life?, paren
   opaque
 
   match event.change {
-    :move(to) | :reopen(to) if event.task == id => some(entering(stages, to.column, was, none))
-    :split(split) if split.new_task == id => some(entering(stages, split.column, was, parent))
+    :move(to) | :reopen(to) if event.task == id =>
+      some(entering(stages, to.column, event.at, was, none))
+    :split(split) if split.new_task == id =>
+      some(entering(stages, split.column, event.at, was, parent))
     :plan(plan) if event.task == id => some(Life { ..(try was), release: plan.release })
     :unplan if event.task == id => some(Life { ..(try was), release: none })
     else => was
   }
 }
 
-spec fn entering(stages: Stages, column: Str, was: Life?, parent: Life?) -> Life {
+spec fn entering(stages: Stages, column: Str, at: Moment, was: Life?, parent: Life?) -> Life {
   stage = stages.get(column) else :waiting
+  finished_at: Moment? = match (was?.stage else :waiting, stage) {
+    (:waiting | :active, :done) => at
+    (:done, :done) => was?.finished_at
+    else => none
+  }
+
   Life {
     column,
     stage,
     is_started: stage is :active or was?.is_started == true or parent?.is_started == true,
     age: max(was?.age else 0, parent?.age else 0),
+    finished_at,
+    first_finished_at: was?.first_finished_at else finished_at,
     release: was?.release else parent?.release,
   }
 }
@@ -74,5 +94,47 @@ pub proof fn age_only_grows(
 
   if seen < events.size {
     age_only_grows(stages, events[..events.size - 1], seen, id, now, events[events.size - 1].at)
+  }
+}
+
+// Whether `dropped` is `events` with one more at `position`, which puts a task in a canceled
+// column.
+pub spec fn adds_a_drop(stages: Stages, events: [Event], dropped: [Event], position: Int) -> Bool {
+  0 <= position < dropped.size
+    and identical(events, dropped[..position] + dropped[position + 1..])
+    and dropped[position].placement() is some(to)
+    and stages.get(to.column) is some(:canceled)
+}
+
+// Wherever a drop falls in a history, a task that's finished would have had that finish without it.
+pub proof fn drop_adds_no_finish(
+  stages: Stages,
+  events: [Event],
+  dropped: [Event],
+  position: Int,
+  id: Str,
+  now: Moment,
+) {
+  require adds_a_drop(stages, events, dropped, position)
+  decreases dropped.size
+
+  spec with_drop = life_at(stages, dropped, id, now)
+  spec without = life_at(stages, events, id, now)
+  claim if with_drop?.finished_at is some(at) { without?.finished_at == at }
+
+  // So it goes on, since a task that could be finished next could have been without the drop too.
+  claim if (with_drop?.stage else :waiting) is :waiting | :active {
+    without?.stage == with_drop?.stage
+  }
+
+  if position < events.size {
+    drop_adds_no_finish(
+      stages,
+      events[..events.size - 1],
+      dropped[..dropped.size - 1],
+      position,
+      id,
+      events[events.size - 1].at,
+    )
   }
 }

@@ -1821,6 +1821,7 @@ fn TestTeam.expect_tasks_of(self, model: Model) {
     expect task.text_at("column") == card.place.column
       and task.int_at("reopenings") == card.reopenings
     expect task.json_at("blocked") == "{card.is_blocked}"
+    expect (task.json_at("finished_at") != "null") == card.is_finished
     expect task.json_at("in_progress") == "{card.is_started and card.is_work_left()}"
     expect task.json_at("release") == json.encode(card.release?.name)
   }
@@ -1858,7 +1859,7 @@ fn TestTeam.expect_digest_of(self, model: Model) {
   digest = @lead.get("{@path}/digest")
   cards = model.cards.values()
   expect digest.int_at("age_limit.samples")
-    == cards.count(card => card.place.is_done and card.has_been_in_progress)
+    == cards.count(card => card.is_finished and card.has_been_in_progress)
   expect digest.int_at("forecast.remaining") == cards.count(card => card.is_work_left())
 
   var old_ids = model.cards.keys().sorted()

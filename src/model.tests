@@ -46,6 +46,7 @@ pub data Card {
   release: Version? = none,
   is_started: Bool = false,
   is_blocked: Bool = false,
+  is_finished: Bool = false,           // It's done, and didn't get there from a canceled column.
   has_been_in_progress: Bool = false,  // or started, and then canceled
   last_open_age: Int = 0,              // its age when it last left a column that isn't done
   hours_in_done: Int = 0,              // since it last came from a column that isn't done
@@ -87,7 +88,9 @@ pub fn Model.tick(edit self) {
 }
 
 fn Model.put(edit self, id: Str, place: Place) {
-  edit card = @cards.get_or_insert(id, Card { place, first_hour: @hour })
+  edit card =
+    @cards.get_or_insert(id, Card { place, first_hour: @hour, is_finished: place.is_done })
+  card.is_finished = place.is_done and (card.is_finished or card.is_work_left())
   if card.is_started and not card.place.is_done { card.has_been_in_progress = true }
   if not card.place.is_done { card.last_open_age = card.age }
   if card.place.is_done and not place.is_done { card.reopenings += 1 }
@@ -95,7 +98,7 @@ fn Model.put(edit self, id: Str, place: Place) {
   if place.is_active { card.is_started = true }
   if place.is_done { card.is_blocked = false } else { card.hours_in_done = 0 }
   if place.is_canceled { card.is_blocked = false }
-  if place.is_done { @has_had_a_finish = true }
+  if card.is_finished { @has_had_a_finish = true }
 }
 
 // Returns the step's event, or none if the server would refuse it.
@@ -170,7 +173,7 @@ fn Model.expect_same_tasks(self, events: [Event]) {
     expect task.release == card.release?.name
     expect task.appeared_at == day(0) + card.first_hour * 1h
     expect task.finished_at
-      == if card.place.is_done { some(@now() - card.hours_in_done * 1h) } else { none }
+      == if card.is_finished { some(@now() - card.hours_in_done * 1h) } else { none }
   }
 }
 
@@ -206,7 +209,7 @@ fn Model.expect_same_days(self, events: [Event], release: Version?) {
     expect counts.in_progress == cards.count(card => card.is_started and card.is_work_left())
     expect counts.blocked == cards.count(card => card.is_blocked)
     expect days[i].finished
-      == ids.count(id => @cards[id].place.is_done and (@hour - @cards[id].hours_in_done) / 24 == i)
+      == ids.count(id => @cards[id].is_finished and (@hour - @cards[id].hours_in_done) / 24 == i)
   }
 }
 
@@ -222,7 +225,7 @@ test "the forecast's weeks agree with the model after each step" (steps: List<(S
     expected = ended.last_items(12).map(week => pace.Week {
       monday: time.date(day(7 * week)),
       finished: model.cards.count((_, card) => {
-        card.place.is_done and (model.hour - card.hours_in_done) / hours_in_week == week
+        card.is_finished and (model.hour - card.hours_in_done) / hours_in_week == week
       }),
     })
 
@@ -252,6 +255,27 @@ test "dropping a task raises no week's pace, and takes no week away" (
   for i, week in after { expect week.finished <= before[i].finished }
 }
 
+test "a drop that arrives late raises no week's pace, whatever the task did next" (
+  steps: List<(Step, IdleDays)>,
+  dropped: Name,
+) {
+  var model = Model {}, events = List<Event>()
+  for (step, idle_days) in steps {
+    if model.take_step(step) is some(event) { events.push(event) }
+    for _ in 0..24 * idle_days { model.tick() }
+  }
+
+  now = model.now() + 7 * 24h
+  (utc, today) = (Zone.new_utc(), time.date(now))
+  before = pace.past_weeks(board.rebuild(stages, events, now), utc, today)
+  for i, next in events {
+    with_drop = events[..i] + [moved(next.at, dropped.name, "Dropped")] + events[i..]
+    for week in pace.past_weeks(board.rebuild(stages, with_drop, now), utc, today) {
+      expect before.any(was => was.monday == week.monday and week.finished <= was.finished)
+    }
+  }
+}
+
 // The model has too few tasks to set a limit, so this makes ten copies of each.
 fn ten_copies(event: Event) -> List<Event> {
   List.filled_by(10, i => Event {
@@ -269,7 +293,7 @@ test "the age limit goes by the ages at which the model's tasks were finished" (
   for step in steps {
     if model.take_step(step) is some(event) { events.extend(ten_copies(event)) }
     ages = model.cards.values()
-      .filter(card => card.place.is_done and card.has_been_in_progress)
+      .filter(card => card.is_finished and card.has_been_in_progress)
       .filter(card => card.hours_in_done <= 84 * 24)
       .map(card => card.last_open_age * 1h)
 
@@ -306,7 +330,7 @@ test "planning changes nothing else about any task, nor the team's forecast" (
 // Returns the weeks of a release that has no share, with ten copies of each task.
 fn Model.own_weeks(self, version: Version) -> List<pace.Week> {
   finish_hours = @cards.values()
-    .filter(card => card.release == version and card.place.is_done)
+    .filter(card => card.release == version and card.is_finished)
     .map(card => @hour - card.hours_in_done)
   ended = @whole_weeks.filter(week => week < @hour / hours_in_week)
   ended.last_items(12)

@@ -38,6 +38,7 @@ pub type Task {
 
   // It has one finish while it's done, and none otherwise.
   claim (@finished_at is not none) == (@stage is :done)
+  claim if @finished_at is not none { @first_finished_at is not none }
   claim if @stage is :done { @blocked_by is none } else { @age_at_finish is none }
   claim if @stage is :active or @age_at_finish is not none { @is_started }
 
