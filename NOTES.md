@@ -1,13 +1,7 @@
 # Notes
 
 ## Open questions
-- Does "dropping work never raises our pace" cover a release's own pace too? For now it's about the
-  team's. A release with no share starts its weeks at the earliest `finished_at` among its tasks,
-  and a canceled task has none. So canceling its earliest done task can take idle weeks away and
-  make its dates earlier, as reopening that task does. No week's count goes up.
-- Should a task that was started, canceled and then moved straight to done be used for the age
-  limit? For now it is, at the age that it had when it was canceled, like any started task that's
-  finished.
+None.
 
 ## Rules that must always hold
 1. Every task is in exactly one column at any moment, so a day's counts add up to the tasks on the
@@ -37,15 +31,16 @@
 13. A release's `chance` never contradicts its dates. It's at least 50, 85 or 95 exactly when that
     date is on or before `due`.
 14. Planning a task changes no column, age or time of any task, nor the team's own forecast.
-15. A task counts as finished only while it's in a done column, so dropping work never raises our
-    pace.
+15. A task counts as finished only while it's in a done column, and not if it went there straight
+    from a canceled one. So dropping work never raises our count for any week, even if the drop
+    arrives late or the card is then archived.
 16. A team that maps no column to `canceled` gets the same figures as before there was such a stage.
 
 ## Other rules
 - Days and weeks are those of the team's time zone, which can't be changed. A week starts on Monday.
-- A task that first appears in a done column, or goes there without being started, counts as
-  finished, but isn't used for the age limit, even if a split gives it an age. It's used if it's
-  then reopened, started and finished.
+- A task that first appears in a done column, or goes there from a waiting one without being
+  started, counts as finished, but isn't used for the age limit, even if a split gives it an age.
+  It's used if it's then reopened, started and finished.
 - The age limit takes a task at the age that it had as it came into done. A split into a done column
   may make the task older, but doesn't change that.
 - Moving from one done column to another doesn't finish a task again.
@@ -54,8 +49,12 @@
 - A move from done to canceled is a reopening, and one out of canceled isn't. A `reopen` may name a
   canceled column. A task that comes back from one isn't blocked, and is in progress if it had been
   started.
+- A split or a `reopen` that takes a canceled task straight to a done column doesn't finish it
+  either. A new task that's split from a canceled one into a done column is finished.
 - Canceling the team's first finished task doesn't change which weeks the team's forecast draws
-  from.
+  from. A late drop that's dated just before that finish does, since it then never was one.
+- A release with no share starts its weeks at the earliest `finished_at` among its tasks, so
+  canceling or reopening that task can take idle weeks away, and make its dates earlier.
 - A canceled task keeps its release, and is in that release's list of tasks and history.
 - The forecast covers every task that isn't done or canceled, including the backlog, and assumes
   that no more arrive. Its dates are counted in days from today, and the earliest is tomorrow.

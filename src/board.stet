@@ -245,14 +245,16 @@ pub fn Board.apply(edit self, event: Event) {
     event.placement()?.task == id or @tasks.get(id)?.column == (old @tasks).get(id)?.column
   }
 
-  // A task's first finish is the first event that puts it in a done column, and it never changes.
+  // A task's first finish is the first event that puts it in a done column, other than from a
+  // canceled or a done one, and it never changes.
   claim every id: Text {
     @tasks.get(id)?.first_finished_at
       == if (old @tasks).get(id)?.first_finished_at is some(at) {
         some(at)
       } else if event.placement() is some(to)
           and to.task == id
-          and @stages.get(to.column) is some(:done) {
+          and @stages.get(to.column) is some(:done)
+          and (old @tasks).get(id)?.stage is not some(:done | :canceled) {
             some(event.at)
           } else {
             none
@@ -291,9 +293,14 @@ pub fn Board.apply(edit self, event: Event) {
 
   claim if parent?.release is not none { @tasks[changed].release is not none }
 
-  // A task finishes when it comes into done, and each time that it leaves is one reopening.
+  // A task finishes when it comes into done, unless that's from a canceled column, and each time
+  // that it leaves is one reopening.
   claim if @tasks[changed].stage is :done {
-    @tasks[changed].finished_at == (was?.finished_at else event.at)
+    @tasks[changed].finished_at == match was?.stage else :waiting {
+      :waiting | :active => some(event.at)
+      :done => was?.finished_at
+      :canceled => none
+    }
   }
 
   claim @tasks[changed].reopenings
@@ -325,7 +332,7 @@ pub fn Board.apply(edit self, event: Event) {
   // A task that's finished once it has been started keeps the age that it had just before that
   // event, for as long as it's done. No other task has an age at its finish.
   claim @tasks[changed].age_at_finish.map(age => age.micros())
-    == if @tasks[changed].stage is :done and was is some(task) and task.is_started {
+    == if @tasks[changed].finished_at is not none and was is some(task) and task.is_started {
       if task.stage is :done {
         task.age_at_finish.map(age => age.micros())
       } else {

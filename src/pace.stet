@@ -10,7 +10,7 @@ pub data Week { monday: Date, finished: Size }
 // Returns the latest whole weeks, oldest first: those that have ended, and began no earlier than
 // the team's first finish. Before that, a week without a finish may just not have been reported.
 pub fn past_weeks(board: Board, team_zone: Zone, today: Date) -> List<Week> {
-  // Of the last twelve weeks, it has as many as began once some task had been done.
+  // Of the last twelve weeks, it has as many as began once some task had been finished.
   claim if today.monday().plus_days(-7 * 12) is some(monday) {
     if period_edges(team_zone, monday, 12, 7) returns starts {
       result.size == starts[..12].count(start => had_finished_by(board, start))
@@ -48,8 +48,8 @@ pub fn past_weeks(board: Board, team_zone: Zone, today: Date) -> List<Week> {
   weeks
 }
 
-// Returns the pace of some of a team's tasks, given when those that are done were finished. It has
-// those of the team's weeks that began no earlier than the first of these finishes.
+// Returns the pace of some of a team's tasks, given their finishes. It has those of the team's
+// weeks that began no earlier than the first of these finishes.
 pub fn weeks_of_part(team_weeks: [Week], team_zone: Zone, finishes: [Moment]) -> List<Week> {
   claim result.map(week => week.monday)
     == team_weeks

@@ -37,6 +37,12 @@ test "a finish starts the weeks even if it's undone at the same moment" {
   expect weekly_on(events, 14) == [0, 0]
 }
 
+test "a drop that's dated before the first finish takes that finish away, and its weeks" {
+  (first, second) = (moved(day(0), "a", "Done"), moved(day(14), "b", "Done"))
+  expect weekly_on([first, second], 21) == [1, 0, 1]
+  expect weekly_on([moved(day(-1), "a", "Dropped"), first, second], 21) == [1]
+}
+
 type PastDay = Int where 0 <= it <= 120
 type OpenColumn = Int where 0 <= it <= 3
 

@@ -88,14 +88,14 @@ fn of_release(
       and (percent >= 95) == (dates.p95 <= due)
   }
 
-  finishes = finishes_in(board, name)
+  done = board.tasks.count((_, task) => task.release == name and task.stage is :done)
   remaining = board.tasks.count((_, task) => task.release == name and task.is_open())
 
   // With a share, it's done once the team has finished enough tasks for that share to cover it.
   (past_weeks, tasks) = if release.share is some(share) {
     (copy team_weeks, (remaining * 100).ceil_div(share))
   } else {
-    (pace.weeks_of_part(team_weeks, team_zone, finishes), remaining)
+    (pace.weeks_of_part(team_weeks, team_zone, finishes_in(board, name)), remaining)
   }
 
   prove tasks == (100 * remaining).ceil_div(release.share else 100)
@@ -116,17 +116,15 @@ fn of_release(
     name,
     due: release.due,
     share: release.share,
-    done: finishes.size,
+    done,
     forecast: outlook.describe(outcome, subject, board, past_weeks, remaining, today),
     chance,
   }
 }
 
-// Returns when each of the release's done tasks was finished.
+// Returns the finishes of the release's tasks. A done task that had been canceled may have none.
 fn finishes_in(board: Board, name: Str) -> List<Moment> {
   claim result == board.tasks.values().filter_map(task => finish_in(task, name))
-  claim result.size
-    == board.tasks.values().count(task => task.release == name and task.stage is :done)
 
   board.tasks.filter_map((_, task) => if task.release == name { task.finished_at } else { none })
 }

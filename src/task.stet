@@ -36,10 +36,10 @@ pub type Task {
   claim @working_time >= 0s and @done_time >= 0s and @canceled_time >= 0s
   claim 0s <= @blocked_time <= @waiting_time
 
-  // It has one finish while it's done, and none otherwise.
-  claim (@finished_at is not none) == (@stage is :done)
-  claim if @finished_at is not none { @first_finished_at is not none }
-  claim if @stage is :done { @blocked_by is none } else { @age_at_finish is none }
+  // It has a finish only while it's done.
+  claim if @finished_at is not none { @stage is :done and @first_finished_at is not none }
+  claim if @stage is :done { @blocked_by is none }
+  claim if @finished_at is none { @age_at_finish is none }
   claim if @stage is :active or @age_at_finish is not none { @is_started }
 
   // It's never blocked while it's canceled.
@@ -125,18 +125,18 @@ pub fn Task.advance(edit self, now: Moment) {
 pub fn Task.move_to(edit self, column: Str, stage: Stage) {
   claim @column == column and @stage == stage and @age == old @age
 
-  // Going from one done column to another, as when it's archived, doesn't finish it again.
-  claim if stage is :done { @finished_at == some((old @finished_at) else @as_of) }
+  // Only open work is finished, so archiving a done or a canceled task leaves its finish as it was.
+  claim if stage is :done {
+    @finished_at == if (old @stage) is :done | :canceled { old @finished_at } else { some(@as_of) }
+  }
 
-  was_done = @stage is :done
   if stage is :done {
-    if not was_done {
+    if @is_open() {
       @finished_at = @as_of
       if @is_started { @age_at_finish = @age }
+      if @first_finished_at is none { @first_finished_at = @as_of }
     }
-
-    if @first_finished_at is none { @first_finished_at = @as_of }
-  } else if was_done {
+  } else if @stage is :done {
     @finished_at = none
     @age_at_finish = none
     @reopenings += 1

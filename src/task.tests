@@ -71,12 +71,16 @@ test "a canceled task's times stand still, and go on when it comes back without 
   expect task.is_in_progress() and task.reopenings == 0
 }
 
-test "canceling a done task undoes its finish, and it may be finished again" {
+test "canceling a done task undoes its finish, and it's finished again only once it's open" {
   var task = Task("Doing", :active, hour(0))
   task.move_at(3, :done)
   task.move_at(10, :canceled)
   expect task.finished_at is none and task.age_at_finish is none and task.reopenings == 1
 
+  task.move_at(15, :done)
+  expect task.finished_at is none and task.age_at_finish is none and task.reopenings == 1
+
+  task.move_at(20, :waiting)
   task.move_at(20, :done)
-  expect task.finished_at == hour(20) and task.age_at_finish == 3h and task.reopenings == 1
+  expect task.finished_at == hour(20) and task.age_at_finish == 3h and task.reopenings == 2
 }
