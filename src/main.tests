@@ -1764,6 +1764,53 @@ test "an archived drop starts no weeks and sets no limit, until it's reopened an
   })
 }
 
+// Splits the parts from a task into a column, this many days ago.
+fn TestTeam.split_all(self, task: Str, parts: [Text], column: Str, days: Int) {
+  list = parts.map(part => {
+    named_event(part, days_ago(days), "split", task, [("new_task", part), ("column", column)])
+  })
+
+  expect @post(list).int_at("saved") == parts.size
+}
+
+fn old_ids_of(digest: Reply) -> List<Text> {
+  List.filled_by(digest.int_at("old_tasks.size"), i => digest.text_at("old_tasks.{i}.id"))
+}
+
+test "parts of an old card count toward the limit at their own ages, and hide no stuck card"
+    with scenarios {
+  with_server(() => {
+    (team, cards, parts) = (new_team("ann"), numbered("card", 12), numbered("part", 3))
+    team.move_all(cards, "Doing", 20)
+    team.move_all(cards, "Done", 17)
+    team.move_all(["O"], "Doing", 100)
+    team.move_all(["S"], "Doing", 60)
+    team.split_all("O", parts, "Doing", 2)
+    team.move_all(parts, "Done", 1)
+
+    digest = team.lead.get("{team.path}/digest")
+    expect digest.int_at("age_limit.seconds") == 3 * 86_400
+    expect digest.int_at("age_limit.samples") == 15 and old_ids_of(digest) == ["O", "S"]
+    expect parts.map(part => team.days_old(part)) == [99, 99, 99]
+  })
+}
+
+test "a part counts toward the limit from its own start, and not at all without one"
+    with scenarios {
+  with_server(() => {
+    (team, parts) = (new_team("ann"), numbered("part", 12))
+    team.move_all(["O"], "Doing", 100)
+    team.split_all("O", parts, "Backlog", 10)
+    team.move_all(parts[..10], "Doing", 8)
+    team.move_all(parts[..11], "Done", 3)
+
+    digest = team.lead.get("{team.path}/digest")
+    expect digest.int_at("age_limit.seconds") == 5 * 86_400
+    expect digest.int_at("age_limit.samples") == 10 and old_ids_of(digest) == ["O", "part11"]
+    expect team.days_old("O") == 100 and team.days_old("part11") == 100
+  })
+}
+
 data SentEvent is Json { id: Text, at: Moment, task: Text, title: Text, change: Flat<Change> }
 
 // The model lets a reopening go to a done column, which a board has to send as a move.
@@ -1865,8 +1912,7 @@ fn TestTeam.expect_digest_of(self, model: Model) {
   var old_ids = model.cards.keys().sorted()
   old_ids.retain(id => model.cards[id].is_work_left() and model.cards[id].age >= 14 * 24)
   old_ids.sort_by(id => -model.cards[id].age)
-  expect List.filled_by(digest.int_at("old_tasks.size"), i => digest.text_at("old_tasks.{i}.id"))
-    == old_ids
+  expect old_ids_of(digest) == old_ids
 }
 
 // These fit between the model's first day and the server's.
