@@ -1,5 +1,7 @@
 // Decides which tasks are unusually old.
-import ./board { Board }
+import ./board { Board, Stages }
+import ./event { Event }
+import ./lifeline
 import ./percentile
 import ./task { Task }
 
@@ -48,6 +50,34 @@ pub fn limit(board: Board, now: Moment) -> Limit {
 
 spec fn sample_of(task: Task, now: Moment) -> Duration? {
   if task.finished_at is some(at) and now - at <= 84 * 24h { task.age_at_finish } else { none }
+}
+
+// The age that a split passes on never affects the limit. It takes a task just if that would have
+// been started, and recently finished, had every split been a plain move, and at the age that it
+// would then have had.
+pub proof fn limit_ignores_splits(
+  stages: Stages,
+  events: [Event],
+  moves: [Event],
+  now: Moment,
+  id: Str,
+) {
+  require lifeline.has_moves_for_splits(events, moves)
+  require every i in 1..events.size { events[i - 1].at <= events[i].at }
+
+  claim if board.rebuild(stages, events, now) returns actual {
+    if board.rebuild(stages, moves, now) returns plain {
+      (if actual.tasks.get(id) is some(task) { sample_of(task, now) } else { none })
+        == if plain.tasks.get(id) is some(moved)
+            and moved.is_started
+            and moved.finished_at is some(at)
+            and now - at <= 84 * 24h {
+              some(moved.age)
+            } else {
+              none
+            }
+    }
+  }
 }
 
 // Returns the ids of the tasks in progress that are older than `age`, oldest first.

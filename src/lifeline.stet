@@ -1,7 +1,7 @@
 // What a history says of one task's place, age, finishes and release, by the rules in NOTES.md.
 // Only proofs use this, and it calls none of the code that it describes.
 import ./board { Stages }
-import ./event { Event }
+import ./event { Event, Move }
 import ./task { Stage }
 
 // `age` is in microseconds.
@@ -136,5 +136,17 @@ pub proof fn drop_adds_no_finish(
       id,
       events[events.size - 1].at,
     )
+  }
+}
+
+// Whether `moves` is `events` with a plain move of its new task in place of each split.
+pub spec fn has_moves_for_splits(events: [Event], moves: [Event]) -> Bool {
+  moves.size == events.size and every i, event in events {
+    moves[i]
+      == if event.change is :split(split) {
+        Event { at: event.at, task: split.new_task, change: :move(Move { column: split.column }) }
+      } else {
+        event
+      }
   }
 }

@@ -1906,7 +1906,7 @@ fn TestTeam.expect_digest_of(self, model: Model) {
   digest = @lead.get("{@path}/digest")
   cards = model.cards.values()
   expect digest.int_at("age_limit.samples")
-    == cards.count(card => card.is_finished and card.has_been_in_progress)
+    == cards.count(card => card.is_finished and card.has_been_active)
   expect digest.int_at("forecast.remaining") == cards.count(card => card.is_work_left())
 
   var old_ids = model.cards.keys().sorted()

@@ -46,10 +46,10 @@ pub data Card {
   release: Version? = none,
   is_started: Bool = false,
   is_blocked: Bool = false,
-  is_finished: Bool = false,           // It's done, and didn't get there from a canceled column.
-  has_been_in_progress: Bool = false,  // or started, and then canceled
-  last_open_age: Int = 0,              // its age when it last left a column that isn't done
-  hours_in_done: Int = 0,              // since it last came from a column that isn't done
+  is_finished: Bool = false,      // It's done, and didn't get there from a canceled column.
+  has_been_active: Bool = false,  // It has been in an active column itself.
+  own_age: Int = 0,               // the hours that it has been open since
+  hours_in_done: Int = 0,         // since it last came from a column that isn't done
   age: Int = 0,
   working: Int = 0,
   waiting: Int = 0,
@@ -79,6 +79,7 @@ pub fn Model.tick(edit self) {
 
     if card.place.is_canceled { continue }
     if card.is_started { card.age += 1 }
+    if card.has_been_active { card.own_age += 1 }
     if card.is_blocked { card.blocked += 1 }
     if card.place.is_active and not card.is_blocked { card.working += 1 } else { card.waiting += 1 }
   }
@@ -91,11 +92,10 @@ fn Model.put(edit self, id: Str, place: Place) {
   edit card =
     @cards.get_or_insert(id, Card { place, first_hour: @hour, is_finished: place.is_done })
   card.is_finished = place.is_done and (card.is_finished or card.is_work_left())
-  if card.is_started and not card.place.is_done { card.has_been_in_progress = true }
-  if not card.place.is_done { card.last_open_age = card.age }
   if card.place.is_done and not place.is_done { card.reopenings += 1 }
   card.place = place
   if place.is_active { card.is_started = true }
+  if place.is_active { card.has_been_active = true }
   if place.is_done { card.is_blocked = false } else { card.hours_in_done = 0 }
   if place.is_canceled { card.is_blocked = false }
   if card.is_finished { @has_had_a_finish = true }
@@ -288,18 +288,43 @@ fn ten_copies(event: Event) -> List<Event> {
   })
 }
 
-test "the age limit goes by the ages at which the model's tasks were finished" (steps: List<Step>) {
+test "the age limit goes by the own ages at which the model's tasks were finished" (
+  steps: List<Step>,
+) {
   var model = Model {}, events = List<Event>()
   for step in steps {
     if model.take_step(step) is some(event) { events.extend(ten_copies(event)) }
     ages = model.cards.values()
-      .filter(card => card.is_finished and card.has_been_in_progress)
+      .filter(card => card.is_finished and card.has_been_active)
       .filter(card => card.hours_in_done <= 84 * 24)
-      .map(card => card.last_open_age * 1h)
+      .map(card => card.own_age * 1h)
 
     // Each is at least a third of the samples, so only the highest has 85% at or below it.
     limit = aging.limit(board.rebuild(stages, events, model.now()), model.now())
     expect limit.samples == 10 * ages.size and limit.age == (ages.max() else (14 * 24h))
+  }
+}
+
+// Few drawn histories would finish a part of an old task, so this one begins with such a part.
+const old_task_is_split: List<Step> = [
+  Step { hours_later: 0, task: :a, action: :move(:doing) },
+  Step { hours_later: 30, task: :a, action: :split(:b, :doing) },
+]
+
+test "the age limit is what it would be if every split had been a plain move" (steps: List<Step>) {
+  var model = Model {}, events = List<Event>(), moves = List<Event>()
+  for step in old_task_is_split + steps {
+    event = model.take_step(step) else continue
+    events.extend(ten_copies(event))
+    plain = match event.change {
+      :split(part) => moved(event.at, part.new_task, part.column)
+      else => event
+    }
+
+    moves.extend(ten_copies(plain))
+    now = model.now()
+    expect aging.limit(board.rebuild(stages, events, now), now)
+      == aging.limit(board.rebuild(stages, moves, now), now)
   }
 }
 
