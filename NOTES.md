@@ -34,15 +34,14 @@ None.
 15. A task counts as finished only while it's in a done column, and not if it went there straight
     from a canceled one. So dropping work never raises our count for any week, even if the drop
     arrives late or the card is then archived.
-16. A team that maps no column to `canceled` gets the same figures as before there was such a stage.
+16. Having a `canceled` stage changes no figure of a team that maps no column to it.
+17. The age that a split passes on never affects the age limit.
 
 ## Other rules
 - Days and weeks are those of the team's time zone, which can't be changed. A week starts on Monday.
 - A task that first appears in a done column, or goes there from a waiting one without being
-  started, counts as finished, but isn't used for the age limit, even if a split gives it an age.
-  It's used if it's then reopened, started and finished.
-- The age limit takes a task at the age that it had as it came into done. A split into a done column
-  may make the task older, but doesn't change that.
+  started, counts as finished, but isn't used for the age limit. It's used if it's then reopened,
+  started and finished.
 - Moving from one done column to another doesn't finish a task again.
 - A canceled task isn't finished, work left, in progress or blocked, and its age and its working and
   waiting times stand still. A split into a canceled column still passes on its parent's age.

@@ -1,7 +1,7 @@
 // Decides which tasks are unusually old.
 import ./board { Board, Stages }
 import ./event { Event }
-import ./lifeline
+import ./lifeline { up_to }
 import ./percentile
 import ./task { Task }
 
@@ -15,8 +15,8 @@ pub type Basis = recent_tasks | default
 // go by.
 pub data Limit { age: Duration, basis: Basis, samples: Int }
 
-// The limit is the age by which 85% of recent tasks were finished. A task that hadn't been started
-// when it was finished says nothing about how long work takes, so it's left out.
+// The limit is the age by which 85% of recent tasks were finished, each at its own age. A task that
+// never entered an active column says nothing about how long work takes, so it's left out.
 pub fn limit(board: Board, now: Moment) -> Limit {
   spec samples = board.tasks.values().filter_map(task => sample_of(task, now))
   claim result.samples == samples.size
@@ -31,7 +31,7 @@ pub fn limit(board: Board, now: Moment) -> Limit {
 
   var ages = List<Duration>()
   for _, task in board.tasks {
-    if task.age_at_finish is some(age) and task.finished_at is some(at) and now - at <= recent {
+    if task.own_age is some(age) and task.finished_at is some(at) and now - at <= recent {
       ages.push(age)
     }
   }
@@ -49,7 +49,7 @@ pub fn limit(board: Board, now: Moment) -> Limit {
 }
 
 spec fn sample_of(task: Task, now: Moment) -> Duration? {
-  if task.finished_at is some(at) and now - at <= 84 * 24h { task.age_at_finish } else { none }
+  if task.finished_at is some(at) and now - at <= 84 * 24h { task.own_age } else { none }
 }
 
 // The age that a split passes on never affects the limit. It takes a task just if that would have
@@ -78,6 +78,8 @@ pub proof fn limit_ignores_splits(
             }
     }
   }
+
+  lifeline.own_age_ignores_splits(stages, up_to(events, now), up_to(moves, now), id, now)
 }
 
 // Returns the ids of the tasks in progress that are older than `age`, oldest first.

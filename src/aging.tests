@@ -31,9 +31,9 @@ test "parts that are split straight into done don't raise the limit, and so hide
   for part in ["new", "listed", "skipped"] { events.push(split(day(20), "epic", part, "Done")) }
   expect limit_on(events, 30) == Limit { age: 9 * 24h, basis: :recent_tasks, samples: 10 }
 
-  // One that's then worked on counts like any other, with the age that it was given.
+  // One that's then worked on counts like any other, at the one day that it took.
   events.extend([reopened(day(21), "new", "Doing"), moved(day(22), "new", "Done")])
-  expect limit_on(events, 30) == Limit { age: 10 * 24h, basis: :recent_tasks, samples: 11 }
+  expect limit_on(events, 30) == Limit { age: 9 * 24h, basis: :recent_tasks, samples: 11 }
 }
 
 test "a split that names tasks in done doesn't change the ages that they were finished by" {

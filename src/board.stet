@@ -2,7 +2,7 @@
 // event or a new mapping of the columns corrects all of them, including the past.
 import ./event { Event }
 import ./lifeline { after_event, after_waiting, Life, life_at, up_to }
-import ./task { age_at, Stage, Task }
+import ./task { age_at, own_age_at, Stage, Task }
 
 // The lead's mapping of columns to stages.
 pub type Stages = Map<Text, Stage>
@@ -92,7 +92,7 @@ pub spec fn can_replay(events: [Event]) -> Bool {
 pub fn rebuild(stages: Stages, events: [Event], now: Moment) -> Board {
   claim every _, task in result.tasks { task.as_of == now }
 
-  // It has just the tasks that the history gives it, each with the right column, age, finishes and
+  // It has just the tasks that the history gives it, each with the right column, ages, finishes and
   // release.
   claim every id: Text {
     life_of(result.tasks.get(id), now) == life_at(stages, up_to(events, now), id, now)
@@ -228,6 +228,7 @@ spec fn life_of(task: Task?, moment: Moment) -> Life? {
     stage: known.stage,
     is_started: known.is_started,
     age: age_at(task, moment),
+    own_age: own_age_at(task, moment),
     finished_at: known.finished_at,
     first_finished_at: known.first_finished_at,
     release: known.release,
@@ -329,18 +330,10 @@ pub fn Board.apply(edit self, event: Event) {
       and @tasks[changed].waiting_time == task.waiting_time
   }
 
-  // A task that's finished once it has been started keeps the age that it had just before that
-  // event, for as long as it's done. No other task has an age at its finish.
-  claim @tasks[changed].age_at_finish.map(age => age.micros())
-    == if @tasks[changed].finished_at is not none and was is some(task) and task.is_started {
-      if task.stage is :done {
-        task.age_at_finish.map(age => age.micros())
-      } else {
-        some(age_at(was, event.at))
-      }
-    } else {
-      none
-    }
+  // Its own age starts when it first enters an active column, and no event changes it after that.
+  claim @tasks[changed].own_age.map(age => age.micros())
+    == (own_age_at(was, event.at)
+      else if @tasks[changed].stage is :active { some(0) } else { none })
 
   // So it takes each task one step along its lifeline.
   claim every id: Text {

@@ -1,15 +1,16 @@
-// What a history says of one task's place, age, finishes and release, by the rules in NOTES.md.
+// What a history says of one task's place, ages, finishes and release, by the rules in NOTES.md.
 // Only proofs use this, and it calls none of the code that it describes.
 import ./board { Stages }
 import ./event { Event, Move }
 import ./task { Stage }
 
-// `age` is in microseconds.
+// The ages are in microseconds.
 pub spec data Life {
   column: Text,
   stage: Stage,
   is_started: Bool,
   age: Int,
+  own_age: Int?,
   finished_at: Moment?,
   first_finished_at: Moment?,
   release: Text?,
@@ -56,6 +57,7 @@ spec fn entering(stages: Stages, column: Str, at: Moment, was: Life?, parent: Li
     stage,
     is_started: stage is :active or was?.is_started == true or parent?.is_started == true,
     age: max(was?.age else 0, parent?.age else 0),
+    own_age: was?.own_age else if stage is :active { some(0) } else { none },
     finished_at,
     first_finished_at: was?.first_finished_at else finished_at,
     release: was?.release else parent?.release,
@@ -65,7 +67,9 @@ spec fn entering(stages: Stages, column: Str, at: Moment, was: Life?, parent: Li
 pub spec fn after_waiting(life: Life?, micros: Int) -> Life? {
   known = life else return none
   is_aging = known.is_started and known.stage is not :done | :canceled
-  Life { ..known, age: known.age + if is_aging { micros } else { 0 } }
+  if not is_aging { return known }
+  own_age = if known.own_age is some(own) { some(own + micros) } else { none }
+  Life { ..known, age: known.age + micros, own_age }
 }
 
 // The events before the first that's later than `now`.
@@ -141,12 +145,73 @@ pub proof fn drop_adds_no_finish(
 
 // Whether `moves` is `events` with a plain move of its new task in place of each split.
 pub spec fn has_moves_for_splits(events: [Event], moves: [Event]) -> Bool {
-  moves.size == events.size and every i, event in events {
-    moves[i]
-      == if event.change is :split(split) {
-        Event { at: event.at, task: split.new_task, change: :move(Move { column: split.column }) }
-      } else {
-        event
-      }
-  }
+  moves.size == events.size and every i, event in events { moves[i] == unsplit(event) }
+}
+
+spec fn unsplit(event: Event) -> Event {
+  :split(split) = event.change else return event
+  Event { at: event.at, task: split.new_task, change: :move(Move { column: split.column }) }
+}
+
+// Whether a task's own age is the age that it has in its `plain` life, with the same finish.
+pub spec fn has_plain_age(actual: Life?, plain: Life?) -> Bool {
+  opaque
+
+  life = plain else return actual is none
+  actual?.stage == life.stage
+    and actual?.finished_at == life.finished_at
+    and if life.is_started {
+      actual?.is_started == true and actual?.own_age == life.age and life.age >= 0
+    } else {
+      actual?.own_age is none and life.age == 0
+    }
+}
+
+// A task's own age is the age that it would have had if every split had been a plain move.
+pub proof fn own_age_ignores_splits(
+  stages: Stages,
+  events: [Event],
+  moves: [Event],
+  id: Str,
+  now: Moment,
+) {
+  require has_moves_for_splits(events, moves)
+  require every i in 1..events.size { events[i - 1].at <= events[i].at }
+  require if events.last() is some(last) { last.at <= now }
+  decreases events.size
+
+  claim has_plain_age(life_at(stages, events, id, now), life_at(stages, moves, id, now))
+
+  last = events.last() else return
+  prove moves.last() == unsplit(last) and unsplit(last).at == last.at
+  (earlier, earlier_moves) = (events[..events.size - 1], moves[..moves.size - 1])
+  own_age_ignores_splits(stages, earlier, earlier_moves, id, last.at)
+  event_keeps_plain_age(
+    stages,
+    last,
+    id,
+    life_at(stages, earlier, id, last.at),
+    life_at(stages, earlier, last.task, last.at),
+    life_at(stages, earlier_moves, id, last.at),
+    life_at(stages, earlier_moves, unsplit(last).task, last.at),
+    now.micros() - last.at.micros(),
+  )
+}
+
+proof fn event_keeps_plain_age(
+  stages: Stages,
+  event: Event,
+  id: Str,
+  was: Life?,
+  parent: Life?,
+  plain: Life?,
+  plain_parent: Life?,
+  micros: Int,
+) {
+  require has_plain_age(was, plain) and micros >= 0
+
+  claim has_plain_age(
+    after_waiting(after_event(stages, event, id, was, parent), micros),
+    after_waiting(after_event(stages, unsplit(event), id, plain, plain_parent), micros),
+  )
 }

@@ -8,6 +8,9 @@ pub type Stage = waiting | active | done | canceled
 // It's open unless it's done or canceled. Its age runs from when it first enters an active column,
 // for as long as it's open. An open task's time is working while it's in an active column and isn't
 // blocked, and otherwise waiting. `blocked_time` is a part of `waiting_time`.
+//
+// A split can start a task and raise its `age`. `own_age` leaves that out, so it's none until the
+// task has entered an active column itself.
 pub type Task {
   pub readonly column: Text,
   pub readonly stage: Stage,
@@ -15,12 +18,12 @@ pub type Task {
   pub readonly as_of: Moment,
   pub readonly is_started: Bool,
   pub readonly finished_at: Moment?,
-  pub readonly first_finished_at: Moment?,       // A reopening doesn't undo this one.
-  pub readonly age_at_finish: Duration? = none,  // A split can raise `age` later, but not this.
+  pub readonly first_finished_at: Moment?,  // A reopening doesn't undo this one.
   pub readonly blocked_by: Text? = none,
   pub readonly release: Text? = none,
   pub readonly reopenings: Int = 0,
   pub readonly age: Duration = 0s,
+  pub readonly own_age: Duration?,
   pub readonly working_time: Duration = 0s,
   pub readonly waiting_time: Duration = 0s,
   pub readonly blocked_time: Duration = 0s,
@@ -39,8 +42,10 @@ pub type Task {
   // It has a finish only while it's done.
   claim if @finished_at is not none { @stage is :done and @first_finished_at is not none }
   claim if @stage is :done { @blocked_by is none }
-  claim if @finished_at is none { @age_at_finish is none }
-  claim if @stage is :active or @age_at_finish is not none { @is_started }
+
+  // Its own age is a part of its age.
+  claim if @stage is :active { @own_age is not none }
+  claim if @own_age is some(own) { @is_started and 0s <= own <= @age }
 
   // It's never blocked while it's canceled.
   claim if @stage is :canceled { @blocked_by is none }
@@ -60,6 +65,7 @@ pub fn Task.new(column: Str, stage: Stage, at: Moment) -> Task {
     appeared_at: at,
     as_of: at,
     is_started: stage is :active,
+    own_age: if stage is :active { 0s } else { none },
     finished_at,
     first_finished_at: finished_at,
   }
@@ -84,6 +90,13 @@ pub spec fn age_at(task: Task?, moment: Moment) -> Int {
   known.age.micros() + if is_aging { (moment - known.as_of).micros() } else { 0 }
 }
 
+// The same for its own age.
+pub spec fn own_age_at(task: Task?, moment: Moment) -> Int? {
+  known = try task
+  is_aging = known.stage is not :done | :canceled
+  (try known.own_age).micros() + if is_aging { (moment - known.as_of).micros() } else { 0 }
+}
+
 // Lets the time up to `now` pass.
 pub fn Task.advance(edit self, now: Moment) {
   require now >= @as_of
@@ -92,6 +105,7 @@ pub fn Task.advance(edit self, now: Moment) {
   claim @as_of == now
   claim @age
     == if @is_started and @stage is not :done | :canceled { old @age + passed } else { old @age }
+  claim own_age_at(self, now) == own_age_at(old self, now)
   claim @working_time
     == if @stage is :active and @blocked_by is none {
       old @working_time + passed
@@ -106,7 +120,11 @@ pub fn Task.advance(edit self, now: Moment) {
     == if @blocked_by is not none { old @blocked_time + passed } else { old @blocked_time }
 
   elapsed = now - @as_of
-  if @is_in_progress() { @age += elapsed }
+  if @is_in_progress() {
+    @age += elapsed
+    @own_age = @own_age.map(own => own + elapsed)
+  }
+
   match (@stage, @blocked_by) {
     (:done, _) => @done_time += elapsed
     (:canceled, _) => @canceled_time += elapsed
@@ -133,16 +151,18 @@ pub fn Task.move_to(edit self, column: Str, stage: Stage) {
   if stage is :done {
     if @is_open() {
       @finished_at = @as_of
-      if @is_started { @age_at_finish = @age }
       if @first_finished_at is none { @first_finished_at = @as_of }
     }
   } else if @stage is :done {
     @finished_at = none
-    @age_at_finish = none
     @reopenings += 1
   }
 
-  if stage is :active { @is_started = true }
+  if stage is :active {
+    @is_started = true
+    if @own_age is none { @own_age = 0s }
+  }
+
   if stage is :done | :canceled { @blocked_by = none }
   @column = column
   @stage = stage
@@ -167,7 +187,7 @@ pub fn Task.plan(edit self, release: Text?) {
 pub fn Task.inherit_age(edit self, parent: Task) {
   proved require parent.as_of == @as_of
 
-  claim @age == max(old @age, parent.age)
+  claim @age == max(old @age, parent.age) and @own_age == old @own_age
   claim @is_started == (old @is_started or parent.is_started)
 
   @age = max(@age, parent.age)

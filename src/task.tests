@@ -52,6 +52,13 @@ test "a task that's split off is as old as its parent" {
   child.inherit_age(parent)
   child.advance(hour(10))
   expect child.age == 10h and child.working_time == 0s and child.waiting_time == 2h
+
+  // Its own age runs from its own start, wherever it goes next.
+  expect child.own_age is none
+  child.move_at(11, :active)
+  child.move_at(12, :waiting)
+  child.advance(hour(14))
+  expect child.age == 14h and child.own_age == 3h
 }
 
 test "a canceled task's times stand still, and go on when it comes back without its block" {
@@ -75,12 +82,12 @@ test "canceling a done task undoes its finish, and it's finished again only once
   var task = Task("Doing", :active, hour(0))
   task.move_at(3, :done)
   task.move_at(10, :canceled)
-  expect task.finished_at is none and task.age_at_finish is none and task.reopenings == 1
+  expect task.finished_at is none and task.reopenings == 1
 
   task.move_at(15, :done)
-  expect task.finished_at is none and task.age_at_finish is none and task.reopenings == 1
+  expect task.finished_at is none and task.reopenings == 1
 
   task.move_at(20, :waiting)
   task.move_at(20, :done)
-  expect task.finished_at == hour(20) and task.age_at_finish == 3h and task.reopenings == 2
+  expect task.finished_at == hour(20) and task.own_age == 3h and task.reopenings == 2
 }
