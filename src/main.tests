@@ -1811,6 +1811,46 @@ test "a part counts toward the limit from its own start, and not at all without 
   })
 }
 
+fn TestTeam.unmapped_in_digest(self) -> Text {
+  @lead.get("{@path}/digest").json_at("unmapped_columns")
+}
+
+test "the digest names a renamed column that's empty, and the forecast goes on" with scenarios {
+  with_server(() => {
+    team = steady_team(none)
+    team.move_all(["A"], "Doing", 30)
+    team.move_all(["A"], "In Progress", 1)
+    columns = "{team.path}/columns"
+    expect team.lead.put(columns, usual_columns.replace("Doing", "In Progress")).status() == 200
+    expect team.unmapped_in_digest() == `["Doing"]`
+    outlook = team.outlook()
+    expect outlook.int_at("remaining") == 121 and has_only_date(outlook, in_days(142))
+
+    strays = [named_move("typo", ago(1h), "A", "Dnoe"), named_move("early", ago(-4m), "A", "Later")]
+    expect team.post(strays).int_at("saved") == 2
+    expect team.withdraw(["typo"]).int_at("withdrawn") == 1
+    expect team.unmapped_in_digest() == `["Doing"]`
+
+    both = usual_columns.replace(`"Doing":`, `"In Progress":"active","Doing":`)
+    expect team.lead.put(columns, both).status() == 200
+    expect team.unmapped_in_digest() == "[]" and team.days_old("A") == 30
+  })
+}
+
+test "the digest has unmapped columns by name, and a refusal has just those with tasks"
+    with scenarios {
+  with_server(() => {
+    team = steady_team(none)
+    for (column, days) in [("Triage", 4), ("qa", 3), ("Design", 2), ("Shipped", 1)] {
+      team.move_all(["A"], column, days)
+    }
+
+    expect team.unmapped_in_digest() == `["Design","Shipped","Triage","qa"]`
+    expect team.why_declined()
+      == ("unmapped_columns", "A lead has to map these columns first: Shipped.")
+  })
+}
+
 data SentEvent is Json { id: Text, at: Moment, task: Text, title: Text, change: Flat<Change> }
 
 // The model lets a reopening go to a done column, which a board has to send as a move.
