@@ -12,8 +12,9 @@ import server/scenarios {
 }
 import server/two_worlds
 import ./event { Change, Event }
-import ./model { Model, Step, Version, stranded }
+import ./model { Model, Place, Step, Version, stranded }
 import ./sample
+import ./task { Stage }
 
 fn with_server(scenario: fn()) { scenarios.run(main, scenario) }
 
@@ -2020,6 +2021,41 @@ test "no figure shows anything of an event until its time comes" (past: Steps, f
   })
 }
 
+data SentColumns is Json { columns: Map<Text, Stage> }
+
+fn TestTeam.map_columns(self, columns: Map<Text, Stage>) {
+  expect @lead.put("{@path}/columns", json.encode(SentColumns { columns })).status() == 200
+}
+
+test "an unmapped column that the digest doesn't name changes no figure, whatever its stage" (
+  steps: Steps,
+  mapped: List<(Place, Stage)>,
+  stage: Stage,
+) with scenarios {
+  set_time_limit(120s)
+  var model = Model {}, history = List<Text>()
+  for i, step in steps {
+    if model.take_step(step) is some(made) { history.push(as_json(i, made)) }
+  }
+
+  with_server(() => {
+    team = new_team("ann")
+    expect team.post(history).status() == 200
+    var stages =
+      Map.of(mapped.first_items(3), ((place, its_stage)) => (copy place.column, its_stage))
+    team.map_columns(stages)
+    (named, before) = (json.decode<List<Text>>(team.unmapped_in_digest()), team.figures())
+    for place in Place.all {
+      if not stages.has(place.column) and not named.has(place.column) {
+        stages[place.column] = stage
+      }
+    }
+
+    team.map_columns(stages)
+    expect team.figures() == before
+  })
+}
+
 // Each withdrawal picks a few events by their position.
 type Picks = List<u8> where it.size <= 4
 type Withdrawals = List<Picks> where it.size <= 12
@@ -2042,11 +2078,14 @@ fn TestTeam.try_withdrawal(self, history: [Event], edit kept: List<Int>, picks: 
   }
 }
 
-// Every event takes room, but only one that remains and is due can be the last.
+// Every event takes room, but only one that remains and is due can be the last, or can put a column
+// in the digest. The team hasn't mapped Archive or QA.
 fn TestTeam.expect_status_of(self, history: [Event], kept: [Int], now: Moment) {
   digest = @lead.get("{@path}/digest")
-  due = kept.map(i => history[i].at).filter(at => at <= now)
-  expect digest.json_at("last_event_at") == json.encode(due.max())
+  due = kept.map(i => history[i]).filter(made => made.at <= now)
+  expect digest.json_at("last_event_at") == json.encode(due.map(made => made.at).max())
+  unmapped = ["Archive", "QA"].filter(column => due.any(made => made.placement()?.column == column))
+  expect digest.json_at("unmapped_columns") == json.encode(unmapped)
 
   columns = Set.of(history.filter_map(made => made.placement().map(placed => copy placed.column)))
   expect digest.int_at("room.events") == 250_000 - history.size
