@@ -1,7 +1,8 @@
 # Notes
 
 ## Open questions
-None.
+- The digest's `unmapped_columns` are "in order". For now that's the order of their names' bytes, as
+  in `GET /columns` and `unlisted_releases`, and not the order in which the board first used them.
 
 ## Rules that must always hold
 1. Every task is in exactly one column at any moment, so a day's counts add up to the tasks on the
@@ -36,6 +37,7 @@ None.
     arrives late or the card is then archived.
 16. Having a `canceled` stage changes no figure of a team that maps no column to it.
 17. The age that a split passes on never affects the age limit.
+18. If an unmapped column could be changing our figures, the digest names it.
 
 ## Other rules
 - Days and weeks are those of the team's time zone, which can't be changed. A week starts on Monday.
@@ -59,7 +61,8 @@ None.
   that no more arrive. Its dates are counted in days from today, and the earliest is tomorrow.
 - A trial that's given up at 520 weeks never counts toward `chance`, however late `due` is.
 - The forecast is also declined when nothing is left, when the 95% date would be over 520 weeks
-  away, and while any task is in an unmapped column, since that might be a done column.
+  away, and while any task is in an unmapped column, since that might be a done column. That
+  refusal names only the columns that have tasks in them.
 - An event may name an unmapped column, which counts as waiting until it's mapped. Columns' names
   and tasks' ids are compared exactly, including their case.
 - Events at the same moment take effect in the order that they arrived.

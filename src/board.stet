@@ -11,6 +11,7 @@ pub type Stages = Map<Text, Stage>
 pub fn stage_of(stages: Stages, column: Str) -> Stage { stages.get(column) else :waiting }
 
 // How many tasks there are of each kind. `in_progress` and `blocked` overlap the four stages.
+// A column stays in `columns` once it's empty.
 pub data Counts {
   columns: Map<Text, Int> = Map(),
   waiting: Int = 0,
@@ -88,6 +89,10 @@ pub spec fn can_replay(events: [Event]) -> Bool {
   }
 }
 
+spec fn names_column(events: [Event], column: Text) -> Bool {
+  any event in events { event.placement()?.column == column }
+}
+
 // Returns the board at `now`. The events have to be in time order, and later ones are left out.
 pub fn rebuild(stages: Stages, events: [Event], now: Moment) -> Board {
   claim every _, task in result.tasks { task.as_of == now }
@@ -96,6 +101,11 @@ pub fn rebuild(stages: Stages, events: [Event], now: Moment) -> Board {
   // release.
   claim every id: Text {
     life_of(result.tasks.get(id), now) == life_at(stages, up_to(events, now), id, now)
+  }
+
+  // Its counts have just the columns that those events name.
+  claim every column: Text {
+    result.counts.columns.has(column) == names_column(up_to(events, now), column)
   }
 
   // The replay of a history that can be saved never meets a missing task, or goes back in time.
@@ -122,6 +132,10 @@ pub fn rebuild(stages: Stages, events: [Event], now: Moment) -> Board {
       every moment: Moment {
         life_of(board.tasks.get(id), moment) == life_at(stages, events[..i], id, moment)
       }
+    }
+
+    invariant every column: Text {
+      board.counts.columns.has(column) == names_column(events[..i], column)
     }
 
     if event.at > now { break }
@@ -244,6 +258,12 @@ pub fn Board.apply(edit self, event: Event) {
   claim if event.placement() is some(placed) { @tasks.get(placed.task)?.column == placed.column }
   claim every id: Text {
     event.placement()?.task == id or @tasks.get(id)?.column == (old @tasks).get(id)?.column
+  }
+
+  // The counts gain that column, and lose none.
+  claim every column: Text {
+    @counts.columns.has(column)
+      == ((old @counts).columns.has(column) or event.placement()?.column == column)
   }
 
   // A task's first finish is the first event that puts it in a done column, other than from a
@@ -413,8 +433,20 @@ fn Board.advance(edit self, now: Moment) {
   for _, edit task in @tasks { task.advance(now) }
 }
 
-// The unmapped columns that have tasks in them.
+// Returns the unmapped columns that any task has entered, in order of name. Even one that's empty
+// now may have changed an age or a finish.
 pub fn Board.unmapped_columns(self) -> List<Text> {
+  claim every column: Text {
+    result.has(column) == (not @stages.has(column) and @counts.columns.has(column))
+  }
+
+  claim every i in 1..result.size { result[i - 1] < result[i] }
+
+  @counts.columns.keys().filter(column => not @stages.has(column)).sorted()
+}
+
+// Returns those that have tasks in them now.
+pub fn Board.unmapped_with_tasks(self) -> List<Text> {
   claim every column: Text {
     result.has(column)
       == (not @stages.has(column) and @tasks.values().any(task => task.column == column))

@@ -75,9 +75,12 @@ test "a move has its effects even if another takes the task back at the same mom
   expect tasks["shipped"].finished_at == day(10) and tasks["shipped"].own_age == 0s
 }
 
-test "an unmapped column counts as waiting, and is reported while it has tasks" {
+test "an unmapped column counts as waiting, and is still reported once it has no tasks" {
   events = [moved(day(0), "a", "QA"), moved(day(2), "a", "Done")]
   early = rebuild(stages, events, day(1))
   expect early.counts.waiting == 1 and early.unmapped_columns() == ["QA"]
-  expect rebuild(stages, events, day(2)).unmapped_columns().is_empty()
+  expect early.unmapped_with_tasks() == ["QA"]
+
+  later = rebuild(stages, events, day(2))
+  expect later.unmapped_columns() == ["QA"] and later.unmapped_with_tasks().is_empty()
 }

@@ -37,7 +37,7 @@ pub fn of_board(board: Board, team_zone: Zone, today: Date, tasks: Size? = none)
   claim result.past_weeks == pace.past_weeks(board, team_zone, today)
 
   // Unless a task is in an unmapped column, it has that forecast's range as dates, or its reason.
-  claim if board.unmapped_columns().is_empty() {
+  claim if board.unmapped_with_tasks().is_empty() {
     shows(
       result,
       forecast.predict(result.past_weeks.map(week => week.finished), result.remaining),
@@ -57,7 +57,7 @@ pub fn of_board(board: Board, team_zone: Zone, today: Date, tasks: Size? = none)
 
 pub fn predict(board: Board, past_weeks: [Week], tasks: Size) -> Outcome {
   // An unmapped column may be a done one, and then both the pace and the work left would be wrong.
-  if not board.unmapped_columns().is_empty() { return :declined(:unmapped_columns) }
+  if not board.unmapped_with_tasks().is_empty() { return :declined(:unmapped_columns) }
   forecast.predict(past_weeks.map(week => week.finished), tasks)
 }
 
@@ -112,7 +112,7 @@ fn days_after(today: Date, days: Int) -> Date {
 fn explain(reason: Obstacle, subject: Subject, board: Board, weekly: [Size]) -> Text {
   match reason {
     :unmapped_columns =>
-      "A lead has to map these columns first: {board.unmapped_columns().join(", ")}."
+      "A lead has to map these columns first: {board.unmapped_with_tasks().join(", ")}."
     :too_few_weeks =>
       "A forecast needs {min_weeks} whole weeks of history, and the {subject} has {weekly.size}. "
         + "Weeks are counted from the {subject}'s first finished task."

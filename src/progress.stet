@@ -53,7 +53,7 @@ fn of_release(
 
   // It says that nothing is left exactly when that's so, and has no dates past an unmapped column.
   claim (result.forecast.declined?.reason is some(:nothing_left)) == (left == 0)
-  claim if result.forecast.finish_by is not none { board.unmapped_columns().is_empty() }
+  claim if result.forecast.finish_by is not none { board.unmapped_with_tasks().is_empty() }
 
   // With too little history it has no dates.
   claim if result.forecast.finish_by is not none {
