@@ -1852,6 +1852,38 @@ test "the digest has unmapped columns by name, and a refusal has just those with
   })
 }
 
+fn refuses_parameter(reply: Reply, name: Str) -> Bool {
+  reply.status() == 400
+    and reply.text_at("field") == name
+    and reply.text_at("message").contains(name)
+}
+
+test "a read of the figures refuses a parameter that it doesn't take, and names it" with scenarios {
+  with_server(() => {
+    team = steady_team("2.0")
+    for (target, name) in [
+      ("forecast?release=2.0", "release"),
+      ("forecast?release=", "release"),
+      ("digest?release=2.0", "release"),
+      ("releases?release=2.0", "release"),
+      ("forecast?task=5", "task"),
+      ("history?release=2.0&stage=done", "stage"),
+      ("tasks?relase=2.0", "relase"),
+      ("tasks/7-0?release", "release"),
+    ] {
+      expect refuses_parameter(team.lead.get("{team.path}/{target}"), name)
+    }
+
+    for target in [
+      "forecast?tasks=5",
+      "history?release=",
+      "tasks?stage=done&release=2.0&from=A&limit=5",
+    ] {
+      expect team.lead.get("{team.path}/{target}").status() == 200
+    }
+  })
+}
+
 data SentEvent is Json { id: Text, at: Moment, task: Text, title: Text, change: Flat<Change> }
 
 // The model lets a reopening go to a done column, which a board has to send as a move.
