@@ -1884,6 +1884,54 @@ test "a read of the figures refuses a parameter that it doesn't take, and names 
   })
 }
 
+// Each read of the figures, and the parameters that README.md gives it, each with a good value.
+const figure_reads: List<(Text, List<(Text, Text)>)> = [
+  ("digest", []),
+  ("forecast", [("tasks", "5")]),
+  ("history", [("from", "2027-02-01"), ("to", "2027-02-02"), ("release", "2.0")]),
+  ("releases", []),
+  ("tasks", [("stage", "done"), ("release", "2.0"), ("from", "A"), ("limit", "5")]),
+  ("tasks/A", []),
+]
+
+type ParameterName = Text where 1 <= it.size <= 100
+
+test "each read of the figures takes its own parameters, and no other, whatever its value" (
+  drawn: ParameterName,
+  value: ParameterName?,
+) with scenarios {
+  set_time_limit(120s)
+  names: List<Text> = [
+    "tasks",
+    "from",
+    "to",
+    "release",
+    "stage",
+    "limit",
+    "team",
+    "id",
+    "Tasks",
+    drawn,
+  ]
+  with_server(() => {
+    team = new_team("ann")
+    team.move_all(["A"], "Doing", 1)
+    for (route, taken) in figure_reads {
+      own = taken.map(((name, good)) => "{name}={good}")
+      expect team.lead.get("{team.path}/{route}?{own.join("&")}").status() == 200
+      for i, name in names {
+        if taken.any(pair => pair.0 == name) { continue }
+        var query = copy own
+        query.insert(
+          i % (own.size + 1),
+          "{name.percent_encode()}={(value else "").percent_encode()}",
+        )
+        expect refuses_parameter(team.lead.get("{team.path}/{route}?{query.join("&")}"), name)
+      }
+    }
+  })
+}
+
 data SentEvent is Json { id: Text, at: Moment, task: Text, title: Text, change: Flat<Change> }
 
 // The model lets a reopening go to a done column, which a board has to send as a move.
