@@ -93,6 +93,8 @@
 - A release keeps its `share` of the 100 while it's listed, even once it's done.
 - `GET /tasks/:id` gets 400 for an id that has a control character, or `.` or `..` as a segment.
   `GET /tasks?limit=1&from=` finds such a task.
+- A read of the figures names the first parameter that it doesn't take, before any bad value. Like a
+  bad value, that gets 400 even from someone outside the team. Other routes ignore such parameters.
 - The digest is fetched, not sent. It lists the 1,000 oldest tasks, and counts all that are old.
 - A join code is compared exactly, including its case and spaces. While one is set, a body that
   can't be read, or whose `code` isn't text, gets 403 `bad_join_code` too. With none set, `code` is

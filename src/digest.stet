@@ -7,6 +7,7 @@ import ./access
 import ./aging
 import ./outlook { Outlook }
 import ./progress { Progress }
+import ./query
 import ./state { database, max_columns, max_events }
 import ./task_list { TaskResponse }
 
@@ -38,6 +39,7 @@ data Digest {
 Digest is Json { writes_null = true }
 
 fn show(caller: SignedIn<Text>, request: Request, team: Str) -> Digest {
+  query.refuse_any(request)
   now = Clock.now()
   database.read(request, state => {
     viewer = access.admit(state, caller, team, :see_figures)

@@ -2,12 +2,13 @@
 import error
 import json { Json }
 import time { Date }
-import server/http { Request, SignedIn }
+import server/http { Later, Request, SignedIn }
 import server/verbs { Verbs }
 import ./access
 import ./board { Counts }
 import ./daily { Day }
 import ./event { ReleaseName }
+import ./query
 import ./state { database }
 
 const usual_days = 30
@@ -31,7 +32,13 @@ data DayResponse is Json {
 
 data HistoryResponse is Json { days: List<DayResponse> }
 
-fn show(caller: SignedIn<Text>, request: Request, team: Str, wanted: Wanted) -> HistoryResponse {
+fn show(
+  caller: SignedIn<Text>,
+  request: Request,
+  team: Str,
+  sent: Later<Wanted>,
+) -> HistoryResponse {
+  wanted = query.read(request, sent)
   now = Clock.now()
   database.read(request, state => {
     viewer = access.admit(state, caller, team, :see_figures)

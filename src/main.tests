@@ -1884,6 +1884,20 @@ test "a read of the figures refuses a parameter that it doesn't take, and names 
   })
 }
 
+test "an unknown parameter is named before a bad value, as it's decoded, and isn't logged"
+    with scenarios {
+  with_server(() => {
+    team = new_team("ann")
+    (path, since) = ("{team.path}/forecast", checkpoint())
+    expect refuses_parameter(team.lead.get("{path}?tasks=0&Acme+%C3%A9=1"), "Acme é")
+    expect team.lead.get("{path}?=5").text_at("error") == "unknown_parameter"
+    expect team.lead.get("{path}?&t%61sks=5&").int_at("remaining") == 5
+    expect anonymous().get("{path}?task=5").status() == 401
+    wait(1m)  // The log lags.
+    expect since.was_logged("forecast") and since.places_reached("Acme").is_empty()
+  })
+}
+
 // Each read of the figures, and the parameters that README.md gives it, each with a good value.
 const figure_reads: List<(Text, List<(Text, Text)>)> = [
   ("digest", []),

@@ -2,12 +2,13 @@
 import json { Json }
 import time { Date }
 import zone { Zone }
-import server/http { Request, SignedIn }
+import server/http { Later, Request, SignedIn }
 import server/verbs { Verbs }
 import ./access
 import ./board { Board }
 import ./forecast { Obstacle, Outcome, max_weeks_ahead, min_finished, min_weeks }
 import ./pace { Week }
+import ./query
 import ./state { database }
 
 pub fn add_routes(edit router: http.Router<Text>) { router.read("GET /teams/:team/forecast", show) }
@@ -127,7 +128,8 @@ fn explain(reason: Obstacle, subject: Subject, board: Board, weekly: [Size]) -> 
 type TaskCount = Size where it >= 1
 data Wanted is http.Query { tasks: TaskCount? }
 
-fn show(caller: SignedIn<Text>, request: Request, team: Str, wanted: Wanted) -> Outlook {
+fn show(caller: SignedIn<Text>, request: Request, team: Str, sent: Later<Wanted>) -> Outlook {
+  wanted = query.read(request, sent)
   now = Clock.now()
   database.read(request, state => {
     viewer = access.admit(state, caller, team, :see_figures)

@@ -6,6 +6,7 @@ import server/verbs { Verbs }
 import ./access
 import ./pace
 import ./progress { Progress }
+import ./query
 import ./release { Releases }
 import ./state { database, Team }
 
@@ -30,6 +31,7 @@ fn replace_all(caller: SignedIn<Text>, request: Request, team: Str, new: Listed)
 data ReleasesResponse is Json { releases: List<Progress>, unlisted_releases: List<Text> }
 
 fn show(caller: SignedIn<Text>, request: Request, team: Str) -> ReleasesResponse {
+  query.refuse_any(request)
   now = Clock.now()
   database.read(request, state => {
     viewer = access.admit(state, caller, team, :see_figures)

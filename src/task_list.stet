@@ -1,10 +1,11 @@
 // The routes that show each task's age, and its working and waiting time.
 import error
 import json { Json }
-import server/http { Request, SignedIn }
+import server/http { Later, Request, SignedIn }
 import server/verbs { Verbs }
 import ./access { Viewer }
 import ./event { ReleaseName }
+import ./query
 import ./state { database, State }
 import ./task { Stage, Task }
 
@@ -54,6 +55,7 @@ pub fn describe(state: State, viewer: Viewer, id: Str, task: Task) -> TaskRespon
 }
 
 fn show(caller: SignedIn<Text>, request: Request, team: Str, id: http.WithSlashes) -> TaskResponse {
+  query.refuse_any(request)
   now = Clock.now()
   database.read(request, state => {
     viewer = access.admit(state, caller, team, :see_figures)
@@ -78,7 +80,8 @@ fn Wanted.matches(self, task: Task) -> Bool {
 // Tasks are in the order of their ids, and `next` is the id that the next page is `from`.
 data TasksResponse is Json { tasks: List<TaskResponse>, next: Text? }
 
-fn list(caller: SignedIn<Text>, request: Request, team: Str, wanted: Wanted) -> TasksResponse {
+fn list(caller: SignedIn<Text>, request: Request, team: Str, sent: Later<Wanted>) -> TasksResponse {
+  wanted = query.read(request, sent)
   now = Clock.now()
   database.read(request, state => {
     viewer = access.admit(state, caller, team, :see_figures)
