@@ -49,6 +49,7 @@ pub type Board {
   claim every column: Text {
     (@counts.columns.get(column) else 0) == @tasks.values().count(task => task.column == column)
   }
+  claim every _, task in @tasks { @counts.columns.has(task.column) }
   claim @counts.columns.values().sum() == @tasks.size
   claim @counts.waiting == @tasks.values().count(task => task.stage is :waiting)
   claim @counts.active == @tasks.values().count(task => task.stage is :active)
@@ -413,6 +414,16 @@ fn Board.moved(self, id: Str, column: Str, at: Moment) -> Task {
 fn Board.store(edit self, id: Str, take task: Task) {
   proved require task.stage == stage_of(@stages, task.column)
   proved require if @tasks.get(id) is some(was) { task.age >= was.age }
+
+  claim identical(@tasks.get(id), some(old task))
+  claim every other: Text {
+    other == id or identical(@tasks.get(other), (old @tasks).get(other))
+  }
+
+  claim every column: Text {
+    @counts.columns.has(column)
+      == ((old @counts).columns.has(column) or column == (old task).column)
+  }
 
   if @tasks.get(id) is some(was) {
     @counts.add(was, -1)
