@@ -463,6 +463,10 @@ pub fn Board.unmapped_with_tasks(self) -> List<Text> {
       == (not @stages.has(column) and @tasks.values().any(task => task.column == column))
   }
 
+  prove every column: Text {
+    ((@counts.columns.get(column) else 0) > 0) == @tasks.values().any(task => task.column == column)
+  }
+
   @counts.columns.filter_map((column, count) => {
     if count > 0 and not @stages.has(column) { some(copy column) } else { none }
   })

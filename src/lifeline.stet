@@ -183,7 +183,6 @@ pub proof fn own_age_ignores_splits(
   claim has_plain_age(life_at(stages, events, id, now), life_at(stages, moves, id, now))
 
   last = events.last() else return
-  prove moves.last() == unsplit(last) and unsplit(last).at == last.at
   (earlier, earlier_moves) = (events[..events.size - 1], moves[..moves.size - 1])
   own_age_ignores_splits(stages, earlier, earlier_moves, id, last.at)
   event_keeps_plain_age(
