@@ -50,8 +50,8 @@
 - A move from done to canceled is a reopening, and one out of canceled isn't. A `reopen` may name a
   canceled column. A task that comes back from one isn't blocked, and is in progress if it had been
   started.
-- A split or a `reopen` that takes a canceled task straight to a done column doesn't finish it
-  either. A new task that's split from a canceled one into a done column is finished.
+- A split that takes a canceled `new_task` straight to a done column doesn't finish it, just as a
+  move wouldn't. A new task that's split from a canceled one into a done column is finished.
 - Canceling the team's first finished task doesn't change which weeks the team's forecast draws
   from. A late drop that's dated just before that finish does, since it then never was one.
 - A release with no share starts its weeks at the earliest `finished_at` among its tasks, so

@@ -104,7 +104,8 @@ pub fn rebuild(stages: Stages, events: [Event], now: Moment) -> Board {
     life_of(result.tasks.get(id), now) == life_at(stages, up_to(events, now), id, now)
   }
 
-  // Its counts have just the columns that those events name.
+  // It keeps the mapping, and its counts have just the columns that those events name.
+  claim identical(result.stages, stages)
   claim every column: Text {
     result.counts.columns.has(column) == names_column(up_to(events, now), column)
   }
