@@ -1,37 +1,12 @@
 // Fills a team of the built server to its limits, kills the server, and then asks for every figure.
-// It also withdraws events and cancels half the tasks at those limits, and forecasts the most
-// releases for another full team.
+// It also withdraws events, cancels half the tasks and unmaps every column at those limits.
 // It runs in an empty folder, with the program's path in PROGRAM and its address in URL.
 import exec
 import json { Json }
-import settings
 import time
 import web
-
-const max_events = 250_000
-const batch_size = 1000
-const max_columns = 200
-const max_releases = 20
-
-// Starts the server, and waits until it says that it's ready.
-fn start() -> exec.Child {
-  program = settings.program("PROGRAM") else panic("PROGRAM isn't set")
-  options = exec.Start { output: :pipe, error: :inherit, overrides: exec.any_environment() }
-  :started(server) = exec.start(program, options) else panic("the server didn't start")
-  if Exec.stream(server, :output)?.next() is none { panic("the server didn't start") }
-  server
-}
-
-fn longest_name(number: Int) -> Text { "{number}".pad_end(100, 'x') }
-
-// Even columns have this stage, and odd ones are done.
-fn map_columns(api: web.Client, team: Str, even_stage: Str) {
-  stages = Map.of(List.filled_by(max_columns, i => i), i => {
-    (longest_name(i), if i % 2 == 0 { copy even_stage } else { "done" })
-  })
-
-  body = json.object().put("columns", stages).finish()
-  _ = api.request("/teams/{team}/columns", web.Request { method: "PUT", body: :json(body) })
+import ./built {
+  batch_size, longest_name, map_columns, max_columns, max_events, put_columns, Receipt, start,
 }
 
 data Move { id: Text, at: Moment, task: Text, kind: Text = "move", column: Text, title: Text }
@@ -110,80 +85,19 @@ fn check_canceling(api: web.Client, team: Str) {
   if page.at("tasks").items().count() != 1000 { panic("the page of canceled tasks isn't full") }
 }
 
-// The first 5,000 tasks were finished 40 minutes apart, which is 252 a week. The other 120,000 will
-// take 476 weeks. Each has a move, and a plan into the next of the releases.
-fn planned_batch(first_task: Int, now: Moment) -> Text {
-  events = List.filled_by(batch_size, i => {
-    number = first_task + i / 2
-    is_done = number < 5000
-    event = json.object()
-      .put("id", longest_name(2 * first_task + i))
-      .put("at", if is_done { now - number * 40m } else { now })
-      .put("task", longest_name(number))
-    if i % 2 == 0 {
-      event.put("type", "move").put("column", longest_name(Int(is_done))).finish()
-    } else {
-      event.put("type", "plan").put("release", longest_name(number % max_releases)).finish()
-    }
-  })
-
-  "\{\"events\":[{events.join(",")}]}"
+fn check_unmapping(api: web.Client, team: Str) {
+  put_columns(api, team, `{"columns":{}}`)
+  named = api.get("/teams/{team}/digest").json().at("unmapped_columns").decode<List<Text>>()
+  if named != List.filled_by(max_columns, longest_name).sorted() { panic("columns aren't named") }
 }
 
-fn check_releases(api: web.Client, now: Moment) {
-  team = new_team(api)
-  for first_task in 0..max_events / 2 by batch_size / 2 {
-    receipt = api.post_json<Receipt>("/teams/{team}/events", planned_batch(first_task, now))
-    if receipt.saved != batch_size { panic("a batch of plans wasn't saved") }
-  }
-
-  var listed = json.object()
-  for i in 0..max_releases {
-    listed = listed.object(longest_name(i), json.object().put("due", "9999-12-31").put("share", 5))
-  }
-
-  body = json.object().object("releases", listed).finish()
-  _ = api.request("/teams/{team}/releases", web.Request { method: "PUT", body: :json(body) })
-
-  for route in ["digest", "releases"] {
-    reply = api.get("/teams/{team}/{route}").json()
-    releases = reply.at("releases").items().list()
-    if releases.size != max_releases { panic("releases are missing") }
-    for release in releases {
-      p50 = release.at("forecast").at("finish_by").at("p50").decode<time.Date>()
-      if time.days_between(time.date(now), p50) <= 7 * 400 { panic("a release is done too soon") }
-      if release.at("done").int() != 250 { panic("a release's finishes are lost") }
-      if release.at("chance").int() != 100 { panic("a release misses its date") }
-    }
-  }
-
-  name = longest_name(0)
-  from = time.date(now - 364 * 24h)
-  days =
-    api.get("/teams/{team}/history?release={name}&from={from}").json().at("days").items().list()
-  if days.sum(day => day.at("finished").int()) != 250 { panic("a release's history is wrong") }
-
-  page = api.get("/teams/{team}/tasks?release={name}&stage=done&limit=1000").json()
-  if page.at("tasks").items().count() != 250 { panic("a release's tasks are wrong") }
-}
-
-fn new_team(api: web.Client) -> Text {
-  team = api.post_json<Team>("/teams", `{"name":"Red"}`).id
-  map_columns(api, team, "active")
-  team
-}
-
-data Joined is Json { token: Text }
-data Team is Json { id: Text }
-data Receipt is Json { saved: Int }
 data Withdrawn is Json { withdrawn: Int }
 
 fn main() {
-  url = settings.url("URL") else panic("URL isn't set")
-  var api = web.Client { site: web.site(url), timeout: 60s }, server = start()
-  token = api.post_json<Joined>("/join", `{"name":"ann","password":"a long password"}`).token
-  api.auth = web.bearer_from_secret(copy token, url)
-  team = new_team(api)
+  var server = start()
+  api = built.join()
+  team = built.new_team(api)
+  map_columns(api, team, "active")
 
   now = Clock.now()
   for first in 0..max_events by batch_size {
@@ -199,6 +113,6 @@ fn main() {
   check_figures(api, team, now)
   check_withdrawal(api, team)
   check_canceling(api, team)
-  check_releases(api, now)
+  check_unmapping(api, team)
   if exec.stop(server, :term, 30s) is not :exited(0) { panic("the server didn't stop cleanly") }
 }
