@@ -1,5 +1,4 @@
 // These tests run the real server on a simulated network, disk and clock.
-import format { Flat }
 import json { Json }
 import random
 import tasks
@@ -14,6 +13,10 @@ import server/two_worlds
 import ./event { Change, Event }
 import ./model { Model, Place, Step, Version, stranded }
 import ./sample
+import ./scenes/sent {
+  as_sent, batch, block, event_of_type, move, plan, reopen, Sent, split, unblock, unplan,
+  withdrawal,
+}
 import ./task { Stage }
 
 fn with_server(scenario: fn()) { scenarios.run(main, scenario) }
@@ -42,31 +45,13 @@ fn TestTeam.seat(self, name: Str, role: Str) -> Text {
   "{@path}/members/{@lead.post("{@path}/members", body).text_at("id")}"
 }
 
-fn named_event(id: Str, at: Str, kind: Str, task: Str, fields: [(Str, Str)] = []) -> Text {
-  var object = json.object().put("id", id).put("at", at)
-  for (name, value) in fields { object = object.put(name, value) }
-  object.put("type", kind).put("task", task).finish()
-}
-
-fn named_move(id: Str, at: Str, task: Str, column: Str) -> Text {
-  named_event(id, at, "move", task, [("column", column)])
-}
-
-// Writes an event, whose id is made from its other fields. The server starts on 2027-03-01.
-fn event(at: Str, kind: Str, task: Str, fields: [(Str, Str)] = []) -> Text {
-  named_event("{at} {kind} {task}", "{at}:00:00Z", kind, task, fields)
-}
-
-fn move(at: Str, task: Str, column: Str) -> Text { event(at, "move", task, [("column", column)]) }
-
 // Returns the time that's this long before the server starts.
 fn ago(span: Duration) -> Text { "{sample.day(56) + 9h - span}" }
 
-fn batch(list: [Text]) -> Text { "\{\"events\":[{list.join(",")}]}" }
+fn TestTeam.post(self, list: [Sent]) -> Reply { @lead.post("{@path}/events", batch(list)) }
 
-fn TestTeam.post(self, list: [Text]) -> Reply { @lead.post("{@path}/events", batch(list)) }
-
-fn withdrawal(ids: [Text]) -> Text { json.object().put("events", ids).finish() }
+// Posts events that are all new, and have to be taken.
+fn TestTeam.save(self, list: [Sent]) { expect @post(list).int_at("saved") == list.size }
 
 fn TestTeam.withdraw(self, ids: [Text]) -> Reply {
   @lead.post("{@path}/withdrawals", withdrawal(ids))
@@ -240,10 +225,11 @@ test "a lead replaces the mapping of columns, and a member reads it" with scenar
 test "an event that's sent again is saved once, and its id can't be reused" with scenarios {
   with_server(() => {
     team = new_team("ann")
-    first = move("2027-02-01T09", "a", "Doing")
+    first = move("2027-02-01T09:00:00Z", "a", "Doing")
     expect team.post([first, first]).body == `{"saved":1,"repeated":1}`
-    expect team.post([first, move("2027-02-02T09", "a", "QA")]).body == `{"saved":1,"repeated":1}`
-    expect team.post([move("2027-02-01T09", "a", "Done")]).text_at("error") == "id_reused"
+    expect team.post([first, move("2027-02-02T09:00:00Z", "a", "QA")]).body
+      == `{"saved":1,"repeated":1}`
+    expect team.post([first.set("column", "Done")]).text_at("error") == "id_reused"
     expect team.lead.get("{team.path}/columns").json_at("unmapped") == `["QA"]`
   })
 }
@@ -251,28 +237,24 @@ test "an event that's sent again is saved once, and its id can't be reused" with
 test "a bad event is named, and nothing in its batch is saved" with scenarios {
   with_server(() => {
     team = new_team("ann")
-    (at, good) = ("2027-02-02T09", move("2027-02-01T09", "a", "Doing"))
+    (at, good) = ("2027-02-02T09:00:00Z", move("2027-02-01T09:00:00Z", "a", "Doing"))
     for (bad, code, field) in [
-      (move("1970-01-01T00", "a", "Done"), "too_early", "at"),
-      (move("2027-03-01T10", "a", "Done"), "in_the_future", "at"),
-      (event(at, "block", "b"), "unknown_task", "task"),
-      (event("2027-02-01T08", "unblock", "a"), "unknown_task", "task"),
-      (event(at, "reopen", "b", [("column", "Doing")]), "unknown_task", "task"),
-      (event(at, "split", "b", [("new_task", "c"), ("column", "Doing")]), "unknown_task", "task"),
-      (event(at, "reopen", "a", [("column", "Done")]), "reopened_into_done", "column"),
-      (
-        event(at, "split", "a", [("new_task", "a"), ("column", "Doing")]),
-        "split_into_itself",
-        "new_task",
-      ),
+      (move("1970-01-01T00:00:00Z", "a", "Done"), "too_early", "at"),
+      (move("2027-03-01T10:00:00Z", "a", "Done"), "in_the_future", "at"),
+      (block(at, "b"), "unknown_task", "task"),
+      (unblock("2027-02-01T08:00:00Z", "a"), "unknown_task", "task"),
+      (reopen(at, "b", "Doing"), "unknown_task", "task"),
+      (split(at, "b", "c", "Doing"), "unknown_task", "task"),
+      (reopen(at, "a", "Done"), "reopened_into_done", "column"),
+      (split(at, "a", "a", "Doing"), "split_into_itself", "new_task"),
     ] {
       reply = team.post([good, bad])
       expect reply.text_at("error") == code and reply.text_at("field") == "events[1].{field}"
     }
 
-    expect team.post([good, event(at, "move", "a")]).status() == 400
-    expect team.post([good, event(at, "rename", "a")]).status() == 400
-    expect team.post([event(at, "block", "a"), good]).int_at("saved") == 2
+    expect team.post([good, event_of_type("move", at, "a")]).status() == 400
+    expect team.post([good, event_of_type("rename", at, "a")]).status() == 400
+    team.save([block(at, "a"), good])
   })
 }
 
@@ -280,11 +262,11 @@ test "a task has to be on this team's board, and a tie goes by the order of arri
     with scenarios {
   with_server(() => {
     (team, other) = (new_team("ann"), new_team("cy"))
-    (first, block) = (move("2027-02-01T09", "a", "Doing"), event("2027-02-01T09", "block", "a"))
-    expect other.post([first]).status() == 200
-    expect team.post([block]).text_at("error") == "unknown_task"
-    expect team.post([block, first]).text_at("error") == "unknown_task"
-    expect team.post([first, block]).int_at("saved") == 2
+    (first, held) = (move("2027-02-01T09:00:00Z", "a", "Doing"), block("2027-02-01T09:00:00Z", "a"))
+    other.save([first])
+    expect team.post([held]).text_at("error") == "unknown_task"
+    expect team.post([held, first]).text_at("error") == "unknown_task"
+    team.save([first, held])
     expect team.lead.get("{team.path}/digest").int_at("blocked") == 1
   })
 }
@@ -292,8 +274,8 @@ test "a task has to be on this team's board, and a tie goes by the order of arri
 test "a move doesn't put a task with its column's name on the board" with scenarios {
   with_server(() => {
     team = new_team("ann")
-    expect team.post([named_move("1", ago(2h), "A", "Doing")]).status() == 200
-    reply = team.post([named_event("2", ago(1h), "block", "Doing")])
+    team.save([move(ago(2h), "A", "Doing")])
+    reply = team.post([block(ago(1h), "Doing")])
     expect reply.status() == 409 and reply.text_at("error") == "unknown_task"
     expect team.lead.get("{team.path}/digest").status() == 200
   })
@@ -310,19 +292,19 @@ test "an event is taken right up to each limit on its size and time, and not pas
       ("1999-12-31T23:59:59.999999Z", "2027-03-01T09:05:30Z"),
     ][past]
 
-    first = `{"id":"ID","at":"2027-02-01T09:00:00Z","task":"a","type":"move","column":"Doing"}`
-    expect team.post([first]).status() == 200
-    for i, list in [
-      [first.replace("ID", name)],
-      [first.replace("ID", "task").replace(`"a"`, json.quote(name))],
-      [move("2027-02-02T09", "a", name)],
-      [event("2027-02-03T09", "block", "a", [("reason", words)])],
-      [event("2027-02-04T09", "block", "a", [("title", words)])],
-      [event("2027-02-05T09", "plan", "a", [("release", name)])],
-      [first.replace("ID", "early").replace("2027-02-01T09:00:00Z", earliest)],
-      [first.replace("ID", "late").replace("2027-02-01T09:00:00Z", latest)],
+    first = move("2027-02-01T09:00:00Z", "a", "Doing")
+    team.save([first])
+    for i, sent in [
+      first.named(name),
+      first.set("task", name).named("task"),
+      move("2027-02-02T09:00:00Z", "a", name).named("column"),
+      block("2027-02-03T09:00:00Z", "a").set("reason", words),
+      block("2027-02-04T09:00:00Z", "a").set("title", words),
+      plan("2027-02-05T09:00:00Z", "a", name).named("release"),
+      move(earliest, "a", "Doing"),
+      move(latest, "a", "Doing"),
     ] {
-      expect (i, team.post(list).status()) == (i, [200, 400][past])
+      expect (i, team.post([sent]).status()) == (i, [200, 400][past])
     }
 
     expect team.post(List.filled(1000 + past, first)).status() == [200, 400][past]
@@ -333,12 +315,12 @@ test "an event is taken right up to each limit on its size and time, and not pas
 test "the routes stop at the quotas on columns, teams and keys" with scenarios {
   with_server(() => {
     team = new_team("ann")
-    at = "2027-02-01T09"
-    expect team.post(List.filled_by(200, i => move(at, "{i}", "column {i}"))).status() == 200
+    at = "2027-02-01T09:00:00Z"
+    team.save(List.filled_by(200, i => move(at, "{i}", "column {i}")))
     expect team.post([move(at, "a", "column 0"), move(at, "b", "Column 0")]).status() == 409
-    part = event(at, "split", "0", [("new_task", "b"), ("column", "another")])
+    part = split(at, "0", "b", "another")
     expect team.post([part]).status() == 409
-    expect team.post([move(at, "a", "column 0")]).int_at("saved") == 1
+    team.save([move(at, "a", "column 0")])
 
     for _ in 1..20 {
       expect team.lead.post("/teams", `{"name":"Red"}`).status() == 201
@@ -356,8 +338,8 @@ test "whatever fails, an acknowledged event is kept, and no retry saves one twic
   with_server(() => {
     team = new_team("ann")
     batches = List.filled_by(3, i => [
-      move("2027-02-01T09", "{i}", "Doing"),
-      move("2027-02-02T09", "{i}", "Done"),
+      move("2027-02-01T09:00:00Z", "{i}", "Doing"),
+      move("2027-02-02T09:00:00Z", "{i}", "Done"),
     ])
     replies = simulate(() => tasks.map_index(3, i => team.post(batches[i])))
     for i, reply in replies {
@@ -371,7 +353,10 @@ test "when the same event is sent twice at once, it's saved once" with scenarios
   with_server(() => {
     team = new_team("ann")
     counts = simulate(only: [], () => {
-      tasks.map_index(2, _ => team.post([move("2027-02-01T09", "a", "Doing")]).int_at("saved"))
+      tasks.map_index(
+        2,
+        _ => team.post([move("2027-02-01T09:00:00Z", "a", "Doing")]).int_at("saved"),
+      )
     })
 
     expect counts.sum() == 1
@@ -381,7 +366,7 @@ test "when the same event is sent twice at once, it's saved once" with scenarios
 test "a board's key posts its own team's events, and does nothing else" with scenarios {
   with_server(() => {
     (team, other) = (new_team("ann"), new_team("cy"))
-    (board, body) = (team.board(team.lead), batch([move("2027-02-01T09", "a", "Doing")]))
+    (board, body) = (team.board(team.lead), batch([move("2027-02-01T09:00:00Z", "a", "Doing")]))
     expect board.post("{team.path}/events", body).int_at("saved") == 1
     expect board.post("{other.path}/events", body).status() == 404
     expect board.get("{team.path}/columns").status() == 401
@@ -437,13 +422,13 @@ test "late events and a new mapping correct a task's figures, which outlast a cr
   with_server(() => {
     team = new_team("ann")
     path = "{team.path}/tasks/web%2F12"
-    _ = team.post([
-      move("2027-02-01T09", "web/12", "Doing"),
-      move("2027-02-01T19", "web/12", "Done"),
+    team.save([
+      move("2027-02-01T09:00:00Z", "web/12", "Doing"),
+      move("2027-02-01T19:00:00Z", "web/12", "Done"),
     ])
     expect team.lead.get(path).int_at("working_seconds") == 10 * 3600
 
-    _ = team.post([move("2027-02-01T12", "web/12", "Review")])
+    team.save([move("2027-02-01T12:00:00Z", "web/12", "Review")])
     kill()
     start([])
     task = team.lead.get(path)
@@ -466,11 +451,14 @@ fn TestTeam.days_old(self, task: Str) -> Int {
 test "a late event or a new mapping can lower an age, since it corrects the past" with scenarios {
   with_server(() => {
     team = new_team("ann")
-    _ = team.post([move("2027-02-01T09", "a", "Doing"), move("2027-02-21T09", "a", "Review")])
+    team.save([
+      move("2027-02-01T09:00:00Z", "a", "Doing"),
+      move("2027-02-21T09:00:00Z", "a", "Review"),
+    ])
     expect team.days_old("a") == 28
 
     // It turns out to have been done for ten of those days.
-    _ = team.post([move("2027-02-11T09", "a", "Done")])
+    team.save([move("2027-02-11T09:00:00Z", "a", "Done")])
     expect team.days_old("a") == 18
 
     _ = team.lead.put("{team.path}/columns", `{"columns":{"Review":"active","Done":"done"}}`)
@@ -481,10 +469,10 @@ test "a late event or a new mapping can lower an age, since it corrects the past
 test "of two moves at the same moment, the one that arrived last wins" with scenarios {
   with_server(() => {
     team = new_team("ann")
-    at = "2027-02-01T09"
-    _ = team.post([move(at, "a", "Review"), move(at, "a", "Doing").replace(" move ", " again ")])
+    at = "2027-02-01T09:00:00Z"
+    team.save([move(at, "a", "Review"), move(at, "a", "Doing")])
     expect team.lead.get("{team.path}/tasks/a").text_at("column") == "Doing"
-    _ = team.post([move(at, "a", "Backlog").replace(" move ", " 3 ")])
+    team.save([move(at, "a", "Backlog")])
     expect team.lead.get("{team.path}/tasks/a").text_at("column") == "Backlog"
   })
 }
@@ -492,9 +480,9 @@ test "of two moves at the same moment, the one that arrived last wins" with scen
 test "times that differ by a microsecond, or have an offset, keep their order" with scenarios {
   with_server(() => {
     team = new_team("ann")
-    list: List<Text> = [
-      `{"id":"1","at":"2027-02-01T09:00:00.000002999Z","task":"a","type":"move","column":"Done"}`,
-      `{"id":"2","at":"2027-02-01T11:00:00.000001+02:00","task":"a","type":"move","column":"Doing"}`,
+    list = [
+      move("2027-02-01T09:00:00.000002999Z", "a", "Done"),
+      move("2027-02-01T11:00:00.000001+02:00", "a", "Doing"),
     ]
 
     for one in list { expect team.post([one]).int_at("saved") == 1 }
@@ -509,8 +497,8 @@ test "an event from a board whose clock is a little fast counts once its time co
     with scenarios {
   with_server(() => {
     team = new_team("ann")
-    early = `{"id":"1","at":"2027-03-01T09:04:00Z","task":"a","type":"move","column":"Doing"}`
-    expect team.post([early]).status() == 200
+    early = move(ago(-4m), "a", "Doing")
+    team.save([early])
     expect team.lead.get("{team.path}/digest").int_at("in_progress") == 0
     wait(5m)
     expect team.lead.get("{team.path}/digest").int_at("in_progress") == 1
@@ -520,9 +508,9 @@ test "an event from a board whose clock is a little fast counts once its time co
 test "a title that's dated in the future waits for its time too" with scenarios {
   with_server(() => {
     team = new_team("ann")
-    first = event("2027-02-01T09", "move", "a", [("column", "Doing"), ("title", "First")])
-    early = `{"id":"1","at":"2027-03-01T09:04:00Z","task":"a","type":"block","title":"Second"}`
-    expect team.post([first, early]).status() == 200
+    first = move("2027-02-01T09:00:00Z", "a", "Doing").set("title", "First")
+    early = block(ago(-4m), "a").set("title", "Second")
+    team.save([first, early])
     expect team.lead.get("{team.path}/tasks/a").text_at("title") == "First"
     wait(5m)
     expect team.lead.get("{team.path}/tasks/a").text_at("title") == "Second"
@@ -532,12 +520,11 @@ test "a title that's dated in the future waits for its time too" with scenarios 
 test "a task has its latest title, and a split's is for the new task" with scenarios {
   with_server(() => {
     team = new_team("ann")
-    doing = ("column", "Doing")
-    _ = team.post([
-      event("2027-02-01T09", "move", "a", [doing, ("title", "First")]),
-      event("2027-02-02T09", "block", "a", [("title", "Second")]),
-      event("2027-02-03T09", "split", "a", [doing, ("new_task", "b"), ("title", "The rest")]),
-      move("2027-02-04T09", "a", "Done"),
+    team.save([
+      move("2027-02-01T09:00:00Z", "a", "Doing").set("title", "First"),
+      block("2027-02-02T09:00:00Z", "a").set("title", "Second"),
+      split("2027-02-03T09:00:00Z", "a", "b", "Doing").set("title", "The rest"),
+      move("2027-02-04T09:00:00Z", "a", "Done"),
     ])
 
     listed = team.lead.get("{team.path}/tasks")
@@ -549,8 +536,8 @@ test "a task has its latest title, and a split's is for the new task" with scena
 test "tasks are listed in pages, and by stage" with scenarios {
   with_server(() => {
     team = new_team("ann")
-    at = "2027-02-01T09"
-    _ = team.post([move(at, "c", "Doing"), move(at, "a", "Doing"), move(at, "b", "Done")])
+    at = "2027-02-01T09:00:00Z"
+    team.save([move(at, "c", "Doing"), move(at, "a", "Doing"), move(at, "b", "Done")])
     first = team.lead.get("{team.path}/tasks?limit=2")
     expect first.int_at("tasks.size") == 2 and first.text_at("tasks.0.id") == "a"
 
@@ -566,7 +553,7 @@ test "a task whose id can't be in a path is found through the list" with scenari
   with_server(() => {
     team = new_team("ann")
     for (id, escaped) in [("a/../b", "a%2F..%2Fb"), ("a\tb", "a%09b")] {
-      expect team.post([move("2027-02-01T09", id, "Doing")]).status() == 200
+      team.save([move("2027-02-01T09:00:00Z", id, "Doing")])
       expect team.lead.get("{team.path}/tasks/{escaped}").text_at("error") == "odd_path"
       expect team.lead.get("{team.path}/tasks?limit=1&from={escaped}").text_at("tasks.0.id") == id
     }
@@ -576,7 +563,10 @@ test "a task whose id can't be in a path is found through the list" with scenari
 test "history is by the team's own days, and covers up to a year that has passed" with scenarios {
   with_server(() => {
     team = new_team("ann", "Asia/Tokyo")
-    _ = team.post([move("2027-02-01T14", "a", "Doing"), move("2027-02-01T15", "a", "Done")])
+    team.save([
+      move("2027-02-01T14:00:00Z", "a", "Doing"),
+      move("2027-02-01T15:00:00Z", "a", "Done"),
+    ])
     path = "{team.path}/history"
     days = team.lead.get("{path}?from=2027-02-01&to=2027-02-02")
     expect days.int_at("days.0.in_progress") == 1
@@ -597,18 +587,18 @@ test "history is by the team's own days, and covers up to a year that has passed
 // Finishes three tasks in each week of February, each of which takes two days. A finish in January
 // makes the first of those weeks whole.
 fn TestTeam.work_through_february(self) {
-  var list: List<Text> = [
-    move("2027-01-29T09", "someday", "Backlog"),
-    move("2027-01-29T09", "first", "Done"),
+  var list: List<Sent> = [
+    move("2027-01-29T09:00:00Z", "someday", "Backlog"),
+    move("2027-01-29T09:00:00Z", "first", "Done"),
   ]
   for week in 0..4 {
     for i in 0..3 {
-      list.push(move("2027-02-{(1 + 7 * week).zero_pad(2)}T09", "{week}-{i}", "Doing"))
-      list.push(move("2027-02-{(3 + 7 * week).zero_pad(2)}T09", "{week}-{i}", "Done"))
+      list.push(move("2027-02-{(1 + 7 * week).zero_pad(2)}T09:00:00Z", "{week}-{i}", "Doing"))
+      list.push(move("2027-02-{(3 + 7 * week).zero_pad(2)}T09:00:00Z", "{week}-{i}", "Done"))
     }
   }
 
-  expect @post(list).status() == 200
+  @save(list)
 }
 
 test "a forecast has dates for the tasks left, or for any number of them" with scenarios {
@@ -622,7 +612,7 @@ test "a forecast has dates for the tasks left, or for any number of them" with s
     expect team.lead.get("{path}?tasks=7").text_at("finish_by.p50") == "2027-03-18"
     expect team.lead.get("{path}?tasks=0").status() == 400
 
-    _ = team.post([event("2027-03-01T08", "reopen", "0-0", [("column", "Doing")])])
+    team.save([reopen("2027-03-01T08:00:00Z", "0-0", "Doing")])
     uneven = team.lead.get("{path}?tasks=33")
 
     // The exact chance of May 28 is 84.2%, and the fixed seed's trials just reach 85%.
@@ -643,7 +633,7 @@ fn TestTeam.why_declined(self, query: Str = "") -> (Text, Text) {
 test "a forecast that's declined says why" with scenarios {
   with_server(() => {
     team = new_team("ann")
-    _ = team.post([move("2027-02-10T09", "a", "Done")])
+    team.save([move("2027-02-10T09:00:00Z", "a", "Done")])
     expect team.why_declined()
       == (
         "too_few_weeks",
@@ -651,7 +641,7 @@ test "a forecast that's declined says why" with scenarios {
           + "Weeks are counted from the team's first finished task.",
       )
 
-    _ = team.post([move("2027-01-20T09", "b", "Done")])
+    team.save([move("2027-01-20T09:00:00Z", "b", "Done")])
     expect team.why_declined()
       == (
         "too_few_finished",
@@ -660,10 +650,10 @@ test "a forecast that's declined says why" with scenarios {
 
     team.work_through_february()
     expect team.why_declined("?tasks=1000000").0 == "too_far_off"
-    _ = team.post([move("2027-02-26T09", "someday", "Shipped")])
+    team.save([move("2027-02-26T09:00:00Z", "someday", "Shipped")])
     expect team.why_declined()
       == ("unmapped_columns", "A lead has to map these columns first: Shipped.")
-    _ = team.post([move("2027-02-27T09", "someday", "Done")])
+    team.save([move("2027-02-27T09:00:00Z", "someday", "Done")])
     expect team.why_declined() == ("nothing_left", "Every task is done.")
   })
 }
@@ -674,18 +664,22 @@ fn team_with_an_old_card(time_zone: Str = "UTC") -> TestTeam {
   move_clock(-53 * 24h)
   team = new_team("ann", time_zone)
   cards = List.filled_by(120, i => {
-    move(if i == 0 { "2026-01-05T12" } else { "2026-12-16T12" }, "card {i}", "Backlog")
+    move(
+      if i == 0 { "2026-01-05T12:00:00Z" } else { "2026-12-16T12:00:00Z" },
+      "card {i}",
+      "Backlog",
+    )
   })
 
-  expect team.post(cards).int_at("saved") == 120
+  team.save(cards)
   team
 }
 
 // Moves `count` new tasks straight to Done on each of these days of December 2026.
 fn TestTeam.finish_on(self, days: [Int], count: Size = 6) {
   for number in days {
-    at = "2026-12-{number.zero_pad(2)}T12"
-    expect @post(List.filled_by(count, i => move(at, "{number}-{i}", "Done"))).status() == 200
+    at = "2026-12-{number.zero_pad(2)}T12:00:00Z"
+    @save(List.filled_by(count, i => move(at, "{number}-{i}", "Done")))
   }
 }
 
@@ -738,8 +732,7 @@ test "reopening the first tasks that were finished takes no weeks away" with sce
   with_server(() => {
     team = team_with_an_old_card()
     team.finish_on([17, 24, 31, 3, 10])
-    doing = ("column", "Doing")
-    _ = team.post(List.filled_by(6, i => event("2027-01-05T12", "reopen", "3-{i}", [doing])))
+    team.save(List.filled_by(6, i => reopen("2027-01-05T12:00:00Z", "3-{i}", "Doing")))
     outlook = team.outlook()
     expect weeks_of(outlook) == four_steady_weeks
     expect outlook.int_at("remaining") == 126 and has_only_date(outlook, "2027-06-03")
@@ -762,14 +755,14 @@ test "the first finish's week is whole only if that was its first moment in the 
   with_server(() => {
     team = team_with_an_old_card("Europe/Berlin")
     team.finish_on([10, 17, 24, 31])
-    at_midnight = move("2026-12-06T23", "first", "Done")
+    at_midnight = move("2026-12-06T23:00:00Z", "first", "Done")
     if each(true, false) {
-      _ = team.post([at_midnight])
+      team.save([at_midnight])
       outlook = team.outlook()
       expect weeks_of(outlook) == "2026-12-07: 7, 2026-12-14: 6, 2026-12-21: 6, 2026-12-28: 6"
       expect outlook.contains("finish_by")
     } else {
-      expect team.post([at_midnight.replace(":00:00Z", ":00:01Z")]).int_at("saved") == 1
+      team.save([at_midnight.set("at", "2026-12-06T23:00:01Z")])
       expect weeks_of(team.outlook()) == "2026-12-14: 6, 2026-12-21: 6, 2026-12-28: 6"
       expect team.why_declined().0 == "too_few_weeks"
     }
@@ -788,7 +781,10 @@ test "a new mapping can move the first finish either way" with scenarios {
   with_server(() => {
     team = team_with_an_old_card()
     team.finish_on([17, 24, 31])
-    _ = team.post([move("2026-12-10T12", "a", "Review"), move("2026-12-11T12", "a", "Doing")])
+    team.save([
+      move("2026-12-10T12:00:00Z", "a", "Review"),
+      move("2026-12-11T12:00:00Z", "a", "Doing"),
+    ])
     path = "{team.path}/columns"
     _ = team.lead.put(path, usual_columns.replace(`"Review":"waiting"`, `"Review":"done"`))
     expect weeks_of(team.outlook()) == "2026-12-14: 6, 2026-12-21: 6, 2026-12-28: 6"
@@ -802,11 +798,11 @@ test "a member's digest has the tasks that are getting stuck, and the finish dat
     (team, bo) = (new_team("ann"), sign_up("bo"))
     _ = team.seat("bo", "member")
     team.work_through_february()
-    _ = team.post([
-      event("2027-02-20T09", "move", "stuck", [("column", "Doing"), ("title", "Fix login")]),
-      event("2027-02-22T09", "block", "stuck", [("reason", "needs a key")]),
-      move("2027-03-01T08", "stuck", "Backlog"),
-      move("2027-02-28T09", "fresh", "Doing"),
+    team.save([
+      move("2027-02-20T09:00:00Z", "stuck", "Doing").set("title", "Fix login"),
+      block("2027-02-22T09:00:00Z", "stuck").set("reason", "needs a key"),
+      move("2027-03-01T08:00:00Z", "stuck", "Backlog"),
+      move("2027-02-28T09:00:00Z", "fresh", "Doing"),
     ])
 
     path = "{team.path}/digest"
@@ -843,8 +839,8 @@ test "the digest shows a board that has stopped at the quota on columns" with sc
   with_server(() => {
     team = new_team("ann")
     at = ago(20 * 24h)
-    _ = team.post(List.filled_by(200, i => named_move("{i}", at, "a", "column {i}")))
-    expect team.post([named_move("last", ago(1h), "a", "Done")]).status() == 409
+    team.save(List.filled_by(200, i => move(at, "a", "column {i}")))
+    expect team.post([move(ago(1h), "a", "Done")]).status() == 409
     expect team.board_status() == (at, 249_800, 0)
   })
 }
@@ -852,10 +848,10 @@ test "the digest shows a board that has stopped at the quota on columns" with sc
 test "a future event takes room at once, and is the last event once its time comes" with scenarios {
   with_server(() => {
     team = new_team("ann")
-    _ = team.post([named_move("1", ago(2h), "A", "Doing")])
-    expect team.post([named_event("2", ago(1h), "block", "Doing")]).status() == 409
+    team.save([move(ago(2h), "A", "Doing")])
+    expect team.post([block(ago(1h), "Doing")]).status() == 409
     expect team.board_status() == (ago(2h), 249_999, 199)
-    _ = team.post([named_move("3", ago(-4m), "A", "Done")])
+    team.save([move(ago(-4m), "A", "Done")])
     expect team.board_status() == (ago(2h), 249_998, 198)
     wait(5m)
     expect team.board_status() == (ago(-4m), 249_998, 198)
@@ -865,16 +861,14 @@ test "a future event takes room at once, and is the last event once its time com
 test "withdrawing a wrong old finish gives the team its forecast back" with scenarios {
   with_server(() => {
     team = new_team("ann")
-    var list = List.filled_by(120, i => named_move("{i}", ago(40 * 24h), "card {i}", "Backlog"))
+    var list = List.filled_by(120, i => move(ago(40 * 24h), "card {i}", "Backlog"))
     for days in [7, 14, 21, 28, 35] {
-      for i in 0..6 {
-        list.push(named_move("{days}-{i}", ago(days * 24h), "{days}-{i}", "Done"))
-      }
+      for i in 0..6 { list.push(move(ago(days * 24h), "{days}-{i}", "Done")) }
     }
 
-    list.push(named_move("x1", ago(300 * 24h), "X", "Done"))
-    list.push(named_move("x2", ago(300 * 24h), "X", "Backlog"))
-    expect team.post(list).status() == 200
+    list.push(move(ago(300 * 24h), "X", "Done").named("x1"))
+    list.push(move(ago(300 * 24h), "X", "Backlog"))
+    team.save(list)
     expect team.outlook().int_at("past_weeks.size") == 12
     expect team.lead.get("{team.path}/tasks/X").int_at("reopenings") == 1
 
@@ -890,7 +884,7 @@ test "withdrawing a wrong start takes a card out of the digest and the history" 
   with_server(() => {
     team = new_team("ann")
     at = ago(300 * 24h)
-    _ = team.post([named_move("y1", at, "Y", "Doing"), named_move("y2", at, "Y", "Backlog")])
+    team.save([move(at, "Y", "Doing").named("y1"), move(at, "Y", "Backlog")])
     digest = team.lead.get("{team.path}/digest")
     expect digest.text_at("old_tasks.0.id") == "Y"
     expect digest.int_at("old_tasks.0.age_seconds") / 86_400 == 300
@@ -904,17 +898,17 @@ test "withdrawing a wrong start takes a card out of the digest and the history" 
   })
 }
 
-fn events_with_a_typo() -> List<Text> {
+fn events_with_a_typo() -> List<Sent> {
   [
-    named_event("a1", ago(10 * 24h), "move", "A", [("column", "Doing"), ("title", "Fix login")]),
-    named_event("a2", ago(6 * 24h), "block", "A", [("reason", "needs a key")]),
-    named_event("a3", ago(2 * 24h), "move", "A", [("column", "Dnoe"), ("title", "Oops")]),
+    move(ago(10 * 24h), "A", "Doing").set("title", "Fix login").named("a1"),
+    block(ago(6 * 24h), "A").set("reason", "needs a key").named("a2"),
+    move(ago(2 * 24h), "A", "Dnoe").set("title", "Oops").named("a3"),
   ]
 }
 
 fn team_that_withdrew_a_typo() -> TestTeam {
   team = new_team("ann")
-  expect team.post(events_with_a_typo()).int_at("saved") == 3
+  team.save(events_with_a_typo())
   expect team.withdraw(["a3"]).int_at("withdrawn") == 1
   team
 }
@@ -934,7 +928,7 @@ test "a withdrawn event keeps its id, and no resending or restart brings it back
     team = team_that_withdrew_a_typo()
     team.expect_no_typo()
     expect team.post(events_with_a_typo()).body == `{"saved":0,"repeated":3}`
-    reused = team.post([named_move("a3", ago(2 * 24h), "A", "Done")])
+    reused = team.post([move(ago(2 * 24h), "A", "Done").named("a3")])
     expect reused.status() == 409 and reused.text_at("error") == "id_reused"
     team.expect_no_typo()
     kill()
@@ -962,23 +956,23 @@ test "a task's only move is withdrawn along with its block, or not at all" with 
     expect team.withdraw(["a1", "a2", "a3"]).body == `{"withdrawn":2,"repeated":1}`
     expect team.lead.get("{team.path}/tasks/A").status() == 404
     expect team.lead.get("{team.path}/digest").json_at("last_event_at") == "null"
-    block = team.post([named_event("a4", ago(1h), "block", "A")])
-    expect block.status() == 409 and block.text_at("error") == "unknown_task"
+    late = team.post([block(ago(1h), "A")])
+    expect late.status() == 409 and late.text_at("error") == "unknown_task"
   })
 }
 
 test "a split is withdrawn once a move puts its new task on the board in time" with scenarios {
   with_server(() => {
     team = new_team("ann")
-    _ = team.post([
-      named_move("p1", ago(30 * 24h), "P", "Doing"),
-      named_event("p2", ago(10 * 24h), "split", "P", [("new_task", "C"), ("column", "Doing")]),
-      named_event("c1", ago(5 * 24h), "block", "C"),
+    team.save([
+      move(ago(30 * 24h), "P", "Doing"),
+      split(ago(10 * 24h), "P", "C", "Doing").named("p2"),
+      block(ago(5 * 24h), "C").named("c1"),
     ])
 
     expect team.days_old("C") == 30
     expect needs(team.withdraw(["p2"]), "c1")
-    _ = team.post([named_move("c0", ago(8 * 24h), "C", "Doing")])
+    team.save([move(ago(8 * 24h), "C", "Doing")])
     expect team.withdraw(["p2"]).int_at("withdrawn") == 1
     expect team.days_old("C") == 8 and team.days_old("P") == 30
     expect team.lead.get("{team.path}/tasks/C").json_at("blocked") == "true"
@@ -989,7 +983,7 @@ test "a lead or a board withdraws its own team's event, and no other's" with sce
   with_server(() => {
     (team, other, bo) = (new_team("ann"), new_team("cy"), sign_up("bo"))
     _ = team.seat("bo", "member")
-    for poster in [team, other] { _ = poster.post([named_move("1", ago(24h), "a", "Doing")]) }
+    for poster in [team, other] { poster.save([move(ago(24h), "a", "Doing").named("1")]) }
     (path, body, before) = ("{team.path}/withdrawals", withdrawal(["1"]), other.figures())
     refused = bo.post(path, body)
     expect refused.status() == 403 and refused.text_at("error") == "lead_only"
@@ -1008,8 +1002,8 @@ test "a withdrawal takes up to 1,000 of the longest ids, even at the quota on co
   with_server(() => {
     team = new_team("ann")
     ids = List.filled_by(1000, i => "{i}".pad_end(100, '"'))
-    list = List.filled_by(1000, i => named_move(ids[i], ago(1h), "{i}", "column {i % 200}"))
-    expect team.post(list).int_at("saved") == 1000
+    list = List.filled_by(1000, i => move(ago(1h), "{i}", "column {i % 200}").named(ids[i]))
+    team.save(list)
     for bad in [ids + [ids[0]], [""], [ids[0] + "x"]] { expect team.withdraw(bad).status() == 400 }
 
     expect team.withdraw([]).body == `{"withdrawn":0,"repeated":0}`
@@ -1017,8 +1011,8 @@ test "a withdrawal takes up to 1,000 of the longest ids, even at the quota on co
     expect team.lead.get("{team.path}/columns").json_at("unmapped") == "[]"
 
     // The withdrawn columns still count, and can be used again.
-    expect team.post([named_move("new", ago(1h), "a", "another")]).status() == 409
-    expect team.post([named_move("new", ago(1h), "a", "column 7")]).status() == 200
+    expect team.post([move(ago(1h), "a", "another")]).status() == 409
+    team.save([move(ago(1h), "a", "column 7")])
     expect team.lead.get("{team.path}/columns").json_at("unmapped") == `["column 7"]`
   })
 }
@@ -1027,7 +1021,7 @@ test "a needed event's id is in the reply as it was sent, and isn't logged" with
   with_server(() => {
     team = new_team("ann")
     id = "Acme's \"\{id}\"\né"
-    _ = team.post([named_move("1", ago(2h), "a", "Doing"), named_event(id, ago(1h), "block", "a")])
+    team.save([move(ago(2h), "a", "Doing").named("1"), block(ago(1h), "a").named(id)])
     since = checkpoint()
     expect needs(team.withdraw(["1"]), id)
     wait(1m)  // The log lags.
@@ -1039,13 +1033,9 @@ test "of a block and a withdrawal of its task's move, sent at once, just one is 
     with scenarios {
   with_server(() => {
     team = new_team("ann")
-    _ = team.post([named_move("1", ago(2h), "a", "Doing")])
+    team.save([move(ago(2h), "a", "Doing").named("1")])
     replies = simulate(only: [], () => tasks.map_index(2, i => {
-      if i == 0 {
-        team.post([named_event("2", ago(1h), "block", "a")])
-      } else {
-        team.withdraw(["1"])
-      }
+      if i == 0 { team.post([block(ago(1h), "a")]) } else { team.withdraw(["1"]) }
     }))
 
     expect replies.map(reply => reply.status()).sorted() == [200, 409]
@@ -1057,8 +1047,8 @@ test "of two withdrawals at once, each of a move that a block could use, just on
     with scenarios {
   with_server(() => {
     team = new_team("ann")
-    moves = List.filled_by(2, i => named_move("{i}", ago(2h), "a", "Doing"))
-    _ = team.post(moves + [named_event("2", ago(1h), "block", "a")])
+    moves = List.filled_by(2, i => move(ago(2h), "a", "Doing").named("{i}"))
+    team.save(moves + [block(ago(1h), "a")])
     statuses = simulate(only: [], () => tasks.map_index(2, i => team.withdraw(["{i}"]).status()))
     expect statuses.sorted() == [200, 409]
     expect team.lead.get("{team.path}/digest").int_at("blocked") == 1
@@ -1068,7 +1058,7 @@ test "of two withdrawals at once, each of a move that a block could use, just on
 test "whatever fails, a withdrawal is whole, and an acknowledged one is kept" with scenarios {
   with_server(() => {
     team = new_team("ann")
-    _ = team.post(events_with_a_typo())
+    team.save(events_with_a_typo())
     reply = simulate(() => team.withdraw(["a2", "a3"]))
     withdrawn = team.withdraw(["a2", "a3"]).int_at("withdrawn")
     expect withdrawn == 0 or (withdrawn == 2 and reply.end is not :status(200))
@@ -1076,14 +1066,6 @@ test "whatever fails, a withdrawal is whole, and an acknowledged one is kept" wi
 }
 
 fn days_ago(count: Int) -> Text { ago(count * 24h) }
-
-fn named_plan(id: Str, at: Str, task: Str, release: Str) -> Text {
-  named_event(id, at, "plan", task, [("release", release)])
-}
-
-fn named_split(id: Str, at: Str, task: Str, new_task: Str) -> Text {
-  named_event(id, at, "split", task, [("new_task", new_task), ("column", "Backlog")])
-}
 
 // Returns the task's release as JSON.
 fn TestTeam.release_of(self, task: Str) -> Text {
@@ -1098,15 +1080,14 @@ fn TestTeam.tasks_in(self, release: Str) -> List<Text> {
 // P was in 2.0 when C was split from it, and G was split from C.
 fn team_with_split_work() -> TestTeam {
   team = new_team("ann")
-  posted = team.post([
-    named_move("p1", days_ago(30), "P", "Doing"),
-    named_plan("p2", days_ago(20), "P", "2.0"),
-    named_split("c1", days_ago(10), "P", "C"),
-    named_split("g1", days_ago(8), "C", "G"),
-    named_plan("p3", days_ago(5), "P", "2.1"),
+  team.save([
+    move(days_ago(30), "P", "Doing"),
+    plan(days_ago(20), "P", "2.0").named("p2"),
+    split(days_ago(10), "P", "C", "Backlog"),
+    split(days_ago(8), "C", "G", "Backlog"),
+    plan(days_ago(5), "P", "2.1"),
   ])
 
-  expect posted.int_at("saved") == 5
   team
 }
 
@@ -1120,7 +1101,7 @@ test "work that's split off has the release that its parent had, however late th
     expect team.withdraw(["p2"]).int_at("withdrawn") == 1
     expect ["C", "G", "P"].map(task => team.release_of(task)) == ["null", "null", `"2.1"`]
 
-    expect team.post([named_plan("p4", days_ago(15), "P", "2.0")]).int_at("saved") == 1
+    team.save([plan(days_ago(15), "P", "2.0")])
     expect team.tasks_in("2.0") == ["C", "G"] and team.tasks_in("2.1") == ["P"]
   })
 }
@@ -1142,34 +1123,31 @@ test "a task keeps its own release through a split, and a plan needs its task on
     with scenarios {
   with_server(() => {
     team = new_team("ann")
-    _ = team.post([
-      named_move("p1", days_ago(12), "P", "Backlog"),
-      named_move("q1", days_ago(12), "Q", "Backlog"),
-      named_plan("p2", days_ago(11), "P", "2.0"),
-      named_plan("q2", days_ago(11), "Q", "3.0"),
-      named_split("p3", days_ago(10), "P", "Q"),
+    team.save([
+      move(days_ago(12), "P", "Backlog"),
+      move(days_ago(12), "Q", "Backlog").named("q1"),
+      plan(days_ago(11), "P", "2.0"),
+      plan(days_ago(11), "Q", "3.0").named("q2"),
+      split(days_ago(10), "P", "Q", "Backlog"),
     ])
 
     expect team.release_of("Q") == `"3.0"`
     expect needs(team.withdraw(["q1"]), "q2")
-    expect team.post([named_event("q3", days_ago(1), "unplan", "Q")]).status() == 200
+    team.save([unplan(days_ago(1), "Q")])
     expect team.release_of("Q") == "null"
-    expect team.post([named_plan("q4", ago(-4m), "Q", "4.0")]).status() == 200
+    team.save([plan(ago(-4m), "Q", "4.0")])
     expect team.release_of("Q") == "null"
     wait(5m)
     expect team.release_of("Q") == `"4.0"`
 
-    for stray in [
-      named_plan("r1", ago(1h), "R", "2.0"),
-      named_event("r1", ago(1h), "unplan", "R"),
-    ] {
+    for stray in [plan(ago(1h), "R", "2.0"), unplan(ago(1h), "R")] {
       reply = team.post([stray])
       expect reply.status() == 409 and reply.text_at("error") == "unknown_task"
     }
 
-    expect team.post([named_plan("q5", ago(1h), "Q", "")]).status() == 400
-    expect team.post([named_event("q5", ago(1h), "plan", "Q")]).status() == 400
-    expect team.post([named_plan("q2", days_ago(11), "Q", "3.1")]).text_at("error") == "id_reused"
+    expect team.post([plan(ago(1h), "Q", "")]).status() == 400
+    expect team.post([event_of_type("plan", ago(1h), "Q")]).status() == 400
+    expect team.post([plan(days_ago(11), "Q", "3.1").named("q2")]).text_at("error") == "id_reused"
   })
 }
 
@@ -1179,8 +1157,8 @@ test "a release's name is compared exactly, and its tasks are listed in pages an
     team = new_team("ann")
     names = ["v2", "V2", "v2 ", " ", "next/ö", "a+b&c\n", "v2", "v2"]
     for i, name in names {
-      placed = named_move("m{i}", ago(2h), "{i}", if i == 6 { "Done" } else { "Doing" })
-      expect team.post([placed, named_plan("p{i}", ago(1h), "{i}", name)]).status() == 200
+      placed = move(ago(2h), "{i}", if i == 6 { "Done" } else { "Doing" })
+      team.save([placed, plan(ago(1h), "{i}", name)])
     }
 
     for i in 1..6 { expect team.tasks_in(names[i]) == ["{i}"] }
@@ -1254,9 +1232,9 @@ test "only a lead lists the releases" with scenarios {
 }
 
 // Moves a new card to a column, and plans it into the release at the same moment, if there is one.
-fn new_card(task: Str, at: Str, column: Str, release: Str?) -> List<Text> {
-  var list: List<Text> = [named_move("move {task}", at, task, column)]
-  if release is some(name) { list.push(named_plan("plan {task}", at, task, name)) }
+fn new_card(task: Str, at: Str, column: Str, release: Str?) -> List<Sent> {
+  var list: List<Sent> = [move(at, task, column)]
+  if release is some(name) { list.push(plan(at, task, name)) }
   list
 }
 
@@ -1264,7 +1242,7 @@ fn new_card(task: Str, at: Str, column: Str, release: Str?) -> List<Text> {
 // The release, if there is one, has the first 20 of the backlog, and three of each six.
 fn steady_team(release: Str?, finish_days: [Int] = [7, 14, 21, 28, 35]) -> TestTeam {
   team = new_team("ann")
-  var list = List<Text>()
+  var list = List<Sent>()
   for i in 0..120 {
     list.append(new_card("card {i}", days_ago(40), "Backlog", if i < 20 { release } else { none }))
   }
@@ -1277,7 +1255,7 @@ fn steady_team(release: Str?, finish_days: [Int] = [7, 14, 21, 28, 35]) -> TestT
     }
   }
 
-  expect team.post(list).int_at("saved") == list.size
+  team.save(list)
   team
 }
 
@@ -1343,7 +1321,7 @@ test "a new release has dates once it has a share of the team's pace" with scena
   with_server(() => {
     team = steady_team("2.0")
     _ = team.list_releases(`"2.0":{}`)
-    _ = team.post(List.filled_by(10, i => named_plan("{i}", days_ago(1), "card {20 + i}", "2.1")))
+    team.save(List.filled_by(10, i => plan(days_ago(1), "card {20 + i}", "2.1")))
     expect team.releases().json_at("unlisted_releases") == `["2.1"]`
 
     _ = team.list_releases(`"2.1":{},"2.0":{}`)
@@ -1367,7 +1345,7 @@ test "a new release has dates once it has a share of the team's pace" with scena
 test "a release's chance agrees with its dates, and is the same on each read" with scenarios {
   with_server(() => {
     team = steady_team(none, [7, 21, 28, 35])
-    _ = team.post(List.filled_by(6, i => named_plan("{i}", days_ago(1), "card {i}", "2.0")))
+    team.save(List.filled_by(6, i => plan(days_ago(1), "card {i}", "2.0")))
     expect team.chance_in(-1, 100) == 0 and team.chance_in(6, 100) == 0
     expect 73 <= team.chance_in(7, 100) <= 76 and 92 <= team.chance_in(14, 100) <= 94
 
@@ -1389,7 +1367,7 @@ test "a release's weeks and due date are those of the team's zone" with scenario
       for i in 0..7 { list.append(new_card("{week}-{i}", monday, "Done", "2.0")) }
     }
 
-    expect team.post(list).status() == 200
+    team.save(list)
     expect team.chance_in(-1) == 0 and team.chance_in(0) == 100
     expect summary(team.releases(), 0)
       == "2.0: 28 done, 1 left, weeks [7, 7, 7, 7], in [0, 0, 0] days"
@@ -1401,21 +1379,20 @@ test "a release's weeks go by the finishes that stand, and any unmapped column s
   with_server(() => {
     team = steady_team("2.0")
     _ = team.list_releases(`"2.0":{"due":"2027-12-31"}`)
-    backlog = ("column", "Backlog")
-    _ = team.post([
-      named_move("x1", days_ago(300), "X", "Done"),
-      named_event("x2", days_ago(1), "reopen", "X", [backlog]),
-      named_plan("x3", days_ago(1), "X", "2.0"),
+    team.save([
+      move(days_ago(300), "X", "Done"),
+      reopen(days_ago(1), "X", "Backlog"),
+      plan(days_ago(1), "X", "2.0"),
     ])
 
     expect team.outlook().int_at("past_weeks.size") == 12
     expect summary(team.releases(), 0)
       == "2.0: 15 done, 21 left, weeks [3, 3, 3, 3], in [49, 49, 49] days"
 
-    _ = team.post([named_event("again", ago(2h), "reopen", "7-0", [backlog])])
+    team.save([reopen(ago(2h), "7-0", "Backlog")])
     expect summary(team.releases(), 0).starts_with("2.0: 14 done, 22 left, weeks [3, 3, 3, 2], in ")
 
-    _ = team.post([named_move("typo", ago(1h), "card 99", "Dnoe")])
+    team.save([move(ago(1h), "card 99", "Dnoe")])
     reply = team.releases()
     expect summary(reply, 0) == "2.0: 14 done, 22 left, weeks [3, 3, 3, 2], unmapped_columns"
     expect reply.json_at("releases.0.chance") == "null"
@@ -1441,10 +1418,10 @@ test "a release with nothing unfinished says so, and keeps its tasks once it's u
   with_server(() => {
     (team, other, bo) = (new_team("ann"), new_team("cy"), sign_up("bo"))
     _ = team.seat("bo", "member")
-    _ = team.post([
-      named_move("a1", days_ago(2), "A", "Done"),
-      named_plan("a2", days_ago(1), "A", "1.0"),
-      named_move("b1", days_ago(1), "B", each("Backlog", "Dnoe")),
+    team.save([
+      move(days_ago(2), "A", "Done"),
+      plan(days_ago(1), "A", "1.0"),
+      move(days_ago(1), "B", each("Backlog", "Dnoe")),
     ])
 
     expect team.releases().body == `{"releases":[],"unlisted_releases":[]}`
@@ -1468,11 +1445,11 @@ test "the unlisted releases are the first hundred that have unfinished tasks" wi
   with_server(() => {
     team = new_team("ann")
     names = List.filled_by(103, i => i.zero_pad(3))
-    _ = team.post(names.reversed().flat_map(name => {
+    team.save(names.reversed().flat_map(name => {
       new_card(name, ago(1h), if name == "001" { "Done" } else { "Doing" }, name)
     }))
 
-    _ = team.post(new_card("another", ago(1h), "Backlog", "002"))
+    team.save(new_card("another", ago(1h), "Backlog", "002"))
     _ = team.list_releases(`"000":{}`)
     expect team.releases().json_at("unlisted_releases") == json.encode(names[2..102])
   })
@@ -1491,7 +1468,7 @@ test "only a lead maps a column to canceled, which has one spelling" with scenar
   with_server(() => {
     (team, bo) = (new_team("ann"), sign_up("bo"))
     _ = team.seat("bo", "member")
-    _ = team.post([named_move("1", ago(1h), "A", "Dropped")])
+    team.save([move(ago(1h), "A", "Dropped")])
     (path, rows) = ("{team.path}/columns", stored_rows())
     expect team.lead.put(path, with_dropped("cancelled")).status() == 400
     refused = bo.put(path, with_dropped("canceled"))
@@ -1509,11 +1486,11 @@ test "a canceled task isn't blocked, in progress or old, and its times stand sti
   with_server(() => {
     team = new_team("ann")
     team.map_dropped()
-    _ = team.post([
-      named_move("a1", days_ago(30), "A", "Doing"),
-      named_event("a2", days_ago(26), "block", "A"),
-      named_move("a3", days_ago(20), "A", "Dropped"),
-      named_event("a4", days_ago(10), "block", "A"),
+    team.save([
+      move(days_ago(30), "A", "Doing"),
+      block(days_ago(26), "A"),
+      move(days_ago(20), "A", "Dropped"),
+      block(days_ago(10), "A"),
     ])
 
     task = team.lead.get("{team.path}/tasks/A")
@@ -1540,7 +1517,7 @@ test "a reopening or a split can cancel a task and bring it back, and only leavi
   with_server(() => {
     team = new_team("ann")
     team.map_dropped()
-    _ = team.post(["A", "P"].map(task => named_move(task, days_ago(9), task, "Done")))
+    team.save(["A", "P"].map(task => move(days_ago(9), task, "Done")))
     is_split = each(false, true)
     for i, (column, stage) in [
       ("Dropped", "canceled"),
@@ -1548,12 +1525,12 @@ test "a reopening or a split can cancel a task and bring it back, and only leavi
       ("Dropped", "canceled"),
     ] {
       sent = if is_split {
-        named_event("{i}", days_ago(8 - i), "split", "P", [("new_task", "A"), ("column", column)])
+        split(days_ago(8 - i), "P", "A", column)
       } else {
-        named_event("{i}", days_ago(8 - i), "reopen", "A", [("column", column)])
+        reopen(days_ago(8 - i), "A", column)
       }
 
-      expect team.post([sent]).status() == 200
+      team.save([sent])
       task = team.lead.get("{team.path}/tasks/A")
       expect task.text_at("stage") == stage and task.int_at("reopenings") == 1
     }
@@ -1562,12 +1539,10 @@ test "a reopening or a split can cancel a task and bring it back, and only leavi
 
 // Moves a steady team's backlog cards from `first` up to `end` to Dropped, a week ago.
 fn TestTeam.drop_cards(self, first: Int, end: Int) {
-  var list = List<Text>()
-  for i in first..end {
-    list.push(named_move("drop {i}", days_ago(7), "card {i}", "Dropped"))
-  }
+  var list = List<Sent>()
+  for i in first..end { list.push(move(days_ago(7), "card {i}", "Dropped")) }
 
-  expect @post(list).int_at("saved") == end - first
+  @save(list)
 }
 
 fn TestTeam.expect_sixty_canceled(self) {
@@ -1614,7 +1589,7 @@ test "canceling a done card takes it out of the pace, and adds no work" with sce
   with_server(() => {
     team = steady_team(none)
     team.map_dropped()
-    _ = team.post([named_move("drop", days_ago(1), "7-0", "Dropped")])
+    team.save([move(days_ago(1), "7-0", "Dropped")])
     task = team.lead.get("{team.path}/tasks/7-0")
     expect task.json_at("finished_at") == "null" and task.int_at("reopenings") == 1
     outlook = team.outlook()
@@ -1626,15 +1601,12 @@ test "a cancellation counts once its time comes, and until it's withdrawn" with 
   with_server(() => {
     team = new_team("ann")
     team.map_dropped()
-    _ = team.post([
-      named_move("b1", days_ago(10), "B", "Backlog"),
-      named_move("b2", days_ago(4), "B", "Dropped"),
-    ])
+    team.save([move(days_ago(10), "B", "Backlog"), move(days_ago(4), "B", "Dropped").named("b2")])
 
     expect team.standing_of("B") == ("canceled", 6, 0)
     expect team.withdraw(["b2"]).int_at("withdrawn") == 1
     expect team.standing_of("B") == ("waiting", 10, 1)
-    expect team.post([named_move("b3", ago(-4m), "B", "Dropped")]).int_at("saved") == 1
+    team.save([move(ago(-4m), "B", "Dropped")])
     expect team.standing_of("B") == ("waiting", 10, 1)
     wait(5m)
     expect team.standing_of("B") == ("canceled", 10, 0)
@@ -1685,10 +1657,10 @@ fn TestTeam.map_archive(self) {
 // Returns the names "{prefix}0", "{prefix}1" and so on.
 fn numbered(prefix: Str, count: Size) -> List<Text> { List.filled_by(count, i => "{prefix}{i}") }
 
-// Moves the cards to a column, this many days ago. An event's id is like "card 0 to Done 7".
+// Moves the cards to a column, this many days ago.
 fn TestTeam.move_all(self, cards: [Text], column: Str, days: Int) {
-  list = cards.map(card => named_move("{card} to {column} {days}", days_ago(days), card, column))
-  expect @post(list).int_at("saved") == cards.size
+  list = cards.map(card => move(days_ago(days), card, column))
+  @save(list)
 }
 
 fn TestTeam.expect_done_without_a_finish(self, cards: [Text], reopenings: Int) {
@@ -1719,7 +1691,7 @@ test "dropped cards that are archived add nothing to the pace, unless the drop i
     expect ["done", "canceled", "finished"].map(kind => history.int_at("days.{29 - 7}.{kind}"))
       == [90, 0, 6]
 
-    expect team.withdraw(["card 0 to Dropped 14"]).int_at("withdrawn") == 1
+    expect team.withdraw([move(days_ago(14), "card 0", "Dropped").id()]).int_at("withdrawn") == 1
     expect team.lead.get("{team.path}/tasks/card%200").text_at("finished_at") == days_ago(7)
     expect weeks_of(team.outlook()) == february_weeks(7)
   })
@@ -1746,7 +1718,7 @@ test "an archived drop starts no weeks and sets no limit, until it's reopened an
     team = new_team("ann")
     team.map_archive()
     _ = team.list_releases(`"2.0":{}`)
-    _ = team.post(new_card("A", days_ago(100), "Doing", "2.0"))
+    team.save(new_card("A", days_ago(100), "Doing", "2.0"))
     for (column, days) in [("Dropped", 99), ("Archive", 90), ("Done", 80)] {
       team.move_all(["A"], column, days)
     }
@@ -1767,11 +1739,9 @@ test "an archived drop starts no weeks and sets no limit, until it's reopened an
 
 // Splits the parts from a task into a column, this many days ago.
 fn TestTeam.split_all(self, task: Str, parts: [Text], column: Str, days: Int) {
-  list = parts.map(part => {
-    named_event(part, days_ago(days), "split", task, [("new_task", part), ("column", column)])
-  })
+  list = parts.map(part => { split(days_ago(days), task, part, column) })
 
-  expect @post(list).int_at("saved") == parts.size
+  @save(list)
 }
 
 fn old_ids_of(digest: Reply) -> List<Text> {
@@ -1827,8 +1797,8 @@ test "the digest names a renamed column that's empty, and the forecast goes on" 
     outlook = team.outlook()
     expect outlook.int_at("remaining") == 121 and has_only_date(outlook, in_days(142))
 
-    strays = [named_move("typo", ago(1h), "A", "Dnoe"), named_move("early", ago(-4m), "A", "Later")]
-    expect team.post(strays).int_at("saved") == 2
+    strays = [move(ago(1h), "A", "Dnoe").named("typo"), move(ago(-4m), "A", "Later")]
+    team.save(strays)
     expect team.withdraw(["typo"]).int_at("withdrawn") == 1
     expect team.unmapped_in_digest() == `["Doing"]`
 
@@ -1946,37 +1916,12 @@ test "each read of the figures takes its own parameters, and no other, whatever 
   })
 }
 
-data SentEvent is Json { id: Text, at: Moment, task: Text, title: Text, change: Flat<Change> }
-
-// The model lets a reopening go to a done column, which a board has to send as a move.
-fn as_sent(made: Event) -> Event {
-  change: Change = match made.change {
-    :reopen(to) if to.column == "Done" or to.column == "Archive" => :move(to)
-    else => made.change
-  }
-
-  Event { ..made, change }
-}
-
-fn as_json(number: Int, made: Event) -> Text {
-  sent = as_sent(made)
-  json.encode(SentEvent {
-    id: "{number}",
-    at: sent.at,
-    task: sent.task,
-    title: "title {number}",
-    change: Flat { value: sent.change },
-  })
-}
-
 // Posts each moment's events as a batch, with the batches in a random order. As a board would, it
 // sends one again later if its task isn't known yet. Then it repeats them all.
 fn TestTeam.post_out_of_order(self, history: [Event], seed: u64) {
-  numbers = List.filled_by(history.size, i => i)
-  var rng = random.new(seed), unsent = List<List<Text>>()
-  for group in numbers.chunks_by(i => history[i].at) {
-    unsent.push(group.map(i => as_json(i, history[i])))
-  }
+  (sent, numbers) = (as_sent(history), List.filled_by(history.size, i => i))
+  var rng = random.new(seed), unsent = List<List<Sent>>()
+  for group in numbers.chunks_by(i => history[i].at) { unsent.push(group.map(i => sent[i])) }
 
   while not unsent.is_empty() {
     rng.shuffle(edit unsent)
@@ -1990,7 +1935,7 @@ fn TestTeam.post_out_of_order(self, history: [Event], seed: u64) {
     expect unsent.size < waiting
   }
 
-  expect @post(numbers.map(i => as_json(i, history[i]))).int_at("repeated") == history.size
+  expect @post(sent).int_at("repeated") == history.size
 }
 
 fn TestTeam.expect_tasks_of(self, model: Model) {
@@ -2093,24 +2038,24 @@ fn TestTeam.figures(self) -> List<Text> {
 test "no figure shows anything of an event until its time comes" (past: Steps, future: Steps)
     with scenarios {
   set_time_limit(120s)
-  var model = Model {}, history = List<Text>(), early = List<Text>()
-  for i, step in past {
-    if model.take_step(step) is some(made) { history.push(as_json(i, made)) }
+  var model = Model {}, history = List<Event>(), early = List<Event>()
+  for step in past {
+    if model.take_step(step) is some(made) { history.push(made) }
   }
 
   in_four_minutes = sample.day(56) + 9h + 4m
-  for i, step in future {
+  for step in future {
     made = model.take_step(step) else continue
-    early.push(as_json(past.size + i, Event { ..made, at: in_four_minutes }))
+    early.push(Event { ..made, at: in_four_minutes })
   }
 
   with_server(() => {
     team = new_team("ann")
     team.map_dropped()
-    expect team.post(history).status() == 200
+    team.save(as_sent(history))
     expect team.list_releases(`"v1":{}`).status() == 200
     before = team.figures()
-    expect team.post(early).int_at("saved") == early.size
+    team.save(as_sent(history + early)[history.size..])
     expect team.figures() == before
   })
 }
@@ -2127,14 +2072,14 @@ test "an unmapped column that the digest doesn't name changes no figure, whateve
   stage: Stage,
 ) with scenarios {
   set_time_limit(120s)
-  var model = Model {}, history = List<Text>()
-  for i, step in steps {
-    if model.take_step(step) is some(made) { history.push(as_json(i, made)) }
+  var model = Model {}, history = List<Event>()
+  for step in steps {
+    if model.take_step(step) is some(made) { history.push(made) }
   }
 
   with_server(() => {
     team = new_team("ann")
-    expect team.post(history).status() == 200
+    team.save(as_sent(history))
     var stages =
       Map.of(mapped.first_items(3), ((place, its_stage)) => (copy place.column, its_stage))
     team.map_columns(stages)
@@ -2194,15 +2139,15 @@ test "after any withdrawals, the figures are those of a team that never posted t
   set_time_limit(120s)
   var model = Model {}, history = List<Event>()
   for step in past {
-    if model.take_step(step) is some(made) { history.push(as_sent(made)) }
+    if model.take_step(step) is some(made) { history.push(made) }
   }
 
   for step in future.first_items(3) {
     made = model.take_step(step) else continue
-    history.push(Event { ..as_sent(made), at: sample.day(56) + 9h + 4m })
+    history.push(Event { ..made, at: sample.day(56) + 9h + 4m })
   }
 
-  sent = List.filled_by(history.size, i => as_json(i, history[i]))
+  sent = as_sent(history)
   with_server(() => {
     (team, twin) = (new_team("ann"), new_team("cy"))
     for each_team in [team, twin] {
@@ -2210,10 +2155,10 @@ test "after any withdrawals, the figures are those of a team that never posted t
       expect each_team.list_releases(`"v1":{}`).status() == 200
     }
 
-    expect team.post(sent).status() == 200
+    team.save(sent)
     var kept = List.filled_by(history.size, i => i)
     for picks in withdrawals { team.try_withdrawal(history, edit kept, picks) }
-    expect twin.post(kept.map(i => sent[i])).status() == 200
+    twin.save(kept.map(i => sent[i]))
 
     expect team.post(sent).int_at("repeated") == sent.size
     kill()
@@ -2235,21 +2180,19 @@ fn set_up_customer(name: Str) -> Customer {
   _ = team.seat("{name}-member", "member")
   spare_seat = team.seat("{name}-spare", "lead")
   task = "{name}-task"
-  doing = ("column", "Doing")
-  history = team.post([
-    event("2027-01-04T09", "move", task, [doing, ("title", "{name}'s title")]),
-    event("2027-01-05T09", "block", task, [("reason", "{name}'s reason")]),
-    event("2027-01-06T09", "unblock", task),
-    event("2027-01-06T10", "unplan", task),
-    event("2027-01-06T11", "plan", task, [("release", "{name}'s release")]),
-    event("2027-01-07T09", "split", task, [doing, ("new_task", "{name}-part")]),
-    move("2027-01-08T09", task, "Done"),
-    event("2027-01-09T09", "reopen", task, [doing]),
-    move("2027-02-20T09", task, "{name}'s column"),
+  team.save([
+    move("2027-01-04T09:00:00Z", task, "Doing").set("title", "{name}'s title"),
+    block("2027-01-05T09:00:00Z", task).set("reason", "{name}'s reason"),
+    unblock("2027-01-06T09:00:00Z", task).named("{name}-unblock"),
+    unplan("2027-01-06T10:00:00Z", task),
+    plan("2027-01-06T11:00:00Z", task, "{name}'s release"),
+    split("2027-01-07T09:00:00Z", task, "{name}-part", "Doing"),
+    move("2027-01-08T09:00:00Z", task, "Done"),
+    reopen("2027-01-09T09:00:00Z", task, "Doing"),
+    move("2027-02-20T09:00:00Z", task, "{name}'s column"),
   ])
 
-  expect history.status() == 200
-  expect team.withdraw(["2027-01-06T09 unblock {task}"]).status() == 200
+  expect team.withdraw(["{name}-unblock"]).status() == 200
   Customer {
     people: [team.lead, member, team.board(team.lead)],
     refused: [(member, "POST PUT /teams/:team/*"), (member, "/teams/:team/keys/*")],
@@ -2279,7 +2222,7 @@ test "an outsider can't tell what a team has posted, mapped or handed out" with 
   two_worlds.run(with_server, worlds => {
     (team, other, _) = (new_team("ann"), new_team("cy"), sign_up("bo"))
     outsiders = [other.lead, other.board(other.lead), anonymous()]
-    posted = event("2027-02-01T09", "move", "merger", [("column", "Legal"), ("title", "Buy Acme")])
+    posted = move("2027-02-01T09:00:00Z", "merger", "Legal").set("title", "Buy Acme")
     bo_seat = other.seat("bo", "member").replace(other.path, team.path)
     _ = worlds.secretly(owner: team.lead, outsiders, () => {
       expect team.lead.put("{team.path}/columns", `{"columns":{"Legal":"done"}}`).status() == 200
@@ -2294,15 +2237,15 @@ test "an outsider can't tell what a team has posted, mapped or handed out" with 
     // An outsider guesses at the task, the column and the event's id, in either team.
     for path in [team.path, other.path] {
       for guess in [
-        event("2027-02-02T09", "block", "merger"),
-        event("2027-02-02T09", "reopen", "merger", [("column", "Legal")]),
-        posted.replace("Acme", "Ajax"),
+        block("2027-02-02T09:00:00Z", "merger"),
+        reopen("2027-02-02T09:00:00Z", "merger", "Legal"),
+        posted.set("title", "Buy Ajax"),
       ] {
         for outsider in outsiders { _ = outsider.post("{path}/events", batch([guess])) }
       }
 
       for outsider in outsiders {
-        _ = outsider.post("{path}/withdrawals", withdrawal(["2027-02-01T09 move merger"]))
+        _ = outsider.post("{path}/withdrawals", withdrawal([posted.id()]))
       }
     }
   })
