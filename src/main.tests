@@ -28,15 +28,39 @@ fn sign_up(name: Str) -> TestClient {
 // A team, as its lead sees it.
 data TestTeam { lead: TestClient, path: Text }
 
-const usual_columns =
-  `{"columns":{"Backlog":"waiting","Doing":"active","Review":"waiting","Done":"done"}}`
+// The stages are text, so that the tests pin their spelling.
+type Columns = Map<Text, Text>
+
+const usual_columns: Columns = Map.of_pairs([
+  ("Backlog", "waiting"),
+  ("Doing", "active"),
+  ("Review", "waiting"),
+  ("Done", "done"),
+])
+
+// The usual columns, with these added or changed.
+fn usual_columns_and(others: [(Str, Str)]) -> Columns {
+  var columns = copy usual_columns
+  for (column, stage) in others { columns[column] = stage }
+  columns
+}
+
+const with_dropped = usual_columns_and([("Dropped", "canceled")])
+const with_archive = usual_columns_and([("Dropped", "canceled"), ("Archive", "done")])
+
+// Returns the body of `PUT /columns`.
+fn mapping(columns: Columns) -> Text { json.object().put("columns", columns).finish() }
+
+fn TestTeam.map_columns(self, columns: Columns) {
+  expect @lead.put("{@path}/columns", mapping(columns)).status() == 200
+}
 
 fn new_team(lead_name: Str, time_zone: Str = "UTC") -> TestTeam {
   lead = sign_up(lead_name)
   body = json.object().put("name", "{lead_name}'s team").put("time_zone", time_zone).finish()
-  path = "/teams/{lead.post("/teams", body).text_at("id")}"
-  expect lead.put("{path}/columns", usual_columns).status() == 200
-  TestTeam { lead, path }
+  team = TestTeam { lead, path: "/teams/{lead.post("/teams", body).text_at("id")}" }
+  team.map_columns(usual_columns)
+  team
 }
 
 // Returns the member's path.
@@ -211,13 +235,13 @@ test "a lead replaces the mapping of columns, and a member reads it" with scenar
   with_server(() => {
     (team, bo) = (new_team("ann"), sign_up("bo"))
     _ = team.seat("bo", "member")
-    (path, mapping) = ("{team.path}/columns", `{"columns":{"QA":"active"}}`)
-    expect bo.put(path, mapping).status() == 403
+    (path, body) = ("{team.path}/columns", `{"columns":{"QA":"active"}}`)
+    expect bo.put(path, body).status() == 403
     expect team.lead.put(path, `{"columns":{"QA":"testing"}}`).status() == 400
     expect team.lead.put(path, `{"columns":{"":"active"}}`).status() == 400
     expect bo.get(path).text_at("columns.Doing") == "active"
 
-    expect team.lead.put(path, mapping).status() == 200
+    expect team.lead.put(path, body).status() == 200
     expect bo.get(path).json_at("columns") == `{"QA":"active"}`
   })
 }
@@ -435,10 +459,7 @@ test "late events and a new mapping correct a task's figures, which outlast a cr
     expect task.text_at("column") == "Done" and task.int_at("age_seconds") == 10 * 3600
     expect task.int_at("working_seconds") == 3 * 3600 and task.int_at("waiting_seconds") == 7 * 3600
 
-    _ = team.lead.put(
-      "{team.path}/columns",
-      usual_columns.replace(`"Review":"waiting"`, `"Review":"active"`),
-    )
+    team.map_columns(usual_columns_and([("Review", "active")]))
     expect team.lead.get(path).int_at("working_seconds") == 10 * 3600
     expect team.lead.get("{team.path}/tasks/other").status() == 404
   })
@@ -461,7 +482,7 @@ test "a late event or a new mapping can lower an age, since it corrects the past
     team.save([move("2027-02-11T09:00:00Z", "a", "Done")])
     expect team.days_old("a") == 18
 
-    _ = team.lead.put("{team.path}/columns", `{"columns":{"Review":"active","Done":"done"}}`)
+    team.map_columns(Map.of_pairs([("Review", "active"), ("Done", "done")]))
     expect team.days_old("a") == 8
   })
 }
@@ -785,10 +806,9 @@ test "a new mapping can move the first finish either way" with scenarios {
       move("2026-12-10T12:00:00Z", "a", "Review"),
       move("2026-12-11T12:00:00Z", "a", "Doing"),
     ])
-    path = "{team.path}/columns"
-    _ = team.lead.put(path, usual_columns.replace(`"Review":"waiting"`, `"Review":"done"`))
+    team.map_columns(usual_columns_and([("Review", "done")]))
     expect weeks_of(team.outlook()) == "2026-12-14: 6, 2026-12-21: 6, 2026-12-28: 6"
-    _ = team.lead.put(path, usual_columns)
+    team.map_columns(usual_columns)
     expect weeks_of(team.outlook()) == "2026-12-21: 6, 2026-12-28: 6"
   })
 }
@@ -1337,7 +1357,7 @@ test "a new release has dates once it has a share of the team's pace" with scena
     expect reply.int_at("releases.1.share") == 70
 
     expect team.list_releases(`"2.0":{"share":30},"2.1":{"share":71}`).status() == 400
-    expect team.lead.put("{team.path}/columns", usual_columns).status() == 200
+    team.map_columns(usual_columns)
     expect team.releases().body == reply.body
   })
 }
@@ -1455,27 +1475,19 @@ test "the unlisted releases are the first hundred that have unfinished tasks" wi
   })
 }
 
-// The usual columns, with Dropped mapped to this stage.
-fn with_dropped(stage: Str) -> Text {
-  usual_columns.replace(`"Done":`, "\"Dropped\":\"{stage}\",\"Done\":")
-}
-
-fn TestTeam.map_dropped(self, stage: Str = "canceled") {
-  expect @lead.put("{@path}/columns", with_dropped(stage)).status() == 200
-}
-
 test "only a lead maps a column to canceled, which has one spelling" with scenarios {
   with_server(() => {
     (team, bo) = (new_team("ann"), sign_up("bo"))
     _ = team.seat("bo", "member")
     team.save([move(ago(1h), "A", "Dropped")])
     (path, rows) = ("{team.path}/columns", stored_rows())
-    expect team.lead.put(path, with_dropped("cancelled")).status() == 400
-    refused = bo.put(path, with_dropped("canceled"))
+    expect team.lead.put(path, mapping(usual_columns_and([("Dropped", "cancelled")]))).status()
+      == 400
+    refused = bo.put(path, mapping(with_dropped))
     expect refused.status() == 403 and refused.text_at("error") == "lead_only"
     expect stored_rows() == rows and bo.get(path).json_at("unmapped") == `["Dropped"]`
 
-    team.map_dropped()
+    team.map_columns(with_dropped)
     shown = bo.get(path)
     expect shown.text_at("columns.Dropped") == "canceled" and shown.json_at("unmapped") == "[]"
     expect bo.get("{team.path}/digest").json_at("unmapped_columns") == "[]"
@@ -1485,7 +1497,7 @@ test "only a lead maps a column to canceled, which has one spelling" with scenar
 test "a canceled task isn't blocked, in progress or old, and its times stand still" with scenarios {
   with_server(() => {
     team = new_team("ann")
-    team.map_dropped()
+    team.map_columns(with_dropped)
     team.save([
       move(days_ago(30), "A", "Doing"),
       block(days_ago(26), "A"),
@@ -1516,7 +1528,7 @@ test "a reopening or a split can cancel a task and bring it back, and only leavi
     with scenarios {
   with_server(() => {
     team = new_team("ann")
-    team.map_dropped()
+    team.map_columns(with_dropped)
     team.save(["A", "P"].map(task => move(days_ago(9), task, "Done")))
     is_split = each(false, true)
     for i, (column, stage) in [
@@ -1567,17 +1579,17 @@ test "canceled cards are neither pace nor work left, for as long as they're mapp
     with scenarios {
   with_server(() => {
     team = steady_team(none)
-    team.map_dropped()
+    team.map_columns(with_dropped)
     team.drop_cards(0, 60)
     team.expect_sixty_canceled()
 
-    team.map_dropped("done")
+    team.map_columns(usual_columns_and([("Dropped", "done")]))
     expect weeks_of(team.outlook()) == february_weeks(66)
-    team.map_dropped("waiting")
+    team.map_columns(usual_columns_and([("Dropped", "waiting")]))
     outlook = team.outlook()
     expect outlook.int_at("remaining") == 120 and has_only_date(outlook, in_days(140))
 
-    team.map_dropped()
+    team.map_columns(with_dropped)
     team.expect_sixty_canceled()
     kill()
     start([])
@@ -1588,7 +1600,7 @@ test "canceled cards are neither pace nor work left, for as long as they're mapp
 test "canceling a done card takes it out of the pace, and adds no work" with scenarios {
   with_server(() => {
     team = steady_team(none)
-    team.map_dropped()
+    team.map_columns(with_dropped)
     team.save([move(days_ago(1), "7-0", "Dropped")])
     task = team.lead.get("{team.path}/tasks/7-0")
     expect task.json_at("finished_at") == "null" and task.int_at("reopenings") == 1
@@ -1600,7 +1612,7 @@ test "canceling a done card takes it out of the pace, and adds no work" with sce
 test "a cancellation counts once its time comes, and until it's withdrawn" with scenarios {
   with_server(() => {
     team = new_team("ann")
-    team.map_dropped()
+    team.map_columns(with_dropped)
     team.save([move(days_ago(10), "B", "Backlog"), move(days_ago(4), "B", "Dropped").named("b2")])
 
     expect team.standing_of("B") == ("canceled", 6, 0)
@@ -1622,7 +1634,7 @@ fn TestTeam.standing_of(self, id: Str) -> (Text, Int, Int) {
 test "a team that has canceled the rest of its work isn't told that it's all done" with scenarios {
   with_server(() => {
     team = steady_team(none)
-    team.map_dropped()
+    team.map_columns(with_dropped)
     team.drop_cards(0, 120)
     expect team.why_declined() == ("nothing_left", "Every task is done or canceled.")
   })
@@ -1631,7 +1643,7 @@ test "a team that has canceled the rest of its work isn't told that it's all don
 test "a release counts its canceled cards as neither done nor left" with scenarios {
   with_server(() => {
     team = steady_team("2.0")
-    team.map_dropped()
+    team.map_columns(with_dropped)
     team.drop_cards(0, 12)
     expect team.chance_in(14) == 0 and team.chance_in(19) == 100
     expect summary(team.releases(), 0)
@@ -1646,12 +1658,6 @@ test "a release counts its canceled cards as neither done nor left" with scenari
     expect team.releases().body == `{"releases":[],"unlisted_releases":[]}`
     expect team.lead.get("{team.path}/tasks?release=2.0&stage=canceled").int_at("tasks.size") == 20
   })
-}
-
-// Maps the usual columns, with Dropped as canceled and Archive as a second done column.
-fn TestTeam.map_archive(self) {
-  with_archive = with_dropped("canceled").replace(`"Done":`, `"Archive":"done","Done":`)
-  expect @lead.put("{@path}/columns", with_archive).status() == 200
 }
 
 // Returns the names "{prefix}0", "{prefix}1" and so on.
@@ -1675,7 +1681,7 @@ test "dropped cards that are archived add nothing to the pace, unless the drop i
     with scenarios {
   with_server(() => {
     (team, cards) = (steady_team(none), numbered("card ", 60))
-    team.map_archive()
+    team.map_columns(with_archive)
     team.move_all(cards, "Dropped", 14)
     team.move_all(cards, "Archive", 7)
     if each(false, true) {
@@ -1701,7 +1707,7 @@ test "a late drop between a card's finish and its archiving doesn't finish it ag
     with scenarios {
   with_server(() => {
     (team, cards) = (steady_team(none), numbered("35-", 6))
-    team.map_archive()
+    team.map_columns(with_archive)
     team.move_all(cards, "Archive", 7)
     before = team.outlook()
     expect weeks_of(before) == february_weeks(6) and has_only_date(before, in_days(140))
@@ -1716,7 +1722,7 @@ test "an archived drop starts no weeks and sets no limit, until it's reopened an
     with scenarios {
   with_server(() => {
     team = new_team("ann")
-    team.map_archive()
+    team.map_columns(with_archive)
     _ = team.list_releases(`"2.0":{}`)
     team.save(new_card("A", days_ago(100), "Doing", "2.0"))
     for (column, days) in [("Dropped", 99), ("Archive", 90), ("Done", 80)] {
@@ -1791,8 +1797,10 @@ test "the digest names a renamed column that's empty, and the forecast goes on" 
     team = steady_team(none)
     team.move_all(["A"], "Doing", 30)
     team.move_all(["A"], "In Progress", 1)
-    columns = "{team.path}/columns"
-    expect team.lead.put(columns, usual_columns.replace("Doing", "In Progress")).status() == 200
+    both = usual_columns_and([("In Progress", "active")])
+    var renamed = copy both
+    renamed.retain((column, _) => column != "Doing")
+    team.map_columns(renamed)
     expect team.unmapped_in_digest() == `["Doing"]`
     outlook = team.outlook()
     expect outlook.int_at("remaining") == 121 and has_only_date(outlook, in_days(142))
@@ -1802,8 +1810,7 @@ test "the digest names a renamed column that's empty, and the forecast goes on" 
     expect team.withdraw(["typo"]).int_at("withdrawn") == 1
     expect team.unmapped_in_digest() == `["Doing"]`
 
-    both = usual_columns.replace(`"Doing":`, `"In Progress":"active","Doing":`)
-    expect team.lead.put(columns, both).status() == 200
+    team.map_columns(both)
     expect team.unmapped_in_digest() == "[]" and team.days_old("A") == 30
   })
 }
@@ -2012,7 +2019,7 @@ test "the replies agree with the model, whatever order the events arrive in" (
   with_server(() => {
     team = new_team("ann")
     team.post_out_of_order(history, seed)
-    team.map_archive()
+    team.map_columns(with_archive)
     kill()
     start([])
     team.expect_tasks_of(model)
@@ -2051,19 +2058,13 @@ test "no figure shows anything of an event until its time comes" (past: Steps, f
 
   with_server(() => {
     team = new_team("ann")
-    team.map_dropped()
+    team.map_columns(with_dropped)
     team.save(as_sent(history))
     expect team.list_releases(`"v1":{}`).status() == 200
     before = team.figures()
     team.save(as_sent(history + early)[history.size..])
     expect team.figures() == before
   })
-}
-
-data SentColumns is Json { columns: Map<Text, Stage> }
-
-fn TestTeam.map_columns(self, columns: Map<Text, Stage>) {
-  expect @lead.put("{@path}/columns", json.encode(SentColumns { columns })).status() == 200
 }
 
 test "an unmapped column that the digest doesn't name changes no figure, whatever its stage" (
@@ -2080,13 +2081,15 @@ test "an unmapped column that the digest doesn't name changes no figure, whateve
   with_server(() => {
     team = new_team("ann")
     team.save(as_sent(history))
-    var stages =
-      Map.of(mapped.first_items(3), ((place, its_stage)) => (copy place.column, its_stage))
+    var stages = Map.of(
+      mapped.first_items(3),
+      ((place, its_stage)) => (copy place.column, copy its_stage.name),
+    )
     team.map_columns(stages)
     (named, before) = (json.decode<List<Text>>(team.unmapped_in_digest()), team.figures())
     for place in Place.all {
       if not stages.has(place.column) and not named.has(place.column) {
-        stages[place.column] = stage
+        stages[place.column] = stage.name
       }
     }
 
@@ -2151,7 +2154,7 @@ test "after any withdrawals, the figures are those of a team that never posted t
   with_server(() => {
     (team, twin) = (new_team("ann"), new_team("cy"))
     for each_team in [team, twin] {
-      each_team.map_dropped()
+      each_team.map_columns(with_dropped)
       expect each_team.list_releases(`"v1":{}`).status() == 200
     }
 
@@ -2225,7 +2228,7 @@ test "an outsider can't tell what a team has posted, mapped or handed out" with 
     posted = move("2027-02-01T09:00:00Z", "merger", "Legal").set("title", "Buy Acme")
     bo_seat = other.seat("bo", "member").replace(other.path, team.path)
     _ = worlds.secretly(owner: team.lead, outsiders, () => {
-      expect team.lead.put("{team.path}/columns", `{"columns":{"Legal":"done"}}`).status() == 200
+      team.map_columns(Map.of_pairs([("Legal", "done")]))
       expect team.lead.post("{team.path}/keys", `{"label":"Acme's board"}`).status() == 201
       expect team.list_releases(`"Takeover":{"due":"2027-04-01"}`).status() == 200
       expect team.seat("bo", "member") == bo_seat
