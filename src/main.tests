@@ -12,7 +12,7 @@ import server/scenarios {
 import server/two_worlds
 import ./event { Change, Event }
 import ./model { Model, Place, Step, Version, stranded }
-import ./sample
+import ./scenes/when { ago, days_ago, in_days, this_morning, today }
 import ./scenes/sent {
   as_sent, batch, block, event_of_type, move, plan, reopen, Sent, split, unblock, unplan,
   withdrawal,
@@ -68,9 +68,6 @@ fn TestTeam.seat(self, name: Str, role: Str) -> Text {
   body = json.object().put("name", name).put("role", role).finish()
   "{@path}/members/{@lead.post("{@path}/members", body).text_at("id")}"
 }
-
-// Returns the time that's this long before the server starts.
-fn ago(span: Duration) -> Text { "{sample.day(56) + 9h - span}" }
 
 fn TestTeam.post(self, list: [Sent]) -> Reply { @lead.post("{@path}/events", batch(list)) }
 
@@ -679,29 +676,13 @@ test "a forecast that's declined says why" with scenarios {
   })
 }
 
-// Sets the clock to Thursday 2027-01-07, and makes a team with 120 cards in its backlog, one of
-// which has been there for a year.
-fn team_with_an_old_card(time_zone: Str = "UTC") -> TestTeam {
+// Sets the clock to Thursday 2027-01-07, and makes a steady team, one of whose cards has been in
+// the backlog for a year.
+fn team_with_an_old_card(finish_days: [Int], time_zone: Str = "UTC") -> TestTeam {
   move_clock(-53 * 24h)
-  team = new_team("ann", time_zone)
-  cards = List.filled_by(120, i => {
-    move(
-      if i == 0 { "2026-01-05T12:00:00Z" } else { "2026-12-16T12:00:00Z" },
-      "card {i}",
-      "Backlog",
-    )
-  })
-
-  team.save(cards)
+  team = steady_team(none, finish_days, time_zone)
+  team.move_all(["card 0"], "Backlog", 367)
   team
-}
-
-// Moves `count` new tasks straight to Done on each of these days of December 2026.
-fn TestTeam.finish_on(self, days: [Int], count: Size = 6) {
-  for number in days {
-    at = "2026-12-{number.zero_pad(2)}T12:00:00Z"
-    @save(List.filled_by(count, i => move(at, "{number}-{i}", "Done")))
-  }
 }
 
 // Returns the forecast, which the digest has to agree with.
@@ -728,12 +709,11 @@ const four_steady_weeks = "2026-12-07: 6, 2026-12-14: 6, 2026-12-21: 6, 2026-12-
 
 test "an old card adds no weeks of history, and finishes that arrive late do" with scenarios {
   with_server(() => {
-    team = team_with_an_old_card()
-    team.finish_on([17, 24, 31])
+    team = team_with_an_old_card([7, 14, 21])
     expect weeks_of(team.outlook()) == "2026-12-21: 6, 2026-12-28: 6"
     expect team.why_declined().0 == "too_few_weeks"
 
-    team.finish_on([3, 10])
+    team.finish_on([28, 35])
     outlook = team.outlook()
     expect weeks_of(outlook) == four_steady_weeks and has_only_date(outlook, "2027-05-27")
   })
@@ -741,8 +721,7 @@ test "an old card adds no weeks of history, and finishes that arrive late do" wi
 
 test "a week without a finish counts as zero, once a task has been finished" with scenarios {
   with_server(() => {
-    team = team_with_an_old_card()
-    team.finish_on([17, 31, 3, 10])
+    team = team_with_an_old_card([7, 21, 28, 35])
     outlook = team.outlook()
     expect weeks_of(outlook) == "2026-12-07: 6, 2026-12-14: 6, 2026-12-21: 0, 2026-12-28: 6"
     expect outlook.contains("finish_by")
@@ -751,9 +730,8 @@ test "a week without a finish counts as zero, once a task has been finished" wit
 
 test "reopening the first tasks that were finished takes no weeks away" with scenarios {
   with_server(() => {
-    team = team_with_an_old_card()
-    team.finish_on([17, 24, 31, 3, 10])
-    team.save(List.filled_by(6, i => reopen("2027-01-05T12:00:00Z", "3-{i}", "Doing")))
+    team = team_with_an_old_card([7, 14, 21, 28, 35])
+    team.save(List.filled_by(6, i => reopen("2027-01-05T12:00:00Z", "35-{i}", "Doing")))
     outlook = team.outlook()
     expect weeks_of(outlook) == four_steady_weeks
     expect outlook.int_at("remaining") == 126 and has_only_date(outlook, "2027-06-03")
@@ -762,10 +740,9 @@ test "reopening the first tasks that were finished takes no weeks away" with sce
 
 test "done cards that a team imports as it joins don't raise its pace" with scenarios {
   with_server(() => {
-    team = team_with_an_old_card()
-    team.finish_on([17, 24, 31, 3, 10])
+    team = team_with_an_old_card([7, 14, 21, 28, 35])
     without_import = team.outlook()
-    team.finish_on([2], 200)
+    team.finish_on([36], 200)
     outlook = team.outlook()
     expect weeks_of(outlook) == four_steady_weeks and outlook.body == without_import.body
   })
@@ -774,8 +751,7 @@ test "done cards that a team imports as it joins don't raise its pace" with scen
 test "the first finish's week is whole only if that was its first moment in the team's zone"
     with scenarios {
   with_server(() => {
-    team = team_with_an_old_card("Europe/Berlin")
-    team.finish_on([10, 17, 24, 31])
+    team = team_with_an_old_card([7, 14, 21, 28], "Europe/Berlin")
     at_midnight = move("2026-12-06T23:00:00Z", "first", "Done")
     if each(true, false) {
       team.save([at_midnight])
@@ -792,7 +768,7 @@ test "the first finish's week is whole only if that was its first moment in the 
 
 test "a team that has never finished a task has no past weeks" with scenarios {
   with_server(() => {
-    team = team_with_an_old_card()
+    team = team_with_an_old_card([])
     expect team.outlook().json_at("past_weeks") == "[]"
     expect team.why_declined().0 == "too_few_weeks"
   })
@@ -800,8 +776,7 @@ test "a team that has never finished a task has no past weeks" with scenarios {
 
 test "a new mapping can move the first finish either way" with scenarios {
   with_server(() => {
-    team = team_with_an_old_card()
-    team.finish_on([17, 24, 31])
+    team = team_with_an_old_card([7, 14, 21])
     team.save([
       move("2026-12-10T12:00:00Z", "a", "Review"),
       move("2026-12-11T12:00:00Z", "a", "Doing"),
@@ -858,7 +833,7 @@ fn TestTeam.board_status(self) -> (Text, Int, Int) {
 test "the digest shows a board that has stopped at the quota on columns" with scenarios {
   with_server(() => {
     team = new_team("ann")
-    at = ago(20 * 24h)
+    at = days_ago(20)
     team.save(List.filled_by(200, i => move(at, "a", "column {i}")))
     expect team.post([move(ago(1h), "a", "Done")]).status() == 409
     expect team.board_status() == (at, 249_800, 0)
@@ -880,21 +855,14 @@ test "a future event takes room at once, and is the last event once its time com
 
 test "withdrawing a wrong old finish gives the team its forecast back" with scenarios {
   with_server(() => {
-    team = new_team("ann")
-    var list = List.filled_by(120, i => move(ago(40 * 24h), "card {i}", "Backlog"))
-    for days in [7, 14, 21, 28, 35] {
-      for i in 0..6 { list.push(move(ago(days * 24h), "{days}-{i}", "Done")) }
-    }
-
-    list.push(move(ago(300 * 24h), "X", "Done").named("x1"))
-    list.push(move(ago(300 * 24h), "X", "Backlog"))
-    team.save(list)
+    (team, at) = (steady_team(), days_ago(300))
+    team.save([move(at, "X", "Done").named("x1"), move(at, "X", "Backlog")])
     expect team.outlook().int_at("past_weeks.size") == 12
     expect team.lead.get("{team.path}/tasks/X").int_at("reopenings") == 1
 
     expect team.withdraw(["x1"]).body == `{"withdrawn":1,"repeated":0}`
     outlook = team.outlook()
-    expect weeks_of(outlook) == "2027-02-01: 6, 2027-02-08: 6, 2027-02-15: 6, 2027-02-22: 6"
+    expect weeks_of(outlook) == february_weeks(6)
     expect outlook.int_at("remaining") == 121 and has_only_date(outlook, "2027-07-21")
     expect team.lead.get("{team.path}/tasks/X").int_at("reopenings") == 0
   })
@@ -903,7 +871,7 @@ test "withdrawing a wrong old finish gives the team its forecast back" with scen
 test "withdrawing a wrong start takes a card out of the digest and the history" with scenarios {
   with_server(() => {
     team = new_team("ann")
-    at = ago(300 * 24h)
+    at = days_ago(300)
     team.save([move(at, "Y", "Doing").named("y1"), move(at, "Y", "Backlog")])
     digest = team.lead.get("{team.path}/digest")
     expect digest.text_at("old_tasks.0.id") == "Y"
@@ -920,9 +888,9 @@ test "withdrawing a wrong start takes a card out of the digest and the history" 
 
 fn events_with_a_typo() -> List<Sent> {
   [
-    move(ago(10 * 24h), "A", "Doing").set("title", "Fix login").named("a1"),
-    block(ago(6 * 24h), "A").set("reason", "needs a key").named("a2"),
-    move(ago(2 * 24h), "A", "Dnoe").set("title", "Oops").named("a3"),
+    move(days_ago(10), "A", "Doing").set("title", "Fix login").named("a1"),
+    block(days_ago(6), "A").set("reason", "needs a key").named("a2"),
+    move(days_ago(2), "A", "Dnoe").set("title", "Oops").named("a3"),
   ]
 }
 
@@ -940,7 +908,7 @@ fn TestTeam.expect_no_typo(self) {
   expect ["age", "working", "waiting"].map(kind => task.int_at("{kind}_seconds") / 86_400)
     == [10, 4, 6]
   expect @lead.get("{@path}/columns").json_at("unmapped") == "[]"
-  expect @board_status() == (ago(6 * 24h), 249_997, 198)
+  expect @board_status() == (days_ago(6), 249_997, 198)
 }
 
 test "a withdrawn event keeps its id, and no resending or restart brings it back" with scenarios {
@@ -948,7 +916,7 @@ test "a withdrawn event keeps its id, and no resending or restart brings it back
     team = team_that_withdrew_a_typo()
     team.expect_no_typo()
     expect team.post(events_with_a_typo()).body == `{"saved":0,"repeated":3}`
-    reused = team.post([move(ago(2 * 24h), "A", "Done").named("a3")])
+    reused = team.post([move(days_ago(2), "A", "Done").named("a3")])
     expect reused.status() == 409 and reused.text_at("error") == "id_reused"
     team.expect_no_typo()
     kill()
@@ -985,14 +953,14 @@ test "a split is withdrawn once a move puts its new task on the board in time" w
   with_server(() => {
     team = new_team("ann")
     team.save([
-      move(ago(30 * 24h), "P", "Doing"),
-      split(ago(10 * 24h), "P", "C", "Doing").named("p2"),
-      block(ago(5 * 24h), "C").named("c1"),
+      move(days_ago(30), "P", "Doing"),
+      split(days_ago(10), "P", "C", "Doing").named("p2"),
+      block(days_ago(5), "C").named("c1"),
     ])
 
     expect team.days_old("C") == 30
     expect needs(team.withdraw(["p2"]), "c1")
-    team.save([move(ago(8 * 24h), "C", "Doing")])
+    team.save([move(days_ago(8), "C", "Doing")])
     expect team.withdraw(["p2"]).int_at("withdrawn") == 1
     expect team.days_old("C") == 8 and team.days_old("P") == 30
     expect team.lead.get("{team.path}/tasks/C").json_at("blocked") == "true"
@@ -1084,8 +1052,6 @@ test "whatever fails, a withdrawal is whole, and an acknowledged one is kept" wi
     expect withdrawn == 0 or (withdrawn == 2 and reply.end is not :status(200))
   })
 }
-
-fn days_ago(count: Int) -> Text { ago(count * 24h) }
 
 // Returns the task's release as JSON.
 fn TestTeam.release_of(self, task: Str) -> Text {
@@ -1251,35 +1217,39 @@ test "only a lead lists the releases" with scenarios {
   })
 }
 
-// Moves a new card to a column, and plans it into the release at the same moment, if there is one.
-fn new_card(task: Str, at: Str, column: Str, release: Str?) -> List<Sent> {
-  var list: List<Sent> = [move(at, task, column)]
-  if release is some(name) { list.push(plan(at, task, name)) }
-  list
+// Moves a new card to a column, and plans it into the release at the same moment.
+fn new_card(task: Str, at: Str, column: Str, release: Str) -> List<Sent> {
+  [move(at, task, column), plan(at, task, release)]
 }
 
 // Makes a team with 120 cards in its backlog, which finished six others on each of these days ago.
 // The release, if there is one, has the first 20 of the backlog, and three of each six.
-fn steady_team(release: Str?, finish_days: [Int] = [7, 14, 21, 28, 35]) -> TestTeam {
-  team = new_team("ann")
-  var list = List<Sent>()
-  for i in 0..120 {
-    list.append(new_card("card {i}", days_ago(40), "Backlog", if i < 20 { release } else { none }))
+fn steady_team(
+  release: Str? = none,
+  finish_days: [Int] = [7, 14, 21, 28, 35],
+  time_zone: Str = "UTC",
+) -> TestTeam {
+  team = new_team("ann", time_zone)
+  team.move_all(numbered("card ", 120), "Backlog", 40)
+  team.finish_on(finish_days)
+  if release is some(name) {
+    team.plan_all(numbered("card ", 20), name, 40)
+    for days in finish_days { team.plan_all(numbered("{days}-", 3), name, days) }
   }
 
-  for days in finish_days {
-    for i in 0..6 {
-      list.append(
-        new_card("{days}-{i}", days_ago(days), "Done", if i < 3 { release } else { none })
-      )
-    }
-  }
-
-  team.save(list)
   team
 }
 
-fn in_days(count: Int) -> Text { "{time.date(sample.day(56 + count))}" }
+// Moves `count` new cards straight to Done on each of these days ago. Those of a week ago are
+// "7-0", "7-1" and so on.
+fn TestTeam.finish_on(self, finish_days: [Int], count: Size = 6) {
+  for days in finish_days { @move_all(numbered("{days}-", count), "Done", days) }
+}
+
+// Plans the cards into a release, this many days ago.
+fn TestTeam.plan_all(self, cards: [Text], release: Str, days: Int) {
+  @save(cards.map(card => plan(days_ago(days), card, release)))
+}
 
 // Returns the releases, which the digest has to agree with.
 fn TestTeam.releases(self) -> Reply {
@@ -1302,7 +1272,7 @@ fn summary(reply: Reply, index: Int) -> Text {
   verdict = if reply.json_at(forecast).contains("finish_by") {
     days = ["p50", "p85", "p95"].map(share => {
       date = json.decode<time.Date>(reply.json_at("{forecast}.finish_by.{share}"))
-      time.days_between(time.date(sample.day(56)), date)
+      time.days_between(today(), date)
     })
 
     "in {days} days"
@@ -1341,7 +1311,7 @@ test "a new release has dates once it has a share of the team's pace" with scena
   with_server(() => {
     team = steady_team("2.0")
     _ = team.list_releases(`"2.0":{}`)
-    team.save(List.filled_by(10, i => plan(days_ago(1), "card {20 + i}", "2.1")))
+    team.plan_all(numbered("card ", 30)[20..], "2.1", 1)
     expect team.releases().json_at("unlisted_releases") == `["2.1"]`
 
     _ = team.list_releases(`"2.1":{},"2.0":{}`)
@@ -1364,8 +1334,8 @@ test "a new release has dates once it has a share of the team's pace" with scena
 
 test "a release's chance agrees with its dates, and is the same on each read" with scenarios {
   with_server(() => {
-    team = steady_team(none, [7, 21, 28, 35])
-    team.save(List.filled_by(6, i => plan(days_ago(1), "card {i}", "2.0")))
+    team = steady_team(finish_days: [7, 21, 28, 35])
+    team.plan_all(numbered("card ", 6), "2.0", 1)
     expect team.chance_in(-1, 100) == 0 and team.chance_in(6, 100) == 0
     expect 73 <= team.chance_in(7, 100) <= 76 and 92 <= team.chance_in(14, 100) <= 94
 
@@ -1529,7 +1499,7 @@ test "a reopening or a split can cancel a task and bring it back, and only leavi
   with_server(() => {
     team = new_team("ann")
     team.map_columns(with_dropped)
-    team.save(["A", "P"].map(task => move(days_ago(9), task, "Done")))
+    team.move_all(["A", "P"], "Done", 9)
     is_split = each(false, true)
     for i, (column, stage) in [
       ("Dropped", "canceled"),
@@ -1549,14 +1519,6 @@ test "a reopening or a split can cancel a task and bring it back, and only leavi
   })
 }
 
-// Moves a steady team's backlog cards from `first` up to `end` to Dropped, a week ago.
-fn TestTeam.drop_cards(self, first: Int, end: Int) {
-  var list = List<Sent>()
-  for i in first..end { list.push(move(days_ago(7), "card {i}", "Dropped")) }
-
-  @save(list)
-}
-
 fn TestTeam.expect_sixty_canceled(self) {
   outlook = @outlook()
   expect weeks_of(outlook) == february_weeks(6)
@@ -1564,7 +1526,7 @@ fn TestTeam.expect_sixty_canceled(self) {
 
   listed = @lead.get("{@path}/tasks?stage=canceled")
   expect listed.int_at("tasks.size") == 60
-  for i, id in List.filled_by(60, i => "card {i}").sorted() {
+  for i, id in numbered("card ", 60).sorted() {
     expect listed.text_at("tasks.{i}.id") == id
       and listed.json_at("tasks.{i}.finished_at") == "null"
   }
@@ -1578,9 +1540,9 @@ fn february_weeks(last: Int) -> Text {
 test "canceled cards are neither pace nor work left, for as long as they're mapped so"
     with scenarios {
   with_server(() => {
-    team = steady_team(none)
+    team = steady_team()
     team.map_columns(with_dropped)
-    team.drop_cards(0, 60)
+    team.move_all(numbered("card ", 60), "Dropped", 7)
     team.expect_sixty_canceled()
 
     team.map_columns(usual_columns_and([("Dropped", "done")]))
@@ -1599,7 +1561,7 @@ test "canceled cards are neither pace nor work left, for as long as they're mapp
 
 test "canceling a done card takes it out of the pace, and adds no work" with scenarios {
   with_server(() => {
-    team = steady_team(none)
+    team = steady_team()
     team.map_columns(with_dropped)
     team.save([move(days_ago(1), "7-0", "Dropped")])
     task = team.lead.get("{team.path}/tasks/7-0")
@@ -1633,9 +1595,9 @@ fn TestTeam.standing_of(self, id: Str) -> (Text, Int, Int) {
 
 test "a team that has canceled the rest of its work isn't told that it's all done" with scenarios {
   with_server(() => {
-    team = steady_team(none)
+    team = steady_team()
     team.map_columns(with_dropped)
-    team.drop_cards(0, 120)
+    team.move_all(numbered("card ", 120), "Dropped", 7)
     expect team.why_declined() == ("nothing_left", "Every task is done or canceled.")
   })
 }
@@ -1644,7 +1606,7 @@ test "a release counts its canceled cards as neither done nor left" with scenari
   with_server(() => {
     team = steady_team("2.0")
     team.map_columns(with_dropped)
-    team.drop_cards(0, 12)
+    team.move_all(numbered("card ", 12), "Dropped", 7)
     expect team.chance_in(14) == 0 and team.chance_in(19) == 100
     expect summary(team.releases(), 0)
       == "2.0: 15 done, 8 left, weeks [3, 3, 3, 3], in [19, 19, 19] days"
@@ -1652,7 +1614,7 @@ test "a release counts its canceled cards as neither done nor left" with scenari
     expect summary(team.releases(), 0)
       == "2.0: 15 done, 8 left, weeks [6, 6, 6, 6], in [24, 24, 24] days"
 
-    team.drop_cards(12, 20)
+    team.move_all(numbered("card ", 20)[12..], "Dropped", 7)
     expect summary(team.releases(), 0) == "2.0: 15 done, 0 left, weeks [6, 6, 6, 6], nothing_left"
     _ = team.list_releases("")
     expect team.releases().body == `{"releases":[],"unlisted_releases":[]}`
@@ -1665,8 +1627,7 @@ fn numbered(prefix: Str, count: Size) -> List<Text> { List.filled_by(count, i =>
 
 // Moves the cards to a column, this many days ago.
 fn TestTeam.move_all(self, cards: [Text], column: Str, days: Int) {
-  list = cards.map(card => move(days_ago(days), card, column))
-  @save(list)
+  @save(cards.map(card => move(days_ago(days), card, column)))
 }
 
 fn TestTeam.expect_done_without_a_finish(self, cards: [Text], reopenings: Int) {
@@ -1680,7 +1641,7 @@ fn TestTeam.expect_done_without_a_finish(self, cards: [Text], reopenings: Int) {
 test "dropped cards that are archived add nothing to the pace, unless the drop is withdrawn"
     with scenarios {
   with_server(() => {
-    (team, cards) = (steady_team(none), numbered("card ", 60))
+    (team, cards) = (steady_team(), numbered("card ", 60))
     team.map_columns(with_archive)
     team.move_all(cards, "Dropped", 14)
     team.move_all(cards, "Archive", 7)
@@ -1706,7 +1667,7 @@ test "dropped cards that are archived add nothing to the pace, unless the drop i
 test "a late drop between a card's finish and its archiving doesn't finish it again"
     with scenarios {
   with_server(() => {
-    (team, cards) = (steady_team(none), numbered("35-", 6))
+    (team, cards) = (steady_team(), numbered("35-", 6))
     team.map_columns(with_archive)
     team.move_all(cards, "Archive", 7)
     before = team.outlook()
@@ -1745,9 +1706,7 @@ test "an archived drop starts no weeks and sets no limit, until it's reopened an
 
 // Splits the parts from a task into a column, this many days ago.
 fn TestTeam.split_all(self, task: Str, parts: [Text], column: Str, days: Int) {
-  list = parts.map(part => { split(days_ago(days), task, part, column) })
-
-  @save(list)
+  @save(parts.map(part => split(days_ago(days), task, part, column)))
 }
 
 fn old_ids_of(digest: Reply) -> List<Text> {
@@ -1794,7 +1753,7 @@ fn TestTeam.unmapped_in_digest(self) -> Text {
 
 test "the digest names a renamed column that's empty, and the forecast goes on" with scenarios {
   with_server(() => {
-    team = steady_team(none)
+    team = steady_team()
     team.move_all(["A"], "Doing", 30)
     team.move_all(["A"], "In Progress", 1)
     both = usual_columns_and([("In Progress", "active")])
@@ -1818,7 +1777,7 @@ test "the digest names a renamed column that's empty, and the forecast goes on" 
 test "the digest has unmapped columns by name, and a refusal has just those with tasks"
     with scenarios {
   with_server(() => {
-    team = steady_team(none)
+    team = steady_team()
     for (column, days) in [("Triage", 4), ("qa", 3), ("Design", 2), ("Shipped", 1)] {
       team.move_all(["A"], column, days)
     }
@@ -2015,7 +1974,7 @@ test "the replies agree with the model, whatever order the events arrive in" (
     if model.take_step(step) is some(made) { history.push(made) }
   }
 
-  while model.hour < 56 * 24 + 9 { model.tick() }
+  while model.now() < this_morning() { model.tick() }
   with_server(() => {
     team = new_team("ann")
     team.post_out_of_order(history, seed)
@@ -2050,7 +2009,7 @@ test "no figure shows anything of an event until its time comes" (past: Steps, f
     if model.take_step(step) is some(made) { history.push(made) }
   }
 
-  in_four_minutes = sample.day(56) + 9h + 4m
+  in_four_minutes = this_morning() + 4m
   for step in future {
     made = model.take_step(step) else continue
     early.push(Event { ..made, at: in_four_minutes })
@@ -2147,7 +2106,7 @@ test "after any withdrawals, the figures are those of a team that never posted t
 
   for step in future.first_items(3) {
     made = model.take_step(step) else continue
-    history.push(Event { ..made, at: sample.day(56) + 9h + 4m })
+    history.push(Event { ..made, at: this_morning() + 4m })
   }
 
   sent = as_sent(history)
@@ -2168,7 +2127,7 @@ test "after any withdrawals, the figures are those of a team that never posted t
     start([])
     for pause in [0s, 5m] {
       wait(pause)
-      team.expect_status_of(history, kept, sample.day(56) + 9h + pause)
+      team.expect_status_of(history, kept, this_morning() + pause)
       expect team.figures() == twin.figures()
       expect team.lead.get("{team.path}/columns").body == twin.lead.get("{twin.path}/columns").body
     }

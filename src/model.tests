@@ -67,7 +67,7 @@ pub data Model {
   whole_weeks: List<Int> = [],  // by number, including this one if it will be whole when it ends
 }
 
-fn Model.now(self) -> Moment { day(0) + @hour * 1h }
+pub fn Model.now(self) -> Moment { day(0) + @hour * 1h }
 
 pub fn Model.tick(edit self) {
   if @hour % hours_in_week == 0 and @has_had_a_finish { @whole_weeks.push(@hour / hours_in_week) }
