@@ -11,7 +11,7 @@ import server/scenarios {
 }
 import server/two_worlds
 import ./event { Change, Event }
-import ./model { Model, Place, Step, Version, stranded }
+import ./model { after_steps, Model, Place, Step, Version, stranded }
 import ./scenes/when { ago, days_ago, in_days, this_morning, today }
 import ./scenes/sent {
   as_sent, batch, block, event_of_type, move, plan, reopen, Sent, split, unblock, unplan,
@@ -1969,15 +1969,11 @@ test "the replies agree with the model, whatever order the events arrive in" (
   seed: u64,
 ) with scenarios {
   set_time_limit(120s)
-  var model = Model {}, history = List<Event>()
-  for step in steps {
-    if model.take_step(step) is some(made) { history.push(made) }
-  }
-
+  var model = after_steps(steps)
   while model.now() < this_morning() { model.tick() }
   with_server(() => {
     team = new_team("ann")
-    team.post_out_of_order(history, seed)
+    team.post_out_of_order(model.history, seed)
     team.map_columns(with_archive)
     kill()
     start([])
@@ -2001,27 +1997,25 @@ fn TestTeam.figures(self) -> List<Text> {
   bodies
 }
 
+// Returns the events of both lists of steps. Those of `future` are dated four minutes from now.
+fn history_with_future(past: [Step], future: [Step]) -> List<Event> {
+  due = after_steps(past).history
+  early = after_steps(past + future).history[due.size..]
+  due + early.map(made => Event { ..made, at: this_morning() + 4m })
+}
+
 test "no figure shows anything of an event until its time comes" (past: Steps, future: Steps)
     with scenarios {
   set_time_limit(120s)
-  var model = Model {}, history = List<Event>(), early = List<Event>()
-  for step in past {
-    if model.take_step(step) is some(made) { history.push(made) }
-  }
-
-  in_four_minutes = this_morning() + 4m
-  for step in future {
-    made = model.take_step(step) else continue
-    early.push(Event { ..made, at: in_four_minutes })
-  }
-
+  sent = as_sent(history_with_future(past, future))
+  due = after_steps(past).history.size
   with_server(() => {
     team = new_team("ann")
     team.map_columns(with_dropped)
-    team.save(as_sent(history))
+    team.save(sent[..due])
     expect team.list_releases(`"v1":{}`).status() == 200
     before = team.figures()
-    team.save(as_sent(history + early)[history.size..])
+    team.save(sent[due..])
     expect team.figures() == before
   })
 }
@@ -2032,14 +2026,9 @@ test "an unmapped column that the digest doesn't name changes no figure, whateve
   stage: Stage,
 ) with scenarios {
   set_time_limit(120s)
-  var model = Model {}, history = List<Event>()
-  for step in steps {
-    if model.take_step(step) is some(made) { history.push(made) }
-  }
-
   with_server(() => {
     team = new_team("ann")
-    team.save(as_sent(history))
+    team.save(as_sent(after_steps(steps).history))
     var stages = Map.of(
       mapped.first_items(3),
       ((place, its_stage)) => (copy place.column, copy its_stage.name),
@@ -2099,16 +2088,7 @@ test "after any withdrawals, the figures are those of a team that never posted t
   withdrawals: Withdrawals,
 ) with scenarios {
   set_time_limit(120s)
-  var model = Model {}, history = List<Event>()
-  for step in past {
-    if model.take_step(step) is some(made) { history.push(made) }
-  }
-
-  for step in future.first_items(3) {
-    made = model.take_step(step) else continue
-    history.push(Event { ..made, at: this_morning() + 4m })
-  }
-
+  history = history_with_future(past, future.first_items(3))
   sent = as_sent(history)
   with_server(() => {
     (team, twin) = (new_team("ann"), new_team("cy"))

@@ -61,6 +61,7 @@ pub fn Card.is_work_left(self) -> Bool { not @place.is_done and not @place.is_ca
 
 pub data Model {
   hour: Int = 0,
+  history: List<Event> = [],  // the events of its steps so far
   cards: Map<Text, Card> = Map(),
   nights: List<Map<Text, Card>> = [],
   has_had_a_finish: Bool = false,
@@ -101,9 +102,25 @@ fn Model.put(edit self, id: Str, place: Place) {
   if card.is_finished { @has_had_a_finish = true }
 }
 
-// Returns the step's event, or none if the server would refuse it.
-pub fn Model.take_step(edit self, step: Step) -> Event? {
+type IdleDays = Int where 0 <= it <= 21
+
+fn Model.take_step(edit self, step: Step, idle_days: IdleDays = 0) {
   for _ in 0..step.hours_later { @tick() }
+  if @act(step) is some(event) { @history.push(event) }
+  for _ in 0..24 * idle_days { @tick() }
+}
+
+pub fn after_steps(steps: [Step]) -> Model { after_spaced_steps(steps.map(step => (step, 0))) }
+
+// Idle days after each step make a history that's long enough to forecast from.
+fn after_spaced_steps(steps: [(Step, IdleDays)]) -> Model {
+  var model = Model {}
+  for (step, idle_days) in steps { model.take_step(step, idle_days) }
+  model
+}
+
+// Returns the step's event, or none if the server would refuse it.
+fn Model.act(edit self, step: Step) -> Event? {
   (at, id) = (@now(), step.task.name)
   if step.action is not :move(_) and not @cards.has(id) { return none }
   match step.action {
@@ -161,8 +178,8 @@ pub fn stranded(history: [Event], kept: [Int]) -> List<Int> {
   found
 }
 
-fn Model.expect_same_tasks(self, events: [Event]) {
-  tasks = board.rebuild(stages, events, @now()).tasks
+fn Model.expect_same_tasks(self) {
+  tasks = board.rebuild(stages, @history, @now()).tasks
   expect tasks.size == @cards.size
   for id, card in @cards {
     task = tasks[id]
@@ -178,20 +195,20 @@ fn Model.expect_same_tasks(self, events: [Event]) {
 }
 
 test "tasks and daily counts agree with an hour-by-hour model" (steps: List<Step>) {
-  var model = Model {}, events = List<Event>()
+  var model = Model {}
   for step in steps {
-    if model.take_step(step) is some(event) { events.push(event) }
-    model.expect_same_tasks(events)
+    model.take_step(step)
+    model.expect_same_tasks()
   }
 
-  model.expect_same_days(events, none)
-  for version in Version.all { model.expect_same_days(events, version) }
+  model.expect_same_days(none)
+  for version in Version.all { model.expect_same_days(version) }
 }
 
 // With no `release`, this is for the whole board.
-fn Model.expect_same_days(self, events: [Event], release: Version?) {
+fn Model.expect_same_days(self, release: Version?) {
   (now, name) = (@now(), release.map(version => copy version.name))
-  days = daily.days(stages, events, Zone.new_utc(), time.date(day(0)), time.date(now), now, name)
+  days = daily.days(stages, @history, Zone.new_utc(), time.date(day(0)), time.date(now), now, name)
   nights = @nights + [@cards]
   expect days.size == nights.size
   for i, night in nights {
@@ -213,14 +230,10 @@ fn Model.expect_same_days(self, events: [Event], release: Version?) {
   }
 }
 
-type IdleDays = Int where 0 <= it <= 21
-
 test "the forecast's weeks agree with the model after each step" (steps: List<(Step, IdleDays)>) {
-  var model = Model {}, events = List<Event>()
+  var model = Model {}
   for (step, idle_days) in steps {
-    if model.take_step(step) is some(event) { events.push(event) }
-    for _ in 0..24 * idle_days { model.tick() }
-
+    model.take_step(step, idle_days)
     ended = model.whole_weeks.filter(week => week < model.hour / hours_in_week)
     expected = ended.last_items(12).map(week => pace.Week {
       monday: time.date(day(7 * week)),
@@ -230,7 +243,7 @@ test "the forecast's weeks agree with the model after each step" (steps: List<(S
     })
 
     now = model.now()
-    rebuilt = board.rebuild(stages, events, now)
+    rebuilt = board.rebuild(stages, model.history, now)
     expect pace.past_weeks(rebuilt, Zone.new_utc(), time.date(now)) == expected
   }
 }
@@ -240,17 +253,13 @@ test "dropping a task raises no week's pace, and takes no week away" (
   dropped: Name,
   days_later: IdleDays,
 ) {
-  var model = Model {}, events = List<Event>()
-  for (step, idle_days) in steps {
-    if model.take_step(step) is some(event) { events.push(event) }
-    for _ in 0..24 * idle_days { model.tick() }
-  }
-
+  model = after_spaced_steps(steps)
+  events = model.history
   now = model.now() + days_later * 24h
   (utc, today) = (Zone.new_utc(), time.date(now))
   before = pace.past_weeks(board.rebuild(stages, events, now), utc, today)
-  events.push(moved(model.now(), dropped.name, "Dropped"))
-  after = pace.past_weeks(board.rebuild(stages, events, now), utc, today)
+  with_drop = events + [moved(model.now(), dropped.name, "Dropped")]
+  after = pace.past_weeks(board.rebuild(stages, with_drop, now), utc, today)
   expect after.map(week => week.monday) == before.map(week => week.monday)
   for i, week in after { expect week.finished <= before[i].finished }
 }
@@ -259,12 +268,8 @@ test "a drop that arrives late raises no week's pace, whatever the task did next
   steps: List<(Step, IdleDays)>,
   dropped: Name,
 ) {
-  var model = Model {}, events = List<Event>()
-  for (step, idle_days) in steps {
-    if model.take_step(step) is some(event) { events.push(event) }
-    for _ in 0..24 * idle_days { model.tick() }
-  }
-
+  model = after_spaced_steps(steps)
+  events = model.history
   now = model.now() + 7 * 24h
   (utc, today) = (Zone.new_utc(), time.date(now))
   before = pace.past_weeks(board.rebuild(stages, events, now), utc, today)
@@ -291,9 +296,10 @@ fn ten_copies(event: Event) -> List<Event> {
 test "the age limit goes by the own ages at which the model's tasks were finished" (
   steps: List<Step>,
 ) {
-  var model = Model {}, events = List<Event>()
+  var model = Model {}
   for step in steps {
-    if model.take_step(step) is some(event) { events.extend(ten_copies(event)) }
+    model.take_step(step)
+    events = model.history.flat_map(ten_copies)
     ages = model.cards.values()
       .filter(card => card.is_finished and card.has_been_active)
       .filter(card => card.hours_in_done <= 84 * 24)
@@ -312,9 +318,8 @@ const old_task_is_split: List<Step> = [
 ]
 
 test "the age limit is what it would be if every split had been a plain move" (steps: List<Step>) {
-  var model = Model {}, events = List<Event>(), moves = List<Event>()
-  for step in old_task_is_split + steps {
-    event = model.take_step(step) else continue
+  var events = List<Event>(), moves = List<Event>()
+  for event in after_steps(old_task_is_split + steps).history {
     events.extend(ten_copies(event))
     plain = match event.change {
       :split(part) => moved(event.at, part.new_task, part.column)
@@ -322,7 +327,7 @@ test "the age limit is what it would be if every split had been a plain move" (s
     }
 
     moves.extend(ten_copies(plain))
-    now = model.now()
+    now = event.at
     expect aging.limit(board.rebuild(stages, events, now), now)
       == aging.limit(board.rebuild(stages, moves, now), now)
   }
@@ -331,12 +336,8 @@ test "the age limit is what it would be if every split had been a plain move" (s
 test "planning changes nothing else about any task, nor the team's forecast" (
   steps: List<(Step, IdleDays)>,
 ) {
-  var model = Model {}, events = List<Event>()
-  for (step, idle_days) in steps {
-    if model.take_step(step) is some(event) { events.extend(ten_copies(event)) }
-    for _ in 0..24 * idle_days { model.tick() }
-  }
-
+  model = after_spaced_steps(steps)
+  var events = model.history.flat_map(ten_copies)
   now = model.now()
   with_plans = board.rebuild(stages, events, now)
   events.retain(event => event.change is not :plan(_) | :unplan)
@@ -381,12 +382,8 @@ test "a release's progress agrees with the model" (
   days_to_due: DaysToDue,
 ) {
   set_time_limit(120s)
-  var model = Model {}, events = List<Event>()
-  for (step, idle_days) in release_under_way + steps.first_items(8) {
-    if model.take_step(step) is some(event) { events.extend(ten_copies(event)) }
-    for _ in 0..24 * idle_days { model.tick() }
-  }
-
+  model = after_spaced_steps(release_under_way + steps.first_items(8))
+  events = model.history.flat_map(ten_copies)
   (utc, today) = (Zone.new_utc(), time.date(model.now()))
   due = time.date(model.now() + days_to_due * 24h)
   rebuilt = board.rebuild(stages, events, model.now())
