@@ -1,88 +1,27 @@
 // These tests run the real server on a simulated network, disk and clock.
-import json { Json }
+import json
 import random
 import tasks
-import time
 import server/access_test { Customer }
 import server/request_search
 import server/scenarios {
-  BodyType, Reply, TestClient, anonymous, as_user, checkpoint, count_files_containing, kill,
-  move_clock, start, start_command, stored_rows, wait,
+  anonymous, BodyType, checkpoint, count_files_containing, move_clock, Reply, start, start_command,
+  stored_rows, wait,
 }
 import server/two_worlds
-import ./event { Change, Event }
-import ./model { after_steps, Model, Place, Step, Version, stranded }
-import ./scenes/when { ago, days_ago, in_days, this_morning, today }
-import ./scenes/sent {
-  as_sent, batch, block, event_of_type, move, plan, reopen, Sent, split, unblock, unplan,
-  withdrawal,
-}
+import ./event { Event }
+import ./model { after_steps, Model, Place, Step, stranded, Version }
 import ./task { Stage }
-
-fn with_server(scenario: fn()) { scenarios.run(main, scenario) }
-
-fn sign_up(name: Str) -> TestClient {
-  as_user(name).with_login(anonymous().post("/join", "name={name}&password={name}+password", :form))
+import ./scenes/helpers/replies {
+  counts_on, has_only_date, ids_in, is_refused, needs, summary, weeks_of,
 }
-
-// A team, as its lead sees it.
-data TestTeam { lead: TestClient, path: Text }
-
-// The stages are text, so that the tests pin their spelling.
-type Columns = Map<Text, Text>
-
-const usual_columns: Columns = Map.of_pairs([
-  ("Backlog", "waiting"),
-  ("Doing", "active"),
-  ("Review", "waiting"),
-  ("Done", "done"),
-])
-
-// The usual columns, with these added or changed.
-fn usual_columns_and(others: [(Str, Str)]) -> Columns {
-  var columns = copy usual_columns
-  for (column, stage) in others { columns[column] = stage }
-  columns
+import ./scenes/helpers/sent {
+  as_sent, batch, block, event_of_type, mapping, move, new_card, plan, release_list, reopen, Sent,
+  split, unblock, unplan, usual_columns, usual_columns_and, with_archive, with_dropped, withdrawal,
 }
-
-const with_dropped = usual_columns_and([("Dropped", "canceled")])
-const with_archive = usual_columns_and([("Dropped", "canceled"), ("Archive", "done")])
-
-// Returns the body of `PUT /columns`.
-fn mapping(columns: Columns) -> Text { json.object().put("columns", columns).finish() }
-
-fn TestTeam.map_columns(self, columns: Columns) {
-  expect @lead.put("{@path}/columns", mapping(columns)).status() == 200
-}
-
-fn new_team(lead_name: Str, time_zone: Str = "UTC") -> TestTeam {
-  lead = sign_up(lead_name)
-  body = json.object().put("name", "{lead_name}'s team").put("time_zone", time_zone).finish()
-  team = TestTeam { lead, path: "/teams/{lead.post("/teams", body).text_at("id")}" }
-  team.map_columns(usual_columns)
-  team
-}
-
-// Returns the member's path.
-fn TestTeam.seat(self, name: Str, role: Str) -> Text {
-  body = json.object().put("name", name).put("role", role).finish()
-  "{@path}/members/{@lead.post("{@path}/members", body).text_at("id")}"
-}
-
-fn TestTeam.post(self, list: [Sent]) -> Reply { @lead.post("{@path}/events", batch(list)) }
-
-// Posts events that are all new, and have to be taken.
-fn TestTeam.save(self, list: [Sent]) { expect @post(list).int_at("saved") == list.size }
-
-fn TestTeam.withdraw(self, ids: [Text]) -> Reply {
-  @lead.post("{@path}/withdrawals", withdrawal(ids))
-}
-
-// Returns a client that has a new key, which `lead` made.
-fn TestTeam.board(self, lead: TestClient) -> TestClient {
-  key = lead.post("{@path}/keys", `{"label":"board"}`).text_at("key")
-  as_user("{lead.name}-board").with_header("authorization", "Bearer {key}")
-}
+import ./scenes/helpers/server { kill_and_restart, sign_up, with_server }
+import ./scenes/helpers/team { february_weeks, new_team, numbered, steady_team, TestTeam }
+import ./scenes/helpers/when { ago, days_ago, in_days, this_morning }
 
 const right_code = "correct horse battery"
 
@@ -97,9 +36,7 @@ fn join_with(code_json: Str) -> Reply {
   anonymous().post("/join", bo_login.replace("}", ",\"code\":{code_json}}"))
 }
 
-fn is_bad_code(reply: Reply) -> Bool {
-  reply.status() == 403 and reply.text_at("error") == "bad_join_code"
-}
+fn is_bad_code(reply: Reply) -> Bool { is_refused(reply, 403, "bad_join_code") }
 
 test "while a join code is set, joining needs it, and logging in doesn't" with scenarios {
   with_join_code(() => {
@@ -230,8 +167,8 @@ test "when two leads leave at once, one has to stay" with scenarios {
 
 test "a lead replaces the mapping of columns, and a member reads it" with scenarios {
   with_server(() => {
-    (team, bo) = (new_team("ann"), sign_up("bo"))
-    _ = team.seat("bo", "member")
+    team = new_team("ann")
+    bo = team.add("bo", "member")
     (path, body) = ("{team.path}/columns", `{"columns":{"QA":"active"}}`)
     expect bo.put(path, body).status() == 403
     expect team.lead.put(path, `{"columns":{"QA":"testing"}}`).status() == 400
@@ -251,7 +188,7 @@ test "an event that's sent again is saved once, and its id can't be reused" with
     expect team.post([first, move("2027-02-02T09:00:00Z", "a", "QA")]).body
       == `{"saved":1,"repeated":1}`
     expect team.post([first.set("column", "Done")]).text_at("error") == "id_reused"
-    expect team.lead.get("{team.path}/columns").json_at("unmapped") == `["QA"]`
+    expect team.get("columns").json_at("unmapped") == `["QA"]`
   })
 }
 
@@ -288,7 +225,7 @@ test "a task has to be on this team's board, and a tie goes by the order of arri
     expect team.post([held]).text_at("error") == "unknown_task"
     expect team.post([held, first]).text_at("error") == "unknown_task"
     team.save([first, held])
-    expect team.lead.get("{team.path}/digest").int_at("blocked") == 1
+    expect team.get("digest").int_at("blocked") == 1
   })
 }
 
@@ -297,8 +234,8 @@ test "a move doesn't put a task with its column's name on the board" with scenar
     team = new_team("ann")
     team.save([move(ago(2h), "A", "Doing")])
     reply = team.post([block(ago(1h), "Doing")])
-    expect reply.status() == 409 and reply.text_at("error") == "unknown_task"
-    expect team.lead.get("{team.path}/digest").status() == 200
+    expect is_refused(reply, 409, "unknown_task")
+    expect team.get("digest").status() == 200
   })
 }
 
@@ -393,7 +330,7 @@ test "a board's key posts its own team's events, and does nothing else" with sce
     expect board.get("{team.path}/columns").status() == 401
     expect board.post("/teams", `{"name":"Red"}`).status() == 401
 
-    id = team.lead.get("{team.path}/keys").text_at("keys.0.id")
+    id = team.get("keys").text_at("keys.0.id")
     expect team.lead.delete("{team.path}/keys/{id}").status() == 204
     expect board.post("{team.path}/events", body).status() == 401
   })
@@ -412,8 +349,8 @@ test "a key ends when the lead who made it is demoted or removed" with scenarios
 
 test "of two leads who demote each other at once, the loser changes nothing" with scenarios {
   with_server(() => {
-    (team, bo) = (new_team("ann"), sign_up("bo"))
-    _ = team.seat("bo", "lead")
+    team = new_team("ann")
+    bo = team.add("bo", "lead")
     rivals = [(team.lead, team.board(team.lead), "bo"), (bo, team.board(bo), "ann")]
     statuses = simulate(only: [], () => tasks.map_index(2, i => {
       body = json.object().put("name", rivals[i].2).put("role", "member").finish()
@@ -442,28 +379,22 @@ test "late events and a new mapping correct a task's figures, which outlast a cr
     with scenarios {
   with_server(() => {
     team = new_team("ann")
-    path = "{team.path}/tasks/web%2F12"
     team.save([
       move("2027-02-01T09:00:00Z", "web/12", "Doing"),
       move("2027-02-01T19:00:00Z", "web/12", "Done"),
     ])
-    expect team.lead.get(path).int_at("working_seconds") == 10 * 3600
+    expect team.get("tasks/web%2F12").int_at("working_seconds") == 10 * 3600
 
     team.save([move("2027-02-01T12:00:00Z", "web/12", "Review")])
-    kill()
-    start([])
-    task = team.lead.get(path)
+    kill_and_restart()
+    task = team.get("tasks/web%2F12")
     expect task.text_at("column") == "Done" and task.int_at("age_seconds") == 10 * 3600
     expect task.int_at("working_seconds") == 3 * 3600 and task.int_at("waiting_seconds") == 7 * 3600
 
     team.map_columns(usual_columns_and([("Review", "active")]))
-    expect team.lead.get(path).int_at("working_seconds") == 10 * 3600
-    expect team.lead.get("{team.path}/tasks/other").status() == 404
+    expect team.get("tasks/web%2F12").int_at("working_seconds") == 10 * 3600
+    expect team.get("tasks/other").status() == 404
   })
-}
-
-fn TestTeam.days_old(self, task: Str) -> Int {
-  @lead.get("{@path}/tasks/{task}").int_at("age_seconds") / 86_400
 }
 
 test "a late event or a new mapping can lower an age, since it corrects the past" with scenarios {
@@ -489,9 +420,9 @@ test "of two moves at the same moment, the one that arrived last wins" with scen
     team = new_team("ann")
     at = "2027-02-01T09:00:00Z"
     team.save([move(at, "a", "Review"), move(at, "a", "Doing")])
-    expect team.lead.get("{team.path}/tasks/a").text_at("column") == "Doing"
+    expect team.get("tasks/a").text_at("column") == "Doing"
     team.save([move(at, "a", "Backlog")])
-    expect team.lead.get("{team.path}/tasks/a").text_at("column") == "Backlog"
+    expect team.get("tasks/a").text_at("column") == "Backlog"
   })
 }
 
@@ -504,10 +435,9 @@ test "times that differ by a microsecond, or have an offset, keep their order" w
     ]
 
     for one in list { expect team.post([one]).int_at("saved") == 1 }
-    kill()
-    start([])
+    kill_and_restart()
     expect team.post(list).int_at("repeated") == 2
-    expect team.lead.get("{team.path}/tasks/a").text_at("column") == "Done"
+    expect team.get("tasks/a").text_at("column") == "Done"
   })
 }
 
@@ -517,9 +447,9 @@ test "an event from a board whose clock is a little fast counts once its time co
     team = new_team("ann")
     early = move(ago(-4m), "a", "Doing")
     team.save([early])
-    expect team.lead.get("{team.path}/digest").int_at("in_progress") == 0
+    expect team.get("digest").int_at("in_progress") == 0
     wait(5m)
-    expect team.lead.get("{team.path}/digest").int_at("in_progress") == 1
+    expect team.get("digest").int_at("in_progress") == 1
   })
 }
 
@@ -529,9 +459,9 @@ test "a title that's dated in the future waits for its time too" with scenarios 
     first = move("2027-02-01T09:00:00Z", "a", "Doing").set("title", "First")
     early = block(ago(-4m), "a").set("title", "Second")
     team.save([first, early])
-    expect team.lead.get("{team.path}/tasks/a").text_at("title") == "First"
+    expect team.get("tasks/a").text_at("title") == "First"
     wait(5m)
-    expect team.lead.get("{team.path}/tasks/a").text_at("title") == "Second"
+    expect team.get("tasks/a").text_at("title") == "Second"
   })
 }
 
@@ -545,7 +475,7 @@ test "a task has its latest title, and a split's is for the new task" with scena
       move("2027-02-04T09:00:00Z", "a", "Done"),
     ])
 
-    listed = team.lead.get("{team.path}/tasks")
+    listed = team.get("tasks")
     expect listed.text_at("tasks.0.title") == "Second"
     expect listed.text_at("tasks.1.title") == "The rest"
   })
@@ -556,13 +486,13 @@ test "tasks are listed in pages, and by stage" with scenarios {
     team = new_team("ann")
     at = "2027-02-01T09:00:00Z"
     team.save([move(at, "c", "Doing"), move(at, "a", "Doing"), move(at, "b", "Done")])
-    first = team.lead.get("{team.path}/tasks?limit=2")
+    first = team.get("tasks?limit=2")
     expect first.int_at("tasks.size") == 2 and first.text_at("tasks.0.id") == "a"
 
-    second = team.lead.get("{team.path}/tasks?limit=2&from={first.text_at("next")}")
+    second = team.get("tasks?limit=2&from={first.text_at("next")}")
     expect second.text_at("tasks.0.id") == "c" and not second.contains("next")
 
-    done = team.lead.get("{team.path}/tasks?stage=done")
+    done = team.get("tasks?stage=done")
     expect done.int_at("tasks.size") == 1 and done.text_at("tasks.0.id") == "b"
   })
 }
@@ -572,8 +502,8 @@ test "a task whose id can't be in a path is found through the list" with scenari
     team = new_team("ann")
     for (id, escaped) in [("a/../b", "a%2F..%2Fb"), ("a\tb", "a%09b")] {
       team.save([move("2027-02-01T09:00:00Z", id, "Doing")])
-      expect team.lead.get("{team.path}/tasks/{escaped}").text_at("error") == "odd_path"
-      expect team.lead.get("{team.path}/tasks?limit=1&from={escaped}").text_at("tasks.0.id") == id
+      expect team.get("tasks/{escaped}").text_at("error") == "odd_path"
+      expect team.get("tasks?limit=1&from={escaped}").text_at("tasks.0.id") == id
     }
   })
 }
@@ -585,67 +515,41 @@ test "history is by the team's own days, and covers up to a year that has passed
       move("2027-02-01T14:00:00Z", "a", "Doing"),
       move("2027-02-01T15:00:00Z", "a", "Done"),
     ])
-    path = "{team.path}/history"
-    days = team.lead.get("{path}?from=2027-02-01&to=2027-02-02")
+    days = team.get("history?from=2027-02-01&to=2027-02-02")
     expect days.int_at("days.0.in_progress") == 1
     expect days.json_at("days.1")
       == `{"date":"2027-02-02","waiting":0,"active":0,"done":1,"canceled":0,"in_progress":0,`
         + `"blocked":0,"finished":1,"columns":{"Done":1}}`
 
-    usual = team.lead.get(path)
+    usual = team.get("history")
     expect usual.int_at("days.size") == 30 and usual.text_at("days.29.date") == "2027-03-01"
-    expect team.lead.get("{path}?from=2026-03-01").int_at("days.size") == 366
-    expect team.lead.get("{path}?from=0000-01-01&to=0000-01-02").int_at("days.size") == 2
+    expect team.get("history?from=2026-03-01").int_at("days.size") == 366
+    expect team.get("history?from=0000-01-01&to=0000-01-02").int_at("days.size") == 2
     for query in ["from=2026-02-28", "to=2027-03-02", "from=2027-03-02", "to=0000-01-01", "to=x"] {
-      expect team.lead.get("{path}?{query}").status() == 400
+      expect team.get("history?{query}").status() == 400
     }
   })
-}
-
-// Finishes three tasks in each week of February, each of which takes two days. A finish in January
-// makes the first of those weeks whole.
-fn TestTeam.work_through_february(self) {
-  var list: List<Sent> = [
-    move("2027-01-29T09:00:00Z", "someday", "Backlog"),
-    move("2027-01-29T09:00:00Z", "first", "Done"),
-  ]
-  for week in 0..4 {
-    for i in 0..3 {
-      list.push(move("2027-02-{(1 + 7 * week).zero_pad(2)}T09:00:00Z", "{week}-{i}", "Doing"))
-      list.push(move("2027-02-{(3 + 7 * week).zero_pad(2)}T09:00:00Z", "{week}-{i}", "Done"))
-    }
-  }
-
-  @save(list)
 }
 
 test "a forecast has dates for the tasks left, or for any number of them" with scenarios {
   with_server(() => {
     team = new_team("ann")
     team.work_through_february()
-    path = "{team.path}/forecast"
-    outlook = team.lead.get(path)
+    outlook = team.get("forecast")
     expect outlook.int_at("remaining") == 1 and outlook.text_at("finish_by.p95") == "2027-03-04"
     expect outlook.json_at("past_weeks.0") == `{"monday":"2027-02-01","finished":3}`
-    expect team.lead.get("{path}?tasks=7").text_at("finish_by.p50") == "2027-03-18"
-    expect team.lead.get("{path}?tasks=0").status() == 400
+    expect team.get("forecast?tasks=7").text_at("finish_by.p50") == "2027-03-18"
+    expect team.get("forecast?tasks=0").status() == 400
 
     team.save([reopen("2027-03-01T08:00:00Z", "0-0", "Doing")])
-    uneven = team.lead.get("{path}?tasks=33")
+    uneven = team.get("forecast?tasks=33")
 
     // The exact chance of May 28 is 84.2%, and the fixed seed's trials just reach 85%.
     expect uneven.json_at("finish_by")
       == `{"p50":"2027-05-24","p85":"2027-05-28","p95":"2027-05-31"}`
-    kill()
-    start([])
-    expect team.lead.get("{path}?tasks=33").body == uneven.body
+    kill_and_restart()
+    expect team.get("forecast?tasks=33").body == uneven.body
   })
-}
-
-fn TestTeam.why_declined(self, query: Str = "") -> (Text, Text) {
-  outlook = @lead.get("{@path}/forecast{query}")
-  expect not outlook.contains("finish_by")
-  (outlook.text_at("declined.reason"), outlook.text_at("declined.message"))
 }
 
 test "a forecast that's declined says why" with scenarios {
@@ -683,26 +587,6 @@ fn team_with_an_old_card(finish_days: [Int], time_zone: Str = "UTC") -> TestTeam
   team = steady_team(none, finish_days, time_zone)
   team.move_all(["card 0"], "Backlog", 367)
   team
-}
-
-// Returns the forecast, which the digest has to agree with.
-fn TestTeam.outlook(self) -> Reply {
-  outlook = @lead.get("{@path}/forecast")
-  expect @lead.get("{@path}/digest").json_at("forecast") == outlook.body
-  outlook
-}
-
-// Returns each past week's Monday, with how many tasks were finished in it.
-fn weeks_of(outlook: Reply) -> Text {
-  List
-    .filled_by(outlook.int_at("past_weeks.size"), i => {
-      "{outlook.text_at("past_weeks.{i}.monday")}: {outlook.int_at("past_weeks.{i}.finished")}"
-    })
-    .join(", ")
-}
-
-fn has_only_date(outlook: Reply, date: Str) -> Bool {
-  ["p50", "p85", "p95"].all(share => outlook.text_at("finish_by.{share}") == date)
 }
 
 const four_steady_weeks = "2026-12-07: 6, 2026-12-14: 6, 2026-12-21: 6, 2026-12-28: 6"
@@ -790,8 +674,8 @@ test "a new mapping can move the first finish either way" with scenarios {
 
 test "a member's digest has the tasks that are getting stuck, and the finish dates" with scenarios {
   with_server(() => {
-    (team, bo) = (new_team("ann"), sign_up("bo"))
-    _ = team.seat("bo", "member")
+    team = new_team("ann")
+    bo = team.add("bo", "member")
     team.work_through_february()
     team.save([
       move("2027-02-20T09:00:00Z", "stuck", "Doing").set("title", "Fix login"),
@@ -818,16 +702,10 @@ test "a member's digest has the tasks that are getting stuck, and the finish dat
 test "a new team's digest is empty, and says why it has no dates" with scenarios {
   with_server(() => {
     team = new_team("ann")
-    empty = team.lead.get("{team.path}/digest")
+    empty = team.get("digest")
     expect empty.int_at("old_tasks.size") == 0 and empty.text_at("age_limit.basis") == "default"
     expect empty.text_at("forecast.declined.reason") == "too_few_weeks"
   })
-}
-
-// Returns the time of the last event, and the room for events and for columns.
-fn TestTeam.board_status(self) -> (Text, Int, Int) {
-  digest = @lead.get("{@path}/digest")
-  (digest.text_at("last_event_at"), digest.int_at("room.events"), digest.int_at("room.columns"))
 }
 
 test "the digest shows a board that has stopped at the quota on columns" with scenarios {
@@ -858,13 +736,13 @@ test "withdrawing a wrong old finish gives the team its forecast back" with scen
     (team, at) = (steady_team(), days_ago(300))
     team.save([move(at, "X", "Done").named("x1"), move(at, "X", "Backlog")])
     expect team.outlook().int_at("past_weeks.size") == 12
-    expect team.lead.get("{team.path}/tasks/X").int_at("reopenings") == 1
+    expect team.get("tasks/X").int_at("reopenings") == 1
 
     expect team.withdraw(["x1"]).body == `{"withdrawn":1,"repeated":0}`
     outlook = team.outlook()
     expect weeks_of(outlook) == february_weeks(6)
     expect outlook.int_at("remaining") == 121 and has_only_date(outlook, "2027-07-21")
-    expect team.lead.get("{team.path}/tasks/X").int_at("reopenings") == 0
+    expect team.get("tasks/X").int_at("reopenings") == 0
   })
 }
 
@@ -873,15 +751,15 @@ test "withdrawing a wrong start takes a card out of the digest and the history" 
     team = new_team("ann")
     at = days_ago(300)
     team.save([move(at, "Y", "Doing").named("y1"), move(at, "Y", "Backlog")])
-    digest = team.lead.get("{team.path}/digest")
+    digest = team.get("digest")
     expect digest.text_at("old_tasks.0.id") == "Y"
     expect digest.int_at("old_tasks.0.age_seconds") / 86_400 == 300
 
     expect team.withdraw(["y1", "y1"]).body == `{"withdrawn":1,"repeated":1}`
-    task = team.lead.get("{team.path}/tasks/Y")
+    task = team.get("tasks/Y")
     expect task.int_at("age_seconds") == 0 and task.json_at("in_progress") == "false"
-    expect team.lead.get("{team.path}/digest").int_at("old_tasks.size") == 0
-    history = team.lead.get("{team.path}/history")
+    expect team.get("digest").int_at("old_tasks.size") == 0
+    history = team.get("history")
     for i in 0..30 { expect history.int_at("days.{i}.in_progress") == 0 }
   })
 }
@@ -902,12 +780,12 @@ fn team_that_withdrew_a_typo() -> TestTeam {
 }
 
 fn TestTeam.expect_no_typo(self) {
-  task = @lead.get("{@path}/tasks/A")
+  task = @get("tasks/A")
   expect task.text_at("column") == "Doing" and task.text_at("title") == "Fix login"
   expect task.text_at("blocked_reason") == "needs a key"
   expect ["age", "working", "waiting"].map(kind => task.int_at("{kind}_seconds") / 86_400)
     == [10, 4, 6]
-  expect @lead.get("{@path}/columns").json_at("unmapped") == "[]"
+  expect @get("columns").json_at("unmapped") == "[]"
   expect @board_status() == (days_ago(6), 249_997, 198)
 }
 
@@ -917,19 +795,11 @@ test "a withdrawn event keeps its id, and no resending or restart brings it back
     team.expect_no_typo()
     expect team.post(events_with_a_typo()).body == `{"saved":0,"repeated":3}`
     reused = team.post([move(days_ago(2), "A", "Done").named("a3")])
-    expect reused.status() == 409 and reused.text_at("error") == "id_reused"
+    expect is_refused(reused, 409, "id_reused")
     team.expect_no_typo()
-    kill()
-    start([])
+    kill_and_restart()
     team.expect_no_typo()
   })
-}
-
-fn needs(reply: Reply, id: Str) -> Bool {
-  reply.status() == 409
-    and reply.text_at("error") == "event_needed"
-    and reply.text_at("message")
-      == "The event \"{id}\" would have no task on the board at its time."
 }
 
 test "a task's only move is withdrawn along with its block, or not at all" with scenarios {
@@ -937,15 +807,15 @@ test "a task's only move is withdrawn along with its block, or not at all" with 
     team = team_that_withdrew_a_typo()
     expect needs(team.withdraw(["a1"]), "a2")
     unknown = team.withdraw([each("a1", "a2"), "nope"])
-    expect unknown.status() == 409 and unknown.text_at("error") == "unknown_event"
+    expect is_refused(unknown, 409, "unknown_event")
     expect unknown.text_at("field") == "events[1]"
     team.expect_no_typo()
 
     expect team.withdraw(["a1", "a2", "a3"]).body == `{"withdrawn":2,"repeated":1}`
-    expect team.lead.get("{team.path}/tasks/A").status() == 404
-    expect team.lead.get("{team.path}/digest").json_at("last_event_at") == "null"
+    expect team.get("tasks/A").status() == 404
+    expect team.get("digest").json_at("last_event_at") == "null"
     late = team.post([block(ago(1h), "A")])
-    expect late.status() == 409 and late.text_at("error") == "unknown_task"
+    expect is_refused(late, 409, "unknown_task")
   })
 }
 
@@ -963,24 +833,24 @@ test "a split is withdrawn once a move puts its new task on the board in time" w
     team.save([move(days_ago(8), "C", "Doing")])
     expect team.withdraw(["p2"]).int_at("withdrawn") == 1
     expect team.days_old("C") == 8 and team.days_old("P") == 30
-    expect team.lead.get("{team.path}/tasks/C").json_at("blocked") == "true"
+    expect team.get("tasks/C").json_at("blocked") == "true"
   })
 }
 
 test "a lead or a board withdraws its own team's event, and no other's" with scenarios {
   with_server(() => {
-    (team, other, bo) = (new_team("ann"), new_team("cy"), sign_up("bo"))
-    _ = team.seat("bo", "member")
+    (team, other) = (new_team("ann"), new_team("cy"))
+    bo = team.add("bo", "member")
     for poster in [team, other] { poster.save([move(ago(24h), "a", "Doing").named("1")]) }
     (path, body, before) = ("{team.path}/withdrawals", withdrawal(["1"]), other.figures())
     refused = bo.post(path, body)
-    expect refused.status() == 403 and refused.text_at("error") == "lead_only"
+    expect is_refused(refused, 403, "lead_only")
     for outsider in [other.lead, other.board(other.lead)] {
       expect outsider.post(path, body).status() == 404
     }
 
     expect team.board(team.lead).post(path, body).int_at("withdrawn") == 1
-    expect team.lead.get("{team.path}/tasks/a").status() == 404
+    expect team.get("tasks/a").status() == 404
     expect other.figures() == before
   })
 }
@@ -996,12 +866,12 @@ test "a withdrawal takes up to 1,000 of the longest ids, even at the quota on co
 
     expect team.withdraw([]).body == `{"withdrawn":0,"repeated":0}`
     expect team.withdraw(ids).body == `{"withdrawn":1000,"repeated":0}`
-    expect team.lead.get("{team.path}/columns").json_at("unmapped") == "[]"
+    expect team.get("columns").json_at("unmapped") == "[]"
 
     // The withdrawn columns still count, and can be used again.
     expect team.post([move(ago(1h), "a", "another")]).status() == 409
     team.save([move(ago(1h), "a", "column 7")])
-    expect team.lead.get("{team.path}/columns").json_at("unmapped") == `["column 7"]`
+    expect team.get("columns").json_at("unmapped") == `["column 7"]`
   })
 }
 
@@ -1027,7 +897,7 @@ test "of a block and a withdrawal of its task's move, sent at once, just one is 
     }))
 
     expect replies.map(reply => reply.status()).sorted() == [200, 409]
-    expect team.lead.get("{team.path}/digest").int_at("blocked") == Int(replies[0].status() == 200)
+    expect team.get("digest").int_at("blocked") == Int(replies[0].status() == 200)
   })
 }
 
@@ -1039,7 +909,7 @@ test "of two withdrawals at once, each of a move that a block could use, just on
     team.save(moves + [block(ago(1h), "a")])
     statuses = simulate(only: [], () => tasks.map_index(2, i => team.withdraw(["{i}"]).status()))
     expect statuses.sorted() == [200, 409]
-    expect team.lead.get("{team.path}/digest").int_at("blocked") == 1
+    expect team.get("digest").int_at("blocked") == 1
   })
 }
 
@@ -1054,14 +924,7 @@ test "whatever fails, a withdrawal is whole, and an acknowledged one is kept" wi
 }
 
 // Returns the task's release as JSON.
-fn TestTeam.release_of(self, task: Str) -> Text {
-  @lead.get("{@path}/tasks/{task}").json_at("release")
-}
-
-fn TestTeam.tasks_in(self, release: Str) -> List<Text> {
-  listed = @lead.get("{@path}/tasks?release={release.percent_encode()}")
-  List.filled_by(listed.int_at("tasks.size"), i => listed.text_at("tasks.{i}.id"))
-}
+fn TestTeam.release_of(self, task: Str) -> Text { @get("tasks/{task}").json_at("release") }
 
 // P was in 2.0 when C was split from it, and G was split from C.
 fn team_with_split_work() -> TestTeam {
@@ -1095,10 +958,9 @@ test "work that's split off has the release that its parent had, however late th
 test "a release's history has the tasks that were in it at each day's end" with scenarios {
   with_server(() => {
     team = team_with_split_work()
-    history = team.lead.get("{team.path}/history?release=2.0")
+    history = team.get("history?release=2.0")
     for (days, active, waiting) in [(21, 0, 0), (15, 1, 0), (9, 1, 1), (7, 1, 2), (0, 0, 2)] {
-      expect history.int_at("days.{29 - days}.active") == active
-      expect history.int_at("days.{29 - days}.waiting") == waiting
+      expect counts_on(history, days, ["active", "waiting"]) == [active, waiting]
     }
 
     expect history.json_at("days.29.columns") == `{"Backlog":2}`
@@ -1128,7 +990,7 @@ test "a task keeps its own release through a split, and a plan needs its task on
 
     for stray in [plan(ago(1h), "R", "2.0"), unplan(ago(1h), "R")] {
       reply = team.post([stray])
-      expect reply.status() == 409 and reply.text_at("error") == "unknown_task"
+      expect is_refused(reply, 409, "unknown_task")
     }
 
     expect team.post([plan(ago(1h), "Q", "")]).status() == 400
@@ -1151,16 +1013,9 @@ test "a release's name is compared exactly, and its tasks are listed in pages an
     expect team.tasks_in("v2") == ["0", "6", "7"] and team.tasks_in("v3").is_empty()
     expect team.tasks_in("").size == names.size
 
-    page = team.lead.get("{team.path}/tasks?release=v2&stage=active&limit=1")
+    page = team.get("tasks?release=v2&stage=active&limit=1")
     expect page.text_at("tasks.0.id") == "0" and page.text_at("next") == "7"
   })
-}
-
-// `entries` is what goes between the braces of `releases`.
-fn release_list(entries: Str) -> Text { "\{\"releases\":\{{entries}}}" }
-
-fn TestTeam.list_releases(self, entries: Str) -> Reply {
-  @lead.put("{@path}/releases", release_list(entries))
 }
 
 // Returns the entries for `count` releases that have the longest names.
@@ -1207,88 +1062,14 @@ test "a list of releases is taken right up to each limit, and not past it" with 
 
 test "only a lead lists the releases" with scenarios {
   with_server(() => {
-    (team, other, bo) = (new_team("ann"), new_team("cy"), sign_up("bo"))
-    _ = team.seat("bo", "member")
+    (team, other) = (new_team("ann"), new_team("cy"))
+    bo = team.add("bo", "member")
     (path, body) = ("{team.path}/releases", release_list(`"2.0":{}`))
     refused = bo.put(path, body)
-    expect refused.status() == 403 and refused.text_at("error") == "lead_only"
+    expect is_refused(refused, 403, "lead_only")
     expect other.lead.put(path, body).status() == 404
     expect team.board(team.lead).put(path, body).status() == 401
   })
-}
-
-// Moves a new card to a column, and plans it into the release at the same moment.
-fn new_card(task: Str, at: Str, column: Str, release: Str) -> List<Sent> {
-  [move(at, task, column), plan(at, task, release)]
-}
-
-// Makes a team with 120 cards in its backlog, which finished six others on each of these days ago.
-// The release, if there is one, has the first 20 of the backlog, and three of each six.
-fn steady_team(
-  release: Str? = none,
-  finish_days: [Int] = [7, 14, 21, 28, 35],
-  time_zone: Str = "UTC",
-) -> TestTeam {
-  team = new_team("ann", time_zone)
-  team.move_all(numbered("card ", 120), "Backlog", 40)
-  team.finish_on(finish_days)
-  if release is some(name) {
-    team.plan_all(numbered("card ", 20), name, 40)
-    for days in finish_days { team.plan_all(numbered("{days}-", 3), name, days) }
-  }
-
-  team
-}
-
-// Moves `count` new cards straight to Done on each of these days ago. Those of a week ago are
-// "7-0", "7-1" and so on.
-fn TestTeam.finish_on(self, finish_days: [Int], count: Size = 6) {
-  for days in finish_days { @move_all(numbered("{days}-", count), "Done", days) }
-}
-
-// Plans the cards into a release, this many days ago.
-fn TestTeam.plan_all(self, cards: [Text], release: Str, days: Int) {
-  @save(cards.map(card => plan(days_ago(days), card, release)))
-}
-
-// Returns the releases, which the digest has to agree with.
-fn TestTeam.releases(self) -> Reply {
-  (reply, digest) = (@lead.get("{@path}/releases"), @lead.get("{@path}/digest"))
-  for field in ["releases", "unlisted_releases"] {
-    expect digest.json_at(field) == reply.json_at(field)
-  }
-
-  reply
-}
-
-// Returns a release's name, `done`, `remaining` and weekly counts, and then its dates in days from
-// today, or why it has none.
-fn summary(reply: Reply, index: Int) -> Text {
-  (release, forecast) = ("releases.{index}", "releases.{index}.forecast")
-  weekly = List.filled_by(reply.int_at("{forecast}.past_weeks.size"), i => {
-    reply.int_at("{forecast}.past_weeks.{i}.finished")
-  })
-
-  verdict = if reply.json_at(forecast).contains("finish_by") {
-    days = ["p50", "p85", "p95"].map(share => {
-      date = json.decode<time.Date>(reply.json_at("{forecast}.finish_by.{share}"))
-      time.days_between(today(), date)
-    })
-
-    "in {days} days"
-  } else {
-    reply.text_at("{forecast}.declined.reason")
-  }
-
-  "{reply.text_at("{release}.name")}: {reply.int_at("{release}.done")} done, "
-    + "{reply.int_at("{forecast}.remaining")} left, weeks {weekly}, {verdict}"
-}
-
-// Lists 2.0 alone, due this many days from today, and returns its chance.
-fn TestTeam.chance_in(self, days: Int, share: Int? = none) -> Int {
-  fields = json.object().put("due", in_days(days)).put("share", share).finish()
-  expect @list_releases(`"2.0":` + fields).status() == 200
-  @releases().int_at("releases.0.chance")
 }
 
 test "a release with no share goes by its own pace" with scenarios {
@@ -1302,7 +1083,7 @@ test "a release with no share goes by its own pace" with scenarios {
     expect team.chance_in(47) == 100 and team.chance_in(46) == 0
 
     for (query, days) in [("", 140), ("?tasks=20", 24), ("?tasks=1", 2)] {
-      expect has_only_date(team.lead.get("{team.path}/forecast{query}"), in_days(days))
+      expect has_only_date(team.get("forecast{query}"), in_days(days))
     }
   })
 }
@@ -1341,8 +1122,7 @@ test "a release's chance agrees with its dates, and is the same on each read" wi
 
     reply = team.releases()
     expect summary(reply, 0) == "2.0: 0 done, 6 left, weeks [6, 6, 0, 6], in [7, 14, 21] days"
-    kill()
-    start([])
+    kill_and_restart()
     expect team.releases().body == reply.body
   })
 }
@@ -1399,15 +1179,15 @@ test "whatever fails, a list and a mapping that are sent at once are each kept i
     }))
 
     if replies[0].end is :status(200) { expect team.releases().text_at("releases.0.name") == "2.0" }
-    if replies[1].end is :status(200) { expect team.lead.get(columns).json_at("columns") == `{}` }
+    if replies[1].end is :status(200) { expect team.get("columns").json_at("columns") == `{}` }
   })
 }
 
 test "a release with nothing unfinished says so, and keeps its tasks once it's unlisted"
     with scenarios {
   with_server(() => {
-    (team, other, bo) = (new_team("ann"), new_team("cy"), sign_up("bo"))
-    _ = team.seat("bo", "member")
+    (team, other) = (new_team("ann"), new_team("cy"))
+    bo = team.add("bo", "member")
     team.save([
       move(days_ago(2), "A", "Done"),
       plan(days_ago(1), "A", "1.0"),
@@ -1447,14 +1227,14 @@ test "the unlisted releases are the first hundred that have unfinished tasks" wi
 
 test "only a lead maps a column to canceled, which has one spelling" with scenarios {
   with_server(() => {
-    (team, bo) = (new_team("ann"), sign_up("bo"))
-    _ = team.seat("bo", "member")
+    team = new_team("ann")
+    bo = team.add("bo", "member")
     team.save([move(ago(1h), "A", "Dropped")])
     (path, rows) = ("{team.path}/columns", stored_rows())
     expect team.lead.put(path, mapping(usual_columns_and([("Dropped", "cancelled")]))).status()
       == 400
     refused = bo.put(path, mapping(with_dropped))
-    expect refused.status() == 403 and refused.text_at("error") == "lead_only"
+    expect is_refused(refused, 403, "lead_only")
     expect stored_rows() == rows and bo.get(path).json_at("unmapped") == `["Dropped"]`
 
     team.map_columns(with_dropped)
@@ -1475,21 +1255,21 @@ test "a canceled task isn't blocked, in progress or old, and its times stand sti
       block(days_ago(10), "A"),
     ])
 
-    task = team.lead.get("{team.path}/tasks/A")
+    task = team.get("tasks/A")
     expect task.text_at("stage") == "canceled"
     expect task.json_at("blocked") == "false" and task.json_at("in_progress") == "false"
     expect ["age", "working", "waiting", "blocked"].map(kind => task.int_at("{kind}_seconds"))
       == [10, 4, 6, 6].map(days => days * 86_400)
 
-    digest = team.lead.get("{team.path}/digest")
+    digest = team.get("digest")
     for field in ["old_tasks.size", "in_progress", "blocked", "age_limit.samples"] {
       expect digest.int_at(field) == 0
     }
 
-    history = team.lead.get("{team.path}/history")
+    history = team.get("history")
     kinds = ["waiting", "active", "done", "canceled", "in_progress", "blocked", "finished"]
-    expect kinds.map(kind => history.int_at("days.{29 - 22}.{kind}")) == [0, 1, 0, 0, 1, 1, 0]
-    expect kinds.map(kind => history.int_at("days.{29 - 20}.{kind}")) == [0, 0, 0, 1, 0, 0, 0]
+    expect counts_on(history, 22, kinds) == [0, 1, 0, 0, 1, 1, 0]
+    expect counts_on(history, 20, kinds) == [0, 0, 0, 1, 0, 0, 0]
     expect history.json_at("days.29.columns") == `{"Dropped":1}`
   })
 }
@@ -1513,7 +1293,7 @@ test "a reopening or a split can cancel a task and bring it back, and only leavi
       }
 
       team.save([sent])
-      task = team.lead.get("{team.path}/tasks/A")
+      task = team.get("tasks/A")
       expect task.text_at("stage") == stage and task.int_at("reopenings") == 1
     }
   })
@@ -1524,17 +1304,12 @@ fn TestTeam.expect_sixty_canceled(self) {
   expect weeks_of(outlook) == february_weeks(6)
   expect outlook.int_at("remaining") == 60 and has_only_date(outlook, in_days(70))
 
-  listed = @lead.get("{@path}/tasks?stage=canceled")
+  listed = @get("tasks?stage=canceled")
   expect listed.int_at("tasks.size") == 60
   for i, id in numbered("card ", 60).sorted() {
     expect listed.text_at("tasks.{i}.id") == id
       and listed.json_at("tasks.{i}.finished_at") == "null"
   }
-}
-
-// A steady team's weeks, with this many finishes in the last.
-fn february_weeks(last: Int) -> Text {
-  "2027-02-01: 6, 2027-02-08: 6, 2027-02-15: 6, 2027-02-22: {last}"
 }
 
 test "canceled cards are neither pace nor work left, for as long as they're mapped so"
@@ -1553,8 +1328,7 @@ test "canceled cards are neither pace nor work left, for as long as they're mapp
 
     team.map_columns(with_dropped)
     team.expect_sixty_canceled()
-    kill()
-    start([])
+    kill_and_restart()
     team.expect_sixty_canceled()
   })
 }
@@ -1564,7 +1338,7 @@ test "canceling a done card takes it out of the pace, and adds no work" with sce
     team = steady_team()
     team.map_columns(with_dropped)
     team.save([move(days_ago(1), "7-0", "Dropped")])
-    task = team.lead.get("{team.path}/tasks/7-0")
+    task = team.get("tasks/7-0")
     expect task.json_at("finished_at") == "null" and task.int_at("reopenings") == 1
     outlook = team.outlook()
     expect outlook.int_at("remaining") == 120 and weeks_of(outlook) == february_weeks(5)
@@ -1589,7 +1363,7 @@ test "a cancellation counts once its time comes, and until it's withdrawn" with 
 
 // Returns the task's stage, the days that it has waited, and how many tasks the team has left.
 fn TestTeam.standing_of(self, id: Str) -> (Text, Int, Int) {
-  task = @lead.get("{@path}/tasks/{id}")
+  task = @get("tasks/{id}")
   (task.text_at("stage"), task.int_at("waiting_seconds") / 86_400, @outlook().int_at("remaining"))
 }
 
@@ -1618,21 +1392,13 @@ test "a release counts its canceled cards as neither done nor left" with scenari
     expect summary(team.releases(), 0) == "2.0: 15 done, 0 left, weeks [6, 6, 6, 6], nothing_left"
     _ = team.list_releases("")
     expect team.releases().body == `{"releases":[],"unlisted_releases":[]}`
-    expect team.lead.get("{team.path}/tasks?release=2.0&stage=canceled").int_at("tasks.size") == 20
+    expect team.get("tasks?release=2.0&stage=canceled").int_at("tasks.size") == 20
   })
-}
-
-// Returns the names "{prefix}0", "{prefix}1" and so on.
-fn numbered(prefix: Str, count: Size) -> List<Text> { List.filled_by(count, i => "{prefix}{i}") }
-
-// Moves the cards to a column, this many days ago.
-fn TestTeam.move_all(self, cards: [Text], column: Str, days: Int) {
-  @save(cards.map(card => move(days_ago(days), card, column)))
 }
 
 fn TestTeam.expect_done_without_a_finish(self, cards: [Text], reopenings: Int) {
   for card in cards {
-    task = @lead.get("{@path}/tasks/{card.percent_encode()}")
+    task = @get("tasks/{card.percent_encode()}")
     expect task.text_at("stage") == "done" and task.json_at("finished_at") == "null"
     expect task.int_at("reopenings") == reopenings
   }
@@ -1645,21 +1411,17 @@ test "dropped cards that are archived add nothing to the pace, unless the drop i
     team.map_columns(with_archive)
     team.move_all(cards, "Dropped", 14)
     team.move_all(cards, "Archive", 7)
-    if each(false, true) {
-      kill()
-      start([])
-    }
+    if each(false, true) { kill_and_restart() }
 
     outlook = team.outlook()
     expect weeks_of(outlook) == february_weeks(6)
     expect outlook.int_at("remaining") == 60 and has_only_date(outlook, in_days(70))
     team.expect_done_without_a_finish(cards, reopenings: 0)
-    history = team.lead.get("{team.path}/history")
-    expect ["done", "canceled", "finished"].map(kind => history.int_at("days.{29 - 7}.{kind}"))
-      == [90, 0, 6]
+    history = team.get("history")
+    expect counts_on(history, 7, ["done", "canceled", "finished"]) == [90, 0, 6]
 
     expect team.withdraw([move(days_ago(14), "card 0", "Dropped").id()]).int_at("withdrawn") == 1
-    expect team.lead.get("{team.path}/tasks/card%200").text_at("finished_at") == days_ago(7)
+    expect team.get("tasks/card%200").text_at("finished_at") == days_ago(7)
     expect weeks_of(team.outlook()) == february_weeks(7)
   })
 }
@@ -1691,26 +1453,17 @@ test "an archived drop starts no weeks and sets no limit, until it's reopened an
     }
 
     team.expect_done_without_a_finish(["A"], reopenings: 0)
-    expect team.lead.get("{team.path}/digest").int_at("age_limit.samples") == 0
+    expect team.get("digest").int_at("age_limit.samples") == 0
     expect team.outlook().json_at("past_weeks") == "[]"
     expect summary(team.releases(), 0) == "2.0: 1 done, 0 left, weeks [], nothing_left"
 
     team.move_all(["A"], "Doing", 3)
     team.move_all(["A"], "Done", 2)
-    task = team.lead.get("{team.path}/tasks/A")
+    task = team.get("tasks/A")
     expect task.text_at("finished_at") == days_ago(2) and task.int_at("reopenings") == 1
     expect task.int_at("age_seconds") == 2 * 86_400
-    expect team.lead.get("{team.path}/digest").int_at("age_limit.samples") == 1
+    expect team.get("digest").int_at("age_limit.samples") == 1
   })
-}
-
-// Splits the parts from a task into a column, this many days ago.
-fn TestTeam.split_all(self, task: Str, parts: [Text], column: Str, days: Int) {
-  @save(parts.map(part => split(days_ago(days), task, part, column)))
-}
-
-fn old_ids_of(digest: Reply) -> List<Text> {
-  List.filled_by(digest.int_at("old_tasks.size"), i => digest.text_at("old_tasks.{i}.id"))
 }
 
 test "parts of an old card count toward the limit at their own ages, and hide no stuck card"
@@ -1724,9 +1477,9 @@ test "parts of an old card count toward the limit at their own ages, and hide no
     team.split_all("O", parts, "Doing", 2)
     team.move_all(parts, "Done", 1)
 
-    digest = team.lead.get("{team.path}/digest")
+    digest = team.get("digest")
     expect digest.int_at("age_limit.seconds") == 3 * 86_400
-    expect digest.int_at("age_limit.samples") == 15 and old_ids_of(digest) == ["O", "S"]
+    expect digest.int_at("age_limit.samples") == 15 and ids_in(digest, "old_tasks") == ["O", "S"]
     expect parts.map(part => team.days_old(part)) == [99, 99, 99]
   })
 }
@@ -1740,15 +1493,12 @@ test "a part counts toward the limit from its own start, and not at all without 
     team.move_all(parts[..10], "Doing", 8)
     team.move_all(parts[..11], "Done", 3)
 
-    digest = team.lead.get("{team.path}/digest")
+    digest = team.get("digest")
     expect digest.int_at("age_limit.seconds") == 5 * 86_400
-    expect digest.int_at("age_limit.samples") == 10 and old_ids_of(digest) == ["O", "part11"]
+    expect digest.int_at("age_limit.samples") == 10
+      and ids_in(digest, "old_tasks") == ["O", "part11"]
     expect team.days_old("O") == 100 and team.days_old("part11") == 100
   })
-}
-
-fn TestTeam.unmapped_in_digest(self) -> Text {
-  @lead.get("{@path}/digest").json_at("unmapped_columns")
 }
 
 test "the digest names a renamed column that's empty, and the forecast goes on" with scenarios {
@@ -1807,7 +1557,7 @@ test "a read of the figures refuses a parameter that it doesn't take, and names 
       ("tasks?relase=2.0", "relase"),
       ("tasks/7-0?release", "release"),
     ] {
-      expect refuses_parameter(team.lead.get("{team.path}/{target}"), name)
+      expect refuses_parameter(team.get("{target}"), name)
     }
 
     for target in [
@@ -1815,7 +1565,7 @@ test "a read of the figures refuses a parameter that it doesn't take, and names 
       "history?release=",
       "tasks?stage=done&release=2.0&from=A&limit=5",
     ] {
-      expect team.lead.get("{team.path}/{target}").status() == 200
+      expect team.get("{target}").status() == 200
     }
   })
 }
@@ -1824,11 +1574,11 @@ test "an unknown parameter is named before a bad value, as it's decoded, and isn
     with scenarios {
   with_server(() => {
     team = new_team("ann")
-    (path, since) = ("{team.path}/forecast", checkpoint())
-    expect refuses_parameter(team.lead.get("{path}?tasks=0&Acme+%C3%A9=1"), "Acme é")
-    expect team.lead.get("{path}?=5").text_at("error") == "unknown_parameter"
-    expect team.lead.get("{path}?&t%61sks=5&").int_at("remaining") == 5
-    expect anonymous().get("{path}?task=5").status() == 401
+    since = checkpoint()
+    expect refuses_parameter(team.get("forecast?tasks=0&Acme+%C3%A9=1"), "Acme é")
+    expect team.get("forecast?=5").text_at("error") == "unknown_parameter"
+    expect team.get("forecast?&t%61sks=5&").int_at("remaining") == 5
+    expect anonymous().get("{team.path}/forecast?task=5").status() == 401
     wait(1m)  // The log lags.
     expect since.was_logged("forecast") and since.places_reached("Acme").is_empty()
   })
@@ -1868,7 +1618,7 @@ test "each read of the figures takes its own parameters, and no other, whatever 
     team.move_all(["A"], "Doing", 1)
     for (route, taken) in figure_reads {
       own = taken.map(((name, good)) => "{name}={good}")
-      expect team.lead.get("{team.path}/{route}?{own.join("&")}").status() == 200
+      expect team.get("{route}?{own.join("&")}").status() == 200
       for i, name in names {
         if taken.any(pair => pair.0 == name) { continue }
         var query = copy own
@@ -1876,7 +1626,7 @@ test "each read of the figures takes its own parameters, and no other, whatever 
           i % (own.size + 1),
           "{name.percent_encode()}={(value else "").percent_encode()}",
         )
-        expect refuses_parameter(team.lead.get("{team.path}/{route}?{query.join("&")}"), name)
+        expect refuses_parameter(team.get("{route}?{query.join("&")}"), name)
       }
     }
   })
@@ -1905,9 +1655,9 @@ fn TestTeam.post_out_of_order(self, history: [Event], seed: u64) {
 }
 
 fn TestTeam.expect_tasks_of(self, model: Model) {
-  expect @lead.get("{@path}/tasks").int_at("tasks.size") == model.cards.size
+  expect @get("tasks").int_at("tasks.size") == model.cards.size
   for id, card in model.cards {
-    task = @lead.get("{@path}/tasks/{id}")
+    task = @get("tasks/{id}")
     hours =
       ["age", "working", "waiting", "blocked"].map(kind => task.int_at("{kind}_seconds") / 3600)
     expect hours == [card.age, card.working, card.waiting, card.blocked]
@@ -1928,7 +1678,7 @@ fn TestTeam.expect_tasks_of(self, model: Model) {
 // With no `release`, this is for the whole board.
 fn TestTeam.expect_history_of(self, model: Model, release: Version? = none) {
   query = "from=2027-01-04&to=2027-02-28&release={release?.name else ""}"
-  history = @lead.get("{@path}/history?{query}")
+  history = @get("history?{query}")
   expect history.int_at("days.size") == model.nights.size
   for i, night in model.nights {
     cards = night.values().filter(card => release is none or card.release == release)
@@ -1949,7 +1699,7 @@ fn TestTeam.expect_history_of(self, model: Model, release: Version? = none) {
 // The model has only three tasks, so the limit is always two weeks. The server's clock is a moment
 // past the model's, so a task of just that age is already past it.
 fn TestTeam.expect_digest_of(self, model: Model) {
-  digest = @lead.get("{@path}/digest")
+  digest = @get("digest")
   cards = model.cards.values()
   expect digest.int_at("age_limit.samples")
     == cards.count(card => card.is_finished and card.has_been_active)
@@ -1958,7 +1708,7 @@ fn TestTeam.expect_digest_of(self, model: Model) {
   var old_ids = model.cards.keys().sorted()
   old_ids.retain(id => model.cards[id].is_work_left() and model.cards[id].age >= 14 * 24)
   old_ids.sort_by(id => -model.cards[id].age)
-  expect old_ids_of(digest) == old_ids
+  expect ids_in(digest, "old_tasks") == old_ids
 }
 
 // These fit between the model's first day and the server's.
@@ -1975,26 +1725,12 @@ test "the replies agree with the model, whatever order the events arrive in" (
     team = new_team("ann")
     team.post_out_of_order(model.history, seed)
     team.map_columns(with_archive)
-    kill()
-    start([])
+    kill_and_restart()
     team.expect_tasks_of(model)
     team.expect_history_of(model)
     team.expect_history_of(model, :v1)
     team.expect_digest_of(model)
   })
-}
-
-// Returns every reply that's worked out from the team's events. It leaves out the digest's `room`,
-// which future and withdrawn events take too.
-fn TestTeam.figures(self) -> List<Text> {
-  digest = @lead.get("{@path}/digest")
-  routes = [
-    "forecast", "history", "history?release=v1", "releases", "tasks", "tasks/a", "tasks/b",
-    "tasks/c",
-  ]
-  var bodies = routes.map(route => @lead.get("{@path}/{route}").body)
-  bodies.push(digest.body.replace(digest.json_at("room"), ""))
-  bodies
 }
 
 // Returns the events of both lists of steps. Those of `future` are dated four minutes from now.
@@ -2057,9 +1793,9 @@ fn TestTeam.try_withdrawal(self, history: [Event], edit kept: List<Int>, picks: 
   left = kept.filter(i => not numbers.has(i))
   in_need = stranded(history, left)
   if numbers.has(history.size) {
-    expect reply.status() == 409 and reply.text_at("error") == "unknown_event"
+    expect is_refused(reply, 409, "unknown_event")
   } else if not in_need.is_empty() {
-    expect reply.status() == 409 and reply.text_at("error") == "event_needed"
+    expect is_refused(reply, 409, "event_needed")
     expect in_need.any(i => reply.text_at("message").contains("\"{i}\""))
   } else {
     expect reply.status() == 200 and reply.int_at("withdrawn") == kept.size - left.size
@@ -2071,7 +1807,7 @@ fn TestTeam.try_withdrawal(self, history: [Event], edit kept: List<Int>, picks: 
 // Every event takes room, but only one that remains and is due can be the last, or can put a column
 // in the digest. The team hasn't mapped Archive or QA.
 fn TestTeam.expect_status_of(self, history: [Event], kept: [Int], now: Moment) {
-  digest = @lead.get("{@path}/digest")
+  digest = @get("digest")
   due = kept.map(i => history[i]).filter(made => made.at <= now)
   expect digest.json_at("last_event_at") == json.encode(due.map(made => made.at).max())
   unmapped = ["Archive", "QA"].filter(column => due.any(made => made.placement()?.column == column))
@@ -2103,13 +1839,12 @@ test "after any withdrawals, the figures are those of a team that never posted t
     twin.save(kept.map(i => sent[i]))
 
     expect team.post(sent).int_at("repeated") == sent.size
-    kill()
-    start([])
+    kill_and_restart()
     for pause in [0s, 5m] {
       wait(pause)
       team.expect_status_of(history, kept, this_morning() + pause)
       expect team.figures() == twin.figures()
-      expect team.lead.get("{team.path}/columns").body == twin.lead.get("{twin.path}/columns").body
+      expect team.get("columns").body == twin.get("columns").body
     }
   })
 }

@@ -1,7 +1,7 @@
-// Events as a board sends them. They're written field by field, and not by the server's own types,
-// so that the tests pin the format, and can send what the server has to refuse.
+// What a board or a lead sends. It's written field by field, and not by the server's own types, so
+// that the tests pin the format, and can send what the server has to refuse.
 import json
-import ../event { Event }
+import ../../event { Event }
 
 pub data Sent { fields: Map<Text, Text> }
 
@@ -34,6 +34,11 @@ pub fn plan(at: Str, task: Str, release: Str) -> Sent {
 }
 
 pub fn unplan(at: Str, task: Str) -> Sent { event_of_type("unplan", at, task) }
+
+// Moves a new card to a column, and plans it into the release at the same moment.
+pub fn new_card(task: Str, at: Str, column: Str, release: Str) -> List<Sent> {
+  [move(at, task, column), plan(at, task, release)]
+}
 
 pub fn Sent.set(self, name: Str, value: Str) -> Sent {
   var fields = copy @fields
@@ -74,3 +79,29 @@ pub fn batch(events: [Sent]) -> Text {
 
 // Returns the body of `POST /withdrawals`.
 pub fn withdrawal(ids: [Text]) -> Text { json.object().put("events", ids).finish() }
+
+// Each column's stage.
+pub type Columns = Map<Text, Text>
+
+pub const usual_columns: Columns = Map.of_pairs([
+  ("Backlog", "waiting"),
+  ("Doing", "active"),
+  ("Review", "waiting"),
+  ("Done", "done"),
+])
+
+// The usual columns, with these added or changed.
+pub fn usual_columns_and(others: [(Str, Str)]) -> Columns {
+  var columns = copy usual_columns
+  for (column, stage) in others { columns[column] = stage }
+  columns
+}
+
+pub const with_dropped = usual_columns_and([("Dropped", "canceled")])
+pub const with_archive = usual_columns_and([("Dropped", "canceled"), ("Archive", "done")])
+
+// Returns the body of `PUT /columns`.
+pub fn mapping(columns: Columns) -> Text { json.object().put("columns", columns).finish() }
+
+// Returns the body of `PUT /releases`. `entries` is what goes between the braces of `releases`.
+pub fn release_list(entries: Str) -> Text { "\{\"releases\":\{{entries}}}" }
