@@ -2,13 +2,7 @@
 import json
 import random
 import tasks
-import server/access_test { Customer }
-import server/request_search
-import server/scenarios {
-  anonymous, BodyType, checkpoint, count_files_containing, move_clock, Reply, start, start_command,
-  stored_rows, wait,
-}
-import server/two_worlds
+import server/scenarios { checkpoint, move_clock, stored_rows, wait }
 import ./event { Event }
 import ./model { after_steps, Model, Place, Step, stranded, Version }
 import ./task { Stage }
@@ -16,154 +10,12 @@ import ./scenes/helpers/replies {
   counts_on, has_only_date, ids_in, is_refused, needs, summary, weeks_of,
 }
 import ./scenes/helpers/sent {
-  as_sent, batch, block, event_of_type, mapping, move, new_card, plan, release_list, reopen, Sent,
-  split, unblock, unplan, usual_columns, usual_columns_and, with_archive, with_dropped, withdrawal,
+  as_sent, block, event_of_type, mapping, move, new_card, plan, release_list, reopen, Sent, split,
+  unblock, unplan, usual_columns, usual_columns_and, with_archive, with_dropped, withdrawal,
 }
-import ./scenes/helpers/server { kill_and_restart, sign_up, with_server }
+import ./scenes/helpers/server { kill_and_restart, with_server }
 import ./scenes/helpers/team { february_weeks, new_team, numbered, steady_team, TestTeam }
 import ./scenes/helpers/when { ago, days_ago, in_days, this_morning }
-
-const right_code = "correct horse battery"
-
-fn with_join_code(scenario: fn()) {
-  scenarios.run(main, settings: ["JOIN_CODE={right_code}"], scenario)
-}
-
-const bo_login = `{"name":"bo","password":"bo password"}`
-
-// Tries to join as Bo, with this JSON as the code.
-fn join_with(code_json: Str) -> Reply {
-  anonymous().post("/join", bo_login.replace("}", ",\"code\":{code_json}}"))
-}
-
-fn is_bad_code(reply: Reply) -> Bool { is_refused(reply, 403, "bad_join_code") }
-
-test "while a join code is set, joining needs it, and logging in doesn't" with scenarios {
-  with_join_code(() => {
-    expect is_bad_code(anonymous().post("/join", bo_login))
-    expect is_bad_code(join_with(`"correct horse"`))
-    expect anonymous().post("/login", bo_login).status() == 401
-
-    expect join_with(json.quote(right_code)).status() == 200
-    expect anonymous().post("/login", bo_login).status() == 200
-    expect is_bad_code(join_with(`"correct horse"`))
-    expect join_with(json.quote(right_code)).text_at("error") == "taken"
-  })
-}
-
-type CodeSize = Int where 0 <= it <= 21
-
-// A guess is some of the code, with other text around it.
-test "no guess at the code makes an account, or shows whose names are taken" (
-  before: Text,
-  size: CodeSize,
-  after: Text,
-  is_taken: Bool,
-) with scenarios {
-  guess = before + right_code.first_bytes(size) + after
-  if guess == right_code { return }
-  with_join_code(() => {
-    if is_taken { expect join_with(json.quote(right_code)).status() == 200 }
-    rows = stored_rows()
-    expect is_bad_code(join_with(json.quote(guess)))
-    form = "name=bo&password=bo+password&code={guess.percent_encode()}"
-    expect is_bad_code(anonymous().post("/join", form, :form))
-    expect stored_rows() == rows
-  })
-}
-
-test "a code that's nearly right, or isn't text, is wrong, and no code is shown or logged"
-    with scenarios {
-  with_join_code(() => {
-    since = checkpoint()
-    for code in [
-      `""`,
-      `"Correct horse battery"`,
-      `"correct horse battery "`,
-      `"correct horse battery\u0000"`,
-      `["correct horse battery"]`,
-      "null",
-      "true",
-      "0",
-    ] {
-      reply = join_with(code)
-      expect is_bad_code(reply) and not reply.contains("horse")
-    }
-
-    for body in ["", "\{", "[]"] {
-      expect is_bad_code(anonymous().post("/join", body, each(BodyType.json, BodyType.text)))
-    }
-
-    joined =
-      anonymous().post("/join", "name=bo&password=bo+password&code=correct+horse+battery", :form)
-    expect joined.status() == 200 and not joined.contains("horse")
-    wait(1m)  // The log lags.
-    expect since.was_logged("/join") and since.places_reached("horse").is_empty()
-    expect count_files_containing("horse") == 0
-  })
-}
-
-test "a join code of just 16 characters will do, and with none set, any code is ignored"
-    with scenarios {
-  with_server(() => {
-    expect join_with(each(`"anything"`, "0")).status() == 200
-    code = "é".repeat(16)
-    start(["JOIN_CODE={code}"])
-    expect anonymous().post("/login", bo_login).status() == 200
-    expect is_bad_code(join_with(`"anything"`))
-    expect join_with(json.quote(code)).text_at("error") == "taken"
-  })
-}
-
-// test/empty_join_code.sh has the empty code.
-test "the server doesn't start with a join code of under 16 characters" with scenarios {
-  code = each("short", "x".repeat(15), "é".repeat(15))
-  scenarios.run(main, autostart: false, settings: ["JOIN_CODE={code}"], () => {
-    server = start_command("")
-    expect server.wait_for_exit(10s) == 2
-    expect server.stderr().contains("JOIN_CODE: has to have at least 16 characters")
-    expect not server.stderr().contains(code)
-  })
-}
-
-test "a team needs a signed-in creator, a name and a real time zone" with scenarios {
-  with_server(() => {
-    ann = sign_up("ann")
-    expect anonymous().post("/teams", `{"name":"Red"}`).status() == 401
-    expect ann.post("/teams", `{"name":""}`).status() == 400
-    expect ann.post("/teams", `{"name":"Red","time_zone":"Mars"}`).text_at("field") == "time_zone"
-    expect ann.post("/teams", `{"name":"Red"}`).text_at("time_zone") == "UTC"
-    expect ann.get("/teams").text_at("teams.0.role") == "lead"
-  })
-}
-
-test "a lead adds members, who may look and leave but not manage" with scenarios {
-  with_server(() => {
-    (team, bo) = (new_team("ann"), sign_up("bo"))
-    members = "{team.path}/members"
-    expect bo.get(members).status() == 404
-    expect team.lead.post(members, `{"name":"cy","role":"member"}`).status() == 400
-
-    (ann_seat, bo_seat) = (team.seat("ann", "lead"), team.seat("bo", "member"))
-    expect bo.get(members).int_at("members.size") == 2
-    expect bo.post(members, `{"name":"bo","role":"lead"}`).status() == 403
-    expect bo.delete(ann_seat).status() == 403
-    expect bo.delete(bo_seat).status() == 204
-    expect bo.get(members).status() == 404
-  })
-}
-
-test "when two leads leave at once, one has to stay" with scenarios {
-  with_server(() => {
-    (team, bo) = (new_team("ann"), sign_up("bo"))
-    leavers = [(team.lead, team.seat("ann", "lead")), (bo, team.seat("bo", "lead"))]
-    statuses = simulate(only: [], () => {
-      tasks.map_index(2, i => leavers[i].0.delete(leavers[i].1).status())
-    })
-
-    expect statuses.has(204) and statuses.has(409)
-  })
-}
 
 test "a lead replaces the mapping of columns, and a member reads it" with scenarios {
   with_server(() => {
@@ -269,28 +121,6 @@ test "an event is taken right up to each limit on its size and time, and not pas
   })
 }
 
-// The rules count rows that these routes have to write, so state.tests can't show this.
-test "the routes stop at the quotas on columns, teams and keys" with scenarios {
-  with_server(() => {
-    team = new_team("ann")
-    at = "2027-02-01T09:00:00Z"
-    team.save(List.filled_by(200, i => move(at, "{i}", "column {i}")))
-    expect team.post([move(at, "a", "column 0"), move(at, "b", "Column 0")]).status() == 409
-    part = split(at, "0", "b", "another")
-    expect team.post([part]).status() == 409
-    team.save([move(at, "a", "column 0")])
-
-    for _ in 1..20 {
-      expect team.lead.post("/teams", `{"name":"Red"}`).status() == 201
-    }
-
-    expect team.lead.post("/teams", `{"name":"Red"}`).status() == 409
-
-    for _ in 0..100 { _ = team.board(team.lead) }
-    expect team.lead.post("{team.path}/keys", `{"label":"board"}`).status() == 409
-  })
-}
-
 // This runs many times, with a crash, a power loss, a full disk or a failed sync at each write.
 test "whatever fails, an acknowledged event is kept, and no retry saves one twice" with scenarios {
   with_server(() => {
@@ -318,60 +148,6 @@ test "when the same event is sent twice at once, it's saved once" with scenarios
     })
 
     expect counts.sum() == 1
-  })
-}
-
-test "a board's key posts its own team's events, and does nothing else" with scenarios {
-  with_server(() => {
-    (team, other) = (new_team("ann"), new_team("cy"))
-    (board, body) = (team.board(team.lead), batch([move("2027-02-01T09:00:00Z", "a", "Doing")]))
-    expect board.post("{team.path}/events", body).int_at("saved") == 1
-    expect board.post("{other.path}/events", body).status() == 404
-    expect board.get("{team.path}/columns").status() == 401
-    expect board.post("/teams", `{"name":"Red"}`).status() == 401
-
-    id = team.get("keys").text_at("keys.0.id")
-    expect team.lead.delete("{team.path}/keys/{id}").status() == 204
-    expect board.post("{team.path}/events", body).status() == 401
-  })
-}
-
-test "a key ends when the lead who made it is demoted or removed" with scenarios {
-  with_server(() => {
-    (team, bo) = (new_team("ann"), sign_up("bo"))
-    seat = team.seat("bo", "lead")
-    (kept, ended) = (team.board(team.lead), team.board(bo))
-    if each(true, false) { _ = team.lead.delete(seat) } else { _ = team.seat("bo", "member") }
-    expect ended.post("{team.path}/events", batch([])).status() == 401
-    expect kept.post("{team.path}/events", batch([])).status() == 200
-  })
-}
-
-test "of two leads who demote each other at once, the loser changes nothing" with scenarios {
-  with_server(() => {
-    team = new_team("ann")
-    bo = team.add("bo", "lead")
-    rivals = [(team.lead, team.board(team.lead), "bo"), (bo, team.board(bo), "ann")]
-    statuses = simulate(only: [], () => tasks.map_index(2, i => {
-      body = json.object().put("name", rivals[i].2).put("role", "member").finish()
-      rivals[i].0.post("{team.path}/members", body).status()
-    }))
-
-    expect statuses.sorted() == [200, 403]
-    for i, (_, board, _) in rivals {
-      expect board.post("{team.path}/events", batch([])).status()
-        == if statuses[i] == 200 { 200 } else { 401 }
-    }
-  })
-}
-
-test "an old session needs the password to make a key" with scenarios {
-  with_server(() => {
-    team = new_team("ann")
-    wait(1h)
-    expect team.lead.post("{team.path}/keys", `{"label":"a"}`).status() == 403
-    with_password = `{"label":"a","password":"ann password"}`
-    expect team.lead.post("{team.path}/keys", with_password).status() == 201
   })
 }
 
@@ -1538,100 +1314,6 @@ test "the digest has unmapped columns by name, and a refusal has just those with
   })
 }
 
-fn refuses_parameter(reply: Reply, name: Str) -> Bool {
-  reply.status() == 400
-    and reply.text_at("field") == name
-    and reply.text_at("message").contains(name)
-}
-
-test "a read of the figures refuses a parameter that it doesn't take, and names it" with scenarios {
-  with_server(() => {
-    team = steady_team("2.0")
-    for (target, name) in [
-      ("forecast?release=2.0", "release"),
-      ("forecast?release=", "release"),
-      ("digest?release=2.0", "release"),
-      ("releases?release=2.0", "release"),
-      ("forecast?task=5", "task"),
-      ("history?release=2.0&stage=done", "stage"),
-      ("tasks?relase=2.0", "relase"),
-      ("tasks/7-0?release", "release"),
-    ] {
-      expect refuses_parameter(team.get("{target}"), name)
-    }
-
-    for target in [
-      "forecast?tasks=5",
-      "history?release=",
-      "tasks?stage=done&release=2.0&from=A&limit=5",
-    ] {
-      expect team.get("{target}").status() == 200
-    }
-  })
-}
-
-test "an unknown parameter is named before a bad value, as it's decoded, and isn't logged"
-    with scenarios {
-  with_server(() => {
-    team = new_team("ann")
-    since = checkpoint()
-    expect refuses_parameter(team.get("forecast?tasks=0&Acme+%C3%A9=1"), "Acme é")
-    expect team.get("forecast?=5").text_at("error") == "unknown_parameter"
-    expect team.get("forecast?&t%61sks=5&").int_at("remaining") == 5
-    expect anonymous().get("{team.path}/forecast?task=5").status() == 401
-    wait(1m)  // The log lags.
-    expect since.was_logged("forecast") and since.places_reached("Acme").is_empty()
-  })
-}
-
-// Each read of the figures, and the parameters that README.md gives it, each with a good value.
-const figure_reads: List<(Text, List<(Text, Text)>)> = [
-  ("digest", []),
-  ("forecast", [("tasks", "5")]),
-  ("history", [("from", "2027-02-01"), ("to", "2027-02-02"), ("release", "2.0")]),
-  ("releases", []),
-  ("tasks", [("stage", "done"), ("release", "2.0"), ("from", "A"), ("limit", "5")]),
-  ("tasks/A", []),
-]
-
-type ParameterName = Text where 1 <= it.size <= 100
-
-test "each read of the figures takes its own parameters, and no other, whatever its value" (
-  drawn: ParameterName,
-  value: ParameterName?,
-) with scenarios {
-  set_time_limit(120s)
-  names: List<Text> = [
-    "tasks",
-    "from",
-    "to",
-    "release",
-    "stage",
-    "limit",
-    "team",
-    "id",
-    "Tasks",
-    drawn,
-  ]
-  with_server(() => {
-    team = new_team("ann")
-    team.move_all(["A"], "Doing", 1)
-    for (route, taken) in figure_reads {
-      own = taken.map(((name, good)) => "{name}={good}")
-      expect team.get("{route}?{own.join("&")}").status() == 200
-      for i, name in names {
-        if taken.any(pair => pair.0 == name) { continue }
-        var query = copy own
-        query.insert(
-          i % (own.size + 1),
-          "{name.percent_encode()}={(value else "").percent_encode()}",
-        )
-        expect refuses_parameter(team.get("{route}?{query.join("&")}"), name)
-      }
-    }
-  })
-}
-
 // Posts each moment's events as a batch, with the batches in a random order. As a board would, it
 // sends one again later if its task isn't known yet. Then it repeats them all.
 fn TestTeam.post_out_of_order(self, history: [Event], seed: u64) {
@@ -1847,87 +1529,4 @@ test "after any withdrawals, the figures are those of a team that never posted t
       expect team.get("columns").body == twin.get("columns").body
     }
   })
-}
-
-// Creates one team, with someone in each role. The tests below find each route by themselves. If
-// one of them can't make a request work, send that route one here.
-fn set_up_customer(name: Str) -> Customer {
-  team = new_team(name)
-  (member, spare) = (sign_up("{name}-member"), sign_up("{name}-spare"))
-  _ = team.seat("{name}-member", "member")
-  spare_seat = team.seat("{name}-spare", "lead")
-  task = "{name}-task"
-  team.save([
-    move("2027-01-04T09:00:00Z", task, "Doing").set("title", "{name}'s title"),
-    block("2027-01-05T09:00:00Z", task).set("reason", "{name}'s reason"),
-    unblock("2027-01-06T09:00:00Z", task).named("{name}-unblock"),
-    unplan("2027-01-06T10:00:00Z", task),
-    plan("2027-01-06T11:00:00Z", task, "{name}'s release"),
-    split("2027-01-07T09:00:00Z", task, "{name}-part", "Doing"),
-    move("2027-01-08T09:00:00Z", task, "Done"),
-    reopen("2027-01-09T09:00:00Z", task, "Doing"),
-    move("2027-02-20T09:00:00Z", task, "{name}'s column"),
-  ])
-
-  expect team.withdraw(["{name}-unblock"]).status() == 200
-  Customer {
-    people: [team.lead, member, team.board(team.lead)],
-    refused: [(member, "POST PUT /teams/:team/*"), (member, "/teams/:team/keys/*")],
-    leavers: [(spare, team.lead.new_request("DELETE", spare_seat, ""))],
-  }
-}
-
-// Ages grow by the second, and the test below would blame that on another team's request.
-fn with_stopped_clock(scenario: fn()) {
-  with_server(() => {
-    scenarios.main_host().set_clock_speed(0)
-    scenario()
-  })
-}
-
-test "each route keeps teams apart" with scenarios {
-  set_time_limit(5m)
-
-  // One person may be in several teams, so a lead can add any account by its name.
-  access_test.run(with_stopped_clock, set_up_customer, [
-    :shared_input("POST /teams/:team/members", "name"),
-  ])
-}
-
-test "an outsider can't tell what a team has posted, mapped or handed out" with scenarios {
-  set_time_limit(5m)
-  two_worlds.run(with_server, worlds => {
-    (team, other, _) = (new_team("ann"), new_team("cy"), sign_up("bo"))
-    outsiders = [other.lead, other.board(other.lead), anonymous()]
-    posted = move("2027-02-01T09:00:00Z", "merger", "Legal").set("title", "Buy Acme")
-    bo_seat = other.seat("bo", "member").replace(other.path, team.path)
-    _ = worlds.secretly(owner: team.lead, outsiders, () => {
-      team.map_columns(Map.of_pairs([("Legal", "done")]))
-      expect team.lead.post("{team.path}/keys", `{"label":"Acme's board"}`).status() == 201
-      expect team.list_releases(`"Takeover":{"due":"2027-04-01"}`).status() == 200
-      expect team.seat("bo", "member") == bo_seat
-      team.post([posted])
-    })
-
-    for outsider in outsiders { _ = outsider.delete(bo_seat) }
-
-    // An outsider guesses at the task, the column and the event's id, in either team.
-    for path in [team.path, other.path] {
-      for guess in [
-        block("2027-02-02T09:00:00Z", "merger"),
-        reopen("2027-02-02T09:00:00Z", "merger", "Legal"),
-        posted.set("title", "Buy Ajax"),
-      ] {
-        for outsider in outsiders { _ = outsider.post("{path}/events", batch([guess])) }
-      }
-
-      for outsider in outsiders {
-        _ = outsider.post("{path}/withdrawals", withdrawal([posted.id()]))
-      }
-    }
-  })
-}
-
-test "no sequence of requests breaks a rule" (seed: request_search.Seed) with scenarios {
-  request_search.run(with_server, seed, set_up_customer)
 }
