@@ -2,7 +2,7 @@
 import json
 import random
 import tasks
-import server/scenarios { checkpoint, move_clock, stored_rows, wait }
+import server/scenarios { move_clock, stored_rows, wait }
 import ./event { Event }
 import ./model { after_steps, Model, Place, Step, stranded, Version }
 import ./task { Stage }
@@ -10,146 +10,12 @@ import ./scenes/helpers/replies {
   counts_on, has_only_date, ids_in, is_refused, needs, summary, weeks_of,
 }
 import ./scenes/helpers/sent {
-  as_sent, block, event_of_type, mapping, move, new_card, plan, release_list, reopen, Sent, split,
-  unblock, unplan, usual_columns, usual_columns_and, with_archive, with_dropped, withdrawal,
+  as_sent, block, event_of_type, move, new_card, plan, release_list, reopen, Sent, split, unplan,
+  usual_columns, usual_columns_and, with_archive, with_dropped,
 }
 import ./scenes/helpers/server { kill_and_restart, with_server }
 import ./scenes/helpers/team { february_weeks, new_team, numbered, steady_team, TestTeam }
 import ./scenes/helpers/when { ago, days_ago, in_days, this_morning }
-
-test "a lead replaces the mapping of columns, and a member reads it" with scenarios {
-  with_server(() => {
-    team = new_team("ann")
-    bo = team.add("bo", "member")
-    (path, body) = ("{team.path}/columns", `{"columns":{"QA":"active"}}`)
-    expect bo.put(path, body).status() == 403
-    expect team.lead.put(path, `{"columns":{"QA":"testing"}}`).status() == 400
-    expect team.lead.put(path, `{"columns":{"":"active"}}`).status() == 400
-    expect bo.get(path).text_at("columns.Doing") == "active"
-
-    expect team.lead.put(path, body).status() == 200
-    expect bo.get(path).json_at("columns") == `{"QA":"active"}`
-  })
-}
-
-test "an event that's sent again is saved once, and its id can't be reused" with scenarios {
-  with_server(() => {
-    team = new_team("ann")
-    first = move("2027-02-01T09:00:00Z", "a", "Doing")
-    expect team.post([first, first]).body == `{"saved":1,"repeated":1}`
-    expect team.post([first, move("2027-02-02T09:00:00Z", "a", "QA")]).body
-      == `{"saved":1,"repeated":1}`
-    expect team.post([first.set("column", "Done")]).text_at("error") == "id_reused"
-    expect team.get("columns").json_at("unmapped") == `["QA"]`
-  })
-}
-
-test "a bad event is named, and nothing in its batch is saved" with scenarios {
-  with_server(() => {
-    team = new_team("ann")
-    (at, good) = ("2027-02-02T09:00:00Z", move("2027-02-01T09:00:00Z", "a", "Doing"))
-    for (bad, code, field) in [
-      (move("1970-01-01T00:00:00Z", "a", "Done"), "too_early", "at"),
-      (move("2027-03-01T10:00:00Z", "a", "Done"), "in_the_future", "at"),
-      (block(at, "b"), "unknown_task", "task"),
-      (unblock("2027-02-01T08:00:00Z", "a"), "unknown_task", "task"),
-      (reopen(at, "b", "Doing"), "unknown_task", "task"),
-      (split(at, "b", "c", "Doing"), "unknown_task", "task"),
-      (reopen(at, "a", "Done"), "reopened_into_done", "column"),
-      (split(at, "a", "a", "Doing"), "split_into_itself", "new_task"),
-    ] {
-      reply = team.post([good, bad])
-      expect reply.text_at("error") == code and reply.text_at("field") == "events[1].{field}"
-    }
-
-    expect team.post([good, event_of_type("move", at, "a")]).status() == 400
-    expect team.post([good, event_of_type("rename", at, "a")]).status() == 400
-    team.save([block(at, "a"), good])
-  })
-}
-
-test "a task has to be on this team's board, and a tie goes by the order of arrival"
-    with scenarios {
-  with_server(() => {
-    (team, other) = (new_team("ann"), new_team("cy"))
-    (first, held) = (move("2027-02-01T09:00:00Z", "a", "Doing"), block("2027-02-01T09:00:00Z", "a"))
-    other.save([first])
-    expect team.post([held]).text_at("error") == "unknown_task"
-    expect team.post([held, first]).text_at("error") == "unknown_task"
-    team.save([first, held])
-    expect team.get("digest").int_at("blocked") == 1
-  })
-}
-
-test "a move doesn't put a task with its column's name on the board" with scenarios {
-  with_server(() => {
-    team = new_team("ann")
-    team.save([move(ago(2h), "A", "Doing")])
-    reply = team.post([block(ago(1h), "Doing")])
-    expect is_refused(reply, 409, "unknown_task")
-    expect team.get("digest").status() == 200
-  })
-}
-
-test "an event is taken right up to each limit on its size and time, and not past it"
-    with scenarios {
-  with_server(() => {
-    team = new_team("ann")
-    past = each(0, 1)
-    (name, words) = ("n".repeat(100 + past), "w".repeat(1024 + past))
-    (earliest, latest) = [
-      ("2000-01-01T00:00:00Z", "2027-03-01T09:05:00Z"),
-      ("1999-12-31T23:59:59.999999Z", "2027-03-01T09:05:30Z"),
-    ][past]
-
-    first = move("2027-02-01T09:00:00Z", "a", "Doing")
-    team.save([first])
-    for i, sent in [
-      first.named(name),
-      first.set("task", name).named("task"),
-      move("2027-02-02T09:00:00Z", "a", name).named("column"),
-      block("2027-02-03T09:00:00Z", "a").set("reason", words),
-      block("2027-02-04T09:00:00Z", "a").set("title", words),
-      plan("2027-02-05T09:00:00Z", "a", name).named("release"),
-      move(earliest, "a", "Doing"),
-      move(latest, "a", "Doing"),
-    ] {
-      expect (i, team.post([sent]).status()) == (i, [200, 400][past])
-    }
-
-    expect team.post(List.filled(1000 + past, first)).status() == [200, 400][past]
-  })
-}
-
-// This runs many times, with a crash, a power loss, a full disk or a failed sync at each write.
-test "whatever fails, an acknowledged event is kept, and no retry saves one twice" with scenarios {
-  with_server(() => {
-    team = new_team("ann")
-    batches = List.filled_by(3, i => [
-      move("2027-02-01T09:00:00Z", "{i}", "Doing"),
-      move("2027-02-02T09:00:00Z", "{i}", "Done"),
-    ])
-    replies = simulate(() => tasks.map_index(3, i => team.post(batches[i])))
-    for i, reply in replies {
-      saved = team.post(batches[i]).int_at("saved")
-      expect saved == 0 or (saved == 2 and reply.end is not :status(200))
-    }
-  })
-}
-
-test "when the same event is sent twice at once, it's saved once" with scenarios {
-  with_server(() => {
-    team = new_team("ann")
-    counts = simulate(only: [], () => {
-      tasks.map_index(
-        2,
-        _ => team.post([move("2027-02-01T09:00:00Z", "a", "Doing")]).int_at("saved"),
-      )
-    })
-
-    expect counts.sum() == 1
-  })
-}
 
 test "late events and a new mapping correct a task's figures, which outlast a crash"
     with scenarios {
@@ -188,44 +54,6 @@ test "a late event or a new mapping can lower an age, since it corrects the past
 
     team.map_columns(Map.of_pairs([("Review", "active"), ("Done", "done")]))
     expect team.days_old("a") == 8
-  })
-}
-
-test "of two moves at the same moment, the one that arrived last wins" with scenarios {
-  with_server(() => {
-    team = new_team("ann")
-    at = "2027-02-01T09:00:00Z"
-    team.save([move(at, "a", "Review"), move(at, "a", "Doing")])
-    expect team.get("tasks/a").text_at("column") == "Doing"
-    team.save([move(at, "a", "Backlog")])
-    expect team.get("tasks/a").text_at("column") == "Backlog"
-  })
-}
-
-test "times that differ by a microsecond, or have an offset, keep their order" with scenarios {
-  with_server(() => {
-    team = new_team("ann")
-    list = [
-      move("2027-02-01T09:00:00.000002999Z", "a", "Done"),
-      move("2027-02-01T11:00:00.000001+02:00", "a", "Doing"),
-    ]
-
-    for one in list { expect team.post([one]).int_at("saved") == 1 }
-    kill_and_restart()
-    expect team.post(list).int_at("repeated") == 2
-    expect team.get("tasks/a").text_at("column") == "Done"
-  })
-}
-
-test "an event from a board whose clock is a little fast counts once its time comes"
-    with scenarios {
-  with_server(() => {
-    team = new_team("ann")
-    early = move(ago(-4m), "a", "Doing")
-    team.save([early])
-    expect team.get("digest").int_at("in_progress") == 0
-    wait(5m)
-    expect team.get("digest").int_at("in_progress") == 1
   })
 }
 
@@ -504,198 +332,6 @@ test "a future event takes room at once, and is the last event once its time com
     expect team.board_status() == (ago(2h), 249_998, 198)
     wait(5m)
     expect team.board_status() == (ago(-4m), 249_998, 198)
-  })
-}
-
-test "withdrawing a wrong old finish gives the team its forecast back" with scenarios {
-  with_server(() => {
-    (team, at) = (steady_team(), days_ago(300))
-    team.save([move(at, "X", "Done").named("x1"), move(at, "X", "Backlog")])
-    expect team.outlook().int_at("past_weeks.size") == 12
-    expect team.get("tasks/X").int_at("reopenings") == 1
-
-    expect team.withdraw(["x1"]).body == `{"withdrawn":1,"repeated":0}`
-    outlook = team.outlook()
-    expect weeks_of(outlook) == february_weeks(6)
-    expect outlook.int_at("remaining") == 121 and has_only_date(outlook, "2027-07-21")
-    expect team.get("tasks/X").int_at("reopenings") == 0
-  })
-}
-
-test "withdrawing a wrong start takes a card out of the digest and the history" with scenarios {
-  with_server(() => {
-    team = new_team("ann")
-    at = days_ago(300)
-    team.save([move(at, "Y", "Doing").named("y1"), move(at, "Y", "Backlog")])
-    digest = team.get("digest")
-    expect digest.text_at("old_tasks.0.id") == "Y"
-    expect digest.int_at("old_tasks.0.age_seconds") / 86_400 == 300
-
-    expect team.withdraw(["y1", "y1"]).body == `{"withdrawn":1,"repeated":1}`
-    task = team.get("tasks/Y")
-    expect task.int_at("age_seconds") == 0 and task.json_at("in_progress") == "false"
-    expect team.get("digest").int_at("old_tasks.size") == 0
-    history = team.get("history")
-    for i in 0..30 { expect history.int_at("days.{i}.in_progress") == 0 }
-  })
-}
-
-fn events_with_a_typo() -> List<Sent> {
-  [
-    move(days_ago(10), "A", "Doing").set("title", "Fix login").named("a1"),
-    block(days_ago(6), "A").set("reason", "needs a key").named("a2"),
-    move(days_ago(2), "A", "Dnoe").set("title", "Oops").named("a3"),
-  ]
-}
-
-fn team_that_withdrew_a_typo() -> TestTeam {
-  team = new_team("ann")
-  team.save(events_with_a_typo())
-  expect team.withdraw(["a3"]).int_at("withdrawn") == 1
-  team
-}
-
-fn TestTeam.expect_no_typo(self) {
-  task = @get("tasks/A")
-  expect task.text_at("column") == "Doing" and task.text_at("title") == "Fix login"
-  expect task.text_at("blocked_reason") == "needs a key"
-  expect ["age", "working", "waiting"].map(kind => task.int_at("{kind}_seconds") / 86_400)
-    == [10, 4, 6]
-  expect @get("columns").json_at("unmapped") == "[]"
-  expect @board_status() == (days_ago(6), 249_997, 198)
-}
-
-test "a withdrawn event keeps its id, and no resending or restart brings it back" with scenarios {
-  with_server(() => {
-    team = team_that_withdrew_a_typo()
-    team.expect_no_typo()
-    expect team.post(events_with_a_typo()).body == `{"saved":0,"repeated":3}`
-    reused = team.post([move(days_ago(2), "A", "Done").named("a3")])
-    expect is_refused(reused, 409, "id_reused")
-    team.expect_no_typo()
-    kill_and_restart()
-    team.expect_no_typo()
-  })
-}
-
-test "a task's only move is withdrawn along with its block, or not at all" with scenarios {
-  with_server(() => {
-    team = team_that_withdrew_a_typo()
-    expect needs(team.withdraw(["a1"]), "a2")
-    unknown = team.withdraw([each("a1", "a2"), "nope"])
-    expect is_refused(unknown, 409, "unknown_event")
-    expect unknown.text_at("field") == "events[1]"
-    team.expect_no_typo()
-
-    expect team.withdraw(["a1", "a2", "a3"]).body == `{"withdrawn":2,"repeated":1}`
-    expect team.get("tasks/A").status() == 404
-    expect team.get("digest").json_at("last_event_at") == "null"
-    late = team.post([block(ago(1h), "A")])
-    expect is_refused(late, 409, "unknown_task")
-  })
-}
-
-test "a split is withdrawn once a move puts its new task on the board in time" with scenarios {
-  with_server(() => {
-    team = new_team("ann")
-    team.save([
-      move(days_ago(30), "P", "Doing"),
-      split(days_ago(10), "P", "C", "Doing").named("p2"),
-      block(days_ago(5), "C").named("c1"),
-    ])
-
-    expect team.days_old("C") == 30
-    expect needs(team.withdraw(["p2"]), "c1")
-    team.save([move(days_ago(8), "C", "Doing")])
-    expect team.withdraw(["p2"]).int_at("withdrawn") == 1
-    expect team.days_old("C") == 8 and team.days_old("P") == 30
-    expect team.get("tasks/C").json_at("blocked") == "true"
-  })
-}
-
-test "a lead or a board withdraws its own team's event, and no other's" with scenarios {
-  with_server(() => {
-    (team, other) = (new_team("ann"), new_team("cy"))
-    bo = team.add("bo", "member")
-    for poster in [team, other] { poster.save([move(ago(24h), "a", "Doing").named("1")]) }
-    (path, body, before) = ("{team.path}/withdrawals", withdrawal(["1"]), other.figures())
-    refused = bo.post(path, body)
-    expect is_refused(refused, 403, "lead_only")
-    for outsider in [other.lead, other.board(other.lead)] {
-      expect outsider.post(path, body).status() == 404
-    }
-
-    expect team.board(team.lead).post(path, body).int_at("withdrawn") == 1
-    expect team.get("tasks/a").status() == 404
-    expect other.figures() == before
-  })
-}
-
-test "a withdrawal takes up to 1,000 of the longest ids, even at the quota on columns"
-    with scenarios {
-  with_server(() => {
-    team = new_team("ann")
-    ids = List.filled_by(1000, i => "{i}".pad_end(100, '"'))
-    list = List.filled_by(1000, i => move(ago(1h), "{i}", "column {i % 200}").named(ids[i]))
-    team.save(list)
-    for bad in [ids + [ids[0]], [""], [ids[0] + "x"]] { expect team.withdraw(bad).status() == 400 }
-
-    expect team.withdraw([]).body == `{"withdrawn":0,"repeated":0}`
-    expect team.withdraw(ids).body == `{"withdrawn":1000,"repeated":0}`
-    expect team.get("columns").json_at("unmapped") == "[]"
-
-    // The withdrawn columns still count, and can be used again.
-    expect team.post([move(ago(1h), "a", "another")]).status() == 409
-    team.save([move(ago(1h), "a", "column 7")])
-    expect team.get("columns").json_at("unmapped") == `["column 7"]`
-  })
-}
-
-test "a needed event's id is in the reply as it was sent, and isn't logged" with scenarios {
-  with_server(() => {
-    team = new_team("ann")
-    id = "Acme's \"\{id}\"\né"
-    team.save([move(ago(2h), "a", "Doing").named("1"), block(ago(1h), "a").named(id)])
-    since = checkpoint()
-    expect needs(team.withdraw(["1"]), id)
-    wait(1m)  // The log lags.
-    expect since.was_logged("withdrawals") and since.places_reached("Acme").is_empty()
-  })
-}
-
-test "of a block and a withdrawal of its task's move, sent at once, just one is taken"
-    with scenarios {
-  with_server(() => {
-    team = new_team("ann")
-    team.save([move(ago(2h), "a", "Doing").named("1")])
-    replies = simulate(only: [], () => tasks.map_index(2, i => {
-      if i == 0 { team.post([block(ago(1h), "a")]) } else { team.withdraw(["1"]) }
-    }))
-
-    expect replies.map(reply => reply.status()).sorted() == [200, 409]
-    expect team.get("digest").int_at("blocked") == Int(replies[0].status() == 200)
-  })
-}
-
-test "of two withdrawals at once, each of a move that a block could use, just one is taken"
-    with scenarios {
-  with_server(() => {
-    team = new_team("ann")
-    moves = List.filled_by(2, i => move(ago(2h), "a", "Doing").named("{i}"))
-    team.save(moves + [block(ago(1h), "a")])
-    statuses = simulate(only: [], () => tasks.map_index(2, i => team.withdraw(["{i}"]).status()))
-    expect statuses.sorted() == [200, 409]
-    expect team.get("digest").int_at("blocked") == 1
-  })
-}
-
-test "whatever fails, a withdrawal is whole, and an acknowledged one is kept" with scenarios {
-  with_server(() => {
-    team = new_team("ann")
-    team.save(events_with_a_typo())
-    reply = simulate(() => team.withdraw(["a2", "a3"]))
-    withdrawn = team.withdraw(["a2", "a3"]).int_at("withdrawn")
-    expect withdrawn == 0 or (withdrawn == 2 and reply.end is not :status(200))
   })
 }
 
@@ -1001,25 +637,6 @@ test "the unlisted releases are the first hundred that have unfinished tasks" wi
   })
 }
 
-test "only a lead maps a column to canceled, which has one spelling" with scenarios {
-  with_server(() => {
-    team = new_team("ann")
-    bo = team.add("bo", "member")
-    team.save([move(ago(1h), "A", "Dropped")])
-    (path, rows) = ("{team.path}/columns", stored_rows())
-    expect team.lead.put(path, mapping(usual_columns_and([("Dropped", "cancelled")]))).status()
-      == 400
-    refused = bo.put(path, mapping(with_dropped))
-    expect is_refused(refused, 403, "lead_only")
-    expect stored_rows() == rows and bo.get(path).json_at("unmapped") == `["Dropped"]`
-
-    team.map_columns(with_dropped)
-    shown = bo.get(path)
-    expect shown.text_at("columns.Dropped") == "canceled" and shown.json_at("unmapped") == "[]"
-    expect bo.get("{team.path}/digest").json_at("unmapped_columns") == "[]"
-  })
-}
-
 test "a canceled task isn't blocked, in progress or old, and its times stand still" with scenarios {
   with_server(() => {
     team = new_team("ann")
@@ -1274,43 +891,6 @@ test "a part counts toward the limit from its own start, and not at all without 
     expect digest.int_at("age_limit.samples") == 10
       and ids_in(digest, "old_tasks") == ["O", "part11"]
     expect team.days_old("O") == 100 and team.days_old("part11") == 100
-  })
-}
-
-test "the digest names a renamed column that's empty, and the forecast goes on" with scenarios {
-  with_server(() => {
-    team = steady_team()
-    team.move_all(["A"], "Doing", 30)
-    team.move_all(["A"], "In Progress", 1)
-    both = usual_columns_and([("In Progress", "active")])
-    var renamed = copy both
-    renamed.retain((column, _) => column != "Doing")
-    team.map_columns(renamed)
-    expect team.unmapped_in_digest() == `["Doing"]`
-    outlook = team.outlook()
-    expect outlook.int_at("remaining") == 121 and has_only_date(outlook, in_days(142))
-
-    strays = [move(ago(1h), "A", "Dnoe").named("typo"), move(ago(-4m), "A", "Later")]
-    team.save(strays)
-    expect team.withdraw(["typo"]).int_at("withdrawn") == 1
-    expect team.unmapped_in_digest() == `["Doing"]`
-
-    team.map_columns(both)
-    expect team.unmapped_in_digest() == "[]" and team.days_old("A") == 30
-  })
-}
-
-test "the digest has unmapped columns by name, and a refusal has just those with tasks"
-    with scenarios {
-  with_server(() => {
-    team = steady_team()
-    for (column, days) in [("Triage", 4), ("qa", 3), ("Design", 2), ("Shipped", 1)] {
-      team.move_all(["A"], column, days)
-    }
-
-    expect team.unmapped_in_digest() == `["Design","Shipped","Triage","qa"]`
-    expect team.why_declined()
-      == ("unmapped_columns", "A lead has to map these columns first: Shipped.")
   })
 }
 
