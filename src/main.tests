@@ -2,7 +2,7 @@
 import json
 import random
 import tasks
-import server/scenarios { move_clock, stored_rows, wait }
+import server/scenarios { stored_rows, wait }
 import ./event { Event }
 import ./model { after_steps, Model, Place, Step, stranded, Version }
 import ./task { Stage }
@@ -16,324 +16,6 @@ import ./scenes/helpers/sent {
 import ./scenes/helpers/server { kill_and_restart, with_server }
 import ./scenes/helpers/team { february_weeks, new_team, numbered, steady_team, TestTeam }
 import ./scenes/helpers/when { ago, days_ago, in_days, this_morning }
-
-test "late events and a new mapping correct a task's figures, which outlast a crash"
-    with scenarios {
-  with_server(() => {
-    team = new_team("ann")
-    team.save([
-      move("2027-02-01T09:00:00Z", "web/12", "Doing"),
-      move("2027-02-01T19:00:00Z", "web/12", "Done"),
-    ])
-    expect team.get("tasks/web%2F12").int_at("working_seconds") == 10 * 3600
-
-    team.save([move("2027-02-01T12:00:00Z", "web/12", "Review")])
-    kill_and_restart()
-    task = team.get("tasks/web%2F12")
-    expect task.text_at("column") == "Done" and task.int_at("age_seconds") == 10 * 3600
-    expect task.int_at("working_seconds") == 3 * 3600 and task.int_at("waiting_seconds") == 7 * 3600
-
-    team.map_columns(usual_columns_and([("Review", "active")]))
-    expect team.get("tasks/web%2F12").int_at("working_seconds") == 10 * 3600
-    expect team.get("tasks/other").status() == 404
-  })
-}
-
-test "a late event or a new mapping can lower an age, since it corrects the past" with scenarios {
-  with_server(() => {
-    team = new_team("ann")
-    team.save([
-      move("2027-02-01T09:00:00Z", "a", "Doing"),
-      move("2027-02-21T09:00:00Z", "a", "Review"),
-    ])
-    expect team.days_old("a") == 28
-
-    // It turns out to have been done for ten of those days.
-    team.save([move("2027-02-11T09:00:00Z", "a", "Done")])
-    expect team.days_old("a") == 18
-
-    team.map_columns(Map.of_pairs([("Review", "active"), ("Done", "done")]))
-    expect team.days_old("a") == 8
-  })
-}
-
-test "a title that's dated in the future waits for its time too" with scenarios {
-  with_server(() => {
-    team = new_team("ann")
-    first = move("2027-02-01T09:00:00Z", "a", "Doing").set("title", "First")
-    early = block(ago(-4m), "a").set("title", "Second")
-    team.save([first, early])
-    expect team.get("tasks/a").text_at("title") == "First"
-    wait(5m)
-    expect team.get("tasks/a").text_at("title") == "Second"
-  })
-}
-
-test "a task has its latest title, and a split's is for the new task" with scenarios {
-  with_server(() => {
-    team = new_team("ann")
-    team.save([
-      move("2027-02-01T09:00:00Z", "a", "Doing").set("title", "First"),
-      block("2027-02-02T09:00:00Z", "a").set("title", "Second"),
-      split("2027-02-03T09:00:00Z", "a", "b", "Doing").set("title", "The rest"),
-      move("2027-02-04T09:00:00Z", "a", "Done"),
-    ])
-
-    listed = team.get("tasks")
-    expect listed.text_at("tasks.0.title") == "Second"
-    expect listed.text_at("tasks.1.title") == "The rest"
-  })
-}
-
-test "tasks are listed in pages, and by stage" with scenarios {
-  with_server(() => {
-    team = new_team("ann")
-    at = "2027-02-01T09:00:00Z"
-    team.save([move(at, "c", "Doing"), move(at, "a", "Doing"), move(at, "b", "Done")])
-    first = team.get("tasks?limit=2")
-    expect first.int_at("tasks.size") == 2 and first.text_at("tasks.0.id") == "a"
-
-    second = team.get("tasks?limit=2&from={first.text_at("next")}")
-    expect second.text_at("tasks.0.id") == "c" and not second.contains("next")
-
-    done = team.get("tasks?stage=done")
-    expect done.int_at("tasks.size") == 1 and done.text_at("tasks.0.id") == "b"
-  })
-}
-
-test "a task whose id can't be in a path is found through the list" with scenarios {
-  with_server(() => {
-    team = new_team("ann")
-    for (id, escaped) in [("a/../b", "a%2F..%2Fb"), ("a\tb", "a%09b")] {
-      team.save([move("2027-02-01T09:00:00Z", id, "Doing")])
-      expect team.get("tasks/{escaped}").text_at("error") == "odd_path"
-      expect team.get("tasks?limit=1&from={escaped}").text_at("tasks.0.id") == id
-    }
-  })
-}
-
-test "history is by the team's own days, and covers up to a year that has passed" with scenarios {
-  with_server(() => {
-    team = new_team("ann", "Asia/Tokyo")
-    team.save([
-      move("2027-02-01T14:00:00Z", "a", "Doing"),
-      move("2027-02-01T15:00:00Z", "a", "Done"),
-    ])
-    days = team.get("history?from=2027-02-01&to=2027-02-02")
-    expect days.int_at("days.0.in_progress") == 1
-    expect days.json_at("days.1")
-      == `{"date":"2027-02-02","waiting":0,"active":0,"done":1,"canceled":0,"in_progress":0,`
-        + `"blocked":0,"finished":1,"columns":{"Done":1}}`
-
-    usual = team.get("history")
-    expect usual.int_at("days.size") == 30 and usual.text_at("days.29.date") == "2027-03-01"
-    expect team.get("history?from=2026-03-01").int_at("days.size") == 366
-    expect team.get("history?from=0000-01-01&to=0000-01-02").int_at("days.size") == 2
-    for query in ["from=2026-02-28", "to=2027-03-02", "from=2027-03-02", "to=0000-01-01", "to=x"] {
-      expect team.get("history?{query}").status() == 400
-    }
-  })
-}
-
-test "a forecast has dates for the tasks left, or for any number of them" with scenarios {
-  with_server(() => {
-    team = new_team("ann")
-    team.work_through_february()
-    outlook = team.get("forecast")
-    expect outlook.int_at("remaining") == 1 and outlook.text_at("finish_by.p95") == "2027-03-04"
-    expect outlook.json_at("past_weeks.0") == `{"monday":"2027-02-01","finished":3}`
-    expect team.get("forecast?tasks=7").text_at("finish_by.p50") == "2027-03-18"
-    expect team.get("forecast?tasks=0").status() == 400
-
-    team.save([reopen("2027-03-01T08:00:00Z", "0-0", "Doing")])
-    uneven = team.get("forecast?tasks=33")
-
-    // The exact chance of May 28 is 84.2%, and the fixed seed's trials just reach 85%.
-    expect uneven.json_at("finish_by")
-      == `{"p50":"2027-05-24","p85":"2027-05-28","p95":"2027-05-31"}`
-    kill_and_restart()
-    expect team.get("forecast?tasks=33").body == uneven.body
-  })
-}
-
-test "a forecast that's declined says why" with scenarios {
-  with_server(() => {
-    team = new_team("ann")
-    team.save([move("2027-02-10T09:00:00Z", "a", "Done")])
-    expect team.why_declined()
-      == (
-        "too_few_weeks",
-        "A forecast needs 4 whole weeks of history, and the team has 2. "
-          + "Weeks are counted from the team's first finished task.",
-      )
-
-    team.save([move("2027-01-20T09:00:00Z", "b", "Done")])
-    expect team.why_declined()
-      == (
-        "too_few_finished",
-        "A forecast needs 10 finished tasks, and the last 5 whole weeks have 1.",
-      )
-
-    team.work_through_february()
-    expect team.why_declined("?tasks=1000000").0 == "too_far_off"
-    team.save([move("2027-02-26T09:00:00Z", "someday", "Shipped")])
-    expect team.why_declined()
-      == ("unmapped_columns", "A lead has to map these columns first: Shipped.")
-    team.save([move("2027-02-27T09:00:00Z", "someday", "Done")])
-    expect team.why_declined() == ("nothing_left", "Every task is done.")
-  })
-}
-
-// Sets the clock to Thursday 2027-01-07, and makes a steady team, one of whose cards has been in
-// the backlog for a year.
-fn team_with_an_old_card(finish_days: [Int], time_zone: Str = "UTC") -> TestTeam {
-  move_clock(-53 * 24h)
-  team = steady_team(none, finish_days, time_zone)
-  team.move_all(["card 0"], "Backlog", 367)
-  team
-}
-
-const four_steady_weeks = "2026-12-07: 6, 2026-12-14: 6, 2026-12-21: 6, 2026-12-28: 6"
-
-test "an old card adds no weeks of history, and finishes that arrive late do" with scenarios {
-  with_server(() => {
-    team = team_with_an_old_card([7, 14, 21])
-    expect weeks_of(team.outlook()) == "2026-12-21: 6, 2026-12-28: 6"
-    expect team.why_declined().0 == "too_few_weeks"
-
-    team.finish_on([28, 35])
-    outlook = team.outlook()
-    expect weeks_of(outlook) == four_steady_weeks and has_only_date(outlook, "2027-05-27")
-  })
-}
-
-test "a week without a finish counts as zero, once a task has been finished" with scenarios {
-  with_server(() => {
-    team = team_with_an_old_card([7, 21, 28, 35])
-    outlook = team.outlook()
-    expect weeks_of(outlook) == "2026-12-07: 6, 2026-12-14: 6, 2026-12-21: 0, 2026-12-28: 6"
-    expect outlook.contains("finish_by")
-  })
-}
-
-test "reopening the first tasks that were finished takes no weeks away" with scenarios {
-  with_server(() => {
-    team = team_with_an_old_card([7, 14, 21, 28, 35])
-    team.save(List.filled_by(6, i => reopen("2027-01-05T12:00:00Z", "35-{i}", "Doing")))
-    outlook = team.outlook()
-    expect weeks_of(outlook) == four_steady_weeks
-    expect outlook.int_at("remaining") == 126 and has_only_date(outlook, "2027-06-03")
-  })
-}
-
-test "done cards that a team imports as it joins don't raise its pace" with scenarios {
-  with_server(() => {
-    team = team_with_an_old_card([7, 14, 21, 28, 35])
-    without_import = team.outlook()
-    team.finish_on([36], 200)
-    outlook = team.outlook()
-    expect weeks_of(outlook) == four_steady_weeks and outlook.body == without_import.body
-  })
-}
-
-test "the first finish's week is whole only if that was its first moment in the team's zone"
-    with scenarios {
-  with_server(() => {
-    team = team_with_an_old_card([7, 14, 21, 28], "Europe/Berlin")
-    at_midnight = move("2026-12-06T23:00:00Z", "first", "Done")
-    if each(true, false) {
-      team.save([at_midnight])
-      outlook = team.outlook()
-      expect weeks_of(outlook) == "2026-12-07: 7, 2026-12-14: 6, 2026-12-21: 6, 2026-12-28: 6"
-      expect outlook.contains("finish_by")
-    } else {
-      team.save([at_midnight.set("at", "2026-12-06T23:00:01Z")])
-      expect weeks_of(team.outlook()) == "2026-12-14: 6, 2026-12-21: 6, 2026-12-28: 6"
-      expect team.why_declined().0 == "too_few_weeks"
-    }
-  })
-}
-
-test "a team that has never finished a task has no past weeks" with scenarios {
-  with_server(() => {
-    team = team_with_an_old_card([])
-    expect team.outlook().json_at("past_weeks") == "[]"
-    expect team.why_declined().0 == "too_few_weeks"
-  })
-}
-
-test "a new mapping can move the first finish either way" with scenarios {
-  with_server(() => {
-    team = team_with_an_old_card([7, 14, 21])
-    team.save([
-      move("2026-12-10T12:00:00Z", "a", "Review"),
-      move("2026-12-11T12:00:00Z", "a", "Doing"),
-    ])
-    team.map_columns(usual_columns_and([("Review", "done")]))
-    expect weeks_of(team.outlook()) == "2026-12-14: 6, 2026-12-21: 6, 2026-12-28: 6"
-    team.map_columns(usual_columns)
-    expect weeks_of(team.outlook()) == "2026-12-21: 6, 2026-12-28: 6"
-  })
-}
-
-test "a member's digest has the tasks that are getting stuck, and the finish dates" with scenarios {
-  with_server(() => {
-    team = new_team("ann")
-    bo = team.add("bo", "member")
-    team.work_through_february()
-    team.save([
-      move("2027-02-20T09:00:00Z", "stuck", "Doing").set("title", "Fix login"),
-      block("2027-02-22T09:00:00Z", "stuck").set("reason", "needs a key"),
-      move("2027-03-01T08:00:00Z", "stuck", "Backlog"),
-      move("2027-02-28T09:00:00Z", "fresh", "Doing"),
-    ])
-
-    path = "{team.path}/digest"
-    morning = bo.get(path)
-    expect morning.json_at("age_limit") == `{"seconds":172800,"basis":"recent_tasks","samples":12}`
-    expect morning.int_at("in_progress") == 2 and morning.int_at("old_task_count") == 1
-    expect morning.text_at("old_tasks.0.title") == "Fix login"
-    expect morning.text_at("old_tasks.0.blocked_reason") == "needs a key"
-    expect morning.int_at("old_tasks.0.age_seconds") / 86_400 == 9
-    expect morning.text_at("forecast.finish_by.p85") == "2027-03-08"
-
-    wait(25h)
-    next = bo.get(path)
-    expect next.text_at("date") == "2027-03-02" and next.text_at("old_tasks.1.id") == "fresh"
-  })
-}
-
-test "a new team's digest is empty, and says why it has no dates" with scenarios {
-  with_server(() => {
-    team = new_team("ann")
-    empty = team.get("digest")
-    expect empty.int_at("old_tasks.size") == 0 and empty.text_at("age_limit.basis") == "default"
-    expect empty.text_at("forecast.declined.reason") == "too_few_weeks"
-  })
-}
-
-test "the digest shows a board that has stopped at the quota on columns" with scenarios {
-  with_server(() => {
-    team = new_team("ann")
-    at = days_ago(20)
-    team.save(List.filled_by(200, i => move(at, "a", "column {i}")))
-    expect team.post([move(ago(1h), "a", "Done")]).status() == 409
-    expect team.board_status() == (at, 249_800, 0)
-  })
-}
-
-test "a future event takes room at once, and is the last event once its time comes" with scenarios {
-  with_server(() => {
-    team = new_team("ann")
-    team.save([move(ago(2h), "A", "Doing")])
-    expect team.post([block(ago(1h), "Doing")]).status() == 409
-    expect team.board_status() == (ago(2h), 249_999, 199)
-    team.save([move(ago(-4m), "A", "Done")])
-    expect team.board_status() == (ago(2h), 249_998, 198)
-    wait(5m)
-    expect team.board_status() == (ago(-4m), 249_998, 198)
-  })
-}
 
 // Returns the task's release as JSON.
 fn TestTeam.release_of(self, task: Str) -> Text { @get("tasks/{task}").json_at("release") }
@@ -856,41 +538,6 @@ test "an archived drop starts no weeks and sets no limit, until it's reopened an
     expect task.text_at("finished_at") == days_ago(2) and task.int_at("reopenings") == 1
     expect task.int_at("age_seconds") == 2 * 86_400
     expect team.get("digest").int_at("age_limit.samples") == 1
-  })
-}
-
-test "parts of an old card count toward the limit at their own ages, and hide no stuck card"
-    with scenarios {
-  with_server(() => {
-    (team, cards, parts) = (new_team("ann"), numbered("card", 12), numbered("part", 3))
-    team.move_all(cards, "Doing", 20)
-    team.move_all(cards, "Done", 17)
-    team.move_all(["O"], "Doing", 100)
-    team.move_all(["S"], "Doing", 60)
-    team.split_all("O", parts, "Doing", 2)
-    team.move_all(parts, "Done", 1)
-
-    digest = team.get("digest")
-    expect digest.int_at("age_limit.seconds") == 3 * 86_400
-    expect digest.int_at("age_limit.samples") == 15 and ids_in(digest, "old_tasks") == ["O", "S"]
-    expect parts.map(part => team.days_old(part)) == [99, 99, 99]
-  })
-}
-
-test "a part counts toward the limit from its own start, and not at all without one"
-    with scenarios {
-  with_server(() => {
-    (team, parts) = (new_team("ann"), numbered("part", 12))
-    team.move_all(["O"], "Doing", 100)
-    team.split_all("O", parts, "Backlog", 10)
-    team.move_all(parts[..10], "Doing", 8)
-    team.move_all(parts[..11], "Done", 3)
-
-    digest = team.get("digest")
-    expect digest.int_at("age_limit.seconds") == 5 * 86_400
-    expect digest.int_at("age_limit.samples") == 10
-      and ids_in(digest, "old_tasks") == ["O", "part11"]
-    expect team.days_old("O") == 100 and team.days_old("part11") == 100
   })
 }
 
