@@ -1,323 +1,18 @@
 // These tests run the real server on a simulated network, disk and clock.
 import json
 import random
-import tasks
-import server/scenarios { stored_rows, wait }
+import server/scenarios { wait }
 import ./event { Event }
 import ./model { after_steps, Model, Place, Step, stranded, Version }
 import ./task { Stage }
-import ./scenes/helpers/replies {
-  counts_on, has_only_date, ids_in, is_refused, needs, summary, weeks_of,
-}
+import ./scenes/helpers/replies { counts_on, has_only_date, ids_in, is_refused, summary, weeks_of }
 import ./scenes/helpers/sent {
-  as_sent, block, event_of_type, move, new_card, plan, release_list, reopen, Sent, split, unplan,
-  usual_columns, usual_columns_and, with_archive, with_dropped,
+  as_sent, block, move, new_card, reopen, Sent, split, usual_columns_and, with_archive,
+  with_dropped,
 }
 import ./scenes/helpers/server { kill_and_restart, with_server }
 import ./scenes/helpers/team { february_weeks, new_team, numbered, steady_team, TestTeam }
 import ./scenes/helpers/when { ago, days_ago, in_days, this_morning }
-
-// Returns the task's release as JSON.
-fn TestTeam.release_of(self, task: Str) -> Text { @get("tasks/{task}").json_at("release") }
-
-// P was in 2.0 when C was split from it, and G was split from C.
-fn team_with_split_work() -> TestTeam {
-  team = new_team("ann")
-  team.save([
-    move(days_ago(30), "P", "Doing"),
-    plan(days_ago(20), "P", "2.0").named("p2"),
-    split(days_ago(10), "P", "C", "Backlog"),
-    split(days_ago(8), "C", "G", "Backlog"),
-    plan(days_ago(5), "P", "2.1"),
-  ])
-
-  team
-}
-
-test "work that's split off has the release that its parent had, however late that's told"
-    with scenarios {
-  with_server(() => {
-    team = team_with_split_work()
-    expect team.tasks_in("2.0") == ["C", "G"]
-    expect team.days_old("C") == 30 and team.days_old("G") == 30
-
-    expect team.withdraw(["p2"]).int_at("withdrawn") == 1
-    expect ["C", "G", "P"].map(task => team.release_of(task)) == ["null", "null", `"2.1"`]
-
-    team.save([plan(days_ago(15), "P", "2.0")])
-    expect team.tasks_in("2.0") == ["C", "G"] and team.tasks_in("2.1") == ["P"]
-  })
-}
-
-test "a release's history has the tasks that were in it at each day's end" with scenarios {
-  with_server(() => {
-    team = team_with_split_work()
-    history = team.get("history?release=2.0")
-    for (days, active, waiting) in [(21, 0, 0), (15, 1, 0), (9, 1, 1), (7, 1, 2), (0, 0, 2)] {
-      expect counts_on(history, days, ["active", "waiting"]) == [active, waiting]
-    }
-
-    expect history.json_at("days.29.columns") == `{"Backlog":2}`
-  })
-}
-
-test "a task keeps its own release through a split, and a plan needs its task on the board"
-    with scenarios {
-  with_server(() => {
-    team = new_team("ann")
-    team.save([
-      move(days_ago(12), "P", "Backlog"),
-      move(days_ago(12), "Q", "Backlog").named("q1"),
-      plan(days_ago(11), "P", "2.0"),
-      plan(days_ago(11), "Q", "3.0").named("q2"),
-      split(days_ago(10), "P", "Q", "Backlog"),
-    ])
-
-    expect team.release_of("Q") == `"3.0"`
-    expect needs(team.withdraw(["q1"]), "q2")
-    team.save([unplan(days_ago(1), "Q")])
-    expect team.release_of("Q") == "null"
-    team.save([plan(ago(-4m), "Q", "4.0")])
-    expect team.release_of("Q") == "null"
-    wait(5m)
-    expect team.release_of("Q") == `"4.0"`
-
-    for stray in [plan(ago(1h), "R", "2.0"), unplan(ago(1h), "R")] {
-      reply = team.post([stray])
-      expect is_refused(reply, 409, "unknown_task")
-    }
-
-    expect team.post([plan(ago(1h), "Q", "")]).status() == 400
-    expect team.post([event_of_type("plan", ago(1h), "Q")]).status() == 400
-    expect team.post([plan(days_ago(11), "Q", "3.1").named("q2")]).text_at("error") == "id_reused"
-  })
-}
-
-test "a release's name is compared exactly, and its tasks are listed in pages and by stage"
-    with scenarios {
-  with_server(() => {
-    team = new_team("ann")
-    names = ["v2", "V2", "v2 ", " ", "next/ö", "a+b&c\n", "v2", "v2"]
-    for i, name in names {
-      placed = move(ago(2h), "{i}", if i == 6 { "Done" } else { "Doing" })
-      team.save([placed, plan(ago(1h), "{i}", name)])
-    }
-
-    for i in 1..6 { expect team.tasks_in(names[i]) == ["{i}"] }
-    expect team.tasks_in("v2") == ["0", "6", "7"] and team.tasks_in("v3").is_empty()
-    expect team.tasks_in("").size == names.size
-
-    page = team.get("tasks?release=v2&stage=active&limit=1")
-    expect page.text_at("tasks.0.id") == "0" and page.text_at("next") == "7"
-  })
-}
-
-// Returns the entries for `count` releases that have the longest names.
-fn many_releases(count: Size) -> Text {
-  List.filled_by(count, i => json.quote("{i}".pad_end(100, '"')) + `:{"share":1}`).join(",")
-}
-
-test "a list of releases is taken right up to each limit, and not past it" with scenarios {
-  with_server(() => {
-    team = new_team("ann")
-    for entries in [
-      "",
-      `"2.0":{"due":"2027-03-01","share":50},"next/ö":{}`,
-      `"a":{"share":100},"b":{"due":"0000-01-01"},"c":{"due":"9999-12-31"}`,
-      `"a":{"share":1},"b":{"share":99}`,
-      many_releases(20),
-    ] {
-      expect team.list_releases(entries).body == release_list(entries)
-    }
-
-    expect team.list_releases(`"a":{"due":null,"share":null}`).body == release_list(`"a":{}`)
-
-    rows = stored_rows()
-    for entries in [
-      many_releases(21),
-      `"a":{"share":0}`,
-      `"a":{"share":101}`,
-      `"a":{"share":2.5}`,
-      `"a":{"share":30},"b":{"share":71}`,
-      `"a":{"due":"2027-02-30"}`,
-      `"a":{"due":"2027-03-01T09:00:00Z"}`,
-      `"a":{"date":"2027-03-01"}`,
-      `"a":{"share":60},"a":{"share":60}`,
-      `"":{}`,
-      json.quote("n".repeat(101)) + `:{}`,
-    ] {
-      expect (entries, team.list_releases(entries).status()) == (entries, 400)
-    }
-
-    expect team.lead.put("{team.path}/releases", `{}`).status() == 400
-    expect stored_rows() == rows
-  })
-}
-
-test "only a lead lists the releases" with scenarios {
-  with_server(() => {
-    (team, other) = (new_team("ann"), new_team("cy"))
-    bo = team.add("bo", "member")
-    (path, body) = ("{team.path}/releases", release_list(`"2.0":{}`))
-    refused = bo.put(path, body)
-    expect is_refused(refused, 403, "lead_only")
-    expect other.lead.put(path, body).status() == 404
-    expect team.board(team.lead).put(path, body).status() == 401
-  })
-}
-
-test "a release with no share goes by its own pace" with scenarios {
-  with_server(() => {
-    team = steady_team("2.0")
-    _ = team.list_releases(`"2.0":{}`)
-    reply = team.releases()
-    expect summary(reply, 0) == "2.0: 15 done, 20 left, weeks [3, 3, 3, 3], in [47, 47, 47] days"
-    expect reply.json_at("releases.0.due") == "null" and reply.json_at("releases.0.share") == "null"
-    expect reply.json_at("releases.0.chance") == "null"
-    expect team.chance_in(47) == 100 and team.chance_in(46) == 0
-
-    for (query, days) in [("", 140), ("?tasks=20", 24), ("?tasks=1", 2)] {
-      expect has_only_date(team.get("forecast{query}"), in_days(days))
-    }
-  })
-}
-
-test "a new release has dates once it has a share of the team's pace" with scenarios {
-  with_server(() => {
-    team = steady_team("2.0")
-    _ = team.list_releases(`"2.0":{}`)
-    team.plan_all(numbered("card ", 30)[20..], "2.1", 1)
-    expect team.releases().json_at("unlisted_releases") == `["2.1"]`
-
-    _ = team.list_releases(`"2.1":{},"2.0":{}`)
-    unshared = team.releases()
-    expect summary(unshared, 1) == "2.1: 0 done, 10 left, weeks [], too_few_weeks"
-    expect unshared.text_at("releases.1.forecast.declined.message").contains("the release has 0.")
-    expect unshared.json_at("unlisted_releases") == "[]"
-
-    _ = team.list_releases(`"2.0":{"share":30},"2.1":{"share":70}`)
-    reply = team.releases()
-    expect summary(reply, 0) == "2.0: 15 done, 20 left, weeks [6, 6, 6, 6], in [79, 79, 79] days"
-    expect summary(reply, 1) == "2.1: 0 done, 10 left, weeks [6, 6, 6, 6], in [18, 18, 18] days"
-    expect reply.int_at("releases.1.share") == 70
-
-    expect team.list_releases(`"2.0":{"share":30},"2.1":{"share":71}`).status() == 400
-    team.map_columns(usual_columns)
-    expect team.releases().body == reply.body
-  })
-}
-
-test "a release's chance agrees with its dates, and is the same on each read" with scenarios {
-  with_server(() => {
-    team = steady_team(finish_days: [7, 21, 28, 35])
-    team.plan_all(numbered("card ", 6), "2.0", 1)
-    expect team.chance_in(-1, 100) == 0 and team.chance_in(6, 100) == 0
-    expect 73 <= team.chance_in(7, 100) <= 76 and 92 <= team.chance_in(14, 100) <= 94
-
-    reply = team.releases()
-    expect summary(reply, 0) == "2.0: 0 done, 6 left, weeks [6, 6, 0, 6], in [7, 14, 21] days"
-    kill_and_restart()
-    expect team.releases().body == reply.body
-  })
-}
-
-// The server starts at 09:00 UTC on Monday, which is 23:00 on Sunday in Honolulu.
-test "a release's weeks and due date are those of the team's zone" with scenarios {
-  with_server(() => {
-    team = new_team("ann", "Pacific/Honolulu")
-    var list = new_card("left", days_ago(1), "Backlog", "2.0")
-    for week in 0..4 {
-      monday = ago((35 - 7 * week) * 24h - 1h)
-      for i in 0..7 { list.append(new_card("{week}-{i}", monday, "Done", "2.0")) }
-    }
-
-    team.save(list)
-    expect team.chance_in(-1) == 0 and team.chance_in(0) == 100
-    expect summary(team.releases(), 0)
-      == "2.0: 28 done, 1 left, weeks [7, 7, 7, 7], in [0, 0, 0] days"
-  })
-}
-
-test "a release's weeks go by the finishes that stand, and any unmapped column stops it"
-    with scenarios {
-  with_server(() => {
-    team = steady_team("2.0")
-    _ = team.list_releases(`"2.0":{"due":"2027-12-31"}`)
-    team.save([
-      move(days_ago(300), "X", "Done"),
-      reopen(days_ago(1), "X", "Backlog"),
-      plan(days_ago(1), "X", "2.0"),
-    ])
-
-    expect team.outlook().int_at("past_weeks.size") == 12
-    expect summary(team.releases(), 0)
-      == "2.0: 15 done, 21 left, weeks [3, 3, 3, 3], in [49, 49, 49] days"
-
-    team.save([reopen(ago(2h), "7-0", "Backlog")])
-    expect summary(team.releases(), 0).starts_with("2.0: 14 done, 22 left, weeks [3, 3, 3, 2], in ")
-
-    team.save([move(ago(1h), "card 99", "Dnoe")])
-    reply = team.releases()
-    expect summary(reply, 0) == "2.0: 14 done, 22 left, weeks [3, 3, 3, 2], unmapped_columns"
-    expect reply.json_at("releases.0.chance") == "null"
-  })
-}
-
-test "whatever fails, a list and a mapping that are sent at once are each kept if acknowledged"
-    with scenarios {
-  with_server(() => {
-    team = new_team("ann")
-    columns = "{team.path}/columns"
-    replies = simulate(() => tasks.map_index(2, i => {
-      if i == 0 { team.list_releases(`"2.0":{}`) } else { team.lead.put(columns, `{"columns":{}}`) }
-    }))
-
-    if replies[0].end is :status(200) { expect team.releases().text_at("releases.0.name") == "2.0" }
-    if replies[1].end is :status(200) { expect team.get("columns").json_at("columns") == `{}` }
-  })
-}
-
-test "a release with nothing unfinished says so, and keeps its tasks once it's unlisted"
-    with scenarios {
-  with_server(() => {
-    (team, other) = (new_team("ann"), new_team("cy"))
-    bo = team.add("bo", "member")
-    team.save([
-      move(days_ago(2), "A", "Done"),
-      plan(days_ago(1), "A", "1.0"),
-      move(days_ago(1), "B", each("Backlog", "Dnoe")),
-    ])
-
-    expect team.releases().body == `{"releases":[],"unlisted_releases":[]}`
-    _ = team.list_releases(`"next/ö":{"due":"2027-03-02"},"1.0":{"due":"2027-03-02"}`)
-    reply = team.releases()
-    expect summary(reply, 0) == "1.0: 1 done, 0 left, weeks [], nothing_left"
-    expect summary(reply, 1) == "next/ö: 0 done, 0 left, weeks [], nothing_left"
-    expect reply.text_at("releases.1.due") == "2027-03-02"
-    for i in 0..2 { expect reply.json_at("releases.{i}.chance") == "null" }
-
-    path = "{team.path}/releases"
-    expect bo.get(path).body == reply.body and other.lead.get(path).status() == 404
-    expect team.board(team.lead).get(path).status() == 401
-
-    _ = team.list_releases("")
-    expect team.releases().json_at("releases") == "[]" and team.release_of("A") == `"1.0"`
-  })
-}
-
-test "the unlisted releases are the first hundred that have unfinished tasks" with scenarios {
-  with_server(() => {
-    team = new_team("ann")
-    names = List.filled_by(103, i => i.zero_pad(3))
-    team.save(names.reversed().flat_map(name => {
-      new_card(name, ago(1h), if name == "001" { "Done" } else { "Doing" }, name)
-    }))
-
-    team.save(new_card("another", ago(1h), "Backlog", "002"))
-    _ = team.list_releases(`"000":{}`)
-    expect team.releases().json_at("unlisted_releases") == json.encode(names[2..102])
-  })
-}
 
 test "a canceled task isn't blocked, in progress or old, and its times stand still" with scenarios {
   with_server(() => {

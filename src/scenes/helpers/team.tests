@@ -128,6 +128,9 @@ pub fn TestTeam.days_old(self, task: Str) -> Int {
   @get("tasks/{task}").int_at("age_seconds") / 86_400
 }
 
+// Returns the task's release as JSON.
+pub fn TestTeam.release_of(self, task: Str) -> Text { @get("tasks/{task}").json_at("release") }
+
 pub fn TestTeam.tasks_in(self, release: Str) -> List<Text> {
   ids_in(@get("tasks?release={release.percent_encode()}"), "tasks")
 }
