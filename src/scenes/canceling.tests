@@ -229,3 +229,40 @@ test "an archived drop starts no weeks and sets no limit, until it's reopened an
     expect team.get("digest").int_at("age_limit.samples") == 1
   })
 }
+
+test "a release's history counts an archived drop as done and not finished, as the team's does"
+    with scenarios {
+  with_server(() => {
+    team = new_team("ann")
+    cards: List<Text> = ["A", "B", "C"]
+    team.map_columns(with_archive)
+    team.move_all(cards, "Doing", 10)
+    team.plan_all(cards, "2.0", 10)
+    team.move_all(["A"], "Dropped", 6)
+    team.move_all(["C"], "Done", 6)
+    team.move_all(cards, "Archive", 4)
+
+    history = team.get("history?release=2.0")
+    expect counts_on(history, 6, ["active", "canceled", "done", "finished"]) == [1, 1, 1, 1]
+    expect counts_on(history, 4, ["done", "finished"]) == [3, 1]
+    expect team.get("history").body == history.body
+  })
+}
+
+test "a split from a canceled task into done finishes a new task, but not a canceled one"
+    with scenarios {
+  with_server(() => {
+    team = new_team("ann")
+    team.map_columns(with_archive)
+    team.move_all(["P"], "Doing", 30)
+    team.move_all(["P", "Q"], "Dropped", 20)
+    team.split_all("P", ["N", "Q"], "Done", 5)
+
+    part = team.get("tasks/N")
+    expect part.text_at("stage") == "done" and part.text_at("finished_at") == days_ago(5)
+    team.expect_done_without_a_finish(["Q"], reopenings: 0)
+    expect team.days_old("N") == 10 and team.days_old("Q") == 10
+    expect counts_on(team.get("history"), 5, ["done", "canceled", "finished"]) == [2, 1, 1]
+    expect team.get("digest").int_at("age_limit.samples") == 0
+  })
+}

@@ -4,7 +4,7 @@ import ./helpers/replies { has_only_date, is_refused }
 import ./helpers/sent { mapping, move, usual_columns_and, with_dropped }
 import ./helpers/server { with_server }
 import ./helpers/team { new_team, steady_team }
-import ./helpers/when { ago, in_days }
+import ./helpers/when { ago, days_ago, in_days }
 
 test "a lead replaces the mapping of columns, and a member reads it" with scenarios {
   with_server(() => {
@@ -74,5 +74,15 @@ test "the digest has unmapped columns by name, and a refusal has just those with
     expect team.unmapped_in_digest() == `["Design","Shipped","Triage","qa"]`
     expect team.why_declined()
       == ("unmapped_columns", "A lead has to map these columns first: Shipped.")
+  })
+}
+
+test "a future event's column is listed and takes room at once, but isn't in the digest yet"
+    with scenarios {
+  with_server(() => {
+    team = new_team("ann")
+    team.save([move(days_ago(1), "A", "Doing"), move(ago(-4m), "A", "Later")])
+    expect team.get("columns").json_at("unmapped") == `["Later"]`
+    expect team.unmapped_in_digest() == "[]" and team.get("digest").int_at("room.columns") == 198
   })
 }

@@ -42,6 +42,18 @@ test "a new team's digest is empty, and says why it has no dates" with scenarios
   })
 }
 
+test "the digest lists the thousand oldest tasks, with ties by id, and counts them all"
+    with scenarios {
+  with_server(() => {
+    (team, tied) = (new_team("ann"), List.filled_by(1000, i => "T{i.zero_pad(4)}"))
+    team.move_all(tied, "Doing", 20)
+    team.move_all(["Z"], "Doing", 21)
+    digest = team.get("digest")
+    expect digest.int_at("old_task_count") == 1001
+    expect ids_in(digest, "old_tasks") == ["Z"] + tied[..999]
+  })
+}
+
 test "parts of an old card count toward the limit at their own ages, and hide no stuck card"
     with scenarios {
   with_server(() => {

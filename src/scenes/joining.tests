@@ -1,12 +1,15 @@
 // Joining with a join code, and signing in and out.
 import json
 import server/scenarios {
-  anonymous, BodyType, checkpoint, count_files_containing, Reply, start, start_command, stored_rows,
-  wait,
+  anonymous, as_user, BodyType, checkpoint, count_files_containing, Reply, start, start_command,
+  stored_rows, wait,
 }
 import ../main
 import ./helpers/replies { is_refused }
-import ./helpers/server { with_server }
+import ./helpers/sent { batch, move }
+import ./helpers/server { kill_and_restart, with_server }
+import ./helpers/team { new_team }
+import ./helpers/when { ago }
 
 const right_code = "correct horse battery"
 
@@ -108,5 +111,23 @@ test "the server doesn't start with a join code of under 16 characters" with sce
     expect server.wait_for_exit(10s) == 2
     expect server.stderr().contains("JOIN_CODE: has to have at least 16 characters")
     expect not server.stderr().contains(code)
+  })
+}
+
+test "logging out ends one session, and not another or a key, even after a restart" with scenarios {
+  with_server(() => {
+    team = new_team("ann")
+    board = team.board(team.lead)
+    login = anonymous().post("/login", "name=ann&password=ann+password", :form)
+    second = as_user("ann").with_login(login)
+    expect team.lead.post("/logout", "").status() == 204
+
+    for task in ["before the restart", "after it"] {
+      expect team.get("digest").status() == 401 and second.get("{team.path}/digest").status() == 200
+      posted = board.post("{team.path}/events", batch([move(ago(1h), task, "Doing")]))
+      expect posted.int_at("saved") == 1
+      expect anonymous().get("/healthz").status() == 200
+      kill_and_restart()
+    }
   })
 }

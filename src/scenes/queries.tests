@@ -1,6 +1,7 @@
 // The parameters that a read of the figures takes.
 import server/scenarios { anonymous, checkpoint, Reply, wait }
-import ./helpers/server { with_server }
+import ./helpers/replies { is_refused }
+import ./helpers/server { sign_up, with_server }
 import ./helpers/team { new_team, steady_team }
 
 fn refuses_parameter(reply: Reply, name: Str) -> Bool {
@@ -46,6 +47,25 @@ test "an unknown parameter is named before a bad value, as it's decoded, and isn
     expect anonymous().get("{team.path}/forecast?task=5").status() == 401
     wait(1m)  // The log lags.
     expect since.was_logged("forecast") and since.places_reached("Acme").is_empty()
+  })
+}
+
+test "a route that isn't a read of the figures ignores an unknown parameter" with scenarios {
+  with_server(() => {
+    team = new_team("ann")
+    for target in ["columns?x=1", "members?x=1"] { expect team.get(target).status() == 200 }
+  })
+}
+
+test "an outsider's query is read before they're refused, but its dates aren't checked"
+    with scenarios {
+  with_server(() => {
+    (team, bo) = (new_team("ann"), sign_up("bo"))
+    expect is_refused(bo.get("{team.path}/digest?x=1"), 400, "unknown_parameter")
+    expect is_refused(bo.get("{team.path}/forecast?tasks=0"), 400, "bad_request")
+    for target in ["digest", "history?to=2999-01-01"] {
+      expect bo.get("{team.path}/{target}").status() == 404
+    }
   })
 }
 

@@ -117,6 +117,49 @@ test "a new release has dates once it has a share of the team's pace" with scena
   })
 }
 
+test "releases are in the order of their names' bytes, and each says whose history is too short"
+    with scenarios {
+  with_server(() => {
+    (team, at) = (new_team("ann"), days_ago(14))
+    team.save([move(at, "A", "Done")])
+    team.save(new_card("B", at, "Backlog", "2.0") + new_card("C", at, "Backlog", "10.0"))
+    expect team.list_releases(`"2.0":{},"10.0":{"share":50},"3.0":{"share":50}`).status() == 200
+
+    reply = team.releases()
+    for i, (name, reason, words) in [
+      ("10.0", "too_few_weeks", "the team has 1"),
+      ("2.0", "too_few_weeks", "the release has 0"),
+      ("3.0", "nothing_left", "The release has no unfinished tasks."),
+    ] {
+      expect reply.text_at("releases.{i}.name") == name
+      expect reply.text_at("releases.{i}.forecast.declined.reason") == reason
+      expect reply.text_at("releases.{i}.forecast.declined.message").contains(words)
+    }
+
+    expect team.list_releases(`"10.0":{"share":51},"3.0":{"share":50}`).status() == 400
+  })
+}
+
+test "a release with the least share has dates until they would be over 520 weeks off"
+    with scenarios {
+  with_server(() => {
+    team = steady_team()
+    team.plan_all(numbered("card ", 31), "2.0", 1)
+    expect team.list_releases(`"2.0":{"due":"9999-12-31","share":1}`).status() == 200
+    reply = team.releases()
+    expect summary(reply, 0)
+      == "2.0: 0 done, 31 left, weeks [6, 6, 6, 6], in [3617, 3617, 3617] days"
+    expect reply.int_at("releases.0.chance") == 100
+
+    team.plan_all(["card 31"], "2.0", 1)
+    longer = team.releases()
+    expect summary(longer, 0) == "2.0: 0 done, 32 left, weeks [6, 6, 6, 6], too_far_off"
+    expect longer.json_at("releases.0.chance") == "null"
+    expect longer.text_at("releases.0.forecast.declined.message")
+      == "At the team's recent pace, this could take over 520 weeks."
+  })
+}
+
 test "a release's chance agrees with its dates, and is the same on each read" with scenarios {
   with_server(() => {
     team = steady_team(finish_days: [7, 21, 28, 35])
