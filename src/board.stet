@@ -1,5 +1,8 @@
 // A team's board, rebuilt by replaying its events in time order. No figure is stored, so a late
 // event or a new mapping of the columns corrects all of them, including the past.
+part replay_proofs
+
+import ./counts { Counts }
 import ./event { Event }
 import ./lifeline { after_event, after_waiting, Life, life_at, up_to }
 import ./task { age_at, own_age_at, Stage, Task }
@@ -9,31 +12,6 @@ pub type Stages = Map<Text, Stage>
 
 // A column that the lead hasn't mapped counts as waiting.
 pub fn stage_of(stages: Stages, column: Str) -> Stage { stages.get(column) else :waiting }
-
-// How many tasks there are of each kind. `in_progress` and `blocked` overlap the four stages.
-// A column stays in `columns` once it's empty.
-pub data Counts {
-  columns: Map<Text, Int> = Map(),
-  waiting: Int = 0,
-  active: Int = 0,
-  done: Int = 0,
-  canceled: Int = 0,
-  in_progress: Int = 0,
-  blocked: Int = 0,
-}
-
-fn Counts.add(edit self, task: Task, amount: Int) {
-  @columns[task.column] = (@columns.get(task.column) else 0) + amount
-  match task.stage {
-    :waiting => @waiting += amount
-    :active => @active += amount
-    :done => @done += amount
-    :canceled => @canceled += amount
-  }
-
-  if task.is_in_progress() { @in_progress += amount }
-  if task.blocked_by is not none { @blocked += amount }
-}
 
 // The counts are kept as events are applied, so that a day's figures don't take a pass over every
 // task. Each task is only brought up to date by its own events, and by `advance`.
@@ -153,90 +131,6 @@ pub fn rebuild(stages: Stages, events: [Event], now: Moment) -> Board {
   board
 }
 
-// A task is still there at a later read, and no younger, unless the mapping has changed, or an
-// event has arrived late or been withdrawn. `events` is the history at the first read, and
-// `later_events` at the second.
-pub proof fn no_task_gets_younger(
-  stages: Stages,
-  events: [Event],
-  now: Moment,
-  later_events: [Event],
-  later: Moment,
-  id: Str,
-) {
-  require now <= later and identical(up_to(later_events, now), up_to(events, now))
-  require every i in 1..later_events.size { later_events[i - 1].at <= later_events[i].at }
-
-  claim if rebuild(stages, events, now) returns first {
-    if rebuild(stages, later_events, later) returns second {
-      if first.tasks.get(id) is some(was) {
-        second.tasks.get(id) is some(task) and task.age >= was.age
-      }
-    }
-  }
-
-  lifeline.age_only_grows(
-    stages,
-    up_to(later_events, later),
-    up_to(events, now).size,
-    id,
-    now,
-    later,
-  )
-}
-
-// Dropping work never raises the team's count for any period, however late the drop arrives, and
-// whatever the task did next. `dropped` is the history with the drop, and `events` without it.
-pub proof fn dropping_raises_no_count(
-  stages: Stages,
-  events: [Event],
-  dropped: [Event],
-  position: Int,
-  now: Moment,
-  start: Moment,
-  end: Moment,
-) {
-  require lifeline.adds_a_drop(stages, up_to(events, now), up_to(dropped, now), position)
-
-  claim if rebuild(stages, events, now) returns without {
-    if rebuild(stages, dropped, now) returns with_drop {
-      finishes_between(with_drop.tasks, start, end) <= finishes_between(without.tasks, start, end)
-    }
-  }
-
-  prove every id: Text {
-    if life_at(stages, up_to(dropped, now), id, now)?.finished_at is some(at) {
-      life_at(stages, up_to(events, now), id, now)?.finished_at == at
-    }
-  } by {
-    lifeline.drop_adds_no_finish(stages, up_to(events, now), up_to(dropped, now), position, id, now)
-  }
-}
-
-proof fn fewer_finishes(
-  some_tasks: Map<Text, Task>,
-  tasks: Map<Text, Task>,
-  start: Moment,
-  end: Moment,
-) {
-  require every id, task in some_tasks {
-    if task.finished_at is some(at) { tasks.get(id)?.finished_at == at }
-  }
-
-  about finishes_between(some_tasks, start, end), finishes_between(tasks, start, end)
-
-  claim finishes_between(some_tasks, start, end) <= finishes_between(tasks, start, end)
-
-  pigeonhole(
-    some_tasks.entry_list()
-      .filter(entry => entry.value.finished_at is some(at) and start <= at < end),
-    entry => entry.key,
-    tasks.entry_list()
-      .filter(entry => entry.value.finished_at is some(at) and start <= at < end)
-      .map(entry => entry.key),
-  )
-}
-
 spec fn life_of(task: Task?, moment: Moment) -> Life? {
   known = task else return none
   Life {
@@ -249,10 +143,6 @@ spec fn life_of(task: Task?, moment: Moment) -> Life? {
     first_finished_at: known.first_finished_at,
     release: known.release,
   }
-}
-
-spec fn finishes_between(tasks: Map<Text, Task>, start: Moment, end: Moment) -> Int {
-  tasks.values().count(task => task.finished_at is some(at) and start <= at < end)
 }
 
 pub fn Board.apply(edit self, event: Event) {

@@ -1,7 +1,8 @@
 // The board's counts at the end of each day.
 import time { Date }
 import zone { Zone }
-import ./board { Board, Counts, Stages }
+import ./board { Board, Stages }
+import ./counts { Counts }
 import ./event { Event }
 import ./pace
 

@@ -5,7 +5,7 @@ import time { Date }
 import server/http { Later, Request, SignedIn }
 import server/verbs { Verbs }
 import ./access
-import ./board { Counts }
+import ./counts { Counts }
 import ./daily { Day }
 import ./event { ReleaseName }
 import ./query
