@@ -146,47 +146,20 @@ spec fn life_of(task: Task?, moment: Moment) -> Life? {
 }
 
 pub fn Board.apply(edit self, event: Event) {
-  // An event puts its task in the column that it names, and moves no other.
-  claim if event.placement() is some(placed) { @tasks.get(placed.task)?.column == placed.column }
-  claim every id: Text {
-    event.placement()?.task == id or @tasks.get(id)?.column == (old @tasks).get(id)?.column
-  }
-
-  // The counts gain that column, and lose none.
-  claim every column: Text {
-    @counts.columns.has(column)
-      == ((old @counts).columns.has(column) or event.placement()?.column == column)
-  }
-
-  // A task's first finish is the first event that puts it in a done column, other than from a
-  // canceled or a done one, and it never changes.
-  claim every id: Text {
-    @tasks.get(id)?.first_finished_at
-      == if (old @tasks).get(id)?.first_finished_at is some(at) {
-        some(at)
-      } else if event.placement() is some(to)
-          and to.task == id
-          and @stages.get(to.column) is some(:done)
-          and (old @tasks).get(id)?.stage is not some(:done | :canceled) {
-            some(event.at)
-          } else {
-            none
-          }
-  }
-
-  // It changes one task, which for a split is the new one. The claims below are about that task.
+  // It changes one task, which for a split is the new one, and brings it up to the event's time.
   spec changed = if event.change is :split(split) { split.new_task } else { event.task }
   spec was = (old @tasks).get(changed)
-  spec parent = if event.change is :split(_) { (old @tasks).get(event.task) } else { none }
   claim @tasks.has(changed) and @tasks[changed].as_of == event.at
   claim every id: Text {
     id == changed or identical(@tasks.get(id), (old @tasks).get(id))
   }
 
-  // A split passes on its parent's age, and no other event changes an age.
-  claim @tasks[changed].age.micros() == max(age_at(was, event.at), age_at(parent, event.at))
-  claim @tasks[changed].is_started
-    == (@tasks[changed].stage is :active or was?.is_started == true or parent?.is_started == true)
+  // Each task's column, ages, finishes and release take one step along its lifeline.
+  claim every id: Text {
+    (before, source) =
+      (life_of((old @tasks).get(id), event.at), life_of((old @tasks).get(event.task), event.at))
+    life_of(@tasks.get(id), event.at) == after_event(@stages, event, id, before, source)
+  }
 
   // A block takes effect, with its reason, and lasts until the task is unblocked, done or canceled.
   claim @tasks[changed].blocked_by
@@ -198,43 +171,10 @@ pub fn Board.apply(edit self, event: Event) {
       was?.blocked_by
     }
 
-  // Only its own plan or unplan takes a task out of a release, and work that's split from a
-  // release's task is in a release too.
-  claim if event.change is not :plan(_) | :unplan and was?.release is some(name) {
-    @tasks[changed].release == name
-  }
-
-  claim if parent?.release is not none { @tasks[changed].release is not none }
-
-  // A task finishes when it comes into done, unless that's from a canceled column, and each time
-  // that it leaves is one reopening.
-  claim if @tasks[changed].stage is :done {
-    @tasks[changed].finished_at == match was?.stage else :waiting {
-      :waiting | :active => some(event.at)
-      :done => was?.finished_at
-      :canceled => none
-    }
-  }
-
+  // Each time that a task leaves done is one reopening.
   claim @tasks[changed].reopenings
     == (was?.reopenings else 0)
       + Int(was?.stage is some(:done) and @tasks[changed].stage is not :done)
-
-  // A canceled task has no finish, and isn't blocked or in progress.
-  claim if @tasks[changed].stage is :canceled {
-    task = @tasks[changed]
-    task.finished_at is none and task.blocked_by is none and not task.is_in_progress()
-  }
-
-  // Dropping work never raises the team's pace. No period gains a finish, and the first finish,
-  // from which the weeks are counted, stays as it was.
-  claim if @tasks[changed].stage is :canceled {
-    @tasks[changed].first_finished_at == was?.first_finished_at and every start: Moment {
-      every end: Moment {
-        finishes_between(@tasks, start, end) <= finishes_between(old @tasks, start, end)
-      }
-    }
-  }
 
   // No working or waiting time has passed since it was canceled.
   claim if was is some(task) and task.stage is :canceled {
@@ -242,30 +182,18 @@ pub fn Board.apply(edit self, event: Event) {
       and @tasks[changed].waiting_time == task.waiting_time
   }
 
-  // Its own age starts when it first enters an active column, and no event changes it after that.
-  claim @tasks[changed].own_age.map(age => age.micros())
-    == (own_age_at(was, event.at)
-      else if @tasks[changed].stage is :active { some(0) } else { none })
-
-  // So it takes each task one step along its lifeline.
-  claim every id: Text {
-    (before, source) =
-      (life_of((old @tasks).get(id), event.at), life_of((old @tasks).get(event.task), event.at))
-    life_of(@tasks.get(id), event.at) == after_event(@stages, event, id, before, source)
+  // The counts gain the column that the event names, and lose none.
+  claim every column: Text {
+    @counts.columns.has(column)
+      == ((old @counts).columns.has(column) or event.placement()?.column == column)
   }
 
   match event.change {
     :move(to) | :reopen(to) => @store(event.task, @moved(event.task, to.column, event.at))
-    :block(block) => {
-      var task = @task_at(event.task, event.at)
-      task.block(block.reason)
-      @store(event.task, task)
-    }
-    :unblock => {
-      var task = @task_at(event.task, event.at)
-      task.unblock()
-      @store(event.task, task)
-    }
+    :block(block) => @edit_task(event, task => task.block(block.reason))
+    :unblock => @edit_task(event, task => task.unblock())
+    :plan(plan) => @edit_task(event, task => task.plan(plan.release))
+    :unplan => @edit_task(event, task => task.plan(none))
     :split(split) => {
       var child = @moved(split.new_task, split.column, event.at)
       source = @task_at(event.task, event.at)
@@ -273,17 +201,14 @@ pub fn Board.apply(edit self, event: Event) {
       child.plan(child.release else source.release)
       @store(split.new_task, child)
     }
-    :plan(plan) => {
-      var task = @task_at(event.task, event.at)
-      task.plan(plan.release)
-      @store(event.task, task)
-    }
-    :unplan => {
-      var task = @task_at(event.task, event.at)
-      task.plan(none)
-      @store(event.task, task)
-    }
   }
+}
+
+// Edits the event's task where it is. This is inline so that `store` can see what each edit does.
+inline fn Board.edit_task(edit self, event: Event, change: fn(edit Task)) {
+  var task = @task_at(event.task, event.at)
+  change(edit task)
+  @store(event.task, task)
 }
 
 // Returns a copy of a task, brought up to `at`.
