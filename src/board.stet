@@ -15,13 +15,10 @@ pub fn stage_of(stages: Stages, column: Str) -> Stage { stages.get(column) else 
 
 // The counts are kept as events are applied, so that a day's figures don't take a pass over every
 // task. Each task is only brought up to date by its own events, and by `advance`.
-// `release_counts` has only the tasks that are in `counted_release`, if the board was given one.
 pub type Board {
   stages: Stages,
-  counted_release: Text? = none,
   pub readonly tasks: Map<Text, Task> = Map(),
   pub readonly counts: Counts = Counts {},
-  pub readonly release_counts: Counts = Counts {},
 }
   // Every task is counted in exactly one column and one stage, which are those that it's in.
   claim every column: Text {
@@ -38,17 +35,6 @@ pub type Board {
   claim @counts.blocked == @tasks.values().count(task => task.blocked_by is not none)
   claim every _, task in @tasks { task.stage == stage_of(@stages, task.column) }
 
-  // The release's counts have each of its tasks in its column, and as many by stage as by column.
-  claim every column: Text {
-    (@release_counts.columns.get(column) else 0)
-      == @tasks.values().count(task => task.is_in(@counted_release) and task.column == column)
-  }
-  claim @release_counts.columns.values().sum()
-    == @release_counts.waiting
-      + @release_counts.active
-      + @release_counts.done
-      + @release_counts.canceled
-
   // No event removes a task or makes it younger.
   claim every method {
     every id: Text {
@@ -56,9 +42,7 @@ pub type Board {
     }
   }
 
-pub fn Board.new(stages: Stages, counted_release: Text? = none) -> Board {
-  Board { stages, counted_release }
-}
+pub fn Board.new(stages: Stages) -> Board { Board { stages } }
 
 // Whether the events are in time order, and each is a move or follows one that placed its task.
 pub spec fn can_replay(events: [Event]) -> Bool {
@@ -241,13 +225,8 @@ fn Board.store(edit self, id: Str, take task: Task) {
       == ((old @counts).columns.has(column) or column == (old task).column)
   }
 
-  if @tasks.get(id) is some(was) {
-    @counts.add(was, -1)
-    if was.is_in(@counted_release) { @release_counts.add(was, -1) }
-  }
-
+  if @tasks.get(id) is some(was) { @counts.add(was, -1) }
   @counts.add(task, 1)
-  if task.is_in(@counted_release) { @release_counts.add(task, 1) }
   @tasks[id] = task
 }
 
@@ -258,6 +237,31 @@ fn Board.advance(edit self, now: Moment) {
   }
 
   for _, edit task in @tasks { task.advance(now) }
+}
+
+// Returns the finishes of a release's tasks, or with no release, of every task. A done task that
+// had been canceled may have none.
+pub fn Board.finishes(self, release: Text?) -> List<Moment> {
+  claim result == @tasks.values().filter_map(task => finish_in(task, release))
+
+  // No task has two, and none has one unless it's done.
+  claim result.size <= @counts.done
+
+  proof finishes_are_of_done_tasks(@tasks.values(), release)
+  @tasks.filter_map((_, task) => if task.matches(release) { task.finished_at } else { none })
+}
+
+pub spec fn finish_in(task: Task, release: Text?) -> Moment? {
+  if release is none or task.release == release { task.finished_at } else { none }
+}
+
+proof fn finishes_are_of_done_tasks(tasks: [Task], release: Text?) {
+  decreases tasks.size
+
+  claim tasks.filter_map(task => finish_in(task, release)).size
+    <= tasks.count(task => task.stage is :done)
+
+  if tasks.size > 0 { finishes_are_of_done_tasks(tasks[..tasks.size - 1], release) }
 }
 
 // Returns the unmapped columns that any task has entered, in order of name. Even one that's empty

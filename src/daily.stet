@@ -1,12 +1,35 @@
-// The board's counts at the end of each day.
+// A team's or a release's counts at the end of each day.
 import time { Date }
 import zone { Zone }
 import ./board { Board, Stages }
 import ./counts { Counts }
 import ./event { Event }
 import ./pace
+import ./release_tally { ReleaseTally }
 
 pub data Day { date: Date, counts: Counts, finished: Int }
+
+// What the days are counted from: a whole board, or one release of it.
+trait Tally {
+  take_event(edit self, event: Event, day_start: Moment)
+
+  counts_now(self) -> Counts
+    claim adds_up(result)
+
+  standing_finishes(self) -> List<Moment>
+}
+
+Board is Tally {
+  fn take_event(edit self, event: Event, _day_start: Moment) { @apply(event) }
+  fn counts_now(self) -> Counts { @counts }
+  fn standing_finishes(self) -> List<Moment> { @finishes(none) }
+}
+
+ReleaseTally is Tally {
+  fn take_event(edit self, event: Event, day_start: Moment) { @apply(event, day_start) }
+  fn counts_now(self) -> Counts { @counts }
+  fn standing_finishes(self) -> List<Moment> { @finishes.values() }
+}
 
 // Returns the days from `first` through `last`. Today's counts are those at `now`. The events have
 // to be in time order. Given a `release`, each day counts only the tasks that were in it at that
@@ -28,53 +51,42 @@ pub fn days(
   dates = first.through(last)
   edges = pace.period_edges(team_zone, first, dates.size, 1)
   past = events[..events.partition_point(event => event.at <= now)]
-  var board = Board(stages, release), applied = 0, closing_counts = List<Counts>()
-  var moved_each_day = List<Set<Text>>()
-  for day_end in edges[1..] {
+  match release {
+    none => count_days(Board(stages), past, dates, edges)
+    some(name) => count_days(ReleaseTally(stages, name), past, dates, edges)
+  }
+}
+
+// `edges` has when each of the dates begins, and when the last one ends.
+fn count_days<T: Tally>(
+  take tally: T,
+  events: [Event],
+  dates: [Date],
+  edges: [Moment],
+) -> List<Day> {
+  claim result.map(day => day.date) == dates
+  claim every day in result { adds_up(day.counts) }
+
+  var applied = 0, closing_counts = List<Counts>()
+  for i in 0..dates.size {
     invariant every counts in closing_counts { adds_up(counts) }
 
-    day_start = applied
-    while applied < past.size and past[applied].at < day_end {
-      board.apply(past[applied])
+    while applied < events.size and events[applied].at < edges[i + 1] {
+      tally.take_event(events[applied], edges[i])
       applied += 1
     }
 
-    if release is none {
-      closing_counts.push(board.counts)
-    } else {
-      closing_counts.push(board.release_counts)
-      moved_each_day.push(moved_in_release(board, past[day_start..applied], release))
-    }
+    closing_counts.push(tally.counts_now())
   }
 
   // A reopening after the last day takes its task out of an earlier day's `finished` too.
-  for event in past[applied..] { board.apply(event) }
-  finished = if release is none {
-    pace.finished_between(board, edges)
-  } else {
-    List.filled_by(dates.size, i => moved_each_day[i].count(id => {
-      board.tasks[id].finished_at is some(at) and edges[i] <= at < edges[i + 1]
-    }))
-  }
-
+  for event in events[applied..] { tally.take_event(event, edges[dates.size]) }
+  finished = pace.finished_between(tally.standing_finishes(), edges)
   List.filled_by(dates.size, i => Day {
     date: dates[i],
     counts: closing_counts[i],
     finished: finished[i],
   })
-}
-
-// Returns the release's tasks that these events put in a column. Only those can have been finished
-// by them.
-fn moved_in_release(board: Board, events: [Event], release: Text?) -> Set<Text> {
-  var ids = Set<Text>()
-  for event in events {
-    if event.placement() is some(placed) and board.tasks[placed.task].is_in(release) {
-      ids.add(placed.task)
-    }
-  }
-
-  ids
 }
 
 spec fn adds_up(counts: Counts) -> Bool {

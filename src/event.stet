@@ -27,6 +27,11 @@ pub Change is Json { tag = :member("type") }
 
 pub data Event { at: Moment, task: TaskId, change: Change }
 
+// An event changes one task, which for a split is the new one.
+pub fn Event.changed_task(self) -> Str {
+  if @change is :split(split) { split.new_task } else { @task }
+}
+
 pub data Placement { task: Text, column: Text }
 
 // Returns the task that this event puts in a column, if there is one.

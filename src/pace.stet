@@ -1,7 +1,8 @@
 // How many tasks a team finishes in each day or week.
 import time { Date }
 import zone { Zone }
-import ./board { Board }
+import ./board { Board, finish_in }
+import ./task { Task }
 
 const max_past_weeks = 12
 
@@ -30,7 +31,8 @@ pub fn past_weeks(board: Board, team_zone: Zone, today: Date) -> List<Week> {
   first = today.monday().plus_days(-7 * max_past_weeks) else panic("today is after the year 0")
   edges = period_edges(team_zone, first, max_past_weeks, 7)
   var weeks = List<Week>()
-  for i, finished in finished_between(board, edges) {
+  finishes = board.finishes(none)
+  for i, finished in finished_between(finishes, edges) {
     invariant weeks.size == edges[..i].count(start => had_finished_by(board, start))
     invariant weeks.size == 0 or edges[i] >= first_finish
     invariant every j, week in weeks {
@@ -39,6 +41,10 @@ pub fn past_weeks(board: Board, team_zone: Zone, today: Date) -> List<Week> {
 
     invariant every week in weeks { has_its_finishes(board, team_zone, week) }
 
+    prove finished == finishes.count(at => edges[i] <= at < edges[i + 1])
+    proof finishes_are_counted(board.tasks.values(), finishes, edges[i], edges[i + 1])
+    prove finished == board.tasks.values()
+      .count(task => task.finished_at is some(at) and edges[i] <= at < edges[i + 1])
     if edges[i] >= first_finish {
       monday = first.plus_days(7 * i) else panic("a past Monday is a date")
       weeks.push(Week { monday, finished })
@@ -65,8 +71,15 @@ pub fn weeks_of_part(team_weeks: [Week], team_zone: Zone, finishes: [Moment]) ->
   first_finish = finishes.min() else return []
   team_weeks.filter(week => team_zone.start_of_day(week.monday) >= first_finish).map(week => {
     edges = period_edges(team_zone, week.monday, 1, 7)
-    Week { ..week, finished: finishes.count(at => edges[0] <= at < edges[1]) }
+    Week { ..week, finished: finished_between(finishes, edges)[0] }
   })
+}
+
+proof fn finishes_are_counted(tasks: [Task], finishes: [Moment], start: Moment, end: Moment) {
+  require finishes == tasks.filter_map(task => finish_in(task, none))
+
+  claim finishes.count(at => start <= at < end)
+    == tasks.count(task => task.finished_at is some(at) and start <= at < end)
 }
 
 spec fn had_finished_by(board: Board, moment: Moment) -> Bool {
@@ -92,22 +105,16 @@ pub fn period_edges(team_zone: Zone, first: Date, count: Size, days: Size) -> Li
   })
 }
 
-// Returns how many tasks were finished from each edge up to the next. A task that was reopened
-// counts at its latest finish, and not at all while it's open.
-pub fn finished_between(board: Board, edges: [Moment]) -> List<Int> {
+// Returns how many of the finishes are from each edge up to the next.
+pub fn finished_between(finishes: [Moment], edges: [Moment]) -> List<Int> {
   require edges.size > 0 and edges.is_sorted()
 
   claim result.size == edges.size - 1
-  claim every i, count in result {
-    count == board.tasks.values().count(task => {
-      task.finished_at is some(at) and edges[i] <= at < edges[i + 1]
-    })
-  }
+  claim every i, count in result { count == finishes.count(at => edges[i] <= at < edges[i + 1]) }
 
-  // No task counts twice, and none counts unless it's done.
-  claim result.sum() <= board.counts.done
+  // None counts twice.
+  claim result.sum() <= finishes.size
 
-  finishes = board.tasks.values().map(task => task.finished_at)
   var counts = List<Int>()
   for i in 0..edges.size - 1 {
     invariant counts.sum() == count_between(finishes, edges[0], edges[i])
@@ -119,11 +126,11 @@ pub fn finished_between(board: Board, edges: [Moment]) -> List<Int> {
   counts
 }
 
-fn count_between(finishes: [Moment?], start: Moment, end: Moment) -> Int {
-  finishes.count(finish => finish is some(at) and start <= at < end)
+fn count_between(finishes: [Moment], start: Moment, end: Moment) -> Int {
+  finishes.count(at => start <= at < end)
 }
 
-proof fn periods_add_up(finishes: [Moment?], start: Moment, middle: Moment, end: Moment) {
+proof fn periods_add_up(finishes: [Moment], start: Moment, middle: Moment, end: Moment) {
   require start <= middle <= end
 
   claim count_between(finishes, start, middle) + count_between(finishes, middle, end)

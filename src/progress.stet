@@ -7,7 +7,6 @@ import ./forecast { Outcome }
 import ./outlook { Outlook, Subject }
 import ./pace { Week }
 import ./release { Release, Releases, Share }
-import ./task { Task }
 
 const max_unlisted = 100
 
@@ -64,7 +63,7 @@ fn of_release(
   // With a share it has the team's weeks, and otherwise its own.
   claim result.forecast.past_weeks
     == if release.share is none {
-      pace.weeks_of_part(team_weeks, team_zone, finishes_in(board, name))
+      pace.weeks_of_part(team_weeks, team_zone, board.finishes(name))
     } else {
       team_weeks
     }
@@ -95,7 +94,7 @@ fn of_release(
   (past_weeks, tasks) = if release.share is some(share) {
     (copy team_weeks, (remaining * 100).ceil_div(share))
   } else {
-    (pace.weeks_of_part(team_weeks, team_zone, finishes_in(board, name)), remaining)
+    (pace.weeks_of_part(team_weeks, team_zone, board.finishes(name)), remaining)
   }
 
   prove tasks == (100 * remaining).ceil_div(release.share else 100)
@@ -120,17 +119,6 @@ fn of_release(
     forecast: outlook.describe(outcome, subject, board, past_weeks, remaining, today),
     chance,
   }
-}
-
-// Returns the finishes of the release's tasks. A done task that had been canceled may have none.
-fn finishes_in(board: Board, name: Str) -> List<Moment> {
-  claim result == board.tasks.values().filter_map(task => finish_in(task, name))
-
-  board.tasks.filter_map((_, task) => if task.release == name { task.finished_at } else { none })
-}
-
-spec fn finish_in(task: Task, name: Str) -> Moment? {
-  if task.release == name { task.finished_at } else { none }
 }
 
 // Returns the first names, in order, of the other releases that have open tasks.

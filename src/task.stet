@@ -81,7 +81,8 @@ pub fn Task.is_in_progress(self) -> Bool {
   @is_started and @is_open()
 }
 
-pub fn Task.is_in(self, release: Text?) -> Bool { release is not none and @release == release }
+// Whether it passes a filter by release. With no release, every task does.
+pub fn Task.matches(self, release: Text?) -> Bool { release is none or @release == release }
 
 // The age that a task has at `moment` if nothing happens to it first, in microseconds.
 pub spec fn age_at(task: Task?, moment: Moment) -> Int {

@@ -74,7 +74,7 @@ data Wanted is http.Query {
 }
 
 fn Wanted.matches(self, task: Task) -> Bool {
-  (@stage is none or @stage == task.stage) and (@release is none or @release == task.release)
+  (@stage is none or @stage == task.stage) and task.matches(@release)
 }
 
 // Tasks are in the order of their ids, and `next` is the id that the next page is `from`.
