@@ -5,7 +5,7 @@ import server/api_keys
 import server/http { SignedIn }
 import server/private_rows { Private, Reader }
 import server/saved_state { Tx }
-import ./board { Board, Stages }
+import ./board { Stages }
 import ./event { Event }
 import ./state { EventId, EventKey, Role, SavedEvent, State, Team }
 
@@ -97,10 +97,6 @@ pub fn Viewer.events(self, state: State) -> List<Event> {
   }
 
   events
-}
-
-pub fn Viewer.board(self, state: State, now: Moment) -> Board {
-  board.rebuild(@team(state).stages, @events(state), now)
 }
 
 // Returns the latest time among the events that count at `now`.

@@ -1,15 +1,16 @@
 // The route for the morning digest.
+import format { Flat }
 import json { Json }
 import time { Date }
 import server/http { Request, SignedIn }
 import server/verbs { Verbs }
-import ./access
 import ./aging
 import ./outlook { Outlook }
-import ./progress { Progress }
+import ./progress { Overview }
 import ./query
-import ./state { database, max_columns, max_events }
+import ./state { max_columns, max_events }
 import ./task_list { TaskResponse }
+import ./team_view { TeamView }
 
 const max_listed = 1000
 
@@ -32,46 +33,42 @@ data Digest {
   old_task_count: Int,
   old_tasks: List<TaskResponse>,
   forecast: Outlook,
-  releases: List<Progress>,
-  unlisted_releases: List<Text>,
+  overview: Flat<Overview>,
 }
 
 Digest is Json { writes_null = true }
 
 fn show(caller: SignedIn<Text>, request: Request, team: Str) -> Digest {
   query.refuse_any(request)
-  now = Clock.now()
-  database.read(request, state => {
-    viewer = access.admit(state, caller, team, :see_figures)
-    settings = viewer.team(state)
-    team_zone = settings.zone()
-    today = team_zone.to_local(now).date
-    board = viewer.board(state, now)
-    limit = aging.limit(board, now)
-    old_ids = aging.older_than(board, limit.age)
-    forecast = outlook.of_board(board, team_zone, today)
-    releases = progress.of_listed(board, forecast.past_weeks, team_zone, today, settings.releases)
-    Digest {
-      date: today,
-      last_event_at: viewer.last_event_at(state, now),
-      room: Room {
-        events: max_events - state.events.count_under(viewer.team_id()),
-        columns: max_columns - state.columns.count_under(viewer.team_id()),
-      },
-      in_progress: board.counts.in_progress,
-      blocked: board.counts.blocked,
-      unmapped_columns: board.unmapped_columns(),
-      age_limit: AgeLimit {
-        seconds: limit.age.seconds(),
-        basis: limit.basis,
-        samples: limit.samples,
-      },
-      old_task_count: old_ids.size,
-      old_tasks: old_ids.first_items(max_listed)
-        .map(id => task_list.describe(state, viewer, id, board.tasks[id])),
-      forecast,
-      releases,
-      unlisted_releases: progress.unlisted(board, settings.releases),
-    }
-  })
+  team_view.read(caller, request, team, describe)
+}
+
+fn describe(view: TeamView) -> Digest {
+  TeamView { state, viewer, settings, now, team_zone, today } = view
+  board = view.board()
+  limit = aging.limit(board, now)
+  old_ids = aging.older_than(board, limit.age)
+  forecast = outlook.of_board(board, team_zone, today)
+  overview = progress.overview(board, forecast.past_weeks, team_zone, today, settings.releases)
+  Digest {
+    date: today,
+    last_event_at: viewer.last_event_at(state, now),
+    room: Room {
+      events: max_events - state.events.count_under(viewer.team_id()),
+      columns: max_columns - state.columns.count_under(viewer.team_id()),
+    },
+    in_progress: board.counts.in_progress,
+    blocked: board.counts.blocked,
+    unmapped_columns: board.unmapped_columns(),
+    age_limit: AgeLimit {
+      seconds: limit.age.seconds(),
+      basis: limit.basis,
+      samples: limit.samples,
+    },
+    old_task_count: old_ids.size,
+    old_tasks: old_ids.first_items(max_listed)
+      .map(id => task_list.describe(view, id, board.tasks[id])),
+    forecast,
+    overview: Flat(overview),
+  }
 }

@@ -4,12 +4,11 @@ import json { Json }
 import time { Date }
 import server/http { Later, Request, SignedIn }
 import server/verbs { Verbs }
-import ./access
 import ./counts { Counts }
 import ./daily { Day }
 import ./event { ReleaseName }
 import ./query
-import ./state { database }
+import ./team_view
 
 const usual_days = 30
 const max_days = 366
@@ -39,14 +38,10 @@ fn show(
   sent: Later<Wanted>,
 ) -> HistoryResponse {
   wanted = query.read(request, sent)
-  now = Clock.now()
-  database.read(request, state => {
-    viewer = access.admit(state, caller, team, :see_figures)
-    settings = viewer.team(state)
-    team_zone = settings.zone()
-    (first, last) = wanted.range(team_zone.to_local(now).date)
-    events = viewer.events(state)
-    days = daily.days(settings.stages, events, team_zone, first, last, now, wanted.release)
+  team_view.read(caller, request, team, view => {
+    (first, last) = wanted.range(view.today)
+    (stages, events) = (view.settings.stages, view.viewer.events(view.state))
+    days = daily.days(stages, events, view.team_zone, first, last, view.now, wanted.release)
     HistoryResponse { days: days.map(describe) }
   })
 }

@@ -16,9 +16,9 @@ import ./board_keys
 import ./columns
 import ./digest
 import ./events
+import ./forecasts
 import ./history
 import ./join_code
-import ./outlook
 import ./releases
 import ./state { database }
 import ./task_list
@@ -52,7 +52,7 @@ fn add_routes(edit router: http.Router<Text>) {
 fn add_figure_routes(edit router: http.Router<Text>) {
   task_list.add_routes(edit router)
   history.add_routes(edit router)
-  outlook.add_routes(edit router)
+  forecasts.add_routes(edit router)
   releases.add_figure_routes(edit router)
   digest.add_routes(edit router)
 }

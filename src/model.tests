@@ -388,7 +388,8 @@ test "a release's progress agrees with the model" (
   due = time.date(model.now() + days_to_due * 24h)
   rebuilt = board.rebuild(stages, events, model.now())
   listed: Releases = Map.of_pairs([("v1", Release { due, share })])
-  found = progress.of_listed(rebuilt, pace.past_weeks(rebuilt, utc, today), utc, today, listed)[0]
+  overview = progress.overview(rebuilt, pace.past_weeks(rebuilt, utc, today), utc, today, listed)
+  found = overview.releases[0]
 
   cards = model.cards.values().filter(card => card.release is some(:v1))
   remaining = 10 * cards.count(card => card.is_work_left())
@@ -411,5 +412,5 @@ test "a release's progress agrees with the model" (
   }
 
   has_other_work = model.cards.any((_, card) => card.release is some(:v2) and card.is_work_left())
-  expect progress.unlisted(rebuilt, listed).join(",") == if has_other_work { "v2" } else { "" }
+  expect overview.unlisted_releases.join(",") == if has_other_work { "v2" } else { "" }
 }

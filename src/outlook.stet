@@ -1,17 +1,10 @@
-// Turns a board into finish dates, and has the route that shows them.
+// Turns a board into finish dates, or the reason that it has none.
 import json { Json }
 import time { Date }
 import zone { Zone }
-import server/http { Later, Request, SignedIn }
-import server/verbs { Verbs }
-import ./access
 import ./board { Board }
 import ./forecast { Obstacle, Outcome, max_weeks_ahead, min_finished, min_weeks }
 import ./pace { Week }
-import ./query
-import ./state { database }
-
-pub fn add_routes(edit router: http.Router<Text>) { router.read("GET /teams/:team/forecast", show) }
 
 // The dates by which 50%, 85% and 95% of the trials finished.
 pub data Dates { p50: Date, p85: Date, p95: Date }
@@ -123,17 +116,4 @@ fn explain(reason: Obstacle, subject: Subject, board: Board, weekly: [Size]) -> 
     :nothing_left => "Every task is done."
     :too_far_off => "At the {subject}'s recent pace, this could take over {max_weeks_ahead} weeks."
   }
-}
-
-type TaskCount = Size where it >= 1
-data Wanted is http.Query { tasks: TaskCount? }
-
-fn show(caller: SignedIn<Text>, request: Request, team: Str, sent: Later<Wanted>) -> Outlook {
-  wanted = query.read(request, sent)
-  now = Clock.now()
-  database.read(request, state => {
-    viewer = access.admit(state, caller, team, :see_figures)
-    team_zone = viewer.team(state).zone()
-    of_board(viewer.board(state, now), team_zone, team_zone.to_local(now).date, wanted.tasks)
-  })
 }

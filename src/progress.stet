@@ -22,17 +22,21 @@ pub data Progress {
 
 pub Progress is Json { writes_null = true }
 
-// Returns the listed releases in order of name. `team_weeks` are the team's own past weeks.
-pub fn of_listed(
+// `releases` has the listed ones, in order of name.
+pub data Overview is Json { releases: List<Progress>, unlisted_releases: List<Text> }
+
+// `team_weeks` are the team's own past weeks.
+pub fn overview(
   board: Board,
   team_weeks: [Week],
   team_zone: Zone,
   today: Date,
   listed: Releases,
-) -> List<Progress> {
-  listed.keys()
+) -> Overview {
+  releases = listed.keys()
     .sorted()
     .map(name => of_release(board, team_weeks, team_zone, today, name, listed[name]))
+  Overview { releases, unlisted_releases: unlisted(board, listed) }
 }
 
 fn of_release(
@@ -122,7 +126,7 @@ fn of_release(
 }
 
 // Returns the first names, in order, of the other releases that have open tasks.
-pub fn unlisted(board: Board, listed: Releases) -> List<Text> {
+fn unlisted(board: Board, listed: Releases) -> List<Text> {
   // It has only releases that it should, and all of them unless it's full.
   claim result.size <= 100 and every name in result { is_unlisted(board, listed, name) }
   claim every name: Text {

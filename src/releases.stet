@@ -5,10 +5,11 @@ import server/private_rows { Private }
 import server/verbs { Verbs }
 import ./access
 import ./pace
-import ./progress { Progress }
+import ./progress { Overview }
 import ./query
 import ./release { Releases }
 import ./state { database, Team }
+import ./team_view
 
 pub fn add_routes(edit router: http.Router<Text>) {
   router.write("PUT /teams/:team/releases", replace_all)
@@ -28,21 +29,11 @@ fn replace_all(caller: SignedIn<Text>, request: Request, team: Str, new: Listed)
   })
 }
 
-data ReleasesResponse is Json { releases: List<Progress>, unlisted_releases: List<Text> }
-
-fn show(caller: SignedIn<Text>, request: Request, team: Str) -> ReleasesResponse {
+fn show(caller: SignedIn<Text>, request: Request, team: Str) -> Overview {
   query.refuse_any(request)
-  now = Clock.now()
-  database.read(request, state => {
-    viewer = access.admit(state, caller, team, :see_figures)
-    settings = viewer.team(state)
-    team_zone = settings.zone()
-    today = team_zone.to_local(now).date
-    board = viewer.board(state, now)
-    team_weeks = pace.past_weeks(board, team_zone, today)
-    ReleasesResponse {
-      releases: progress.of_listed(board, team_weeks, team_zone, today, settings.releases),
-      unlisted_releases: progress.unlisted(board, settings.releases),
-    }
+  team_view.read(caller, request, team, view => {
+    board = view.board()
+    team_weeks = pace.past_weeks(board, view.team_zone, view.today)
+    progress.overview(board, team_weeks, view.team_zone, view.today, view.settings.releases)
   })
 }

@@ -3,11 +3,10 @@ import error
 import json { Json }
 import server/http { Later, Request, SignedIn }
 import server/verbs { Verbs }
-import ./access { Viewer }
 import ./event { ReleaseName }
 import ./query
-import ./state { database, State }
 import ./task { Stage, Task }
+import ./team_view { TeamView }
 
 pub fn add_routes(edit router: http.Router<Text>) {
   router.read("GET /teams/:team/tasks", list)
@@ -34,10 +33,10 @@ pub data TaskResponse {
 
 pub TaskResponse is Json { writes_null = true }
 
-pub fn describe(state: State, viewer: Viewer, id: Str, task: Task) -> TaskResponse {
+pub fn describe(view: TeamView, id: Str, task: Task) -> TaskResponse {
   TaskResponse {
     id,
-    title: viewer.title(state, id, task.as_of),
+    title: view.viewer.title(view.state, id, task.as_of),
     column: task.column,
     stage: task.stage,
     release: task.release,
@@ -56,11 +55,9 @@ pub fn describe(state: State, viewer: Viewer, id: Str, task: Task) -> TaskRespon
 
 fn show(caller: SignedIn<Text>, request: Request, team: Str, id: http.WithSlashes) -> TaskResponse {
   query.refuse_any(request)
-  now = Clock.now()
-  database.read(request, state => {
-    viewer = access.admit(state, caller, team, :see_figures)
-    board = viewer.board(state, now)
-    describe(state, viewer, id.text, error.found(board.tasks.get(id.text)))
+  team_view.read(caller, request, team, view => {
+    board = view.board()
+    describe(view, id.text, error.found(board.tasks.get(id.text)))
   })
 }
 
@@ -82,17 +79,15 @@ data TasksResponse is Json { tasks: List<TaskResponse>, next: Text? }
 
 fn list(caller: SignedIn<Text>, request: Request, team: Str, sent: Later<Wanted>) -> TasksResponse {
   wanted = query.read(request, sent)
-  now = Clock.now()
-  database.read(request, state => {
-    viewer = access.admit(state, caller, team, :see_figures)
-    board = viewer.board(state, now)
+  team_view.read(caller, request, team, view => {
+    board = view.board()
     var ids = List<Text>()
     for id, task in board.tasks {
       if id >= wanted.from and wanted.matches(task) { ids.push(id) }
     }
 
     ids.sort()
-    tasks = ids.first_items(wanted.limit).map(id => describe(state, viewer, id, board.tasks[id]))
+    tasks = ids.first_items(wanted.limit).map(id => describe(view, id, board.tasks[id]))
     TasksResponse { tasks, next: ids.get(wanted.limit) }
   })
 }
