@@ -1,4 +1,5 @@
 // Works out how many days the remaining tasks will take, by resampling past weeks.
+import json { Json }
 import random
 import ./percentile
 
@@ -42,7 +43,16 @@ pub fn Range.chance_within(self, days: Int) -> Int {
   100 * @lengths.count(length => length <= min(days, max_days_ahead)) / trials
 }
 
-pub type Obstacle = unmapped_columns | too_few_weeks | too_few_finished | nothing_left | too_far_off
+pub type Obstacle =
+  | unmapped_with_tasks
+  | too_few_weeks
+  | too_few_finished
+  | nothing_left
+  | too_far_off
+
+// A reply calls it that, though an unmapped column that's empty is no obstacle.
+pub Obstacle is Json { unmapped_with_tasks as "unmapped_columns" }
+
 pub type Outcome = range(Range) | declined(Obstacle)
 
 // `weekly` is how many tasks were finished in each past week.
@@ -54,7 +64,7 @@ pub fn predict(weekly: [Size], remaining: Size) -> Outcome uses nothing {
   // It says that nothing is left only if that's so, and it knows nothing about columns.
   claim (result is :declined(:nothing_left))
     == (weekly.size >= 4 and weekly.sum() >= 10 and remaining == 0)
-  claim result is not :declined(:unmapped_columns)
+  claim result is not :declined(:unmapped_with_tasks)
 
   // It never promises a pace that's better than the team's best week, or worse than its worst.
   claim if result is :range(range) { range.p50 * best_week(weekly) >= 7 * remaining }

@@ -38,7 +38,7 @@ pub fn of_board(board: Board, team_zone: Zone, today: Date, tasks: Size? = none)
       today,
     )
   } else {
-    result.declined?.reason is some(:unmapped_columns)
+    result.declined?.reason is some(:unmapped_with_tasks)
   }
 
   // No date is already upon us, and a surer one is never earlier.
@@ -46,12 +46,13 @@ pub fn of_board(board: Board, team_zone: Zone, today: Date, tasks: Size? = none)
 
   past_weeks = pace.past_weeks(board, team_zone, today)
   remaining = tasks else (board.counts.waiting + board.counts.active)
-  describe(predict(board, past_weeks, remaining), :team, board, past_weeks, remaining, today)
+  describe(outcome_for(board, past_weeks, remaining), :team, board, past_weeks, remaining, today)
 }
 
-pub fn predict(board: Board, past_weeks: [Week], tasks: Size) -> Outcome {
+// Returns the range for that many of the board's tasks, or what stands in its way.
+pub fn outcome_for(board: Board, past_weeks: [Week], tasks: Size) -> Outcome {
   // An unmapped column may be a done one, and then both the pace and the work left would be wrong.
-  if not board.unmapped_with_tasks().is_empty() { return :declined(:unmapped_columns) }
+  if not board.unmapped_with_tasks().is_empty() { return :declined(:unmapped_with_tasks) }
   forecast.predict(past_weeks.map(week => week.finished), tasks)
 }
 
@@ -105,7 +106,7 @@ fn days_after(today: Date, days: Int) -> Date {
 
 fn explain(reason: Obstacle, subject: Subject, board: Board, weekly: [Size]) -> Text {
   match reason {
-    :unmapped_columns =>
+    :unmapped_with_tasks =>
       "A lead has to map these columns first: {board.unmapped_with_tasks().join(", ")}."
     :too_few_weeks =>
       "A forecast needs {min_weeks} whole weeks of history, and the {subject} has {weekly.size}. "

@@ -76,7 +76,7 @@ fn of_release(
   // of its weeks' tasks are its own.
   spec needed = (100 * left).ceil_div(release.share else 100)
   claim if left > 0 {
-    if outlook.predict(board, result.forecast.past_weeks, needed) returns outcome {
+    if outlook.outcome_for(board, result.forecast.past_weeks, needed) returns outcome {
       outlook.shows(result.forecast, outcome, today)
     }
   }
@@ -105,7 +105,7 @@ fn of_release(
   outcome: Outcome = if remaining == 0 {
     :declined(:nothing_left)
   } else {
-    outlook.predict(board, past_weeks, tasks)
+    outlook.outcome_for(board, past_weeks, tasks)
   }
 
   chance = if outcome is :range(range) and release.due is some(due) {
