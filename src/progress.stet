@@ -91,38 +91,51 @@ fn of_release(
       and (percent >= 95) == (dates.p95 <= due)
   }
 
-  done = board.tasks.count((_, task) => task.release == name and task.stage is :done)
-  remaining = board.tasks.count((_, task) => task.release == name and task.is_open())
-
-  // With a share, it's done once the team has finished enough tasks for that share to cover it.
-  (past_weeks, tasks) = if release.share is some(share) {
-    (copy team_weeks, (remaining * 100).ceil_div(share))
-  } else {
-    (pace.weeks_of_part(team_weeks, team_zone, board.finishes(name)), remaining)
-  }
-
-  prove tasks == (100 * remaining).ceil_div(release.share else 100)
-  outcome: Outcome = if remaining == 0 {
-    :declined(:nothing_left)
-  } else {
-    outlook.outcome_for(board, past_weeks, tasks)
-  }
-
-  chance = if outcome is :range(range) and release.due is some(due) {
-    some(range.chance_within(time.days_between(today, due)))
-  } else {
-    none
-  }
-
-  subject: Subject = if release.share is none or remaining == 0 { :release } else { :team }
+  (done, remaining) = count_tasks(board, name)
+  basis = basis_of(board, team_weeks, team_zone, name, release.share)
+  (outcome, subject) = basis.outcome(board, remaining)
   Progress {
     name,
     due: release.due,
     share: release.share,
     done,
-    forecast: outlook.describe(outcome, subject, board, past_weeks, remaining, today),
-    chance,
+    forecast: outlook.describe(outcome, subject, board, basis.weeks, remaining, today),
+    chance: chance_by(outcome, today, release.due),
   }
+}
+
+// Returns how many of the release's tasks are done, and how many are open.
+fn count_tasks(board: Board, name: Str) -> (Size, Size) {
+  (
+    board.tasks.count((_, task) => task.release == name and task.stage is :done),
+    board.tasks.count((_, task) => task.release == name and task.is_open()),
+  )
+}
+
+// What a release is forecast from: whose past weeks, and the percent of them that it gets.
+data Basis { subject: Subject, weeks: List<Week>, share: Share }
+
+// A release with a share gets that much of the team's pace, and one without gets all of its own.
+fn basis_of(board: Board, team_weeks: [Week], team_zone: Zone, name: Str, share: Share?) -> Basis {
+  if share is some(percent) {
+    return Basis { subject: :team, weeks: team_weeks, share: percent }
+  }
+
+  weeks = pace.weeks_of_part(team_weeks, team_zone, board.finishes(name))
+  Basis { subject: :release, weeks, share: 100 }
+}
+
+// Returns the outcome for that many open tasks, and whom a refusal speaks of.
+fn Basis.outcome(self, board: Board, remaining: Size) -> (Outcome, Subject) {
+  if remaining == 0 { return (:declined(:nothing_left), :release) }
+
+  // It's done once enough tasks are finished for its share to cover what's left.
+  (outlook.outcome_for(board, @weeks, (100 * remaining).ceil_div(@share)), @subject)
+}
+
+fn chance_by(outcome: Outcome, today: Date, due: Date?) -> Int? {
+  :range(range) = outcome else return none
+  range.chance_within(time.days_between(today, try due))
 }
 
 // Returns the first names, in order, of the other releases that have open tasks.
