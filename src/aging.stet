@@ -31,8 +31,8 @@ pub fn limit(board: Board, now: Moment) -> Limit {
 
   var ages = List<Duration>()
   for _, task in board.tasks {
-    if task.own_age is some(age) and task.finished_at is some(at) and now - at <= recent {
-      ages.push(age)
+    if task.has_been_active and task.finished_at is some(at) and now - at <= recent {
+      ages.push(task.own_age)
     }
   }
 
@@ -49,7 +49,11 @@ pub fn limit(board: Board, now: Moment) -> Limit {
 }
 
 spec fn sample_of(task: Task, now: Moment) -> Duration? {
-  if task.finished_at is some(at) and now - at <= 84 * 24h { task.own_age } else { none }
+  if task.has_been_active and task.finished_at is some(at) and now - at <= 84 * 24h {
+    task.own_age
+  } else {
+    none
+  }
 }
 
 // The age that a split passes on never affects the limit. It takes a task just if that would have

@@ -122,7 +122,7 @@ spec fn life_of(task: Task?, moment: Moment) -> Life? {
     stage: known.stage,
     is_started: known.is_started,
     age: age_at(task, moment),
-    own_age: own_age_at(task, moment),
+    own_age: if known.has_been_active { some(own_age_at(task, moment)) } else { none },
     finished_at: known.finished_at,
     first_finished_at: known.first_finished_at,
     release: known.release,

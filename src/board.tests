@@ -72,7 +72,8 @@ test "a move has its effects even if another takes the task back at the same mom
   tasks = rebuild(stages, events, day(30)).tasks
   expect tasks["listed"].is_in_progress() and tasks["listed"].age == 20 * 24h
   expect tasks["held up"].blocked_by is none and tasks["held up"].reopenings == 1
-  expect tasks["shipped"].finished_at == day(10) and tasks["shipped"].own_age == 0s
+  expect tasks["shipped"].finished_at == day(10)
+  expect tasks["shipped"].has_been_active and tasks["shipped"].own_age == 0s
 }
 
 test "an unmapped column counts as waiting, and is still reported once it has no tasks" {

@@ -9,21 +9,23 @@ pub type Stage = waiting | active | done | canceled
 // for as long as it's open. An open task's time is working while it's in an active column and isn't
 // blocked, and otherwise waiting. `blocked_time` is a part of `waiting_time`.
 //
-// A split can start a task and raise its `age`. `own_age` leaves that out, so it's none until the
-// task has entered an active column itself.
+// Each of its two ages is zero until a flag starts it. `is_started` starts `age`, and a split can
+// set the one and raise the other. `own_age` leaves splits out, so `has_been_active` starts it only
+// once the task has entered an active column itself.
 pub type Task {
   pub readonly column: Text,
   pub readonly stage: Stage,
   pub readonly appeared_at: Moment,
   pub readonly as_of: Moment,
-  pub readonly is_started: Bool,
-  pub readonly finished_at: Moment?,
-  pub readonly first_finished_at: Moment?,  // A reopening doesn't undo this one.
+  pub readonly finished_at: Moment? = none,
+  pub readonly first_finished_at: Moment? = none,  // A reopening doesn't undo this one.
   pub readonly blocked_by: Text? = none,
   pub readonly release: Text? = none,
   pub readonly reopenings: Int = 0,
+  pub readonly is_started: Bool = false,
   pub readonly age: Duration = 0s,
-  pub readonly own_age: Duration?,
+  pub readonly has_been_active: Bool = false,
+  pub readonly own_age: Duration = 0s,
   pub readonly working_time: Duration = 0s,
   pub readonly waiting_time: Duration = 0s,
   pub readonly blocked_time: Duration = 0s,
@@ -41,14 +43,13 @@ pub type Task {
 
   // It has a finish only while it's done.
   claim if @finished_at is not none { @stage is :done and @first_finished_at is not none }
-  claim if @stage is :done { @blocked_by is none }
 
-  // Its own age is a part of its age.
-  claim if @stage is :active { @own_age is not none }
-  claim if @own_age is some(own) { @is_started and 0s <= own <= @age }
+  // It's blocked only while it's open.
+  claim if @stage is :done | :canceled { @blocked_by is none }
 
-  // It's never blocked while it's canceled.
-  claim if @stage is :canceled { @blocked_by is none }
+  // Its own age starts in an active column, and is a part of its age.
+  claim if @stage is :active { @has_been_active }
+  claim if @has_been_active { @is_started and 0s <= @own_age <= @age } else { @own_age == 0s }
 
   // It's no older than the earliest Moment, so adding to its age can't overflow.
   claim @age.micros() <= @as_of.micros() + (1 << 59)
@@ -57,18 +58,11 @@ pub type Task {
   claim @age >= @working_time
   claim every method { @age >= old @age and (@is_started or not old @is_started) }
 
+// Appearing in a column is like moving there from a waiting one.
 pub fn Task.new(column: Str, stage: Stage, at: Moment) -> Task {
-  finished_at: Moment? = if stage is :done { at } else { none }
-  Task {
-    column,
-    stage,
-    appeared_at: at,
-    as_of: at,
-    is_started: stage is :active,
-    own_age: if stage is :active { 0s } else { none },
-    finished_at,
-    first_finished_at: finished_at,
-  }
+  var task = Task { column: "", stage: :waiting, appeared_at: at, as_of: at }
+  task.move_to(column, stage)
+  task
 }
 
 // Whether it's work that's left to do.
@@ -92,10 +86,10 @@ pub spec fn age_at(task: Task?, moment: Moment) -> Int {
 }
 
 // The same for its own age.
-pub spec fn own_age_at(task: Task?, moment: Moment) -> Int? {
-  known = try task
-  is_aging = known.stage is not :done | :canceled
-  (try known.own_age).micros() + if is_aging { (moment - known.as_of).micros() } else { 0 }
+pub spec fn own_age_at(task: Task?, moment: Moment) -> Int {
+  known = task else return 0
+  is_aging = known.has_been_active and known.stage is not :done | :canceled
+  known.own_age.micros() + if is_aging { (moment - known.as_of).micros() } else { 0 }
 }
 
 // Lets the time up to `now` pass.
@@ -107,6 +101,7 @@ pub fn Task.advance(edit self, now: Moment) {
   claim @age
     == if @is_started and @stage is not :done | :canceled { old @age + passed } else { old @age }
   claim own_age_at(self, now) == own_age_at(old self, now)
+    and @has_been_active == old @has_been_active
   claim @working_time
     == if @stage is :active and @blocked_by is none {
       old @working_time + passed
@@ -121,9 +116,9 @@ pub fn Task.advance(edit self, now: Moment) {
     == if @blocked_by is not none { old @blocked_time + passed } else { old @blocked_time }
 
   elapsed = now - @as_of
-  if @is_in_progress() {
-    @age += elapsed
-    @own_age = @own_age.map(own => own + elapsed)
+  if @is_open() {
+    if @is_started { @age += elapsed }
+    if @has_been_active { @own_age += elapsed }
   }
 
   match (@stage, @blocked_by) {
@@ -161,7 +156,7 @@ pub fn Task.move_to(edit self, column: Str, stage: Stage) {
 
   if stage is :active {
     @is_started = true
-    if @own_age is none { @own_age = 0s }
+    @has_been_active = true
   }
 
   if stage is :done | :canceled { @blocked_by = none }
@@ -188,8 +183,8 @@ pub fn Task.plan(edit self, release: Text?) {
 pub fn Task.inherit_age(edit self, parent: Task) {
   proved require parent.as_of == @as_of
 
-  claim @age == max(old @age, parent.age) and @own_age == old @own_age
-  claim @is_started == (old @is_started or parent.is_started)
+  claim @age == max(old @age, parent.age) and @is_started == (old @is_started or parent.is_started)
+  claim @own_age == old @own_age and @has_been_active == old @has_been_active
 
   @age = max(@age, parent.age)
   if parent.is_started { @is_started = true }

@@ -54,7 +54,7 @@ test "a task that's split off is as old as its parent" {
   expect child.age == 10h and child.working_time == 0s and child.waiting_time == 2h
 
   // Its own age runs from its own start, wherever it goes next.
-  expect child.own_age is none
+  expect not child.has_been_active and child.own_age == 0s
   child.move_at(11, :active)
   child.move_at(12, :waiting)
   child.advance(hour(14))
