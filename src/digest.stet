@@ -44,7 +44,8 @@ fn show(caller: SignedIn<Text>, request: Request, team: Str) -> Digest {
 }
 
 fn describe(view: TeamView) -> Digest {
-  TeamView { state, viewer, settings, now, team_zone, today } = view
+  TeamView { state, viewer, settings, now } = view
+  (team_zone, today) = view.zone_and_today()
   board = view.board()
   limit = aging.limit(board, now)
   old_ids = aging.older_than(board, limit.age)

@@ -13,6 +13,7 @@ data Wanted is http.Query { tasks: TaskCount? }
 fn show(caller: SignedIn<Text>, request: Request, team: Str, sent: Later<Wanted>) -> Outlook {
   wanted = query.read(request, sent)
   team_view.read(caller, request, team, view => {
-    outlook.of_board(view.board(), view.team_zone, view.today, wanted.tasks)
+    (team_zone, today) = view.zone_and_today()
+    outlook.of_board(view.board(), team_zone, today, wanted.tasks)
   })
 }

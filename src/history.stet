@@ -39,9 +39,10 @@ fn show(
 ) -> HistoryResponse {
   wanted = query.read(request, sent)
   team_view.read(caller, request, team, view => {
-    (first, last) = wanted.range(view.today)
+    (team_zone, today) = view.zone_and_today()
+    (first, last) = wanted.range(today)
     (stages, events) = (view.settings.stages, view.viewer.events(view.state))
-    days = daily.days(stages, events, view.team_zone, first, last, view.now, wanted.release)
+    days = daily.days(stages, events, team_zone, first, last, view.now, wanted.release)
     HistoryResponse { days: days.map(describe) }
   })
 }

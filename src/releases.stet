@@ -32,8 +32,9 @@ fn replace_all(caller: SignedIn<Text>, request: Request, team: Str, new: Listed)
 fn show(caller: SignedIn<Text>, request: Request, team: Str) -> Overview {
   query.refuse_any(request)
   team_view.read(caller, request, team, view => {
+    (team_zone, today) = view.zone_and_today()
     board = view.board()
-    team_weeks = pace.past_weeks(board, view.team_zone, view.today)
-    progress.overview(board, team_weeks, view.team_zone, view.today, view.settings.releases)
+    team_weeks = pace.past_weeks(board, team_zone, today)
+    progress.overview(board, team_weeks, team_zone, today, view.settings.releases)
   })
 }

@@ -8,14 +8,7 @@ import ./board { Board }
 import ./state { database, State, Team }
 
 // A team as one of its members sees it at `now`.
-pub data TeamView {
-  state: read State,
-  viewer: Viewer,
-  settings: Team,
-  now: Moment,
-  team_zone: Zone,
-  today: Date,
-}
+pub data TeamView { state: read State, viewer: Viewer, settings: Team, now: Moment }
 
 // Admits the caller, and returns what `show` makes of the team.
 pub fn read<T: Copy + Owned>(
@@ -27,14 +20,18 @@ pub fn read<T: Copy + Owned>(
   now = Clock.now()
   database.read(request, state => {
     viewer = access.admit(state, caller, team, :see_figures)
-    settings = viewer.team(state)
-    team_zone = settings.zone()
-    today = team_zone.to_local(now).date
-    show(TeamView { state, viewer, settings, now, team_zone, today })
+    show(TeamView { state, viewer, settings: viewer.team(state), now })
   })
 }
 
 // This replays the team's whole history, so call it once.
 pub fn TeamView.board(self) -> Board {
   board.rebuild(@settings.stages, @viewer.events(@state), @now)
+}
+
+// This parses the zone, which a read of the tasks has no need to wait for.
+pub fn TeamView.zone_and_today(self) -> (Zone, Date) {
+  team_zone = @settings.zone()
+  today = team_zone.to_local(@now).date
+  (team_zone, today)
 }
