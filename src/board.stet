@@ -183,6 +183,15 @@ pub fn Board.apply(edit self, event: Event) {
       source = @task_at(event.task, event.at)
       child.inherit_age(source)
       child.plan(child.release else source.release)
+
+      // Without this step, the claim on the lifeline needs the prover's longest search.
+      prove life_of(child, event.at) == after_event(
+        @stages,
+        event,
+        changed,
+        life_of(was, event.at),
+        life_of(@tasks.get(event.task), event.at),
+      )
       @store(split.new_task, child)
     }
   }
@@ -197,6 +206,8 @@ inline fn Board.edit_task(edit self, event: Event, change: fn(edit Task)) {
 
 // Returns a copy of a task, brought up to `at`.
 fn Board.task_at(self, id: Str, at: Moment) -> Task {
+  claim life_of(result, at) == life_of(@tasks.get(id), at)
+
   var task = @tasks.get(id) else panic("an event is only saved once its task is on the board")
   task.advance(at)
   task
