@@ -119,7 +119,6 @@ pub fn finished_between(finishes: [Moment], edges: [Moment]) -> List<Int> {
   for i in 0..edges.size - 1 {
     invariant counts.sum() == count_between(finishes, edges[0], edges[i])
 
-    proof periods_add_up(finishes, edges[0], edges[i], edges[i + 1])
     counts.push(count_between(finishes, edges[i], edges[i + 1]))
   }
 
@@ -128,11 +127,4 @@ pub fn finished_between(finishes: [Moment], edges: [Moment]) -> List<Int> {
 
 fn count_between(finishes: [Moment], start: Moment, end: Moment) -> Int {
   finishes.count(at => start <= at < end)
-}
-
-proof fn periods_add_up(finishes: [Moment], start: Moment, middle: Moment, end: Moment) {
-  require start <= middle <= end
-
-  claim count_between(finishes, start, middle) + count_between(finishes, middle, end)
-    == count_between(finishes, start, end)
 }

@@ -36,9 +36,7 @@ proof fn others_count_no_more(
   spec on_left = left.entry_list().filter(entry => entry.key != id and counts(entry.value))
   spec on_right = right.entry_list().filter(entry => entry.key != id and counts(entry.value))
   prove left.entry_list().all_distinct(entry => entry.key)
-  prove on_left.all_distinct(entry => entry.key)
   prove every entry in on_left { right.entry_list().any(other => identical(other, entry)) }
-  prove every entry in on_left { on_right.any(other => other.key == entry.key) }
   pigeonhole(on_left, entry => entry.key, on_right.map(entry => entry.key))
 }
 
