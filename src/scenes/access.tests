@@ -11,8 +11,7 @@ import ./helpers/team { new_team }
 // one of them can't make a request work, send that route one here.
 fn set_up_customer(name: Str) -> Customer {
   team = new_team(name)
-  (member, spare) = (sign_up("{name}-member"), sign_up("{name}-spare"))
-  _ = team.seat("{name}-member", "member")
+  (member, spare) = (team.add("{name}-member", "member"), sign_up("{name}-spare"))
   spare_seat = team.seat("{name}-spare", "lead")
   task = "{name}-task"
   team.save([

@@ -181,7 +181,7 @@ pub fn TestTeam.figures(self) -> List<Text> {
     "forecast", "history", "history?release=v1", "releases", "tasks", "tasks/a", "tasks/b",
     "tasks/c",
   ]
-  var bodies = routes.map(route => @get("{route}").body)
+  var bodies = routes.map(route => @get(route).body)
   bodies.push(digest.body.replace(digest.json_at("room"), ""))
   bodies
 }
