@@ -35,8 +35,7 @@
 - An event's time is from the year 2000 to five minutes from now. One that's in the future counts
   once its time comes, and so does its title. It takes `room` at once, and `GET /columns` lists
   its column at once.
-- Events at the same moment take effect in the order that they arrived. So another move at that
-  moment corrects a wrong move's column, but not its effects.
+- Another move at the same moment corrects a wrong move's column, but not its effects.
 - Any event but a move gets 409 `unknown_task` unless its task was already on the board at that
   time. The board can send it again after the task's first move.
 - A different event under an id that's been used gets 409 `id_reused`.
@@ -87,13 +86,13 @@
   can't be read, or whose `code` isn't text, gets 403 `bad_join_code` too. With none set, `code` is
   ignored.
 - Setting or changing the join code doesn't end the accounts that were made before.
-- A lead adds an account by its name without asking its owner. Another team's routes get 404.
-- A board's key ends when the lead who made it is demoted or leaves.
-- Accounts and teams can't be deleted.
+- Someone outside a team gets 404 from its routes.
+- A board's key can only post and withdraw events. It ends when the lead who made it is demoted or
+  leaves.
+- Accounts can't be deleted.
 
 ### Quotas
-- One person creates at most 20 teams. A team has at most 500 members, 100 keys and 250,000 events.
-  Its events name at most 200 columns, and so does its mapping. A batch that would go past a quota
-  gets 409, and nothing frees room for it.
+- One person creates at most 20 teams. A team has at most 500 members and 100 keys, and its mapping
+  has at most 200 columns.
 - An id or the name of a column or a release has up to 100 bytes, a title or a reason 1,024, and a
   batch 4 MiB.
