@@ -6,7 +6,7 @@ import ../event { Event }
 import ../model { after_steps, Model, Place, Step, stranded, Version }
 import ../task { Stage }
 import ./helpers/replies { ids_in, is_refused }
-import ./helpers/sent { as_sent, Sent, with_archive, with_dropped }
+import ./helpers/sent { as_allowed, as_sent, Sent, with_archive, with_dropped }
 import ./helpers/server { kill_and_restart, with_server }
 import ./helpers/team { new_team, TestTeam }
 import ./helpers/when { this_morning }
@@ -203,7 +203,7 @@ test "after any withdrawals, the figures are those of a team that never posted t
   withdrawals: Withdrawals,
 ) with scenarios {
   set_time_limit(120s)
-  history = history_with_future(past, future.first_items(3))
+  history = history_with_future(past, future.first_items(3)).map(as_allowed)
   sent = as_sent(history)
   with_server(() => {
     (team, twin) = (new_team("ann"), new_team("cy"))

@@ -50,16 +50,24 @@ pub fn Sent.named(self, id: Str) -> Sent { @set("id", id) }
 
 pub fn Sent.id(self) -> Text { @fields["id"] }
 
+// The model lets a reopening go to a done column, which a board has to send as a move.
+pub fn as_allowed(made: Event) -> Event {
+  match made.change {
+    :reopen(to) if to.column == "Done" or to.column == "Archive" => Event {
+      ..made,
+      change: :move(to),
+    }
+    else => made
+  }
+}
+
 // Returns the model's events as a board would send them. Each has its position as its id, and a
 // title of its own.
 pub fn as_sent(history: [Event]) -> List<Sent> {
   List.filled_by(history.size, i => {
     (at, task) = ("{history[i].at}", history[i].task)
-    sent = match history[i].change {
+    sent = match as_allowed(history[i]).change {
       :move(to) => move(at, task, to.column)
-
-      // The model lets a reopening go to a done column, which a board has to send as a move.
-      :reopen(to) if to.column == "Done" or to.column == "Archive" => move(at, task, to.column)
       :reopen(to) => reopen(at, task, to.column)
       :split(part) => split(at, task, part.new_task, part.column)
       :block(why) => block(at, task).set("reason", why.reason)
